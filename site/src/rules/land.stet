@@ -1,0 +1,65 @@
+// The prairie as a radio sees it: where the stations and hills are, and who can hear whom. All
+// lengths are whole meters, so that every answer here is exact.
+
+// The prairie reaches this far from its middle in each direction.
+pub const half_width = 1500
+
+pub type Meters = Int where -half_width <= it <= half_width
+pub type Radius = Int where 20 <= it <= 160
+pub type Range = Int where 100 <= it <= 320
+
+pub data Spot { x: Meters, y: Meters }
+pub data Hill { center: Spot, radius: Radius }
+
+// A station is the base or a sensor, and is known by its position in `Land.stations`.
+pub type Station = Size
+pub const base: Station = 0
+
+// `range` is how far away a radio can be understood.
+pub data Land { stations: List<Spot>, hills: List<Hill> = [], range: Range = 170 }
+  where stations.size >= 1
+
+pub fn Spot.distance_squared(self, other: Spot) -> Int {
+  (@x - other.x) * (@x - other.x) + (@y - other.y) * (@y - other.y)
+}
+
+pub fn Hill.covers(self, spot: Spot) -> Bool { @center.distance_squared(spot) < @radius * @radius }
+
+// A hill blocks a signal that would pass through it. A radio that stands on it sees over it.
+pub fn Hill.blocks(self, from: Spot, to: Spot) -> Bool {
+  (path_x, path_y) = (to.x - from.x, to.y - from.y)
+  (hill_x, hill_y) = (@center.x - from.x, @center.y - from.y)
+  length_squared = from.distance_squared(to)
+
+  // These are the hill's distances along the path and to its side, each times the path's length.
+  along = path_x * hill_x + path_y * hill_y
+  aside = path_x * hill_y - path_y * hill_x
+
+  0 < along < length_squared
+    and aside * aside < @radius * @radius * length_squared
+    and not @covers(from)
+    and not @covers(to)
+}
+
+// A signal that's too faint to understand can still ruin another, out to half as far again.
+pub fn Land.noise_range(self) -> Int { @range * 3 / 2 }
+
+fn Land.carries(self, from: Station, to: Station, meters: Int) -> Bool {
+  (here, there) = (@stations[from], @stations[to])
+  here.distance_squared(there) <= meters * meters
+    and not @hills.any(hill => hill.blocks(here, there))
+}
+
+// Whether `to` understands `from`, provided that nobody else drowns it out.
+pub fn Land.reaches(self, from: Station, to: Station) -> Bool { @carries(from, to, @range) }
+
+// Whether `from` ruins any other message that `to` is listening to.
+pub fn Land.disturbs(self, from: Station, to: Station) -> Bool {
+  @carries(from, to, @noise_range())
+}
+
+// Whatever a station can understand is also loud enough to disturb it.
+pub proof fn speech_is_also_noise(land: Land, from: Station, to: Station) {
+  require from < land.stations.size and to < land.stations.size
+  claim if land.reaches(from, to) { land.disturbs(from, to) }
+}

@@ -1,0 +1,45 @@
+fn at(x: Meters, y: Meters) -> Spot { Spot { x, y } }
+
+test "speech carries to the end of the range, and noise half as far again" {
+  land = Land { stations: [at(0, 0), at(60, 80), at(101, 0), at(-90, 120), at(0, 151)], range: 100 }
+  expect [1, 2, 3, 4].map(to => land.reaches(0, to)) == [true, false, false, false]
+  expect [1, 2, 3, 4].map(to => land.disturbs(0, to)) == [true, true, true, false]
+}
+
+test "a hill stops both speech and noise" {
+  land = Land { stations: [at(-60, 0), at(60, 0)], hills: [Hill { center: at(0, 0), radius: 30 }] }
+  expect not land.reaches(0, 1) and not land.disturbs(0, 1)
+}
+
+const knoll = Hill { center: Spot { x: 0, y: 0 }, radius: 30 }
+
+expect knoll.blocks(at(-60, 29), at(60, 29))
+expect not knoll.blocks(at(-60, 30), at(60, 30))  // This one only grazes it.
+expect not knoll.blocks(at(40, 0), at(90, 0))     // The hill is behind the speaker.
+expect not knoll.blocks(at(-29, 0), at(90, 0))    // The speaker stands on the hill.
+expect not knoll.blocks(at(50, 0), at(50, 0))
+
+test "a hill blocks a path in both directions or in neither" (hill: Hill, from: Spot, to: Spot) {
+  expect hill.blocks(from, to) == hill.blocks(to, from)
+}
+
+// How near to the hill's center someone comes, who walks from one spot to the other.
+fn nearest_approach(hill: Hill, from: Spot, to: Spot) -> F64 {
+  distances = List.filled_by(1001, step => {
+    x = F64(from.x - hill.center.x) + F64((to.x - from.x) * step) / 1000.0
+    y = F64(from.y - hill.center.y) + F64((to.y - from.y) * step) / 1000.0
+    (x * x + y * y).sqrt()
+  })
+
+  distances.min() else panic("a walk has steps")
+}
+
+test "a path is blocked just if walking it crosses the hill" (a: i8, b: i8, c: i8, d: i8) {
+  hill = Hill { center: at(7, -5), radius: 45 }
+  (from, to) = (at(a, b), at(c, d))
+  depth = F64(hill.radius) - nearest_approach(hill, from, to)
+
+  // A walk in steps can't tell whether a path that grazes the hill touches it.
+  if depth.abs() < 0.01 { return }
+  expect hill.blocks(from, to) == (depth > 0.0 and not hill.covers(from) and not hill.covers(to))
+}
