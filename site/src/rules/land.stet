@@ -41,6 +41,10 @@ pub fn Hill.blocks(self, from: Spot, to: Spot) -> Bool {
     and not @covers(to)
 }
 
+pub fn Land.distance_squared(self, from: Station, to: Station) -> Int {
+  @stations[from].distance_squared(@stations[to])
+}
+
 // A signal that's too faint to understand can still ruin another, out to half as far again.
 pub fn Land.noise_range(self) -> Int { @range * 3 / 2 }
 

@@ -1,4 +1,4 @@
-fn at(x: Meters, y: Meters) -> Spot { Spot { x, y } }
+import ./helpers { at }
 
 test "speech carries to the end of the range, and noise half as far again" {
   land = Land { stations: [at(0, 0), at(60, 80), at(101, 0), at(-90, 120), at(0, 151)], range: 100 }
