@@ -1,0 +1,80 @@
+// A plan for one arrangement of the land: its relay tree, and the round of slots that repeats.
+import ./land { Land, Station }
+import ./slots { Link, Slot, is_clear, pack }
+import ./tree { Tree, is_path_to_base }
+
+// The most readings that a sensor can send in one turn.
+pub const readings_per_turn = 6
+
+// With `by_load`, a relay gets enough turns to send a reading for each sensor that depends on it.
+pub type Sharing = one_each | by_load
+
+// Other modules can't write these fields, so a plan always matches its land.
+pub type Plan {
+  pub readonly land: Land,
+  pub readonly sharing: Sharing,
+  pub readonly tree: Tree,
+  pub readonly slots: List<Slot>,
+}
+  claim @tree.spans(@land)
+  // No two links in the same slot interfere at either receiver.
+  claim every slot in @slots { is_clear(@land, slot) and not slot.is_empty() }
+  // The slots hold the tree's links, all of them and no others.
+  claim every slot in @slots {
+    every link in slot { is_in_tree(@tree, link) }
+  }
+  claim every from, relay in @tree.relays {
+    if relay is some(to) {
+      any slot in @slots { slot.has(Link { from, to }) }
+    }
+  }
+
+pub spec fn is_in_tree(tree: Tree, link: Link) -> Bool {
+  link.from < tree.relays.size and tree.relays[link.from] == link.to
+}
+
+pub fn Plan.new(take land: Land, sharing: Sharing) -> Plan {
+  claim result.land == land and result.sharing == sharing
+
+  tree = Tree(land)
+  slots = pack(land, turns_wanted(tree, sharing))
+  Plan { land, sharing, tree, slots }
+}
+
+// The busiest relays come first, since the air is most crowded around them.
+fn turns_wanted(tree: Tree, sharing: Sharing) -> List<Link> {
+  claim every link in result { is_in_tree(tree, link) }
+  claim every from, relay in tree.relays {
+    if relay is some(to) { result.has(Link { from, to }) }
+  }
+
+  dependents = tree.dependents()
+  var turns = List<Link>()
+  for from, relay in tree.relays {
+    to = relay else continue
+    extra = if sharing == :by_load { dependents[from] / readings_per_turn } else { 0 }
+    turns.extend(List.filled(1 + extra, Link { from, to }))
+  }
+
+  turns.sorted_by(turn => -dependents[turn.from])
+}
+
+// The positions in the round of the slots in which this sensor speaks.
+pub fn Plan.turns_of(self, sensor: Station) -> List<Size> {
+  var turns = List<Size>()
+  for at, slot in @slots {
+    if slot.any(link => link.from == sensor) { turns.push(at) }
+  }
+
+  turns
+}
+
+// Every sensor that has any path to the base has a turn in the round.
+pub proof fn everyone_has_a_turn(plan: Plan, path: [Station]) {
+  require is_path_to_base(plan.land, path) and path[0] != land.base
+  claim any slot in plan.slots {
+    any link in slot { link.from == path[0] }
+  }
+
+  tree.finds_every_path(plan.land, plan.tree, path)
+}

@@ -1,0 +1,73 @@
+// Packs links into time slots, so that those which share a slot don't interfere.
+import ./land { Land, Station }
+
+pub data Link { from: Station, to: Station }
+
+// The links that are used at the same moment.
+pub type Slot = List<Link>
+
+// A radio does one thing at a time, and can't listen through someone else's noise.
+pub fn Link.clashes(self, other: Link, land: Land) -> Bool {
+  @from == other.from
+    or @from == other.to
+    or @to == other.from
+    or @to == other.to
+    or land.disturbs(@from, other.to)
+    or land.disturbs(other.from, @to)
+}
+
+// The rule as a receiver would put it: "I'm not speaking, and neither is anyone that I can hear,
+// apart from my own sender, who is speaking only to me."
+pub spec fn is_clear(land: Land, slot: [Link]) -> Bool {
+  every i, mine in slot {
+    every j, other in slot {
+      i == j
+        or (other.from != mine.to
+          and not land.disturbs(other.from, mine.to)
+          and other.from != mine.from
+          and other.to != mine.to)
+    }
+  }
+}
+
+// A link that's asked for twice gets two slots. The round is shortest if the links that are hardest
+// to fit come first.
+pub fn pack(land: Land, turns: [Link]) -> List<Slot> {
+  claim every slot in result { is_clear(land, slot) and not slot.is_empty() }
+  claim every turn in turns {
+    any slot in result { slot.has(turn) }
+  }
+
+  claim every slot in result {
+    every link in slot { turns.has(link) }
+  }
+
+  var slots = List<Slot>()
+  for turn in turns {
+    if emptiest_fit(land, slots, turn) is some(at) {
+      slots[at].push(turn)
+    } else {
+      slots.push([turn])
+    }
+  }
+
+  slots
+}
+
+// Choosing the emptiest slot spreads the talk evenly over the round.
+fn emptiest_fit(land: Land, slots: [Slot], turn: Link) -> Size? {
+  claim if result is some(at) {
+    at < slots.size and not slots[at].any(link => link.clashes(turn, land))
+  } else {
+    // The round only grows when every slot has a link that's in the way.
+    every slot in slots { slot.any(link => link.clashes(turn, land)) }
+  }
+
+  var emptiest: Size? = none
+  for at, slot in slots {
+    if emptiest is some(best) and slots[best].size <= slot.size { continue }
+    if not slot.any(link => link.clashes(turn, land)) { emptiest = at }
+  }
+
+  emptiest
+}
