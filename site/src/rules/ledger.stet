@@ -1,0 +1,92 @@
+// Where every reading is. Each sensor holds a pile of them, oldest first, and the base keeps none,
+// since a reading that reaches it has been delivered.
+import ./land { Station, base }
+
+pub type Sky = fair | rain
+
+// Readings are numbered in the order that they're taken. `taken_at` counts slots.
+pub data Reading { serial: Int, sky: Sky, taken_at: Int }
+
+pub spec fn copies(readings: [Reading], serial: Int) -> Int {
+  readings.count(reading => reading.serial == serial)
+}
+
+// `deliveries` lists all that the base has ever received. Only proofs read it, so it takes no
+// memory.
+pub type Ledger {
+  pub readonly piles: List<List<Reading>>,
+  pub readonly taken: Int = 0,
+  pub readonly delivered: Int = 0,
+  pub readonly deliveries: ProofOnly<List<Reading>> = proof_only([]),
+}
+  claim @piles.size >= 1 and @piles[base].is_empty()
+  // Each reading that has been taken is in just one pile, or has been delivered just once.
+  claim every serial: Int {
+    @piles.sum(pile => copies(pile, serial)) + copies(@deliveries, serial)
+      == (if 0 <= serial < @taken { 1 } else { 0 })
+  }
+  claim @delivered == @deliveries.size
+  claim @taken == @delivered + @piles.sum(pile => pile.size)
+
+pub fn Ledger.new(stations: Size) -> Ledger {
+  require stations >= 1
+  claim result.piles.size == stations and result.taken == 0
+
+  Ledger { piles: List.filled(stations, []) }
+}
+
+pub fn Ledger.waiting(self) -> Int { @taken - @delivered }
+
+pub fn Ledger.record(edit self, sensor: Station, sky: Sky, now: Int) {
+  require sensor != base
+  claim @piles[sensor] == old @piles[sensor] + [Reading { serial: old @taken, sky, taken_at: now }]
+  claim @piles.size == old @piles.size and @deliveries == old @deliveries
+
+  @piles[sensor].push(Reading { serial: @taken, sky, taken_at: now })
+  @taken += 1
+}
+
+// Moves the oldest readings, up to `most`, from one station to another, and returns them.
+pub fn Ledger.pass(edit self, from: Station, to: Station, most: Size) -> List<Reading> {
+  require from != to
+  claim result.size == min(most, old @piles[from].size)
+    and result + @piles[from] == old @piles[from]
+  claim if to == base {
+    @deliveries == old @deliveries + result
+  } else {
+    @piles[to] == old @piles[to] + result and @deliveries == old @deliveries
+  }
+
+  claim @piles.size == old @piles.size and @taken == old @taken
+  claim every other, pile in old @piles { other == from or other == to or @piles[other] == pile }
+
+  count = min(most, @piles[from].size)
+  batch: List<Reading> = @piles[from][..count]
+  @piles[from].remove_range(0, count)
+  if to == base {
+    @delivered += count
+    @deliveries = proof_only(@deliveries + batch)
+  } else {
+    @piles[to].extend(batch)
+  }
+
+  batch
+}
+
+pub fn Ledger.add_sensor(edit self) {
+  claim @piles == old @piles + [[]]
+
+  @piles.push([])
+}
+
+// Whoever picks up a sensor carries its readings to the base by hand. The last station takes its
+// position.
+pub fn Ledger.remove_sensor(edit self, sensor: Station) {
+  require sensor != base
+  claim @deliveries == old @deliveries + old @piles[sensor]
+  claim @piles == (old @piles).swap_removed(sensor)
+
+  carried = @piles.swap_remove(sensor)
+  @delivered += carried.size
+  @deliveries = proof_only(@deliveries + carried)
+}
