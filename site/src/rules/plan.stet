@@ -9,11 +9,13 @@ pub const readings_per_turn = 6
 // With `by_load`, a relay gets enough turns to send a reading for each sensor that depends on it.
 pub type Sharing = one_each | by_load
 
-// Other modules can't write these fields, so a plan always matches its land.
+// Other modules can't write these fields, so a plan always matches its land. `dependents` says how
+// many other sensors' readings pass through each station.
 pub type Plan {
   pub readonly land: Land,
   pub readonly sharing: Sharing,
   pub readonly tree: Tree,
+  pub readonly dependents: List<Size>,
   pub readonly slots: List<Slot>,
 }
   claim @tree.spans(@land)
@@ -37,18 +39,18 @@ pub fn Plan.new(take land: Land, sharing: Sharing) -> Plan {
   claim result.land == land and result.sharing == sharing
 
   tree = Tree(land)
-  slots = pack(land, turns_wanted(tree, sharing))
-  Plan { land, sharing, tree, slots }
+  dependents = tree.dependents()
+  slots = pack(land, turns_wanted(tree, dependents, sharing))
+  Plan { land, sharing, tree, dependents, slots }
 }
 
 // The busiest relays come first, since the air is most crowded around them.
-fn turns_wanted(tree: Tree, sharing: Sharing) -> List<Link> {
+fn turns_wanted(tree: Tree, dependents: [Size], sharing: Sharing) -> List<Link> {
   claim every link in result { is_in_tree(tree, link) }
   claim every from, relay in tree.relays {
     if relay is some(to) { result.has(Link { from, to }) }
   }
 
-  dependents = tree.dependents()
   var turns = List<Link>()
   for from, relay in tree.relays {
     to = relay else continue

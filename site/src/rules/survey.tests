@@ -1,0 +1,84 @@
+import ./helpers { at, chain, random_land }
+import ./land { Hill }
+
+fn play(edit survey: Survey, slots: Int) {
+  for _ in 0..slots { _ = survey.play_slot() }
+}
+
+fn pile_sizes(survey: Survey) -> List<Size> { survey.ledger.piles.map(pile => pile.size) }
+
+test "a turn carries six readings one hop" {
+  var survey = Survey(chain(2), :one_each)
+  for _ in 0..8 { survey.take_reading(2, :fair) }
+  play(edit survey, 2)
+  expect pile_sizes(survey) == [0, 6, 2]
+  play(edit survey, 1)
+  expect pile_sizes(survey) == [0, 0, 2] and survey.ledger.delivered == 6
+}
+
+test "a sensor holds off while its relay's pile is full" {
+  var survey = Survey(chain(2), :one_each)
+  for _ in 0..20 { survey.take_reading(1, :fair) }
+  survey.take_reading(2, :fair)
+  expect pile_sizes(survey) == [0, 16, 0]
+}
+
+test "a sensor that's cut off keeps its readings until it has a route again" {
+  var survey =
+    Survey(Land { ..chain(1), hills: [Hill { center: at(50, 0), radius: 30 }] }, :one_each)
+  for _ in 0..20 { survey.take_reading(1, :rain) }
+  play(edit survey, 9)
+  expect pile_sizes(survey) == [0, 8]
+
+  survey.rearrange(chain(1))
+  play(edit survey, 2)
+  expect pile_sizes(survey) == [0, 0] and survey.ledger.delivered == 8
+}
+
+type Step = slot | readings | add(i8, i8) | remove(u8) | move(u8, i8, i8) | share(Sharing)
+
+// Takes one step, and returns the readings that it delivered.
+fn apply(edit survey: Survey, step: Step) -> List<Reading> {
+  count = survey.plan.land.stations.size
+  match step {
+    :slot =>
+      return survey.play_slot().filter(turn => turn.link.to == base).flat_map(turn => turn.readings)
+    :readings => for sensor in 1..count { survey.take_reading(sensor, :fair) }
+    :add(x, y) => survey.add_sensor(at(Int(x) * 3, Int(y) * 2))
+    :remove(which) if count > 1 => {
+      sensor = 1 + Int(which) % (count - 1)
+      carried = copy survey.ledger.piles[sensor]
+      survey.remove_sensor(sensor)
+      return carried
+    }
+    :remove(_) => {}
+    :move(which, x, y) => {
+      var moved = survey.plan.land
+      moved.stations[Int(which) % count] = at(Int(x) * 3, Int(y) * 2)
+      survey.rearrange(moved)
+    }
+    :share(sharing) => survey.share_turns(sharing)
+  }
+
+  []
+}
+
+test "whatever is changed, each reading stays in one place until it's delivered once" (
+  seed: u32,
+  steps: List<Step>,
+) {
+  var survey = Survey(random_land(seed), :one_each), delivered = List<Reading>()
+  for step in steps {
+    delivered.extend(apply(edit survey, step))
+    everything = delivered + survey.ledger.piles.flat_map(pile => pile)
+    expect everything.map(reading => reading.serial).sorted()
+      == List.filled_by(survey.ledger.taken, k => k)
+  }
+}
+
+test "left alone, every reading that has a route is delivered" (seed: u32, sharing: Sharing) {
+  var survey = Survey(random_land(seed), sharing)
+  _ = apply(edit survey, :readings)
+  play(edit survey, survey.plan.slots.size * survey.plan.land.stations.size)
+  expect pile_sizes(survey) == survey.plan.tree.hops.map(hops => if hops is none { 1 } else { 0 })
+}
