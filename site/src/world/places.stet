@@ -1,0 +1,13 @@
+// The rules count in whole meters, and motion and drawing use floats. These go between the two.
+import shading { Vec2, vec2 }
+import ../rules/land { Spot, half_width }
+
+pub fn point_of(spot: Spot) -> Vec2 { vec2(F32(spot.x), F32(spot.y)) }
+
+// A point beyond the prairie's edge is brought back to it.
+pub fn spot_near(point: Vec2) -> Spot {
+  Spot {
+    x: point.x.round().to_int_clamped(-half_width, half_width),
+    y: point.y.round().to_int_clamped(-half_width, half_width),
+  }
+}
