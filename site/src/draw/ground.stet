@@ -1,0 +1,49 @@
+// The color of the prairie under the light. It's worked out once a frame, in a texture, from which
+// the ground and each blade of grass take theirs.
+import graphics { RenderPass, Texture }
+import shading { Rgb, Vec2, abs, fract, noise, saturate, smoothstep, srgb, vec2, vec3 }
+import ./hills { Relief }
+import ./look { Look }
+
+const bluestem: Rgb = srgb(0x3d6244)
+const sage: Rgb = srgb(0x5f7a3e)
+const straw: Rgb = srgb(0x938a45)
+const clay: Rgb = srgb(0xb8925a)
+const limestone: Rgb = srgb(0xdcc08c)
+
+pub fn draw(edit pass: RenderPass, look: Look, relief: Texture) {
+  pass.camera = look.view
+  pass.fill(pixel => {
+    (point, here) = (pixel.position_2d(), Relief.of(relief.sample(pixel.uv)))
+    plants(point, here.height) * light(look, point, here)
+  })
+}
+
+// Noise at three scales. Rotating by a long vector also scales, and hides the noise's grid.
+pub fn patches(point: Vec2) -> F32 {
+  noise(point) * 0.55
+    + noise(point.rotate(vec2(1.7, 1.3))) * 0.3
+    + noise(point.rotate(vec2(-2.1, 4.6))) * 0.15
+}
+
+// The grass dries as the land rises, and ledges of rock ring each hill like a map's contours.
+fn plants(point: Vec2, height: F32) -> Rgb {
+  dryness = patches(point * vec2(0.0028, 0.0042) + 7.3)
+  flat =
+    bluestem.mix(sage, smoothstep(0.15, 0.55, dryness)).mix(straw, smoothstep(0.45, 0.9, dryness))
+  ledge = smoothstep(0.16, 0.02, abs(fract(height / 11) - 0.5)) * smoothstep(2, 8, height)
+  flat
+    .mix(straw, smoothstep(0, 16, height))
+    .mix(clay, smoothstep(12, 60, height) * 0.8)
+    .mix(limestone, ledge * 0.4)
+}
+
+fn light(look: Look, point: Vec2, here: Relief) -> Rgb {
+  // Even the flat land rolls a little, though not enough to matter to a radio.
+  swell = vec2(noise(point * 0.006), noise(point * 0.006 + 31.7)) - 0.5
+  slope = here.slope + swell * 0.3
+  normal = vec3(-slope.x, -slope.y, 1).normalize_or_zero()
+  sun = vec3(look.toward_sun.x, look.toward_sun.y, 0.7).normalize_or_zero()
+  facing = saturate(normal.dot(sun)) / sun.z
+  look.skylight + look.sunlight * (facing * (1 - here.shadow * 0.8) * 0.75)
+}

@@ -1,0 +1,39 @@
+// Puts one frame together, from the ground up.
+import browser
+import graphics { Extent, Frame }
+import shading { Camera2d, black, transparent }
+import ../world/world { World }
+import ./ground
+import ./hills
+import ./look { Look }
+
+pub fn draw(canvas: HTMLCanvasElement, world: World, view: Camera2d) {
+  var frame = Frame.new(canvas)
+  look = Look(world.time, view, view.size.y / F32(frame.height))
+  (width, height) = soft_size(frame)
+  land = world.survey.plan.land
+
+  relief = frame.render_to_texture(
+    width,
+    height,
+    transparent,
+    (edit pass) => hills.draw_relief(edit pass, look, land.hills),
+  )
+  field = frame.render_to_texture(
+    width,
+    height,
+    transparent,
+    (edit pass) => ground.draw(edit pass, look, relief),
+  )
+
+  frame.render_to_screen(black, (edit pass) => {
+    pass.camera = view
+    pass.fill(pixel => field.sample(pixel.uv).rgb())
+  })
+}
+
+// The layers under the grass have no sharp edges, so on a large screen they can be smaller than it.
+fn soft_size(frame: Frame) -> (Extent, Extent) {
+  shrink = max(frame.width, frame.height).ceil_div(1400)
+  (frame.width.ceil_div(shrink), frame.height.ceil_div(shrink))
+}

@@ -1,0 +1,32 @@
+// Helpers for tests that open the page. They use a window in which a meter is half a pixel, and
+// take places in meters from the prairie's middle.
+import test_tabs { BrowserTab, TestColor, css, open_blank_tab, wait }
+
+const canvas = css("canvas")
+
+pub fn open_prairie() -> BrowserTab {
+  tab = open_blank_tab()
+  tab.add_gpu()
+  tab.resize(780, 620)
+  tab.set_frame_rate(10)
+  tab.visit("/")
+  tab.set_gpu_drawing(false)
+  wait(300ms)
+  tab
+}
+
+// Drawing in software is slow, so it's only turned on just before a look.
+pub fn draw(tab: BrowserTab) {
+  tab.set_gpu_drawing(true)
+  wait(200ms)
+  tab.set_gpu_drawing(false)
+}
+
+fn pixel_of(x: Int, y: Int) -> (F64, F64) { (390.0 + F64(x) / 2.0, 280.0 + F64(y) / 2.0) }
+
+pub fn color_at(tab: BrowserTab, x: Int, y: Int) -> TestColor {
+  (across, down) = pixel_of(x, y)
+  tab.color_at(canvas, across, down)
+}
+
+pub fn brightness(color: TestColor) -> Int { color.r + color.g + color.b }

@@ -1,0 +1,30 @@
+import ./scenes { Scene }
+
+fn run(edit world: World, seconds: Int) {
+  for _ in 0..seconds * 2 { world.step(0.5) }
+}
+
+test "slots go by at the same rate, however long a frame is" {
+  var world = World(Scene.spiral.land(1))
+  start = world.survey.clock
+  frames = each(7, 420)
+  for _ in 0..frames { world.step(7.0 / F64(frames)) }
+  expect world.survey.clock == start + 10
+}
+
+// Stations 1 to 4 are the row of relays through the pass. Branches join it at 1 and 4, and those
+// between them get no more in a round than they can send.
+test "readings pile up at the busy relays where branches meet" {
+  world = World(Scene.pass.land(1))
+  sizes = world.survey.ledger.piles.map(pile => pile.size)
+  expect sizes[1] > 50 and sizes[4] > 50 and sizes.count(size => size > 20) == 2
+}
+
+test "sharing turns by load clears the piles" {
+  var world = World(Scene.homestead.land(1))
+  run(edit world, 300)
+  expect world.survey.ledger.piles.any(pile => pile.size > 80)
+  world.survey.share_turns(:by_load)
+  run(edit world, 900)
+  expect world.survey.ledger.piles.all(pile => pile.size < 40)
+}
