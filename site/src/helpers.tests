@@ -30,3 +30,8 @@ pub fn color_at(tab: BrowserTab, x: Int, y: Int) -> TestColor {
 }
 
 pub fn brightness(color: TestColor) -> Int { color.r + color.g + color.b }
+
+// The colors of a row of neighboring pixels, going east.
+pub fn colors_from(tab: BrowserTab, x: Int, y: Int, count: Size) -> List<TestColor> {
+  List.filled_by(count, k => color_at(tab, x + 2 * k, y))
+}

@@ -3,6 +3,7 @@ import browser
 import graphics { Extent, Frame }
 import shading { Camera2d, black, transparent }
 import ../world/world { World }
+import ./grass
 import ./ground
 import ./hills
 import ./look { Look }
@@ -28,7 +29,8 @@ pub fn draw(canvas: HTMLCanvasElement, world: World, view: Camera2d) {
 
   frame.render_to_screen(black, (edit pass) => {
     pass.camera = view
-    pass.fill(pixel => field.sample(pixel.uv).rgb())
+    pass.fill(pixel => field.sample(pixel.uv).rgb() * 0.8)
+    grass.draw(edit pass, look, field, relief)
   })
 }
 
