@@ -1,7 +1,12 @@
 import test_tabs { open_tab, wait }
-import ./helpers { brightness, color_at, colors_from, draw, open_prairie }
+import ./helpers { brightest_near, brightness, color_at, colors_from, draw, open_prairie }
+import ./rules/plan { Plan }
+import ./world/scenes { Scene }
 
 with test_tabs
+
+// The plan that the page opens with.
+fn first_plan() -> Plan { Plan(Scene.homestead.land(1), :one_each) }
 
 test "without a GPU, the page says what it needs" {
   tab = open_tab("/")
@@ -29,4 +34,19 @@ test "the grass has blades, which move in the wind" {
   wait(2s)
   draw(tab)
   expect colors_from(tab, -740, 640, 30).map(brightness) != before
+}
+
+test "the base is a red barn, and each sensor has a lamp and a line to its relay" {
+  set_time_limit(120s)
+  (tab, plan) = (open_prairie(), first_plan())
+  draw(tab)
+  wall = color_at(tab, -83, 10)
+  expect wall.r > 2 * wall.g
+
+  for slot in plan.slots {
+    (from, to) = (plan.land.stations[slot[0].from], plan.land.stations[slot[0].to])
+    lamp = color_at(tab, from.x, from.y - 29)
+    expect max(lamp.r, max(lamp.g, lamp.b)) == 255
+    expect brightest_near(tab, (from.x + to.x) / 2, (from.y + to.y) / 2).b > 110
+  }
 }

@@ -35,3 +35,9 @@ pub fn brightness(color: TestColor) -> Int { color.r + color.g + color.b }
 pub fn colors_from(tab: BrowserTab, x: Int, y: Int, count: Size) -> List<TestColor> {
   List.filled_by(count, k => color_at(tab, x + 2 * k, y))
 }
+
+// A thin line may fall between two pixels, so this looks at nine.
+pub fn brightest_near(tab: BrowserTab, x: Int, y: Int) -> TestColor {
+  around = [-2, 0, 2].flat_map(down => colors_from(tab, x - 2, y + down, 3))
+  around.max_by(brightness) else panic("there are nine")
+}

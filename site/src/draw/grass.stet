@@ -20,14 +20,23 @@ pub fn draw(edit pass: RenderPass, look: Look, field: Texture, relief: Texture) 
   first = (look.view.top_left / spacing).map(floor) - 4
   columns = (look.view.size.x / spacing).to_int_clamped(0, 4000) + 8
   rows = (look.view.size.y / spacing).to_int_clamped(0, 4000) + 10
+
+  // Each row is one strip, with five corners for a blade and then a gap.
   pass.draw(
     :triangle_strip,
-    5,
-    columns * rows,
+    columns * 6,
+    rows,
     :alpha,
-    (corner, blade) => {
-      square = first + vec2(F32(blade % columns), F32(blade / columns))
-      blade_corner(look, field, relief, square, spacing, corner)
+    (corner, row) => {
+      if corner % 6 == 5 { return none }
+      blade_corner(
+        look,
+        field,
+        relief,
+        first + vec2(F32(corner / 6), F32(row)),
+        spacing,
+        corner % 6,
+      )
     },
     (_, shade, _) => (shade.color * (0.62 + shade.along * 0.85)).with_alpha(
       smoothstep(1, 0.3, abs(shade.across)) * saturate(shade.along * 4)

@@ -31,3 +31,6 @@ pub fn Look.sample(self, layer: Texture, point: Vec2) -> Rgba {
 
 // How much of a pixel a shape covers, given how many meters outside it the pixel's center is.
 pub fn Look.coverage(self, outside: F32) -> F32 { saturate(0.5 - outside / @pixel) }
+
+// A thing that stands upright, under this light.
+pub fn Look.lit(self, color: Rgb) -> Rgb { color * (@skylight + @sunlight * 0.7) }

@@ -6,19 +6,21 @@ import ../world/world { World }
 import ./grass
 import ./ground
 import ./hills
+import ./links
 import ./look { Look }
+import ./stations
 
 pub fn draw(canvas: HTMLCanvasElement, world: World, view: Camera2d) {
   var frame = Frame.new(canvas)
   look = Look(world.time, view, view.size.y / F32(frame.height))
   (width, height) = soft_size(frame)
-  land = world.survey.plan.land
+  plan = world.survey.plan
 
   relief = frame.render_to_texture(
     width,
     height,
     transparent,
-    (edit pass) => hills.draw_relief(edit pass, look, land.hills),
+    (edit pass) => hills.draw_relief(edit pass, look, plan.land.hills),
   )
   field = frame.render_to_texture(
     width,
@@ -31,6 +33,8 @@ pub fn draw(canvas: HTMLCanvasElement, world: World, view: Camera2d) {
     pass.camera = view
     pass.fill(pixel => field.sample(pixel.uv).rgb() * 0.8)
     grass.draw(edit pass, look, field, relief)
+    links.draw(edit pass, look, links.of_tree(plan))
+    stations.draw(edit pass, look, stations.masts(plan, look))
   })
 }
 

@@ -2,6 +2,9 @@
 import shading { Vec2, vec2 }
 import ../rules/land { Spot, half_width }
 
+// A mast is drawn far taller than life, so that it can be seen.
+pub const mast_height: F32 = 29
+
 pub fn point_of(spot: Spot) -> Vec2 { vec2(F32(spot.x), F32(spot.y)) }
 
 // A point beyond the prairie's edge is brought back to it.
