@@ -2,6 +2,7 @@ import test_tabs { open_tab, wait }
 import ./helpers { brightest_near, brightness, color_at, colors_from, draw, open_prairie }
 import ./rules/plan { Plan }
 import ./world/scenes { Scene }
+import ./world/world { World }
 
 with test_tabs
 
@@ -49,4 +50,20 @@ test "the base is a red barn, and each sensor has a lamp and a line to its relay
     expect max(lamp.r, max(lamp.g, lamp.b)) == 255
     expect brightest_near(tab, (from.x + to.x) / 2, (from.y + to.y) / 2).b > 110
   }
+}
+
+test "rings spread from a radio that's speaking, in its slot's color" {
+  set_time_limit(120s)
+  tab = open_prairie()
+  wait(900ms)
+  draw(tab)
+
+  // By now the blue slot is being played, and this looks south from its westernmost speaker.
+  var world = World(Scene.homestead.land(1))
+  world.step(1.3)
+  call =
+    world.calls.filter(it => it.slot == 7).min_by(it => it.from.x) else panic("it has speakers")
+  colors = List.filled_by(70, k => color_at(tab, call.from.x, call.from.y + 30 + 2 * k))
+  is_blue = colors.map(color => color.b > color.g + 20)
+  expect List.filled_by(69, k => is_blue[k + 1] and not is_blue[k]).count(it => it) >= 2
 }

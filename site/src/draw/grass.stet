@@ -15,7 +15,10 @@ const most_blades: F32 = 110_000
 // What a blade's pixels need. `along` runs from 0 at the root to 1 at the tip.
 data Shade { color: Rgb, along: F32, across: F32 }
 
-pub fn draw(edit pass: RenderPass, look: Look, field: Texture, relief: Texture) {
+// The textures that the grass grows from, and is moved by.
+pub data Layers { relief: Texture, field: Texture, waves: Texture }
+
+pub fn draw(edit pass: RenderPass, look: Look, layers: Layers) {
   spacing = spacing_for(look)
   first = (look.view.top_left / spacing).map(floor) - 4
   columns = (look.view.size.x / spacing).to_int_clamped(0, 4000) + 8
@@ -29,14 +32,7 @@ pub fn draw(edit pass: RenderPass, look: Look, field: Texture, relief: Texture) 
     :alpha,
     (corner, row) => {
       if corner % 6 == 5 { return none }
-      blade_corner(
-        look,
-        field,
-        relief,
-        first + vec2(F32(corner / 6), F32(row)),
-        spacing,
-        corner % 6,
-      )
+      blade_corner(look, layers, first + vec2(F32(corner / 6), F32(row)), spacing, corner % 6)
     },
     (_, shade, _) => (shade.color * (0.62 + shade.along * 0.85)).with_alpha(
       smoothstep(1, 0.3, abs(shade.across)) * saturate(shade.along * 4)
@@ -65,8 +61,7 @@ pub fn gust(look: Look, point: Vec2) -> F32 {
 // Corners 0 and 1 are at the root, 2 and 3 halfway up, and 4 is the tip.
 fn blade_corner(
   look: Look,
-  field: Texture,
-  relief: Texture,
+  layers: Layers,
   square: Vec2,
   spacing: F32,
   corner: Size,
@@ -77,17 +72,29 @@ fn blade_corner(
   wind = gust(look, root)
 
   // Grass grows in clumps, and is short on the hills, where the soil is thin.
-  soil = 1 - smoothstep(2, 30, Relief.of(look.sample(relief, root)).height) * 0.6
+  soil = 1 - smoothstep(2, 30, Relief.of(look.sample(layers.relief, root)).height) * 0.6
   length = spacing * (1.5 + noise(root * 0.07) * 1.6 + tint * 0.8) * soil
   lean = (bent - 0.45) * 0.8 + wind * (0.75 + sin(look.time * 5 + bent * 20) * 0.12)
+
+  // A passing ring rocks the blade, and lights it up.
+  wave = look.sample(layers.waves, root)
+  east = look.sample(layers.waves, root + vec2(3, 0)).a
+  south = look.sample(layers.waves, root + vec2(0, 3)).a
+  push = (vec2(east, south) - wave.a) * 1.3
 
   along = F32(corner / 2) / 2
   across = if corner == 4 { 0 } else { F32(corner % 2) * 2 - 1 }
   spine = vec2(lean * along, abs(lean) * along * 0.3 - 1) * (along * length)
-  point = root + spine + vec2(across * max(spacing * 0.24, look.pixel * 0.7), 0)
+  point = root
+    + spine
+    + push * (along * along * length)
+    + vec2(across * max(spacing * 0.24, look.pixel * 0.7), 0)
 
   // A blade that's bent over shows its pale underside.
-  color = look.sample(field, root).rgb() * (0.78 + tint * 0.4 + wind * along * 0.3)
+  color = look.sample(layers.field, root).rgb() * (0.78 + tint * 0.4 + wind * along * 0.3)
   ripe = color.mix(seed_heads * (color.g * 1.7), smoothstep(0.9, 1, tint) * along)
-  (look.view.project(point), Shade { color: ripe, along, across })
+  (
+    look.view.project(point),
+    Shade { color: ripe + wave.rgb() * (0.1 + tint * tint * 0.5), along, across },
+  )
 }

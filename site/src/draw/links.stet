@@ -4,6 +4,8 @@ import graphics { RenderPass }
 import shading { Quad, Rgb, Rgba, Vec2, black, smoothstep, srgb, transparent }
 import ../rules/plan { Plan }
 import ../world/places { point_of }
+import ../world/world { World }
+import ./colors { slot_color }
 import ./look { Look }
 import ./shapes { paint, to_line }
 
@@ -27,6 +29,17 @@ pub fn of_tree(plan: Plan) -> List<Strand> {
   strands
 }
 
+// A link lights up in its slot's color while it's in use.
+pub fn of_calls(world: World) -> List<Strand> {
+  world.calls.map(call => Strand {
+    from: point_of(call.from),
+    to: point_of(call.to),
+    radius: 1.5 + F32(call.carried) * 0.2,
+    color: slot_color(call.slot, call.slot_count) * 1.3 + 0.15,
+    strength: world.loudness(call),
+  })
+}
+
 pub fn draw(edit pass: RenderPass, look: Look, strands: List<Strand>) {
   pass.draw_quads(
     gpu.Buffer.of(strands),
@@ -40,7 +53,7 @@ pub fn draw(edit pass: RenderPass, look: Look, strands: List<Strand>) {
 fn Strand.color_at(self, point: Vec2, look: Look) -> Rgba {
   outside = to_line(point, @from, @to) - @radius
   var color = transparent
-  paint(edit color, black, smoothstep(4, 0, outside) * 0.3)
+  paint(edit color, black, smoothstep(4, 0, outside) * @strength * 0.6)
   paint(edit color, @color, look.coverage(outside) * @strength)
   color
 }

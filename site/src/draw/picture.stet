@@ -8,6 +8,7 @@ import ./ground
 import ./hills
 import ./links
 import ./look { Look }
+import ./rings
 import ./stations
 
 pub fn draw(canvas: HTMLCanvasElement, world: World, view: Camera2d) {
@@ -16,25 +17,25 @@ pub fn draw(canvas: HTMLCanvasElement, world: World, view: Camera2d) {
   (width, height) = soft_size(frame)
   plan = world.survey.plan
 
-  relief = frame.render_to_texture(
-    width,
-    height,
-    transparent,
-    (edit pass) => hills.draw_relief(edit pass, look, plan.land.hills),
-  )
-  field = frame.render_to_texture(
-    width,
-    height,
-    transparent,
-    (edit pass) => ground.draw(edit pass, look, relief),
-  )
+  relief = frame.render_to_texture(width, height, transparent, (edit pass) => {
+    hills.draw_relief(edit pass, look, plan.land.hills)
+  })
+
+  field = frame.render_to_texture(width, height, transparent, (edit pass) => {
+    ground.draw(edit pass, look, relief)
+  })
+
+  waves = frame.render_to_texture(width, height, transparent, (edit pass) => {
+    rings.draw(edit pass, look, world)
+  })
 
   frame.render_to_screen(black, (edit pass) => {
     pass.camera = view
     pass.fill(pixel => field.sample(pixel.uv).rgb() * 0.8)
-    grass.draw(edit pass, look, field, relief)
-    links.draw(edit pass, look, links.of_tree(plan))
-    stations.draw(edit pass, look, stations.masts(plan, look))
+    grass.draw(edit pass, look, grass.Layers { relief, field, waves })
+    pass.fill_with_alpha(:add, pixel => waves.sample(pixel.uv).rgb().with_alpha(0.3))
+    links.draw(edit pass, look, links.of_tree(plan) + links.of_calls(world))
+    stations.draw(edit pass, look, stations.masts(world))
   })
 }
 

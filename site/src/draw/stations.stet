@@ -6,8 +6,8 @@ import shading {
   Quad, Rgb, Rgba, Vec2, abs, black, exp, fract, sin, smoothstep, srgb, step, transparent, vec2,
 }
 import ../rules/land { Station, base }
-import ../rules/plan { Plan }
 import ../world/places { mast_height, point_of }
+import ../world/world { World }
 import ./colors { slot_color }
 import ./look { Look }
 import ./shapes { paint, to_box, to_line }
@@ -25,20 +25,35 @@ const tower_top: Vec2 = vec2(0, -74)
 // `glow` is how brightly its lamp shines, where 1 is a radio that's speaking.
 pub data Mast { foot: Vec2, lamp: Rgb, glow: F32, is_base: Bool }
 
-// A lamp has the color of its sensor's first slot, or blinks red if the sensor is cut off.
-pub fn masts(plan: Plan, look: Look) -> List<Mast> {
-  blink = step(0.5, fract(look.time * 0.8))
-  var all = List<Mast>()
-  for station, spot in plan.land.stations {
-    (lamp, glow) = match plan.turns_of(station).first() {
-      some(slot) => (slot_color(slot, plan.slots.size), F32(0.15))
-      none => (warning * (0.25 + blink * 0.75), blink * 0.6)
-    }
+// They're sorted so that nearer ones cover those behind.
+pub fn masts(world: World) -> List<Mast> {
+  stations = world.survey.plan.land.stations
+  List.filled_by(stations.size, station => mast_of(world, station)).sorted_by(mast => mast.foot.y)
+}
 
-    all.push(Mast { foot: point_of(spot), lamp, glow, is_base: station == base })
+// A lamp shines in its slot's color when its sensor speaks. One with no slot blinks red.
+fn mast_of(world: World, station: Station) -> Mast {
+  plan = world.survey.plan
+  spot = plan.land.stations[station]
+  blink = step(0.5, fract(F32(world.time) * 0.8))
+  mast = Mast {
+    foot: point_of(spot),
+    lamp: warning * (0.15 + blink),
+    glow: blink * 0.6,
+    is_base: station == base,
   }
 
-  all.sorted_by(mast => mast.foot.y)
+  slot = plan.turns_of(station).first() else return mast
+
+  if world.calls.last_where(call => call.from == spot and world.loudness(call) > 0) is some(call) {
+    return Mast {
+      ..mast,
+      lamp: slot_color(call.slot, call.slot_count),
+      glow: 0.1 + world.loudness(call),
+    }
+  }
+
+  Mast { ..mast, lamp: slot_color(slot, plan.slots.size), glow: 0.1 }
 }
 
 pub fn draw(edit pass: RenderPass, look: Look, all: List<Mast>) {

@@ -1,19 +1,28 @@
 // The survey as it unfolds in time. Nothing here needs a GPU, so it outlasts the loss of one.
 import random { Rng }
-import ../rules/land { Land }
+import shading { smoothstep }
+import ../rules/land { Land, Spot }
 import ../rules/plan { Sharing }
 import ../rules/survey { Survey }
 
-pub const slot_seconds = 0.7
+pub const slot_seconds = 0.9
+
+// A call's rings have died away after this long.
+pub const call_seconds = 3.2
 
 // A new world has already run for this long, so that there's something to see at once.
-const head_start_seconds = 150
+const head_start_seconds = 200
 
-// `time` is in seconds, and `pace` is how many readings a sensor takes in a minute.
+// A turn that's being taken, or has just ended. It keeps its own places, since the land may change
+// while its rings spread. `carried` is the number of readings that it sent.
+pub data Call { from: Spot, to: Spot, slot: Size, slot_count: Size, carried: Size, began: F64 }
+
+// `time` is in seconds, and so is `interval`, the average wait between one sensor's readings.
 pub type World {
   pub survey: Survey,
-  pub pace: Int = 3,
+  pub interval: Int = 25,
   pub readonly time: F64 = 0.0,
+  pub readonly calls: List<Call> = [],
   next_slot_time: F64 = 0.0,
   rng: Rng,
 }
@@ -28,13 +37,35 @@ pub fn World.step(edit self, seconds: F64) {
   @time += seconds
   @take_readings(seconds)
   while @next_slot_time <= @time {
-    _ = @survey.play_slot()
+    @play_slot()
     @next_slot_time += slot_seconds
+  }
+
+  now = @time
+  @calls.retain(call => now - call.began < call_seconds)
+}
+
+fn World.play_slot(edit self) {
+  for turn in @survey.play_slot() {
+    stations = @survey.plan.land.stations
+    @calls.push(Call {
+      from: stations[turn.link.from],
+      to: stations[turn.link.to],
+      slot: @survey.round.played - 1,
+      slot_count: @survey.plan.slots.size,
+      carried: turn.readings.size,
+      began: @next_slot_time,
+    })
   }
 }
 
 fn World.take_readings(edit self, seconds: F64) {
   for sensor in 1..@survey.plan.land.stations.size {
-    if @rng.chance(F64(@pace) * seconds / 60.0) { @survey.take_reading(sensor, :fair) }
+    if @rng.chance(seconds / F64(@interval)) { @survey.take_reading(sensor, :fair) }
   }
+}
+
+// This is 1 while a call is being made, and falls to 0 as its slot ends.
+pub fn World.loudness(self, call: Call) -> F32 {
+  smoothstep(1, 0.75, F32((@time - call.began) / slot_seconds))
 }

@@ -8,7 +8,7 @@ test "slots go by at the same rate, however long a frame is" {
   var world = World(Scene.spiral.land(1))
   start = world.survey.clock
   frames = each(7, 420)
-  for _ in 0..frames { world.step(7.0 / F64(frames)) }
+  for _ in 0..frames { world.step(9.0 / F64(frames)) }
   expect world.survey.clock == start + 10
 }
 
@@ -27,4 +27,13 @@ test "sharing turns by load clears the piles" {
   world.survey.share_turns(:by_load)
   run(edit world, 900)
   expect world.survey.ledger.piles.all(pile => pile.size < 40)
+}
+
+test "the newest calls are those of the slot that was just played" {
+  world = World(Scene.homestead.land(1))
+  (plan, slot) = (world.survey.plan, world.survey.round.played - 1)
+  newest = world.calls.filter(call => world.time - call.began < slot_seconds)
+  expect newest.map(call => (Int(call.slot), call.from, call.to)) == plan.slots[slot].map(
+    link => (slot, plan.land.stations[link.from], plan.land.stations[link.to])
+  )
 }
