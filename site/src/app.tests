@@ -1,5 +1,5 @@
 import test_tabs { open_tab, wait }
-import ./helpers { brightest_near, brightness, color_at, colors_from, draw, open_prairie }
+import ./helpers { brightest_near, brightness, color_at, colors_from, draw, is_gold, open_prairie }
 import ./rules/plan { Plan }
 import ./world/scenes { Scene }
 import ./world/world { World }
@@ -66,4 +66,17 @@ test "rings spread from a radio that's speaking, in its slot's color" {
   colors = List.filled_by(70, k => color_at(tab, call.from.x, call.from.y + 30 + 2 * k))
   is_blue = colors.map(color => color.b > color.g + 20)
   expect List.filled_by(69, k => is_blue[k + 1] and not is_blue[k]).count(it => it) >= 2
+}
+
+test "the readings in the largest pile are gold beads around its mast" {
+  set_time_limit(120s)
+  tab = open_prairie()
+  draw(tab)
+
+  survey = World(Scene.homestead.land(1)).survey
+  busiest =
+    List.filled_by(72, k => k).max_by(k => survey.ledger.piles[k].size) else panic("there are 72")
+  foot = survey.plan.land.stations[busiest]
+  expect colors_from(tab, foot.x - 20, foot.y + 14, 20).count(is_gold) >= 6
+  expect colors_from(tab, foot.x - 20, foot.y + 60, 20).count(is_gold) == 0
 }

@@ -41,3 +41,7 @@ pub fn brightest_near(tab: BrowserTab, x: Int, y: Int) -> TestColor {
   around = [-2, 0, 2].flat_map(down => colors_from(tab, x - 2, y + down, 3))
   around.max_by(brightness) else panic("there are nine")
 }
+
+pub fn is_gold(color: TestColor) -> Bool {
+  color.r > 200 and color.g > 150 and color.r > color.b + 70
+}

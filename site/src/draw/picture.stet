@@ -8,6 +8,7 @@ import ./ground
 import ./hills
 import ./links
 import ./look { Look }
+import ./readings
 import ./rings
 import ./stations
 
@@ -35,6 +36,7 @@ pub fn draw(canvas: HTMLCanvasElement, world: World, view: Camera2d) {
     grass.draw(edit pass, look, grass.Layers { relief, field, waves })
     pass.fill_with_alpha(:add, pixel => waves.sample(pixel.uv).rgb().with_alpha(0.3))
     links.draw(edit pass, look, links.of_tree(plan) + links.of_calls(world))
+    readings.draw(edit pass, look, world.beads.all())
     stations.draw(edit pass, look, stations.masts(world))
   })
 }

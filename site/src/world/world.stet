@@ -4,6 +4,7 @@ import shading { smoothstep }
 import ../rules/land { Land, Spot }
 import ../rules/plan { Sharing }
 import ../rules/survey { Survey }
+import ./beads { Beads }
 
 pub const slot_seconds = 0.9
 
@@ -23,17 +24,26 @@ pub type World {
   pub interval: Int = 25,
   pub readonly time: F64 = 0.0,
   pub readonly calls: List<Call> = [],
+  pub readonly beads: Beads = Beads(),
   next_slot_time: F64 = 0.0,
   rng: Rng,
 }
 
 pub fn World.new(land: Land, sharing: Sharing = :one_each) -> World {
   var world = World { survey: Survey(land, sharing), rng: random.new(1) }
-  for _ in 0..head_start_seconds * 2 { world.step(0.5) }
+  for _ in 0..head_start_seconds * 2 { world.run_survey(0.5) }
+
+  // This is long enough for every bead to land.
+  world.beads.follow(world.survey, 10)
   world
 }
 
 pub fn World.step(edit self, seconds: F64) {
+  @run_survey(seconds)
+  @beads.follow(@survey, F32(seconds))
+}
+
+fn World.run_survey(edit self, seconds: F64) {
   @time += seconds
   @take_readings(seconds)
   while @next_slot_time <= @time {

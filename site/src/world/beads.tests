@@ -1,0 +1,48 @@
+import ../rules/helpers { chain }
+
+// Sensor 2, which stands 200 meters east of the base, holds three readings.
+fn sample() -> (Survey, Beads) {
+  var survey = Survey(chain(2), :one_each), beads = Beads()
+  for _ in 0..3 { survey.take_reading(2, :fair) }
+  beads.follow(survey, 9)
+  (survey, beads)
+}
+
+fn are_near(beads: Beads, x: F32) -> Bool {
+  beads.all().size == 3 and beads.all().all(bead => (bead.position - vec2(x, 0)).length() < 15)
+}
+
+test "beads follow their readings from pile to pile, and into the barn" {
+  var (survey, beads) = sample()
+  expect are_near(beads, 200)
+
+  for _ in 0..2 { _ = survey.play_slot() }
+  beads.follow(survey, 0.35)
+  expect beads.all().all(bead => 115 < bead.position.x < 185)
+  beads.follow(survey, 0.5)
+  expect are_near(beads, 100)
+
+  _ = survey.play_slot()
+  beads.follow(survey, 0.55)
+  expect beads.all().size == 3 and beads.all().all(bead => bead.position.x < 20)
+  beads.follow(survey, 0.3)
+  expect beads.all().is_empty()
+}
+
+test "the beads of a sensor that's picked up fly to the barn" {
+  var (survey, beads) = sample()
+  survey.remove_sensor(2)
+  beads.follow(survey, 0.55)
+  expect beads.all().size == 3 and beads.all().all(bead => bead.position.x < 40)
+}
+
+test "no bead in a pile hides another" {
+  var survey = Survey(chain(9), :one_each), beads = Beads()
+  for _ in 0..70 { survey.take_reading(1, :fair) }
+  beads.follow(survey, 9)
+  all = beads.all()
+  expect all.size == 70
+  for bead in all {
+    expect all.count(other => (other.position - bead.position).length() < 6) == 1
+  }
+}
