@@ -1,6 +1,9 @@
 // The page: a canvas that the GPU draws on each frame, with the controls over it.
 import browser
 import gpu
+import widgets/tooltips
+import ./page/dock { Dock }
+import ./page/figures { Figures }
 import ./page/state
 
 var screen: HTMLCanvasElement? = none
@@ -33,14 +36,20 @@ task play {
 }
 
 view Page() {
-  <main>
+  <main class="dark">
     <canvas
       role="img"
       aria-label="A prairie with hills, on which sensors take turns to relay their readings to a base."
       on.mount={@screen = element}
     ></canvas>
+    <header>
+      <h1>"Taking Turns on the Prairie"</h1>
+      if @has_gpu == true { <Figures/> }
+    </header>
+    if @has_gpu == true { <Dock/> }
     if @has_gpu == false {
       <p class="no-gpu">"This page needs a browser that has WebGPU."</p>
     }
+    <tooltips.Tooltips/>
   </main>
 }

@@ -45,3 +45,6 @@ pub fn brightest_near(tab: BrowserTab, x: Int, y: Int) -> TestColor {
 pub fn is_gold(color: TestColor) -> Bool {
   color.r > 200 and color.g > 150 and color.r > color.b + 70
 }
+
+// The text of the element that has this id, which is empty if there's none.
+pub fn figure(tab: BrowserTab, id: Str) -> Text { tab.texts(css("#{id}")).join("") }

@@ -1,7 +1,8 @@
 // The survey as it unfolds in time. Nothing here needs a GPU, so it outlasts the loss of one.
 import random { Rng }
 import shading { smoothstep }
-import ../rules/land { Land, Spot }
+import ../rules/land { Land, Spot, base }
+import ../rules/ledger { Reading }
 import ../rules/plan { Sharing }
 import ../rules/survey { Survey }
 import ./beads { Beads }
@@ -19,10 +20,12 @@ const head_start_seconds = 200
 pub data Call { from: Spot, to: Spot, slot: Size, slot_count: Size, carried: Size, began: F64 }
 
 // `time` is in seconds, and so is `interval`, the average wait between one sensor's readings.
+// `delay` is how long the latest readings took to reach the base by radio, on average.
 pub type World {
   pub survey: Survey,
   pub interval: Int = 25,
   pub readonly time: F64 = 0.0,
+  pub readonly delay: F64? = none,
   pub readonly calls: List<Call> = [],
   pub readonly beads: Beads = Beads(),
   next_slot_time: F64 = 0.0,
@@ -57,6 +60,7 @@ fn World.run_survey(edit self, seconds: F64) {
 
 fn World.play_slot(edit self) {
   for turn in @survey.play_slot() {
+    if turn.link.to == base { @note_delays(turn.readings) }
     stations = @survey.plan.land.stations
     @calls.push(Call {
       from: stations[turn.link.from],
@@ -66,6 +70,13 @@ fn World.play_slot(edit self) {
       carried: turn.readings.size,
       began: @next_slot_time,
     })
+  }
+}
+
+fn World.note_delays(edit self, delivered: [Reading]) {
+  for reading in delivered {
+    delay = F64(@survey.clock - reading.taken_at) * slot_seconds
+    @delay = (@delay else delay) * 0.98 + delay * 0.02
   }
 }
 
@@ -79,3 +90,5 @@ fn World.take_readings(edit self, seconds: F64) {
 pub fn World.loudness(self, call: Call) -> F32 {
   smoothstep(1, 0.75, F32((@time - call.began) / slot_seconds))
 }
+
+pub fn World.seconds_to_next_slot(self) -> F64 { @next_slot_time - @time }

@@ -23,10 +23,10 @@ test "readings pile up at the busy relays where branches meet" {
 test "sharing turns by load clears the piles" {
   var world = World(Scene.homestead.land(1))
   run(edit world, 300)
-  expect world.survey.ledger.piles.any(pile => pile.size > 80)
+  expect world.survey.ledger.piles.any(pile => pile.size > 80) and (world.delay else 0.0) > 90.0
   world.survey.share_turns(:by_load)
   run(edit world, 900)
-  expect world.survey.ledger.piles.all(pile => pile.size < 40)
+  expect world.survey.ledger.piles.all(pile => pile.size < 40) and (world.delay else 99.0) < 70.0
 }
 
 test "the newest calls are those of the slot that was just played" {

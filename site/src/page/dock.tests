@@ -1,0 +1,40 @@
+import test_tabs { BrowserTab, css, wait }
+import ../helpers { figure, open_prairie }
+
+with test_tabs
+
+test "the round's slots are listed, and go by in order" {
+  set_time_limit(120s)
+  tab = open_prairie()
+  expect tab.count(css(".round li")) == 12
+  expect (figure(tab, "round"), figure(tab, "slot")) == ("Round 19", "Slot 7 of 12")
+  expect tab.attribute(css(".round [aria-current=true]"), "aria-label") == "Slot 7: 6 speakers"
+
+  wait(5400ms)
+  expect (figure(tab, "round"), figure(tab, "slot")) == ("Round 20", "Slot 1 of 12")
+}
+
+test "the survey can be paused, stepped and sped up" {
+  set_time_limit(120s)
+  tab = open_prairie()
+  tab.click("Pause")
+  wait(2s)
+  expect figure(tab, "slot") == "Slot 7 of 12"
+
+  tab.click("Next slot")
+  wait(3s)
+  expect figure(tab, "slot") == "Slot 8 of 12"
+
+  tab.click("Speed 1×")
+  tab.click("Play")
+  wait(900ms)
+  expect figure(tab, "slot") == "Slot 10 of 12"
+}
+
+test "turns by load make the round longer" {
+  set_time_limit(120s)
+  tab = open_prairie()
+  tab.click("Turns by load")
+  expect tab.count(css(".round li")) == 23
+    and tab.attribute("Turns by load", "aria-pressed") == "true"
+}
