@@ -1,0 +1,134 @@
+// What the person does to the land: the tool that they hold, and what a press or a drag does with
+// it.
+import shading { Vec2, vec2 }
+import ../rules/land { Hill, Land, Station, base }
+import ../rules/survey { Survey }
+import ./places { mast_height, point_of, spot_near }
+
+// The whole plan is made again on each frame of a drag, and these keep that quick.
+pub const most_sensors = 160
+pub const most_hills = 60
+
+// Scattering leaves this many meters between stations. A single press can put them closer.
+const scatter_gap = 85
+const least_gap = 20
+
+const new_hill_radius = 50
+const hill_growth_per_second: F32 = 60
+
+pub type Tool = move | sensors | base | hills | remove
+
+// What a press has taken hold of. An `offset` goes from the pointer to the thing that it's moving.
+type Grip =
+  | station(station: Station, offset: Vec2)
+  | hill(hill: Size, offset: Vec2)
+  | scattering
+  | raising(hill: Size, radius: F32)
+  | removing_sensors
+  | removing_hills
+
+pub type Hand { pub tool: Tool = :move, grip: Grip? = none }
+
+pub fn Hand.new() -> Hand { Hand {} }
+
+pub fn Hand.is_busy(self) -> Bool { @grip is not none }
+
+pub fn Hand.release(edit self) { @grip = none }
+
+// The station whose mast is nearest to this point, if there's one within `reach` meters.
+pub fn station_at(land: Land, point: Vec2, reach: F32) -> Station? {
+  distances =
+    land.stations.map(spot => (point_of(spot) - vec2(0, mast_height / 2) - point).length())
+  nearest = try distances.min()
+  if nearest <= reach { distances.find(nearest) } else { none }
+}
+
+fn hill_at(land: Land, point: Vec2) -> Size? {
+  land.hills.find_last_where(hill => hill.covers(spot_near(point)))
+}
+
+pub fn Hand.press(edit self, edit survey: Survey, point: Vec2, reach: F32) {
+  station = station_at(survey.plan.land, point, reach)
+  hill = hill_at(survey.plan.land, point)
+  @grip = match @tool {
+    :move => grab(survey.plan.land, station, hill, point)
+    :sensors => {
+      add_sensor(edit survey, point, least_gap)
+      :scattering
+    }
+    :base => :station(base, Vec2.zero())
+    :hills => start_hill(edit survey, hill, point)
+    :remove => if station is none and hill is not none {
+      :removing_hills
+    } else {
+      :removing_sensors
+    }
+  }
+
+  @hold(edit survey, point, reach, 0)
+}
+
+// Call this on each frame of a press, whether or not the pointer has moved.
+pub fn Hand.hold(edit self, edit survey: Survey, point: Vec2, reach: F32, seconds: F32) {
+  var land = survey.plan.land
+  match @grip else return {
+    :station(station, offset) => land.stations[station] = spot_near(point + offset)
+    :hill(hill, offset) => land.hills[hill].center = spot_near(point + offset)
+    :raising(hill, radius) =>
+      @grip = raise(edit land.hills, hill, radius + seconds * hill_growth_per_second, point)
+    :removing_hills => land.hills.retain(hill => not hill.covers(spot_near(point)))
+    :scattering => return add_sensor(edit survey, point, scatter_gap)
+    :removing_sensors => {
+      if station_at(land, point, reach) is some(sensor) and sensor != base {
+        survey.remove_sensor(sensor)
+      }
+
+      return
+    }
+  }
+
+  if land != survey.plan.land { survey.rearrange(land) }
+}
+
+fn grab(land: Land, station: Station?, hill: Size?, point: Vec2) -> Grip? {
+  if station is some(at) { return :station(at, point_of(land.stations[at]) - point) }
+  hill.map(at => Grip.hill(at, point_of(land.hills[at].center) - point))
+}
+
+fn add_sensor(edit survey: Survey, point: Vec2, gap: Int) {
+  (spot, stations) = (spot_near(point), survey.plan.land.stations)
+  if stations.size <= most_sensors
+      and stations.all(other => other.distance_squared(spot) >= gap * gap) {
+    survey.add_sensor(spot)
+  }
+}
+
+// A press on a hill raises that one further.
+fn start_hill(edit survey: Survey, under: Size?, point: Vec2) -> Grip? {
+  var land = survey.plan.land
+  if under is some(hill) { return :raising(hill, F32(land.hills[hill].radius)) }
+  if land.hills.size >= most_hills { return none }
+
+  land.hills.push(Hill { center: spot_near(point), radius: new_hill_radius })
+  survey.rearrange(land)
+  :raising(survey.plan.land.hills.size - 1, new_hill_radius)
+}
+
+// Grows a hill. If the pointer has left it, a ridge of new ones follows, with no gaps between them.
+fn raise(edit hills: List<Hill>, hill: Size, radius: F32, point: Vec2) -> Grip {
+  hills[hill].radius = radius.to_int_clamped(20, 160)
+  var last = hill
+  while hills.size < most_hills {
+    center = point_of(hills[last].center)
+    (ahead, stride) = (point_of(spot_near(point)) - center, F32(hills[last].radius) + 12)
+    if ahead.length() < stride { break }
+    hills.push(Hill {
+      center: spot_near(center + ahead.normalize_or_zero() * stride),
+      radius: new_hill_radius,
+    })
+
+    last = hills.size - 1
+  }
+
+  :raising(last, if last == hill { radius } else { new_hill_radius })
+}

@@ -1,0 +1,81 @@
+import ../rules/helpers { at, chain }
+
+// Presses at one point, and drags to another over this many tenths of a second.
+fn stroke(edit survey: Survey, tool: Tool, from: Vec2, to: Vec2, tenths: Int = 10) {
+  var hand = Hand { tool }
+  hand.press(edit survey, from, 30)
+  for k in 1..=tenths {
+    hand.hold(edit survey, from.mix(to, F32(k) / F32(tenths)), 30, 0.1)
+  }
+}
+
+fn tap(edit survey: Survey, tool: Tool, point: Vec2) {
+  stroke(edit survey, tool, point, point, tenths: 0)
+}
+
+test "a sensor that's dragged out of range is cut off" {
+  var survey = Survey(chain(2), :one_each)
+  stroke(edit survey, :move, vec2(205, -10), vec2(305, 40))
+  expect survey.plan.land.stations[2] == at(300, 50) and survey.plan.tree.hops == [0, 1, none]
+}
+
+test "the base goes where it's put, and the tree turns around" {
+  var survey = Survey(chain(2), :one_each)
+  tap(edit survey, :base, vec2(300, 0))
+  expect survey.plan.tree.relays == [none, 2, 0]
+}
+
+test "a drag scatters sensors with room between them" {
+  var survey = Survey(chain(0), :one_each)
+  stroke(edit survey, :sensors, vec2(30, 0), vec2(330, 0))
+  expect survey.plan.land.stations.map(spot => spot.x) == [0, 30, 120, 210, 300]
+}
+
+test "a hill grows while it's pressed, and can be moved and removed" {
+  var survey = Survey(chain(0), :one_each)
+  stroke(edit survey, :hills, vec2(300, 0), vec2(300, 0))
+  expect survey.plan.land.hills == [Hill { center: at(300, 0), radius: 110 }]
+  stroke(edit survey, :move, vec2(350, 0), vec2(350, 200))
+  stroke(edit survey, :hills, vec2(300, 200), vec2(300, 200), tenths: 30)
+  expect survey.plan.land.hills == [Hill { center: at(300, 200), radius: 160 }]
+  tap(edit survey, :remove, vec2(400, 200))
+  expect survey.plan.land.hills.is_empty()
+}
+
+test "however quickly a ridge is drawn, no signal slips through it" (y: i8) {
+  var survey = Survey(Land { stations: [at(-80, y), at(80, y)] }, :one_each)
+  stroke(edit survey, :hills, vec2(0, -300), vec2(0, 300), tenths: 2)
+  expect survey.plan.tree.hops == [0, none]
+}
+
+test "sweeping removes the sensors, and leaves the base and the hills" {
+  var survey =
+    Survey(Land { ..chain(3), hills: [Hill { center: at(150, 0), radius: 30 }] }, :one_each)
+  stroke(edit survey, :remove, vec2(300, 0), vec2(0, 0), tenths: 30)
+  expect survey.plan.land.stations == [at(0, 0)] and survey.plan.land.hills.size == 1
+}
+
+test "sensors and hills run out" {
+  var survey = Survey(chain(0), :one_each)
+  for k in 0..170 {
+    tap(edit survey, :sensors, vec2(F32(k % 17) * 80, F32(k / 17) * 80 + 80))
+  }
+
+  for k in 0..3 {
+    stroke(edit survey, :hills, vec2(-1400, F32(k) * -300), vec2(1400, F32(k) * -300))
+  }
+
+  expect survey.plan.land.stations.size == 161 and survey.plan.land.hills.size == 60
+}
+
+test "any strokes, even off the prairie, keep every reading" (
+  strokes: List<(Tool, i8, i8, i8, i8)>,
+) {
+  var survey = Survey(chain(5), :by_load)
+  for sensor in 1..=5 { survey.take_reading(sensor, :fair) }
+  for (tool, a, b, c, d) in strokes {
+    stroke(edit survey, tool, vec2(F32(a), F32(b)) * 14, vec2(F32(c), F32(d)) * 14, tenths: 3)
+  }
+
+  expect survey.ledger.piles.sum(pile => pile.size) + survey.ledger.delivered == 5
+}
