@@ -5,6 +5,9 @@
 :root { --radius: 9px; --font-size: 14px; color-scheme: dark; }
 html, body { margin: 0; height: 100%; overflow: hidden; background: #1d2a1a; }
 canvas { position: fixed; inset: 0; width: 100%; height: 100%; touch-action: none; }
+canvas.placing { cursor: crosshair; }
+canvas.movable { cursor: grab; }
+canvas.movable:active { cursor: grabbing; }
 
 .panel {
   border: 1px solid #fff2;
@@ -30,9 +33,10 @@ main > header {
 h1 {
   margin: 0;
   font: italic 500 26px/1.25 "Iowan Old Style", Palatino, Georgia, serif;
-  color: #fff6df;
-  text-shadow: 0 1px 2px #000a, 0 0 18px #000a;
+  letter-spacing: 0;
 }
+
+hgroup, hgroup p { margin: 0; color: #fff6df; text-shadow: 0 1px 2px #000, 0 0 6px #000a, 0 0 18px #000a; }
 
 .figures { display: flex; gap: 18px; margin: 0; padding: 6px 16px; pointer-events: auto; }
 .figures div { min-width: 3.2em; }
@@ -47,7 +51,7 @@ main > footer {
   position: fixed;
   inset: auto 0 12px;
   box-sizing: border-box;
-  width: min(860px, 100% - 16px);
+  width: min(940px, 100% - 16px);
   margin: auto;
   padding: 10px 12px;
 }
@@ -69,3 +73,7 @@ main > footer {
 }
 
 .round li[aria-current="true"] span { opacity: 1; filter: drop-shadow(0 0 6px currentColor); transition-duration: 0.05s; }
+
+@media (max-width: 920px) {
+  .tools span { display: none; }
+}

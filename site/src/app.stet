@@ -1,12 +1,11 @@
 // The page: a canvas that the GPU draws on each frame, with the controls over it.
-import browser
 import gpu
 import widgets/tooltips
 import ./page/dock { Dock }
 import ./page/figures { Figures }
-import ./page/state
+import ./page/stage { Stage }
+import ./page/toolbar { ToolHint }
 
-var screen: HTMLCanvasElement? = none
 var has_gpu: Bool? = none
 
 // A browser may take its GPU away, as after a long sleep, and then have none for a while.
@@ -23,27 +22,26 @@ task find_gpu {
 }
 
 task play {
-  run while @has_gpu == true and @screen is some(canvas)
+  run while @has_gpu == true and stage.screen is some(canvas)
 
   var last_frame = await Window.next_frame()
   loop {
     now = await Window.next_frame()
 
     // A hidden tab gets no frames, so the gap is limited.
-    state.show_frame(canvas, min(now - last_frame, 250.0) / 1000.0)
+    stage.show_frame(canvas, min(now - last_frame, 250.0) / 1000.0)
     last_frame = now
   }
 }
 
 view Page() {
   <main class="dark">
-    <canvas
-      role="img"
-      aria-label="A prairie with hills, on which sensors take turns to relay their readings to a base."
-      on.mount={@screen = element}
-    ></canvas>
+    <Stage/>
     <header>
-      <h1>"Taking Turns on the Prairie"</h1>
+      <hgroup>
+        <h1>"Taking Turns on the Prairie"</h1>
+        if @has_gpu == true { <ToolHint/> }
+      </hgroup>
       if @has_gpu == true { <Figures/> }
     </header>
     if @has_gpu == true { <Dock/> }

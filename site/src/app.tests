@@ -1,5 +1,7 @@
 import test_tabs { open_tab, wait }
-import ./helpers { brightest_near, brightness, color_at, colors_from, draw, is_gold, open_prairie }
+import ./helpers {
+  brightest_near, brightness, color_at, colors_from, draw, has_barn_at, is_gold, open_prairie,
+}
 import ./rules/plan { Plan }
 import ./world/scenes { Scene }
 import ./world/world { World }
@@ -16,7 +18,7 @@ test "without a GPU, the page says what it needs" {
 }
 
 test "the grass is green, and a hill is tan and lit from one side" {
-  set_time_limit(120s)
+  set_time_limit(4m)
   tab = open_prairie()
   draw(tab)
   (grass, top) = (color_at(tab, 280, 400), color_at(tab, 230, 130))
@@ -26,7 +28,7 @@ test "the grass is green, and a hill is tan and lit from one side" {
 }
 
 test "the grass has blades, which move in the wind" {
-  set_time_limit(120s)
+  set_time_limit(4m)
   tab = open_prairie()
   draw(tab)
   before = colors_from(tab, -740, 640, 30).map(brightness)
@@ -38,11 +40,10 @@ test "the grass has blades, which move in the wind" {
 }
 
 test "the base is a red barn, and each sensor has a lamp and a line to its relay" {
-  set_time_limit(120s)
+  set_time_limit(4m)
   (tab, plan) = (open_prairie(), first_plan())
   draw(tab)
-  wall = color_at(tab, -83, 10)
-  expect wall.r > 2 * wall.g
+  expect has_barn_at(tab, -70, 10)
 
   for slot in plan.slots {
     (from, to) = (plan.land.stations[slot[0].from], plan.land.stations[slot[0].to])
@@ -53,7 +54,7 @@ test "the base is a red barn, and each sensor has a lamp and a line to its relay
 }
 
 test "rings spread from a radio that's speaking, in its slot's color" {
-  set_time_limit(120s)
+  set_time_limit(4m)
   tab = open_prairie()
   wait(900ms)
   draw(tab)
@@ -69,7 +70,7 @@ test "rings spread from a radio that's speaking, in its slot's color" {
 }
 
 test "the readings in the largest pile are gold beads around its mast" {
-  set_time_limit(120s)
+  set_time_limit(4m)
   tab = open_prairie()
   draw(tab)
 

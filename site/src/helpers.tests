@@ -24,6 +24,18 @@ pub fn draw(tab: BrowserTab) {
 
 fn pixel_of(x: Int, y: Int) -> (F64, F64) { (390.0 + F64(x) / 2.0, 280.0 + F64(y) / 2.0) }
 
+pub fn point_at(tab: BrowserTab, x: Int, y: Int) {
+  (across, down) = pixel_of(x, y)
+  tab.point_at(canvas, across, down)
+}
+
+pub fn press_at(tab: BrowserTab, x: Int, y: Int, lasting: Duration = 0s) {
+  point_at(tab, x, y)
+  tab.pointer_down()
+  wait(lasting)
+  tab.pointer_up()
+}
+
 pub fn color_at(tab: BrowserTab, x: Int, y: Int) -> TestColor {
   (across, down) = pixel_of(x, y)
   tab.color_at(canvas, across, down)
@@ -48,3 +60,9 @@ pub fn is_gold(color: TestColor) -> Bool {
 
 // The text of the element that has this id, which is empty if there's none.
 pub fn figure(tab: BrowserTab, id: Str) -> Text { tab.texts(css("#{id}")).join("") }
+
+// Whether the barn stands here, going by its red wall.
+pub fn has_barn_at(tab: BrowserTab, x: Int, y: Int) -> Bool {
+  wall = color_at(tab, x - 13, y)
+  wall.r > 2 * wall.g
+}

@@ -1,6 +1,7 @@
 // Which part of the prairie the window shows.
 import shading { Camera2d, Vec2, vec2 }
-import extra/gestures { Placement }
+import extra/gestures { Motion, Placement }
+import ../rules/land { half_width }
 import ../world/scenes
 
 // The controls cover about this many pixels at the top of the window, and at the bottom.
@@ -8,12 +9,12 @@ const top_bar = 70.0
 const bottom_bar = 130.0
 
 // The window's size is in the page's pixels, which are what pointers report.
-pub type Camera { width: F64, height: F64, placement: Placement }
+pub type Camera { pub readonly width: F64, pub readonly height: F64, placement: Placement }
 
 // Shows a whole scene, in the space between the controls.
-pub fn Camera.new(width: F64, height: F64) -> Camera {
+pub fn Camera.new(width: F64, height: F64, is_scene_upright: Bool) -> Camera {
   scene = scenes.size.to_f64() + 60.0
-  (across, down) = if height > width { (scene.y, scene.x) } else { (scene.x, scene.y) }
+  (across, down) = if is_scene_upright { (scene.y, scene.x) } else { (scene.x, scene.y) }
   room = max(height - top_bar - bottom_bar, height / 2.0)
   placement = Placement {
     x: width / 2.0,
@@ -24,9 +25,17 @@ pub fn Camera.new(width: F64, height: F64) -> Camera {
   Camera { width, height, placement }
 }
 
-pub fn Camera.fits(self, width: F64, height: F64) -> Bool { @width == width and @height == height }
+// Pans and zooms, but keeps the middle of the window on the prairie.
+pub fn Camera.follow(edit self, motion: Motion) {
+  widest = min(max(@width, @height) / F64(2 * half_width), @placement.scale)
+  @placement.follow(motion, min_scale: widest, max_scale: 4.0)
+  limit = F64(half_width) * @placement.scale
+  @placement.x = @placement.x.clamp(@width / 2.0 - limit, @width / 2.0 + limit)
+  @placement.y = @placement.y.clamp(@height / 2.0 - limit, @height / 2.0 + limit)
+}
 
-pub fn Camera.is_upright(self) -> Bool { @height > @width }
+// How many meters away a press can take hold of a mast. It's never too few pixels for a finger.
+pub fn Camera.reach(self) -> F32 { F32(max(26.0, 18.0 / @placement.scale)) }
 
 pub fn Camera.point_under(self, x: F64, y: F64) -> Vec2 {
   (east, south) = @placement.point_under(x, y)

@@ -3,11 +3,13 @@ import icons { Icon }
 import ../rules/plan { Sharing }
 import ./round_strip { RoundStrip }
 import ./state
+import ./toolbar { Toolbar }
 
 pub view Dock() {
   <footer class="panel">
     <RoundStrip/>
     <div class="controls">
+      <Toolbar/>
       <div class="segmented" role="group" aria-label="Turns in a round">
         <SharingButton
           sharing={:one_each}

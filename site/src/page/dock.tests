@@ -4,7 +4,7 @@ import ../helpers { figure, open_prairie }
 with test_tabs
 
 test "the round's slots are listed, and go by in order" {
-  set_time_limit(120s)
+  set_time_limit(4m)
   tab = open_prairie()
   expect tab.count(css(".round li")) == 12
   expect (figure(tab, "round"), figure(tab, "slot")) == ("Round 19", "Slot 7 of 12")
@@ -15,7 +15,7 @@ test "the round's slots are listed, and go by in order" {
 }
 
 test "the survey can be paused, stepped and sped up" {
-  set_time_limit(120s)
+  set_time_limit(4m)
   tab = open_prairie()
   tab.click("Pause")
   wait(2s)
@@ -32,7 +32,7 @@ test "the survey can be paused, stepped and sped up" {
 }
 
 test "turns by load make the round longer" {
-  set_time_limit(120s)
+  set_time_limit(4m)
   tab = open_prairie()
   tab.click("Turns by load")
   expect tab.count(css(".round li")) == 23

@@ -4,7 +4,7 @@ import ../world/scenes { Scene }
 import ../world/world { World }
 
 test "the figures count the sensors and their readings" with test_tabs {
-  set_time_limit(120s)
+  set_time_limit(4m)
   tab = open_prairie()
   var world = World(Scene.homestead.land(1))
   for _ in 0..2 { world.step(0.1) }

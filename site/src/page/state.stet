@@ -1,28 +1,41 @@
-// What the page keeps, and the frames that move it on.
-import browser
-import graphics
-import ../draw/picture
+// The world that the page shows, and all the ways in which the page can change it.
+import shading { Vec2 }
 import ../rules/plan { Sharing }
+import ../world/hand { Hand, Tool }
 import ../world/scenes { Scene }
 import ../world/world { World, slot_seconds }
-import ./camera { Camera }
 
 pub var world = World(Scene.empty.land(1))
-var camera = Camera(1280.0, 800.0)
-var scene: Scene? = none
+pub var hand = Hand()
+pub var scene: Scene? = none
+pub var is_scene_upright = false
 pub var is_paused = false
 pub var speed = 1
 
 // While the world is paused, it still has this many seconds to run, to finish a single step.
 var coasting = 0.0
 
-pub fn open(chosen: Scene) {
+pub fn open(chosen: Scene, is_upright: Bool) {
   land = chosen.land(1)
-  @world = World(if @camera.is_upright() { scenes.stand_upright(land) } else { land })
-  @scene = chosen
+  @world = World(if is_upright { scenes.stand_upright(land) } else { land })
+  (@scene, @is_scene_upright) = (chosen, is_upright)
 }
 
 pub fn share_turns(sharing: Sharing) { @world.survey.share_turns(sharing) }
+
+// ## The hand
+
+pub fn choose(tool: Tool) { @hand.tool = tool }
+
+pub fn press(point: Vec2, reach: F32) { @hand.press(edit @world.survey, point, reach) }
+
+pub fn hold(point: Vec2, reach: F32, seconds: F64) {
+  @hand.hold(edit @world.survey, point, reach, F32(seconds))
+}
+
+pub fn release() { @hand.release() }
+
+// ## Time
 
 pub fn toggle_pause() { (@is_paused, @coasting) = (not @is_paused, 0.0) }
 
@@ -36,21 +49,9 @@ pub fn step_one_slot() {
   @coasting = @world.seconds_to_next_slot() + slot_seconds / 2.0
 }
 
-fn run_for(seconds: F64) {
+pub fn run_for(seconds: F64) {
   if not @is_paused { return @world.step(seconds * F64(@speed)) }
   spent = min(seconds, @coasting)
   @coasting -= spent
   @world.step(spent)
-}
-
-pub fn show_frame(canvas: HTMLCanvasElement, seconds: F64) {
-  (width, height) = (F64(max(canvas.client_width, 1)), F64(max(canvas.client_height, 1)))
-  if not @camera.fits(width, height) { @camera = Camera(width, height) }
-
-  // The first scene waits until now, when the window's shape is known.
-  if @scene is none { open(:homestead) }
-
-  run_for(seconds)
-  graphics.resize_to_display(canvas)
-  picture.draw(canvas, @world, @camera.shown())
 }

@@ -1,0 +1,91 @@
+// The canvas. It draws the world, and turns what pointers do into work for the hand or the camera.
+import browser
+import graphics
+import shading { Vec2 }
+import extra/gestures { Pointers }
+import ../draw/picture
+import ../world/scenes { Scene }
+import ./camera { Camera }
+import ./state
+
+pub var screen: HTMLCanvasElement? = none
+var camera = Camera(1.0, 1.0, false)
+var pointers = Pointers.new()
+
+// Where the pointer is, in the page's pixels.
+var pointer: (F64, F64)? = none
+
+pub view Stage() {
+  <canvas
+    role="img"
+    aria-label="A prairie with hills, on which sensors take turns to relay their readings to a base."
+    class={if state.hand.tool == :move { "movable" } else { "placing" }}
+    on.mount={@screen = element}
+    on.pointerdown={press(event)}
+    on.pointermove={move(event)}
+    on.pointerup={lift(event)}
+    on.pointercancel={
+      @pointers.cancel(event)
+      state.release()
+    }
+    on.wheel={
+      event.prevent_default()
+      @camera.follow(gestures.wheel(event, always_zooms: true))
+    }
+  ></canvas>
+}
+
+// In a tall window, a scene is laid out from top to bottom.
+pub fn open(scene: Scene) {
+  state.open(scene, @camera.height > @camera.width)
+  show_whole_scene()
+}
+
+pub fn show_whole_scene() {
+  @camera = Camera(@camera.width, @camera.height, state.is_scene_upright)
+}
+
+pub fn show_frame(canvas: HTMLCanvasElement, seconds: F64) {
+  (width, height) = (F64(max(canvas.client_width, 1)), F64(max(canvas.client_height, 1)))
+  if (width, height) != (@camera.width, @camera.height) {
+    @camera = Camera(width, height, state.is_scene_upright)
+  }
+
+  // The first scene waits until now, when the window's shape is known.
+  if state.scene is none { open(:homestead) }
+
+  keep_working(seconds)
+  state.run_for(seconds)
+  graphics.resize_to_display(canvas)
+  picture.draw(canvas, state.world, @camera.shown())
+}
+
+fn pointed_at() -> Vec2? { @pointer.map(((x, y)) => @camera.point_under(x, y)) }
+
+fn keep_working(seconds: F64) {
+  if state.hand.is_busy() and pointed_at() is some(point) {
+    state.hold(point, @camera.reach(), seconds)
+  }
+}
+
+// A second finger, or any button but the main one, moves the view in place of using the tool.
+fn press(event: PointerEvent) {
+  @pointers.press(event)
+  @pointer = (event.x, event.y)
+  if @pointers.count() == 1 and event.button == 0 {
+    state.press(@camera.point_under(event.x, event.y), @camera.reach())
+  } else {
+    state.release()
+  }
+}
+
+fn move(event: PointerEvent) {
+  @pointer = (event.x, event.y)
+  if @pointers.move(event) is some(motion) and not state.hand.is_busy() { @camera.follow(motion) }
+}
+
+fn lift(event: PointerEvent) {
+  @pointers.lift(event)
+  keep_working(0.0)
+  state.release()
+}

@@ -1,0 +1,53 @@
+import test_tabs { css, wait }
+import ../helpers {
+  brightness, color_at, draw, figure, has_barn_at, open_prairie, point_at, press_at,
+}
+
+with test_tabs
+
+test "a sensor can be planted out of everyone's reach, and removed again" {
+  set_time_limit(4m)
+  tab = open_prairie()
+  tab.click("Sensors")
+  expect figure(tab, "hint") == "Press to plant a sensor, or drag to scatter them."
+  press_at(tab, -760, 672)
+  expect (figure(tab, "sensors"), figure(tab, "cut-off")) == ("72", "1")
+
+  tab.click("Remove")
+  press_at(tab, -760, 662)
+  expect (figure(tab, "sensors"), figure(tab, "cut-off")) == ("71", "")
+}
+
+test "the barn can be dragged, and dragging the grass moves the view" {
+  set_time_limit(4m)
+  tab = open_prairie()
+  for (from, to) in [((-70, 0), (30, -60)), ((200, 390), (0, 350))] {
+    point_at(tab, from.0, from.1)
+    tab.pointer_down()
+    point_at(tab, to.0, to.1)
+    tab.pointer_up()
+  }
+
+  draw(tab)
+  expect has_barn_at(tab, -170, -90) and not has_barn_at(tab, -70, 10)
+}
+
+test "the wheel zooms about the pointer" {
+  set_time_limit(4m)
+  tab = open_prairie()
+  draw(tab)
+  expect has_barn_at(tab, -70, 10)
+  tab.scroll_by(css("canvas"), 0.0, -300.0)
+  draw(tab)
+  expect not has_barn_at(tab, -70, 10)
+}
+
+test "a hill rises under a long press" {
+  set_time_limit(4m)
+  tab = open_prairie()
+  tab.click("Hills")
+  press_at(tab, -100, 330, lasting: 1500ms)
+  draw(tab)
+  top = color_at(tab, -120, 320)
+  expect top.r > top.g + 20 and brightness(top) > 350
+}
