@@ -25,7 +25,12 @@ pub fn Spot.distance_squared(self, other: Spot) -> Int {
 
 pub fn Hill.covers(self, spot: Spot) -> Bool { @center.distance_squared(spot) < @radius * @radius }
 
-// A hill blocks a signal that would pass through it. A radio that stands on it sees over it.
+// A hill's summit is its inner half, and the rest is its slope.
+pub fn Hill.has_on_summit(self, spot: Spot) -> Bool {
+  4 * @center.distance_squared(spot) < @radius * @radius
+}
+
+// A hill blocks a signal that would have to cross it, unless one of the radios is on its summit.
 pub fn Hill.blocks(self, from: Spot, to: Spot) -> Bool {
   (path_x, path_y) = (to.x - from.x, to.y - from.y)
   (hill_x, hill_y) = (@center.x - from.x, @center.y - from.y)
@@ -37,8 +42,8 @@ pub fn Hill.blocks(self, from: Spot, to: Spot) -> Bool {
 
   0 < along < length_squared
     and aside * aside < @radius * @radius * length_squared
-    and not @covers(from)
-    and not @covers(to)
+    and not @has_on_summit(from)
+    and not @has_on_summit(to)
 }
 
 pub fn Land.distance_squared(self, from: Station, to: Station) -> Int {

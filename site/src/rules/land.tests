@@ -16,30 +16,38 @@ const knoll = Hill { center: Spot { x: 0, y: 0 }, radius: 30 }
 expect knoll.blocks(at(-60, 29), at(60, 29))
 expect not knoll.blocks(at(-60, 30), at(60, 30))  // This one only grazes it.
 expect not knoll.blocks(at(40, 0), at(90, 0))     // The hill is behind the speaker.
-expect not knoll.blocks(at(-29, 0), at(90, 0))    // The speaker stands on the hill.
+expect not knoll.blocks(at(-14, 0), at(90, 0))    // The speaker stands on the summit.
+expect knoll.blocks(at(-15, 0), at(90, 0))        // The speaker is on the far slope.
+expect not knoll.blocks(at(15, 0), at(90, 0))     // The speaker is on the near slope.
 expect not knoll.blocks(at(50, 0), at(50, 0))
 
 test "a hill blocks a path in both directions or in neither" (hill: Hill, from: Spot, to: Spot) {
   expect hill.blocks(from, to) == hill.blocks(to, from)
 }
 
-// How near to the hill's center someone comes, who walks from one spot to the other.
-fn nearest_approach(hill: Hill, from: Spot, to: Spot) -> F64 {
-  distances = List.filled_by(1001, step => {
+// How far from the hill's center someone is at each step of a walk from one spot to the other.
+fn walk(hill: Hill, from: Spot, to: Spot) -> List<F64> {
+  List.filled_by(1001, step => {
     x = F64(from.x - hill.center.x) + F64((to.x - from.x) * step) / 1000.0
     y = F64(from.y - hill.center.y) + F64((to.y - from.y) * step) / 1000.0
     (x * x + y * y).sqrt()
   })
-
-  distances.min() else panic("a walk has steps")
 }
 
-test "a path is blocked just if walking it crosses the hill" (a: i8, b: i8, c: i8, d: i8) {
+test "a path is blocked just if walking it goes up the hill and down again" (
+  a: i8,
+  b: i8,
+  c: i8,
+  d: i8,
+) {
   hill = Hill { center: at(7, -5), radius: 45 }
-  (from, to) = (at(a, b), at(c, d))
-  depth = F64(hill.radius) - nearest_approach(hill, from, to)
+  distances = walk(hill, at(a, b), at(c, d))
+  nearest = distances.min() else panic("a walk has steps")
+  nearer_end = min(distances[0], distances[1000])
 
-  // A walk in steps can't tell whether a path that grazes the hill touches it.
-  if depth.abs() < 0.01 { return }
-  expect hill.blocks(from, to) == (depth > 0.0 and not hill.covers(from) and not hill.covers(to))
+  // A walk in steps can't tell if a path just grazes the hill, or turns within a step of its end.
+  end_slope = min((distances[1] - distances[0]).abs(), (distances[999] - distances[1000]).abs())
+  if (nearest - 45.0).abs() < 0.01 or end_slope < 0.003 { return }
+  expect hill.blocks(at(a, b), at(c, d))
+    == (nearest < 45.0 and nearest < nearer_end and nearer_end > 22.5)
 }

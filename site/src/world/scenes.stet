@@ -69,7 +69,8 @@ fn pass(edit rng: Rng) -> Land {
   scatter(Land { stations, hills }, 70, edit rng)
 }
 
-// The base stands on a hill. It hears over that one, while those around it can't hear each other.
+// The base stands on a summit. It hears over that hill, while those around it can't hear each
+// other.
 fn lookout(edit rng: Rng) -> Land {
   var hills: List<Hill> = [hill(0, 0, 125)]
   for k in 0..6 {
