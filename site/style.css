@@ -45,6 +45,12 @@ hgroup, hgroup p { margin: 0; color: #fff6df; text-shadow: 0 1px 2px #000, 0 0 6
 .figures .cut-off * { color: #ff9482; }
 #waiting { color: #ffd25e; }
 
+/* The card about what's pointed at */
+
+aside { position: fixed; top: 78px; left: 16px; max-width: 250px; padding: 10px 14px; pointer-events: none; }
+aside h2 { margin: 0 0 4px; font-size: 15px; }
+aside p { margin: 3px 0 0; font-size: 13px; line-height: 1.35; color: #dfe2d0; }
+
 /* The dock */
 
 main > footer {
@@ -72,7 +78,13 @@ main > footer {
   transition: opacity 0.9s, height 0.2s;
 }
 
+.round li:hover span,
 .round li[aria-current="true"] span { opacity: 1; filter: drop-shadow(0 0 6px currentColor); transition-duration: 0.05s; }
+
+/* There's room for the card beside the dock. */
+@media (min-width: 1400px) {
+  aside { top: auto; bottom: 12px; left: 12px; box-sizing: border-box; width: calc(50vw - 494px); }
+}
 
 @media (max-width: 920px) {
   .tools span { display: none; }

@@ -1,6 +1,7 @@
 // The page: a canvas that the GPU draws on each frame, with the controls over it.
 import gpu
 import widgets/tooltips
+import ./page/card { Card }
 import ./page/dock { Dock }
 import ./page/figures { Figures }
 import ./page/stage { Stage }
@@ -44,7 +45,10 @@ view Page() {
       </hgroup>
       if @has_gpu == true { <Figures/> }
     </header>
-    if @has_gpu == true { <Dock/> }
+    if @has_gpu == true {
+      <Card/>
+      <Dock/>
+    }
     if @has_gpu == false {
       <p class="no-gpu">"This page needs a browser that has WebGPU."</p>
     }

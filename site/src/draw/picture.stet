@@ -10,9 +10,10 @@ import ./links
 import ./look { Look }
 import ./readings
 import ./rings
+import ./spotlight { Focus }
 import ./stations
 
-pub fn draw(canvas: HTMLCanvasElement, world: World, view: Camera2d) {
+pub fn draw(canvas: HTMLCanvasElement, world: World, view: Camera2d, focus: Focus?) {
   var frame = Frame.new(canvas)
   look = Look(world.time, view, view.size.y / F32(frame.height))
   (width, height) = soft_size(frame)
@@ -37,6 +38,7 @@ pub fn draw(canvas: HTMLCanvasElement, world: World, view: Camera2d) {
     pass.fill_with_alpha(:add, pixel => waves.sample(pixel.uv).rgb().with_alpha(0.3))
     links.draw(edit pass, look, links.of_tree(plan) + links.of_calls(world))
     readings.draw(edit pass, look, world.beads.all())
+    if focus is some(subject) { spotlight.draw(edit pass, look, plan, subject) }
     stations.draw(edit pass, look, stations.masts(world))
   })
 }

@@ -1,5 +1,6 @@
 // The round, as a row of slots. Each is as tall as the number of sensors that speak in it.
 import ../draw/colors { slot_hue }
+import ./stage
 import ./state
 
 pub view RoundStrip() {
@@ -19,6 +20,11 @@ pub view RoundStrip() {
         for slot, size in @sizes key slot {
           <li
             aria-label="Slot {slot + 1}: {size.with_noun("speaker", "speakers")}"
+            tabindex="0"
+            on.pointerenter={stage.choose_slot(slot)}
+            on.pointerleave={if not event.touch { stage.choose_slot(none) }}
+            on.focus={stage.choose_slot(slot)}
+            on.blur={stage.choose_slot(none)}
             aria-current={slot + 1 == @playing}
             style.color="hsl({slot_hue(slot, @sizes.size)} 100% 72%)"
           >

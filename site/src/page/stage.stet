@@ -4,6 +4,9 @@ import graphics
 import shading { Vec2 }
 import extra/gestures { Pointers }
 import ../draw/picture
+import ../draw/spotlight { Focus }
+import ../world/hand { station_at }
+import ../world/places { spot_near }
 import ../world/scenes { Scene }
 import ./camera { Camera }
 import ./state
@@ -15,6 +18,11 @@ var pointers = Pointers.new()
 // Where the pointer is, in the page's pixels.
 var pointer: (F64, F64)? = none
 
+// The slot that's pointed at in the round's strip.
+var chosen_slot: Size? = none
+
+pub live focus = find_focus()
+
 pub view Stage() {
   <canvas
     role="img"
@@ -24,6 +32,7 @@ pub view Stage() {
     on.pointerdown={press(event)}
     on.pointermove={move(event)}
     on.pointerup={lift(event)}
+    on.pointerleave={if not event.touch { @pointer = none }}
     on.pointercancel={
       @pointers.cancel(event)
       state.release()
@@ -57,10 +66,24 @@ pub fn show_frame(canvas: HTMLCanvasElement, seconds: F64) {
   keep_working(seconds)
   state.run_for(seconds)
   graphics.resize_to_display(canvas)
-  picture.draw(canvas, state.world, @camera.shown())
+  picture.draw(canvas, state.world, @camera.shown(), @focus)
 }
 
 fn pointed_at() -> Vec2? { @pointer.map(((x, y)) => @camera.point_under(x, y)) }
+
+pub fn choose_slot(slot: Size?) { @chosen_slot = slot }
+
+fn find_focus() -> Focus? {
+  plan = state.world.survey.plan
+  if @chosen_slot is some(slot) and slot < plan.slots.size { return :slot(slot) }
+  point = try pointed_at()
+  if (state.hand.held_station() else station_at(plan.land, point, @camera.reach()))
+      is some(station) {
+    return :station(station)
+  }
+
+  if state.hand.tool is :sensors | :base { :spot(spot_near(point)) } else { none }
+}
 
 fn keep_working(seconds: F64) {
   if state.hand.is_busy() and pointed_at() is some(point) {
@@ -71,6 +94,7 @@ fn keep_working(seconds: F64) {
 // A second finger, or any button but the main one, moves the view in place of using the tool.
 fn press(event: PointerEvent) {
   @pointers.press(event)
+  @chosen_slot = none
   @pointer = (event.x, event.y)
   if @pointers.count() == 1 and event.button == 0 {
     state.press(@camera.point_under(event.x, event.y), @camera.reach())

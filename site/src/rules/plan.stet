@@ -71,6 +71,19 @@ pub fn Plan.turns_of(self, sensor: Station) -> List<Size> {
   turns
 }
 
+// The other sensors whose links clash with this one's, so that they can never share its slot.
+pub fn Plan.rivals_of(self, sensor: Station) -> List<Station> {
+  own = Link { from: sensor, to: @tree.relays[sensor] else return [] }
+  var rivals = List<Station>()
+  for from, relay in @tree.relays {
+    if from != sensor and relay is some(to) and own.clashes(Link { from, to }, @land) {
+      rivals.push(from)
+    }
+  }
+
+  rivals
+}
+
 // Every sensor that has any path to the base has a turn in the round.
 pub proof fn everyone_has_a_turn(plan: Plan, path: [Station]) {
   require is_path_to_base(plan.land, path) and path[0] != land.base

@@ -30,3 +30,6 @@ test "sensors that stand on the same spot take turns" {
 }
 
 expect Plan(chain(0), :by_load).slots.is_empty()
+
+expect Plan(chain(7), :one_each).rivals_of(4) == [2, 3, 5, 6]
+expect Plan(chain(7), :one_each).rivals_of(0).is_empty()

@@ -33,6 +33,10 @@ pub fn Hand.new() -> Hand { Hand {} }
 
 pub fn Hand.is_busy(self) -> Bool { @grip is not none }
 
+pub fn Hand.held_station(self) -> Station? {
+  if @grip is some(:station(station, _)) { station } else { none }
+}
+
 pub fn Hand.release(edit self) { @grip = none }
 
 // The station whose mast is nearest to this point, if there's one within `reach` meters.

@@ -1,0 +1,56 @@
+import test_tabs { css, wait }
+import ../helpers { brightest_near, brightness, color_at, draw, open_prairie, point_at }
+import ../rules/helpers as lands { at, chain }
+import ../rules/land { Land }
+import ../world/scenes { Scene }
+
+test "a sensor's card says where it stands in the plan" {
+  var survey = Survey(chain(9), :by_load)
+  for _ in 0..2 { survey.take_reading(3, :fair) }
+  expect about_sensor(survey, 3).lines == [
+    "It holds 2 readings.",
+    "It's 3 hops from the base, and relays for 6 others.",
+    "It speaks in slots 5, 6.",
+    "It takes turns with 4 neighbors, ringed in red.",
+  ]
+}
+
+test "a sensor that's cut off says so" {
+  var survey = Survey(Land { stations: [at(0, 0), at(900, 0)] }, :one_each)
+  for _ in 0..9 { survey.take_reading(1, :fair) }
+  expect about_sensor(survey, 1).lines == [
+    "It holds 8 readings.",
+    "Its pile is full, so new readings are on hold.",
+    "It has no path to the base, so it keeps them until it does.",
+  ]
+}
+
+expect about_base(Plan(chain(4), :one_each)).lines[0]
+  == "It hears from 4 sensors, 1 of them directly."
+
+test "pointing at a sensor shows its card, and rings its rivals in red" with test_tabs {
+  set_time_limit(4m)
+  (tab, plan) = (open_prairie(), Plan(Scene.homestead.land(1), :one_each))
+  expect tab.count(css("aside")) == 0
+
+  foot = plan.land.stations[40]
+  point_at(tab, foot.x, foot.y - 10)
+  draw(tab)
+  expect tab.texts(css("aside h2")) == ["Sensor 40"]
+  rival = plan.land.stations[plan.rivals_of(40).last() else panic("it has neighbors")]
+  ring = color_at(tab, rival.x, rival.y + 18)
+  expect ring.r > 200 and ring.r > ring.g + 80
+}
+
+test "pointing at a slot dims the prairie, and rings that slot's receivers" with test_tabs {
+  set_time_limit(4m)
+  (tab, plan) = (open_prairie(), Plan(Scene.homestead.land(1), :one_each))
+  tab.hover(css(".round li:nth-child(3)"))
+  draw(tab)
+  expect tab.texts(css("aside h2")) == ["Slot 3"]
+  expect brightness(color_at(tab, -740, 640)) < 220
+  for link in plan.slots[2] {
+    foot = plan.land.stations[link.to]
+    expect brightness(brightest_near(tab, foot.x, foot.y + 18)) > 560
+  }
+}
