@@ -81,3 +81,16 @@ test "the readings in the largest pile are gold beads around its mast" {
   expect colors_from(tab, foot.x - 20, foot.y + 14, 20).count(is_gold) >= 6
   expect colors_from(tab, foot.x - 20, foot.y + 60, 20).count(is_gold) == 0
 }
+
+test "at night the grass is dark and blue, except by the barn's door" {
+  set_time_limit(4m)
+  tab = open_prairie()
+  for speed in ["Speed 1×", "Speed 2×"] { tab.click(speed) }
+  tab.set_frame_rate(4)
+  wait(24s)
+  tab.set_frame_rate(10)
+  draw(tab)
+  (far, near) = (color_at(tab, -740, 640), color_at(tab, -90, 36))
+  expect 30 < brightness(far) < 160 and far.b > far.r
+  expect near.r > far.r + 60
+}

@@ -4,6 +4,7 @@ import graphics { RenderPass, Texture }
 import shading { Rgb, Vec2, abs, fract, noise, saturate, smoothstep, srgb, vec2, vec3 }
 import ./hills { Relief }
 import ./look { Look }
+import ./shapes { patches }
 
 const bluestem: Rgb = srgb(0x3d6244)
 const sage: Rgb = srgb(0x5f7a3e)
@@ -17,13 +18,6 @@ pub fn draw(edit pass: RenderPass, look: Look, relief: Texture) {
     (point, here) = (pixel.position_2d(), Relief.of(relief.sample(pixel.uv)))
     plants(point, here.height) * light(look, point, here)
   })
-}
-
-// Noise at three scales. Rotating by a long vector also scales, and hides the noise's grid.
-pub fn patches(point: Vec2) -> F32 {
-  noise(point) * 0.55
-    + noise(point.rotate(vec2(1.7, 1.3))) * 0.3
-    + noise(point.rotate(vec2(-2.1, 4.6))) * 0.15
 }
 
 // The grass dries as the land rises, and ledges of rock ring each hill like a map's contours.
@@ -43,7 +37,8 @@ fn light(look: Look, point: Vec2, here: Relief) -> Rgb {
   swell = vec2(noise(point * 0.006), noise(point * 0.006 + 31.7)) - 0.5
   slope = here.slope + swell * 0.3
   normal = vec3(-slope.x, -slope.y, 1).normalize_or_zero()
-  sun = vec3(look.toward_sun.x, look.toward_sun.y, 0.7).normalize_or_zero()
+  sun = vec3(look.light.toward_sun.x, look.light.toward_sun.y, 0.7).normalize_or_zero()
   facing = saturate(normal.dot(sun)) / sun.z
-  look.skylight + look.sunlight * (facing * (1 - here.shadow * 0.8) * 0.75)
+  cloud = smoothstep(0.52, 0.72, patches((point - vec2(16, 4) * look.time) * vec2(0.0016, 0.0022)))
+  look.light.sky + look.light.sun * (facing * (1 - max(here.shadow * 0.8, cloud * 0.45)) * 0.8)
 }

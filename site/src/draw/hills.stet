@@ -39,7 +39,8 @@ fn Mound.relief_at(self, point: Vec2, look: Look) -> Rgba {
   var shadow: F32 = 0
   for step in 1..=3 {
     distance = F32(step) * @radius * 0.27
-    above = @outline_at(point + look.toward_sun * distance) - @outline_at(point) - distance * 0.24
+    above =
+      @outline_at(point + look.light.toward_sun * distance) - @outline_at(point) - distance * 0.24
     shadow = max(shadow, smoothstep(-0.04, 0.1, above / @radius))
   }
 

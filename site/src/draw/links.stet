@@ -13,7 +13,7 @@ const twine: Rgb = srgb(0xfff0cf)
 
 pub data Strand { from: Vec2, to: Vec2, radius: F32, color: Rgb, strength: F32 }
 
-pub fn of_tree(plan: Plan) -> List<Strand> {
+pub fn of_tree(plan: Plan, look: Look) -> List<Strand> {
   var strands = List<Strand>()
   for sensor, relay in plan.tree.relays {
     to = relay else continue
@@ -21,7 +21,7 @@ pub fn of_tree(plan: Plan) -> List<Strand> {
       from: point_of(plan.land.stations[sensor]),
       to: point_of(plan.land.stations[to]),
       radius: 0.7 + F32(plan.dependents[sensor]).sqrt() * 0.34,
-      color: twine,
+      color: look.lit(twine) + look.light.night * 0.15,
       strength: 0.5,
     })
   }

@@ -12,12 +12,13 @@ import ./readings
 import ./rings
 import ./spotlight { Focus }
 import ./stations
+import ./storms
 
 pub fn draw(canvas: HTMLCanvasElement, world: World, view: Camera2d, focus: Focus?) {
   var frame = Frame.new(canvas)
   look = Look(world.time, view, view.size.y / F32(frame.height))
   (width, height) = soft_size(frame)
-  plan = world.survey.plan
+  (plan, masts) = (world.survey.plan, stations.masts(world))
 
   relief = frame.render_to_texture(width, height, transparent, (edit pass) => {
     hills.draw_relief(edit pass, look, plan.land.hills)
@@ -25,6 +26,8 @@ pub fn draw(canvas: HTMLCanvasElement, world: World, view: Camera2d, focus: Focu
 
   field = frame.render_to_texture(width, height, transparent, (edit pass) => {
     ground.draw(edit pass, look, relief)
+    storms.draw_shade(edit pass, world.weather.storms)
+    stations.draw_lamplight(edit pass, look, masts)
   })
 
   waves = frame.render_to_texture(width, height, transparent, (edit pass) => {
@@ -36,10 +39,11 @@ pub fn draw(canvas: HTMLCanvasElement, world: World, view: Camera2d, focus: Focu
     pass.fill(pixel => field.sample(pixel.uv).rgb() * 0.8)
     grass.draw(edit pass, look, grass.Layers { relief, field, waves })
     pass.fill_with_alpha(:add, pixel => waves.sample(pixel.uv).rgb().with_alpha(0.3))
-    links.draw(edit pass, look, links.of_tree(plan) + links.of_calls(world))
+    storms.draw_rain(edit pass, look, world.weather.storms)
+    links.draw(edit pass, look, links.of_tree(plan, look) + links.of_calls(world))
     readings.draw(edit pass, look, world.beads.all())
     if focus is some(subject) { spotlight.draw(edit pass, look, plan, subject) }
-    stations.draw(edit pass, look, stations.masts(world))
+    stations.draw(edit pass, look, masts)
   })
 }
 

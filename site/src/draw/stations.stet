@@ -18,6 +18,7 @@ const solar_cell: Rgb = srgb(0x2f5fae)
 const canvas_orange: Rgb = srgb(0xff9a4a)
 const barn_red: Rgb = srgb(0xc23b2a)
 const tin: Rgb = srgb(0xaab6bd)
+const lantern: Rgb = srgb(0xffc45e)
 const warning: Rgb = srgb(0xff3a24)
 
 const tower_top: Vec2 = vec2(0, -74)
@@ -72,6 +73,20 @@ pub fn draw(edit pass: RenderPass, look: Look, all: List<Mast>) {
   )
 }
 
+// After dark, each lamp throws a pool of light on the grass, and so does the barn's door.
+pub fn draw_lamplight(edit pass: RenderPass, look: Look, all: List<Mast>) {
+  pass.draw_quads(
+    gpu.Buffer.of(all),
+    :add,
+    mast => Quad.square(mast.foot, if mast.is_base { 150 } else { 70 }),
+    (pixel, mast) => {
+      pool = smoothstep(0.5, 0, (pixel.uv - 0.5).length()).powi(3)
+      color = if mast.is_base { lantern * 0.3 } else { mast.lamp * (0.04 + mast.glow * 0.2) }
+      color.with_alpha(pool * look.light.night)
+    },
+  )
+}
+
 fn Mast.sensor_at(self, point: Vec2, look: Look) -> Rgba {
   top = vec2(0, -mast_height)
   mirrored = vec2(abs(point.x), point.y)
@@ -118,13 +133,13 @@ fn Mast.base_at(self, point: Vec2, look: Look) -> Rgba {
     look.lit(enamel),
     look.coverage(min(max(barn, -above_roof - 2.6), min(door, loft))),
   )
-  paint(edit color, srgb(0xffc45e), look.coverage(min(door, loft) + 1.2))
+  paint(edit color, lantern, look.coverage(min(door, loft) + 1.2))
   @add_lamp(edit color, (point - tower_top).length(), look)
   color
 }
 
 fn shadow(point: Vec2, look: Look, length: F32, radius: F32) -> Rgba {
-  distance = to_line(point, Vec2.zero(), look.toward_sun * -length)
+  distance = to_line(point, Vec2.zero(), look.light.toward_sun * -length)
   black.with_alpha(smoothstep(radius + 3, radius - 1.5, distance) * 0.4)
 }
 

@@ -1,6 +1,6 @@
-import test_tabs { css, wait }
+import test_tabs { BrowserTab, css, wait }
 import ../helpers {
-  brightness, color_at, draw, figure, has_barn_at, open_prairie, point_at, press_at,
+  brightness, color_at, colors_from, draw, figure, has_barn_at, open_prairie, point_at, press_at,
 }
 
 with test_tabs
@@ -50,4 +50,30 @@ test "a hill rises under a long press" {
   draw(tab)
   top = color_at(tab, -120, 320)
   expect top.r > top.g + 20 and brightness(top) > 350
+}
+
+test "a storm darkens the grass, and leaves blue readings in the piles" {
+  set_time_limit(4m)
+  tab = open_prairie()
+  draw(tab)
+  expect count_dark_grass(tab) == 0 and count_blue_beads(tab) == 0
+
+  tab.click("Storm")
+  press_at(tab, 200, -60)
+  point_at(tab, -760, 672)
+  tab.set_frame_rate(4)
+  wait(15s)
+  tab.set_frame_rate(10)
+  draw(tab)
+  expect count_dark_grass(tab) >= 10 and count_blue_beads(tab) >= 4
+}
+
+fn count_dark_grass(tab: BrowserTab) -> Size {
+  colors_from(tab, 310, -60, 40).count(color => brightness(color) < 170)
+}
+
+// This looks at the pile of the busy relay to the east of the barn.
+fn count_blue_beads(tab: BrowserTab) -> Size {
+  pile = [-50, -44, -8, -2, 4, 10].flat_map(y => colors_from(tab, 196, y, 32))
+  pile.count(color => color.b > 230 and color.r < 130)
 }

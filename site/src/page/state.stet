@@ -27,7 +27,10 @@ pub fn share_turns(sharing: Sharing) { @world.survey.share_turns(sharing) }
 
 pub fn choose(tool: Tool) { @hand.tool = tool }
 
-pub fn press(point: Vec2, reach: F32) { @hand.press(edit @world.survey, point, reach) }
+pub fn press(point: Vec2, reach: F32) {
+  if @hand.tool == :storm { @world.weather.brew(point) }
+  @hand.press(edit @world.survey, point, reach)
+}
 
 pub fn hold(point: Vec2, reach: F32, seconds: F64) {
   @hand.hold(edit @world.survey, point, reach, F32(seconds))

@@ -8,6 +8,7 @@ pub table label_of(tool: Tool) -> Str {
   :sensors => "Sensors"
   :base    => "Base"
   :hills   => "Hills"
+  :storm   => "Storm"
   :remove  => "Remove"
 }
 
@@ -16,6 +17,7 @@ table icon_of(tool: Tool) -> Drawing {
   :sensors => icons.radio_tower
   :base    => icons.warehouse
   :hills   => icons.mountain
+  :storm   => icons.cloud_rain
   :remove  => icons.shovel
 }
 
@@ -24,6 +26,7 @@ table hint_for(tool: Tool) -> Str {
   :sensors => "Press to plant a sensor, or drag to scatter them."
   :base    => "Press where the base should stand."
   :hills   => "Hold to raise a hill, or drag for a ridge. Hills block both speech and noise."
+  :storm   => "Press to call a storm. Sensors in the rain take a rush of blue readings."
   :remove  => "Sweep up sensors, or level a hill. Readings are carried home by hand."
 }
 

@@ -16,7 +16,7 @@ const least_gap = 20
 const new_hill_radius = 50
 const hill_growth_per_second: F32 = 60
 
-pub type Tool = move | sensors | base | hills | remove
+pub type Tool = move | sensors | base | hills | storm | remove
 
 // What a press has taken hold of. An `offset` goes from the pointer to the thing that it's moving.
 type Grip =
@@ -62,6 +62,7 @@ pub fn Hand.press(edit self, edit survey: Survey, point: Vec2, reach: F32) {
     }
     :base => :station(base, Vec2.zero())
     :hills => start_hill(edit survey, hill, point)
+    :storm => none  // A storm isn't part of the land, so there's nothing to hold.
     :remove => if station is none and hill is not none {
       :removing_hills
     } else {

@@ -6,11 +6,16 @@ import ../rules/ledger { Reading }
 import ../rules/plan { Sharing }
 import ../rules/survey { Survey }
 import ./beads { Beads }
+import ./places { point_of }
+import ./weather { Weather }
 
 pub const slot_seconds = 0.9
 
 // A call's rings have died away after this long.
 pub const call_seconds = 3.2
+
+// A sensor takes readings this many times as often while it's rained on.
+const hurry_in_rain = 6.0
 
 // A new world has already run for this long, so that there's something to see at once.
 const head_start_seconds = 200
@@ -23,6 +28,7 @@ pub data Call { from: Spot, to: Spot, slot: Size, slot_count: Size, carried: Siz
 // `delay` is how long the latest readings took to reach the base by radio, on average.
 pub type World {
   pub survey: Survey,
+  pub weather: Weather,
   pub interval: Int = 25,
   pub readonly time: F64 = 0.0,
   pub readonly delay: F64? = none,
@@ -33,7 +39,8 @@ pub type World {
 }
 
 pub fn World.new(land: Land, sharing: Sharing = :one_each) -> World {
-  var world = World { survey: Survey(land, sharing), rng: random.new(1) }
+  weather = Weather(head_start_seconds + 12)
+  var world = World { survey: Survey(land, sharing), weather, rng: random.new(1) }
   for _ in 0..head_start_seconds * 2 { world.run_survey(0.5) }
 
   // This is long enough for every bead to land.
@@ -48,6 +55,7 @@ pub fn World.step(edit self, seconds: F64) {
 
 fn World.run_survey(edit self, seconds: F64) {
   @time += seconds
+  @weather.step(F32(seconds), edit @rng)
   @take_readings(seconds)
   while @next_slot_time <= @time {
     @play_slot()
@@ -82,7 +90,10 @@ fn World.note_delays(edit self, delivered: [Reading]) {
 
 fn World.take_readings(edit self, seconds: F64) {
   for sensor in 1..@survey.plan.land.stations.size {
-    if @rng.chance(seconds / F64(@interval)) { @survey.take_reading(sensor, :fair) }
+    is_raining = @weather.is_raining_at(point_of(@survey.plan.land.stations[sensor]))
+    if @rng.chance(seconds * (if is_raining { hurry_in_rain } else { 1.0 }) / F64(@interval)) {
+      @survey.take_reading(sensor, if is_raining { :rain } else { :fair })
+    }
   }
 }
 

@@ -1,3 +1,4 @@
+import shading { vec2 }
 import ./scenes { Scene }
 
 fn run(edit world: World, seconds: Int) {
@@ -22,6 +23,7 @@ test "readings pile up at the busy relays where branches meet" {
 
 test "sharing turns by load clears the piles" {
   var world = World(Scene.homestead.land(1))
+  world.weather = Weather(9999)
   run(edit world, 300)
   expect world.survey.ledger.piles.any(pile => pile.size > 80) and (world.delay else 0.0) > 90.0
   world.survey.share_turns(:by_load)
@@ -36,4 +38,19 @@ test "the newest calls are those of the slot that was just played" {
   expect newest.map(call => (Int(call.slot), call.from, call.to)) == plan.slots[slot].map(
     link => (slot, plan.land.stations[link.from], plan.land.stations[link.to])
   )
+}
+
+test "a storm brings a rush of rain readings, from the sensors that are under it" {
+  // These are all cut off, so each keeps its own readings.
+  spots = [0, -1000, -700, 1000].map(y => Spot { x: 0, y })
+  var world = World {
+    survey: Survey(Land { stations: spots }, :one_each),
+    weather: Weather(999),
+    rng: random.new(1),
+  }
+
+  world.weather.brew(vec2(-200, -850), radius: 400)
+  run(edit world, 45)
+  rainy = world.survey.ledger.piles.map(pile => pile.count(reading => reading.sky == :rain))
+  expect rainy[1] >= 5 and rainy[2] >= 5 and rainy[3] == 0
 }
