@@ -62,10 +62,12 @@ main > footer {
   padding: 10px 12px;
 }
 
+.top { display: flex; align-items: center; }
+.settings label + label { margin-top: 14px; }
 .controls { display: flex; flex-wrap: wrap; justify-content: space-between; gap: 8px; margin-top: 8px; }
 .playback { display: flex; }
 
-.round { display: flex; align-items: center; gap: 12px; height: 40px; }
+.round { display: flex; flex: 1; align-items: center; gap: 12px; min-width: 0; height: 40px; margin-right: 10px; }
 .round p { display: grid; min-width: 6.6em; margin: 0 4px; line-height: 1.3; font-variant-numeric: tabular-nums; }
 .round p span { font-size: 12px; color: #c5c9b4; }
 .round ol { display: flex; flex: 1; min-width: 0; height: 100%; margin: 0; padding: 0; list-style: none; }
@@ -87,5 +89,5 @@ main > footer {
 }
 
 @media (max-width: 920px) {
-  .tools span { display: none; }
+  .tools span, .scenes span { display: none; }
 }

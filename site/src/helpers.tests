@@ -66,3 +66,8 @@ pub fn has_barn_at(tab: BrowserTab, x: Int, y: Int) -> Bool {
   wall = color_at(tab, x - 13, y)
   wall.r > 2 * wall.g
 }
+
+pub fn open_scene(tab: BrowserTab, title: Str) {
+  tab.click("Scenes")
+  tab.click(title)
+}

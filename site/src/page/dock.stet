@@ -1,13 +1,18 @@
 // The controls at the bottom of the page.
 import icons { Icon }
 import ../rules/plan { Sharing }
+import ./options { SceneMenu, Settings }
 import ./round_strip { RoundStrip }
 import ./state
 import ./toolbar { Toolbar }
 
 pub view Dock() {
   <footer class="panel">
-    <RoundStrip/>
+    <div class="top">
+      <RoundStrip/>
+      <SceneMenu/>
+      <Settings/>
+    </div>
     <div class="controls">
       <Toolbar/>
       <div class="segmented" role="group" aria-label="Turns in a round">

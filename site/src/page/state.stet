@@ -1,5 +1,6 @@
 // The world that the page shows, and all the ways in which the page can change it.
 import shading { Vec2 }
+import ../rules/land { Land, Range }
 import ../rules/plan { Sharing }
 import ../world/hand { Hand, Tool }
 import ../world/scenes { Scene }
@@ -9,17 +10,29 @@ pub var world = World(Scene.empty.land(1))
 pub var hand = Hand()
 pub var scene: Scene? = none
 pub var is_scene_upright = false
+var seed = 1
 pub var is_paused = false
 pub var speed = 1
 
 // While the world is paused, it still has this many seconds to run, to finish a single step.
 var coasting = 0.0
 
+// Starts a new survey. Opening the same scene again scatters its sensors afresh.
 pub fn open(chosen: Scene, is_upright: Bool) {
-  land = chosen.land(1)
-  @world = World(if is_upright { scenes.stand_upright(land) } else { land })
+  @seed = if @scene == chosen { @seed + 1 } else { 1 }
+  land = chosen.land(@seed)
+  @world =
+    World(if is_upright { scenes.stand_upright(land) } else { land }, @world.survey.plan.sharing)
   (@scene, @is_scene_upright) = (chosen, is_upright)
+  @hand.release()
+  if chosen == :empty { @hand.tool = :sensors }
 }
+
+pub fn set_range(range: Range) {
+  @world.survey.rearrange(Land { ..@world.survey.plan.land, range })
+}
+
+pub fn set_interval(seconds: Int) { @world.interval = seconds }
 
 pub fn share_turns(sharing: Sharing) { @world.survey.share_turns(sharing) }
 

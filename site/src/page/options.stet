@@ -1,0 +1,59 @@
+// The menu of scenes, and the settings for the radios and the sensors.
+import icons { Icon }
+import widgets/menus
+import ../rules/land { Range }
+import ../world/scenes { Scene }
+import ./stage
+import ./state
+
+pub view SceneMenu() {
+  <menus.Menu class="ghost scenes" aria-label="Scenes" popup_label="Scenes">
+    view label() {
+      <Icon name={icons.map}/>
+      <span>"Scenes"</span>
+    }
+    for scene in Scene.all {
+      <menus.RadioItem checked={state.scene == scene} on.click={stage.open(scene)}>
+        {scene.title}
+      </menus.RadioItem>
+    }
+  </menus.Menu>
+}
+
+pub view Settings() {
+  live range = Int(state.world.survey.plan.land.range)
+
+  <menus.Popover
+    class="ghost icon"
+    aria-label="Settings"
+    popup_label="Settings"
+    popup_class="settings"
+  >
+    view label() { <Icon name={icons.sliders_horizontal}/> }
+    <label>
+      "Radios reach {@range} m"
+      <input
+        type="range"
+        aria-label="Range"
+        min="100"
+        max="320"
+        step="5"
+        value={@range}
+        on.input={if Range.of(value) is some(meters) { state.set_range(meters) }}
+      />
+      <small>"Louder radios need fewer hops, but a longer round."</small>
+    </label>
+    <label>
+      "A reading about every {state.world.interval} s"
+      <input
+        type="range"
+        aria-label="Interval"
+        min="5"
+        max="60"
+        value={state.world.interval}
+        on.input={state.set_interval(value)}
+      />
+      <small>"Rain makes them six times as frequent."</small>
+    </label>
+  </menus.Popover>
+}
