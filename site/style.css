@@ -83,6 +83,17 @@ main > footer {
 .round li:hover span,
 .round li[aria-current="true"] span { opacity: 1; filter: drop-shadow(0 0 6px currentColor); transition-duration: 0.05s; }
 
+/* The guide */
+
+.guide { width: min(36rem, 100% - 24px); max-width: none; }
+.guide h2 { outline: none; }
+.guide h3 { margin: 14px 0 4px; font-size: 15px; }
+.guide ul { margin: 0; }
+.guide p { color: inherit; }
+.guide .shortcuts { display: block; columns: 2; column-gap: 28px; }
+
+/* Windows of other sizes */
+
 /* There's room for the card beside the dock. */
 @media (min-width: 1400px) {
   aside { top: auto; bottom: 12px; left: 12px; box-sizing: border-box; width: calc(50vw - 494px); }
@@ -90,4 +101,19 @@ main > footer {
 
 @media (max-width: 920px) {
   .tools span, .scenes span { display: none; }
+}
+
+@media (max-width: 680px) {
+  main > header { inset: 8px 8px auto; flex-direction: column; align-items: stretch; }
+  h1 { font-size: 20px; }
+  hgroup { padding: 0 6px; }
+  hgroup p { font-size: 12px; }
+  .figures { justify-content: space-between; gap: 8px; padding: 3px 12px; }
+  .figures dd { font-size: 14px; }
+  aside { top: auto; bottom: 168px; left: 8px; right: 8px; max-width: none; }
+  aside p { display: inline; margin-right: 0.3em; }
+  main > footer { bottom: 8px; padding: 8px; }
+  .tools { width: 100%; }
+  .tools button { flex: 1; }
+  .round { gap: 0; margin-right: 4px; }
 }

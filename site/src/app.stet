@@ -4,6 +4,7 @@ import widgets/tooltips
 import ./page/card { Card }
 import ./page/dock { Dock }
 import ./page/figures { Figures }
+import ./page/keys
 import ./page/stage { Stage }
 import ./page/toolbar { ToolHint }
 
@@ -36,7 +37,7 @@ task play {
 }
 
 view Page() {
-  <main class="dark">
+  <main class="dark" on.keydown={keys.press(event)}>
     <Stage/>
     <header>
       <hgroup>

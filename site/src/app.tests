@@ -1,4 +1,4 @@
-import test_tabs { open_tab, wait }
+import test_tabs { css, open_tab, wait }
 import ./helpers {
   brightest_near, brightness, color_at, colors_from, draw, has_barn_at, is_gold, open_prairie,
 }
@@ -93,4 +93,17 @@ test "at night the grass is dark and blue, except by the barn's door" {
   (far, near) = (color_at(tab, -740, 640), color_at(tab, -90, 36))
   expect 30 < brightness(far) < 160 and far.b > far.r
   expect near.r > far.r + 60
+}
+
+test "on a phone, the scene stands upright and the controls fit" {
+  set_time_limit(4m)
+  tab = open_prairie(width: 390, height: 800)
+  for panel in [css("main > header"), css("main > footer")] {
+    expect not tab.overflows_horizontally(panel)
+  }
+
+  // The barn is 70 meters north of the middle, where in a wide window it's to the west.
+  draw(tab)
+  wall = tab.color_at(css("canvas"), 194.0, 351.0)
+  expect wall.r > 2 * wall.g
 }

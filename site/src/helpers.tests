@@ -4,10 +4,10 @@ import test_tabs { BrowserTab, TestColor, css, open_blank_tab, wait }
 
 const canvas = css("canvas")
 
-pub fn open_prairie() -> BrowserTab {
+pub fn open_prairie(width: Int = 780, height: Int = 620) -> BrowserTab {
   tab = open_blank_tab()
   tab.add_gpu()
-  tab.resize(780, 620)
+  tab.resize(width, height)
   tab.set_frame_rate(10)
   tab.visit("/")
   tab.set_gpu_drawing(false)

@@ -4,10 +4,6 @@ import extra/gestures { Motion, Placement }
 import ../rules/land { half_width }
 import ../world/scenes
 
-// The controls cover about this many pixels at the top of the window, and at the bottom.
-const top_bar = 70.0
-const bottom_bar = 130.0
-
 // The window's size is in the page's pixels, which are what pointers report.
 pub type Camera { pub readonly width: F64, pub readonly height: F64, placement: Placement }
 
@@ -15,6 +11,7 @@ pub type Camera { pub readonly width: F64, pub readonly height: F64, placement: 
 pub fn Camera.new(width: F64, height: F64, is_scene_upright: Bool) -> Camera {
   scene = scenes.size.to_f64() + 60.0
   (across, down) = if is_scene_upright { (scene.y, scene.x) } else { (scene.x, scene.y) }
+  (top_bar, bottom_bar) = bars(width)
   room = max(height - top_bar - bottom_bar, height / 2.0)
   placement = Placement {
     x: width / 2.0,
@@ -23,6 +20,12 @@ pub fn Camera.new(width: F64, height: F64, is_scene_upright: Bool) -> Camera {
   }
 
   Camera { width, height, placement }
+}
+
+// About how many pixels the controls cover at the top of the window, and at the bottom. They take
+// more rows in a narrow one.
+fn bars(width: F64) -> (F64, F64) {
+  if width <= 680.0 { (110.0, 160.0) } else { (70.0, 130.0) }
 }
 
 // Pans and zooms, but keeps the middle of the window on the prairie.

@@ -2,6 +2,7 @@ test "a new camera shows the whole scene, clear of the controls" {
   (width, height) = each((1440.0, 900.0), (390.0, 800.0))
   camera = Camera(width, height, height > width)
   corner = if height > width { vec2(390, 750) } else { vec2(750, 390) }
+  (top_bar, bottom_bar) = bars(width)
   (first, last) = (camera.point_under(0.0, top_bar), camera.point_under(width, height - bottom_bar))
   expect first.x < -corner.x and first.y < -corner.y and last.x > corner.x and last.y > corner.y
 }

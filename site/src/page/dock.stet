@@ -1,6 +1,7 @@
 // The controls at the bottom of the page.
 import icons { Icon }
 import ../rules/plan { Sharing }
+import ./guide { Guide }
 import ./options { SceneMenu, Settings }
 import ./round_strip { RoundStrip }
 import ./state
@@ -12,6 +13,7 @@ pub view Dock() {
       <RoundStrip/>
       <SceneMenu/>
       <Settings/>
+      <Guide/>
     </div>
     <div class="controls">
       <Toolbar/>

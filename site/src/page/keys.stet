@@ -1,0 +1,37 @@
+// The keyboard's shortcuts.
+import widgets/shortcuts { Command, Listener }
+import ../world/hand { Tool }
+import ./guide
+import ./stage
+import ./state
+import ./toolbar { label_of }
+
+pub type Shortcut = tool(Tool) | pause | next_slot | switch_sharing | whole_scene | guide
+
+pub live commands = Tool.all.map(tool => Command {
+  id: Shortcut.tool(tool),
+  label: label_of(tool),
+  keys: "{Int(tool) + 1}",
+})
+  + [
+    Command { id: Shortcut.pause, label: "Pause or play", keys: "p" },
+    Command { id: Shortcut.next_slot, label: "Next slot", keys: "n" },
+    Command { id: Shortcut.switch_sharing, label: "Switch how turns are shared", keys: "t" },
+    Command { id: Shortcut.whole_scene, label: "Show the whole scene", keys: "0" },
+    Command { id: Shortcut.guide, label: "How it works", keys: "?" },
+  ]
+
+var listener = Listener()
+
+pub fn press(event: KeyEvent) {
+  match @listener.press(event, @commands) else return {
+    :tool(tool) => state.choose(tool)
+    :pause => state.toggle_pause()
+    :next_slot => state.step_one_slot()
+    :switch_sharing => state.share_turns(
+      if state.world.survey.plan.sharing == :by_load { :one_each } else { :by_load }
+    )
+    :whole_scene => stage.show_whole_scene()
+    :guide => guide.open()
+  }
+}

@@ -1,0 +1,22 @@
+import test_tabs { css, wait }
+import ../helpers { figure, open_prairie }
+
+with test_tabs
+
+test "keys choose tools, step the round and open the guide" {
+  set_time_limit(4m)
+  tab = open_prairie()
+  tab.press("4")
+  expect tab.attribute("Hills", "aria-pressed") == "true"
+
+  tab.press("n")
+  wait(3s)
+  expect figure(tab, "slot") == "Slot 8 of 12" and tab.is_visible("Play")
+  tab.press("t")
+  expect tab.count(css(".round li")) == 23
+
+  tab.press("?")
+  expect tab.has_text(css("dialog"), "Switch how turns are shared")
+  tab.click("Back to the prairie")
+  expect tab.count(css("dialog")) == 0
+}
