@@ -77,7 +77,7 @@ main > footer {
   width: 86%;
   background-image: linear-gradient(transparent 28%, currentColor 28%);
   opacity: 0.42;
-  transition: opacity 0.9s, height 0.2s;
+  transition: opacity 0.9s;
 }
 
 .round li:hover span,

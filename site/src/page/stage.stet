@@ -18,6 +18,9 @@ var pointers = Pointers.new()
 // Where the pointer is, in the page's pixels.
 var pointer: (F64, F64)? = none
 
+// Where a finger has come down, while it may still be the start of a pinch.
+var undecided: Vec2? = none
+
 // The slot that's pointed at in the round's strip.
 var chosen_slot: Size? = none
 
@@ -35,8 +38,9 @@ pub view Stage() {
     on.pointerleave={if not event.touch { @pointer = none }}
     on.pointercancel={
       @pointers.cancel(event)
-      state.release()
+      let_go()
     }
+    on.contextmenu={event.prevent_default()}
     on.wheel={
       event.prevent_default()
       @camera.follow(gestures.wheel(event, always_zooms: true))
@@ -96,20 +100,37 @@ fn press(event: PointerEvent) {
   @pointers.press(event)
   @chosen_slot = none
   @pointer = (event.x, event.y)
-  if @pointers.count() == 1 and event.button == 0 {
-    state.press(@camera.point_under(event.x, event.y), @camera.reach())
-  } else {
-    state.release()
-  }
+  if @pointers.count() > 1 or event.button != 0 { return let_go() }
+
+  @undecided = pointed_at()
+  if event.touch { wait_for_second_finger() } else { use_tool() }
+}
+
+action wait_for_second_finger() {
+  restart if running
+
+  await sleep(120ms)
+  use_tool()
+}
+
+fn use_tool() {
+  if @undecided.take() is some(point) { state.press(point, @camera.reach()) }
+}
+
+fn let_go() {
+  @undecided = none
+  state.release()
 }
 
 fn move(event: PointerEvent) {
   @pointer = (event.x, event.y)
-  if @pointers.move(event) is some(motion) and not state.hand.is_busy() { @camera.follow(motion) }
+  motion = @pointers.move(event) else return
+  if @undecided is none and not state.hand.is_busy() { @camera.follow(motion) }
 }
 
 fn lift(event: PointerEvent) {
   @pointers.lift(event)
+  use_tool()
   keep_working(0.0)
-  state.release()
+  let_go()
 }

@@ -1,6 +1,7 @@
 import test_tabs { BrowserTab, css, wait }
 import ../helpers {
-  brightness, color_at, colors_from, draw, figure, has_barn_at, open_prairie, point_at, press_at,
+  brightness, color_at, colors_from, draw, figure, has_barn_at, open_prairie, open_scene, point_at,
+  press_at,
 }
 
 with test_tabs
@@ -76,4 +77,39 @@ fn count_dark_grass(tab: BrowserTab) -> Size {
 fn count_blue_beads(tab: BrowserTab) -> Size {
   pile = [-50, -44, -8, -2, 4, 10].flat_map(y => colors_from(tab, 196, y, 32))
   pile.count(color => color.b > 230 and color.r < 130)
+}
+
+test "the survey goes on through a drag with every sensor out, and the loudest radios" {
+  set_time_limit(4m)
+  tab = open_prairie()
+  open_scene(tab, "The pass")
+  tab.click("Sensors")
+  for k in 0..110 { press_at(tab, k % 22 * 66 - 700, k / 22 * 130 - 260) }
+  expect figure(tab, "hint") == "All 160 sensors are out. Remove one to plant another."
+
+  tab.click("Settings")
+  tab.type(css("[aria-label=Range]"), "320")
+  tab.press("escape")
+  tab.click("Turns by load")
+  tab.click("Hills")
+  point_at(tab, -600, 350)
+  tab.pointer_down()
+  wait(1500ms)
+  expect figure(tab, "sensors") == "160" and tab.count(css(".round li")) > 60
+}
+
+test "a tap plants a sensor, and a pinch doesn't" {
+  set_time_limit(4m)
+  tab = open_prairie()
+  open_scene(tab, "Open grass")
+  tab.finger_down(css("canvas"), 450.0, 280.0)
+  tab.finger_up()
+  expect figure(tab, "sensors") == "1"
+
+  tab.finger_down(css("canvas"), 200.0, 280.0)
+  tab.finger_down(css("canvas"), 300.0, 280.0, finger: 2)
+  wait(500ms)
+  tab.finger_up(finger: 2)
+  tab.finger_up()
+  expect figure(tab, "sensors") == "1"
 }
