@@ -71,7 +71,7 @@ main > footer {
 .round p { display: grid; min-width: 6.6em; margin: 0 4px; line-height: 1.3; font-variant-numeric: tabular-nums; }
 .round p span { font-size: 12px; color: #c5c9b4; }
 .round ol { display: flex; flex: 1; min-width: 0; height: 100%; margin: 0; padding: 0; list-style: none; }
-.round li { display: flex; flex: 1; align-items: end; justify-content: center; min-width: 0; margin: 0; }
+.round li { display: flex; flex: 1; align-items: end; justify-content: center; min-width: 0; max-width: 64px; margin: 0; }
 
 .round li span {
   width: 86%;

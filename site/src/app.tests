@@ -1,6 +1,7 @@
 import test_tabs { css, open_tab, wait }
 import ./helpers {
   brightest_near, brightness, color_at, colors_from, draw, has_barn_at, is_gold, open_prairie,
+  open_scene, press_at,
 }
 import ./rules/plan { Plan }
 import ./world/scenes { Scene }
@@ -106,4 +107,32 @@ test "on a phone, the scene stands upright and the controls fit" {
   draw(tab)
   wall = tab.color_at(css("canvas"), 194.0, 351.0)
   expect wall.r > 2 * wall.g
+}
+
+test "rings stop at a hill" {
+  set_time_limit(4m)
+  tab = open_prairie()
+  open_scene(tab, "Open grass")
+  press_at(tab, 0, 120)
+  tab.click("Hills")
+  press_at(tab, 80, 120)
+  tab.click("Move")
+
+  // The only slot is orange. The rows are 150 to 200 meters to each side of the sensor, and the
+  // wait ends as its first rings get there.
+  wait(3300ms)
+  draw(tab)
+  (open, hidden) = (colors_from(tab, -200, 120, 25), colors_from(tab, 150, 120, 25))
+  expect open.count(color => color.r > 160) >= 3 and hidden.count(color => color.r > 160) == 0
+}
+
+test "the survey outlasts the loss of the GPU" {
+  set_time_limit(4m)
+  tab = open_prairie()
+  tab.click("Base")
+  press_at(tab, 30, -50)
+  tab.lose_gpu(missing_for: 1s)
+  wait(5s)
+  draw(tab)
+  expect has_barn_at(tab, 30, -50)
 }

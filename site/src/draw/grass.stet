@@ -2,7 +2,7 @@
 // its square's number says all that there is to know about it.
 import graphics { RenderPass, Texture }
 import shading {
-  Rgb, Rgba, Vec2, Vec4, abs, floor, noise, random, saturate, sin, smoothstep, srgb, vec2,
+  Rgb, Rgba, Vec2, Vec4, abs, floor, noise, random, saturate, sin, smoothstep, srgb, tanh, vec2,
 }
 import ./hills { Relief }
 import ./look { Look }
@@ -80,7 +80,7 @@ fn blade_corner(
   wave = look.sample(layers.waves, root)
   east = look.sample(layers.waves, root + vec2(3, 0)).a
   south = look.sample(layers.waves, root + vec2(0, 3)).a
-  push = (vec2(east, south) - wave.a) * 1.3
+  push = (vec2(east, south) - wave.a).map(slope => tanh(slope * 2) * 0.6)
 
   along = F32(corner / 2) / 2
   across = if corner == 4 { 0 } else { F32(corner % 2) * 2 - 1 }

@@ -2,6 +2,7 @@
 // the ground and each blade of grass take theirs.
 import graphics { RenderPass, Texture }
 import shading { Rgb, Vec2, abs, fract, noise, saturate, smoothstep, srgb, vec2, vec3 }
+import ../rules/land { half_width }
 import ./hills { Relief }
 import ./look { Look }
 import ./shapes { patches }
@@ -16,7 +17,10 @@ pub fn draw(edit pass: RenderPass, look: Look, relief: Texture) {
   pass.camera = look.view
   pass.fill(pixel => {
     (point, here) = (pixel.position_2d(), Relief.of(relief.sample(pixel.uv)))
-    plants(point, here.height) * light(look, point, here)
+
+    // The land beyond the survey's edge is dimmed, since nothing can be put there.
+    beyond = smoothstep(0, 30, point.max_abs_component() - half_width)
+    plants(point, here.height) * light(look, point, here) * (1 - beyond * 0.55)
   })
 }
 

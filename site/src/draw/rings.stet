@@ -50,7 +50,7 @@ fn ripple_of(world: World, call: Call) -> Ripple {
     color: slot_color(call.slot, call.slot_count),
     front: range * 1.9 * (1 - exp(age / slot_seconds * -0.75)),
     strength: smoothstep(call_seconds, 0.2, age),
-    spacing: range * 0.14,
+    spacing: 10 + range * 0.08,
     count: 4 + F32(call.carried) * 0.6,
     range,
     noise_range: F32(land.noise_range()),

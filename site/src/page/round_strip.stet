@@ -5,7 +5,7 @@ import ./state
 
 pub view RoundStrip() {
   live sizes = state.world.survey.plan.slots.map(slot => slot.size)
-  live fullest = @sizes.max() else 1
+  live fullest = max(@sizes.max() else 0, 5)
   live playing = min(state.world.survey.round.played, @sizes.size)
 
   <div class="round">

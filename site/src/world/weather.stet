@@ -6,7 +6,7 @@ const wind: Vec2 = vec2(11, 2.5)
 const storm_seconds: F32 = 60
 const most_storms = 5
 
-pub data Storm { center: Vec2, radius: F32, age: F32 = 0 }
+pub data Storm { center: Vec2, radius: F32, age: F32 }
 
 // This rises quickly from 0 to 1 as a storm gathers, and falls slowly as it clears.
 pub fn Storm.strength(self) -> F32 {
@@ -18,10 +18,11 @@ pub type Weather { pub readonly storms: List<Storm> = [], calm: F32 }
 
 pub fn Weather.new(calm: F32) -> Weather { Weather { calm } }
 
-// When the sky is full, the oldest storm makes way.
-pub fn Weather.brew(edit self, center: Vec2, radius: F32 = 220) {
+// A storm that's called has a head start, so that it shows even while the world is paused. When the
+// sky is full, the oldest one makes way.
+pub fn Weather.brew(edit self, center: Vec2, radius: F32 = 220, age: F32 = 1) {
   if @storms.size >= most_storms { _ = @storms.remove(0) }
-  @storms.push(Storm { center, radius })
+  @storms.push(Storm { center, radius, age })
 }
 
 pub fn Weather.step(edit self, seconds: F32, edit rng: Rng) {
@@ -34,7 +35,7 @@ pub fn Weather.step(edit self, seconds: F32, edit rng: Rng) {
   @calm -= seconds
   if @calm <= 0 {
     center = vec2(F32(rng.between(-600, 0)), F32(rng.between(-330, 200)))
-    @brew(center, radius: F32(rng.between(190, 270)))
+    @brew(center, radius: F32(rng.between(190, 270)), age: 0)
     @calm = F32(rng.between(110, 190))
   }
 }
