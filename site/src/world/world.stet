@@ -2,7 +2,7 @@
 import random { Rng }
 import shading { smoothstep }
 import ../rules/land { Land, Spot, base }
-import ../rules/ledger { Reading }
+import ../rules/ledger { Reading, Sky }
 import ../rules/plan { Sharing }
 import ../rules/survey { Survey }
 import ./beads { Beads }
@@ -35,12 +35,19 @@ pub type World {
   pub readonly calls: List<Call> = [],
   pub readonly beads: Beads = Beads(),
   next_slot_time: F64 = 0.0,
+  stations_seen: Size,
   rng: Rng,
 }
 
 pub fn World.new(land: Land, sharing: Sharing = :one_each) -> World {
   weather = Weather(head_start_seconds + 12)
-  var world = World { survey: Survey(land, sharing), weather, rng: random.new(1) }
+  var world = World {
+    survey: Survey(land, sharing),
+    weather,
+    stations_seen: land.stations.size,
+    rng: random.new(1),
+  }
+
   for _ in 0..head_start_seconds * 2 { world.run_survey(0.5) }
 
   // This is long enough for every bead to land.
@@ -88,13 +95,18 @@ fn World.note_delays(edit self, delivered: [Reading]) {
   }
 }
 
+// A sensor that has just been planted takes its first reading at once.
 fn World.take_readings(edit self, seconds: F64) {
-  for sensor in 1..@survey.plan.land.stations.size {
+  count = @survey.plan.land.stations.size
+  for sensor in 1..count {
     is_raining = @weather.is_raining_at(point_of(@survey.plan.land.stations[sensor]))
-    if @rng.chance(seconds * (if is_raining { hurry_in_rain } else { 1.0 }) / F64(@interval)) {
-      @survey.take_reading(sensor, if is_raining { :rain } else { :fair })
+    (sky, hurry) = if is_raining { (Sky.rain, hurry_in_rain) } else { (Sky.fair, 1.0) }
+    if sensor >= @stations_seen or @rng.chance(seconds * hurry / F64(@interval)) {
+      @survey.take_reading(sensor, sky)
     }
   }
+
+  @stations_seen = count
 }
 
 // This is 1 while a call is being made, and falls to 0 as its slot ends.

@@ -46,6 +46,7 @@ test "a storm brings a rush of rain readings, from the sensors that are under it
   var world = World {
     survey: Survey(Land { stations: spots }, :one_each),
     weather: Weather(999),
+    stations_seen: 4,
     rng: random.new(1),
   }
 
@@ -53,4 +54,20 @@ test "a storm brings a rush of rain readings, from the sensors that are under it
   run(edit world, 45)
   rainy = world.survey.ledger.piles.map(pile => pile.count(reading => reading.sky == :rain))
   expect rainy[1] >= 5 and rainy[2] >= 5 and rainy[3] == 0
+}
+
+test "a new sensor takes one reading straight away" {
+  var world = World(Scene.empty.land(1))
+  world.survey.add_sensor(Spot { x: 900, y: 0 })
+  for _ in 0..3 { world.step(0.0) }
+  expect world.survey.ledger.taken == 1 and world.beads.all().size == 1
+}
+
+test "piles stop growing when the radios can't keep up" {
+  var world = World(Scene.pass.land(1))
+  world.interval = 5
+  run(edit world, 900)
+  waiting = world.survey.ledger.waiting()
+  run(edit world, 900)
+  expect 500 < world.survey.ledger.waiting() < waiting + 150
 }
