@@ -36,15 +36,48 @@ pub fn Survey.play_slot(edit self) -> List<Turn> {
     result.map(turn => turn.link) == @plan.slots[@round.played - 1]
   }
 
+  // A new round only begins once every sensor that has a route has spoken in the last one.
+  claim every sensor, relay in @plan.tree.relays {
+    if @round.number != old @round.number and relay is not none { (old @round.has_spoken)[sensor] }
+  }
+
+  claim every sensor, has_spoken in @round.has_spoken {
+    if has_spoken {
+      result.any(turn => turn.link.from == sensor)
+        or (@round.number == old @round.number and (old @round.has_spoken)[sensor])
+    }
+  }
+
+  // A turn carries the front of its sender's pile, to the back of its relay's or into the base.
+  claim every turn in result { has_moved(turn, old @ledger, @ledger) }
+
   @clock += 1
   if @plan.slots.is_empty() { return [] }
 
+  slot = @round.advance(@plan)
   var turns = List<Turn>()
-  for link in @round.advance(@plan) {
+  for at, link in slot {
+    // No two links in a slot share a station, so each finds its two piles as they were.
+    invariant turns.size == at and every k in 0..at {
+      turns[k].link == slot[k] and has_moved(turns[k], old @ledger, @ledger)
+    }
+
+    invariant every k in at..slot.size {
+      @ledger.piles[slot[k].from] == (old @ledger.piles)[slot[k].from]
+        and @ledger.piles[slot[k].to] == (old @ledger.piles)[slot[k].to]
+    }
+
     turns.push(Turn { link, readings: @ledger.pass(link.from, link.to, readings_per_turn) })
   }
 
   turns
+}
+
+spec fn has_moved(turn: Turn, before: Ledger, after: Ledger) -> Bool {
+  (from, to) = (turn.link.from, turn.link.to)
+  turn.readings.size == min(readings_per_turn, before.piles[from].size)
+    and turn.readings + after.piles[from] == before.piles[from]
+    and (to == base or after.piles[to] == before.piles[to] + turn.readings)
 }
 
 pub fn Survey.is_full(self, station: Station) -> Bool {
@@ -79,6 +112,7 @@ pub fn Survey.share_turns(edit self, sharing: Sharing) {
 pub fn Survey.add_sensor(edit self, spot: Spot) {
   claim @plan.land.stations == old @plan.land.stations + [spot]
   claim @ledger.piles == old @ledger.piles + [[]]
+  claim @round.number == old @round.number and @round.has_spoken == old @round.has_spoken + [false]
 
   @plan = Plan(Land { ..@plan.land, stations: @plan.land.stations + [spot] }, @plan.sharing)
   @round.add_sensor()
@@ -91,6 +125,8 @@ pub fn Survey.remove_sensor(edit self, sensor: Station) {
   claim @plan.land.stations == (old @plan.land.stations).swap_removed(sensor)
   claim @ledger.piles == (old @ledger.piles).swap_removed(sensor)
   claim @ledger.deliveries == old @ledger.deliveries + old @ledger.piles[sensor]
+  claim @round.number == old @round.number
+  claim @round.has_spoken == (old @round.has_spoken).swap_removed(sensor)
 
   var stations = @plan.land.stations
   _ = stations.swap_remove(sensor)
