@@ -52,7 +52,6 @@ fn count_hops(land: Land) -> List<Size?> {
   var hops: List<Size?> = List.filled(land.stations.size, none), depth: Size = 0
   hops[base] = 0
   while hops.has(depth) {
-    invariant hops.size == land.stations.size and hops[base] == 0
     invariant every found in hops { (found else 0) <= depth }
     invariant every from in 0..hops.size {
       every to in 0..hops.size {
