@@ -12,6 +12,19 @@ const seed_heads: Rgb = srgb(0xffe9b0)
 // At most about this many blades are drawn, however far the view reaches.
 const most_blades: F32 = 110_000
 
+// `lean` is the wind's doing, and `push` and `glow` are a passing ring's. `tint` runs from 0 to 1.
+data Blade {
+  root: Vec2,
+  length: F32,
+  half_width: F32,
+  lean: F32,
+  push: Vec2,
+  wind: F32,
+  color: Rgb,
+  glow: Rgb,
+  tint: F32,
+}
+
 // What a blade's pixels need. `along` runs from 0 at the root to 1 at the tip.
 data Shade { color: Rgb, along: F32, across: F32 }
 
@@ -32,7 +45,8 @@ pub fn draw(edit pass: RenderPass, look: Look, layers: Layers) {
     :alpha,
     (corner, row) => {
       if corner % 6 == 5 { return none }
-      blade_corner(look, layers, first + vec2(F32(corner / 6), F32(row)), spacing, corner % 6)
+      blade = blade_in(first + vec2(F32(corner / 6), F32(row)), spacing, look, layers)
+      blade.corner(corner % 6, look)
     },
     (_, shade, _) => (shade.color * (0.62 + shade.along * 0.85)).with_alpha(
       smoothstep(1, 0.3, abs(shade.across)) * saturate(shade.along * 4)
@@ -49,7 +63,7 @@ fn spacing_for(look: Look) -> F32 {
 }
 
 // Gusts roll across the prairie from the west. It's 0 in a lull, and 1 in the strongest.
-pub fn gust(look: Look, point: Vec2) -> F32 {
+fn gust(look: Look, point: Vec2) -> F32 {
   drift = point.rotate(vec2(0.96, -0.28)) - vec2(look.time * 55, 0)
   smoothstep(
     0.35,
@@ -58,43 +72,41 @@ pub fn gust(look: Look, point: Vec2) -> F32 {
   )
 }
 
-// Corners 0 and 1 are at the root, 2 and 3 halfway up, and 4 is the tip.
-fn blade_corner(
-  look: Look,
-  layers: Layers,
-  square: Vec2,
-  spacing: F32,
-  corner: Size,
-) -> (Vec4, Shade) {
+fn blade_in(square: Vec2, spacing: F32, look: Look, layers: Layers) -> Blade {
   seed = square.x.to_int_clamped(-9999, 9999) * 80_021 + square.y.to_int_clamped(-9999, 9999) * 4
   root = (square + vec2(random(seed), random(seed + 1))) * spacing
-  (tint, bent) = (random(seed + 2), random(seed + 3))
-  wind = gust(look, root)
+  (tint, bent, wind) = (random(seed + 2), random(seed + 3), gust(look, root))
 
   // Grass grows in clumps, and is short on the hills, where the soil is thin.
   soil = 1 - smoothstep(2, 30, Relief.of(look.sample(layers.relief, root)).height) * 0.6
-  length = spacing * (1.5 + noise(root * 0.07) * 1.6 + tint * 0.8) * soil
-  lean = (bent - 0.45) * 0.8 + wind * (0.75 + sin(look.time * 5 + bent * 20) * 0.12)
+  Blade {
+    root,
+    length: spacing * (1.5 + noise(root * 0.07) * 1.6 + tint * 0.8) * soil,
+    half_width: max(spacing * 0.24, look.pixel * 0.7),
+    lean: (bent - 0.45) * 0.8 + wind * (0.75 + sin(look.time * 5 + bent * 20) * 0.12),
+    push: push_at(root, look, layers.waves),
+    wind,
+    color: look.sample(layers.field, root).rgb(),
+    glow: look.sample(layers.waves, root).rgb() * (0.1 + tint * tint * 0.5),
+    tint,
+  }
+}
 
-  // A passing ring rocks the blade, and lights it up.
-  wave = look.sample(layers.waves, root)
-  east = look.sample(layers.waves, root + vec2(3, 0)).a
-  south = look.sample(layers.waves, root + vec2(0, 3)).a
-  push = (vec2(east, south) - wave.a).map(slope => tanh(slope * 2) * 0.6)
+// A blade is rocked by the slope of the wave under it, but only so far.
+fn push_at(point: Vec2, look: Look, waves: Texture) -> Vec2 {
+  ahead = vec2(look.sample(waves, point + vec2(3, 0)).a, look.sample(waves, point + vec2(0, 3)).a)
+  (ahead - look.sample(waves, point).a).map(slope => tanh(slope * 2) * 0.6)
+}
 
+// Corners 0 and 1 are at the root, 2 and 3 halfway up, and 4 is the tip.
+fn Blade.corner(self, corner: Size, look: Look) -> (Vec4, Shade) {
   along = F32(corner / 2) / 2
   across = if corner == 4 { 0 } else { F32(corner % 2) * 2 - 1 }
-  spine = vec2(lean * along, abs(lean) * along * 0.3 - 1) * (along * length)
-  point = root
-    + spine
-    + push * (along * along * length)
-    + vec2(across * max(spacing * 0.24, look.pixel * 0.7), 0)
+  heading = vec2(@lean * along, abs(@lean) * along * 0.3 - 1) + @push * along
+  point = @root + heading * (along * @length) + vec2(across * @half_width, 0)
 
-  // A blade that's bent over shows its pale underside.
-  color = look.sample(layers.field, root).rgb() * (0.78 + tint * 0.4 + wind * along * 0.3)
-  ripe = color.mix(seed_heads * (color.g * 1.7), smoothstep(0.9, 1, tint) * along)
-  (
-    look.view.project(point),
-    Shade { color: ripe + wave.rgb() * (0.1 + tint * tint * 0.5), along, across },
-  )
+  // A blade that's bent over shows its pale underside, and one in ten has gone to seed.
+  green = @color * (0.78 + @tint * 0.4 + @wind * along * 0.3)
+  color = green.mix(seed_heads * (green.g * 1.7), smoothstep(0.9, 1, @tint) * along) + @glow
+  (look.view.project(point), Shade { color, along, across })
 }

@@ -81,11 +81,8 @@ fn find_focus() -> Focus? {
   plan = state.world.survey.plan
   if @chosen_slot is some(slot) and slot < plan.slots.size { return :slot(slot) }
   point = try pointed_at()
-  if (state.hand.held_station() else station_at(plan.land, point, @camera.reach()))
-      is some(station) {
-    return :station(station)
-  }
-
+  pointed = state.hand.held_station() else station_at(plan.land, point, @camera.reach())
+  if pointed is some(station) { return :station(station) }
   if state.hand.tool is :sensors | :base { :spot(spot_near(point)) } else { none }
 }
 
