@@ -34,7 +34,7 @@ pub fn of_calls(world: World) -> List<Strand> {
   world.calls.map(call => Strand {
     from: point_of(call.from),
     to: point_of(call.to),
-    radius: 1.5 + F32(call.carried) * 0.2,
+    radius: 1.5 + F32(call.carried) * 0.1,
     color: slot_color(call.slot, call.slot_count) * 1.3 + 0.15,
     strength: world.loudness(call),
   })

@@ -51,7 +51,7 @@ fn ripple_of(world: World, call: Call) -> Ripple {
     front: range * 1.9 * (1 - exp(age / slot_seconds * -0.75)),
     strength: smoothstep(call_seconds, 0.2, age),
     spacing: 10 + range * 0.08,
-    count: 4 + F32(call.carried) * 0.6,
+    count: 4 + F32(call.carried) * 0.3,
     range,
     noise_range: F32(land.noise_range()),
   }

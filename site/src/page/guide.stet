@@ -21,7 +21,7 @@ pub view Guide() {
         "between them, can share a slot. Each slot has a color."
       </p>
       <p>
-        "Each bead is a reading: gold for fair weather, and blue for rain. A turn carries up to six "
+        "Each bead is a reading: gold for fair weather, and blue for rain. A turn carries up to 12 "
         "of them one hop toward the barn, so they pile up at the relays that everyone depends on."
       </p>
       <h3>"Things to try"</h3>

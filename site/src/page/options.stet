@@ -48,12 +48,12 @@ pub view Settings() {
       <input
         type="range"
         aria-label="Interval"
-        min="5"
-        max="60"
+        min="3"
+        max="40"
         value={state.world.interval}
         on.input={state.set_interval(value)}
       />
-      <small>"Rain makes them six times as frequent."</small>
+      <small>"Rain makes them four times as frequent."</small>
     </label>
   </menus.Popover>
 }

@@ -4,9 +4,11 @@ import ./slots { Link, Slot, is_clear, pack }
 import ./tree { Tree, is_path_to_base }
 
 // The most readings that a sensor can send in one turn.
-pub const readings_per_turn = 6
+pub const readings_per_turn = 12
 
-// With `by_load`, a relay gets enough turns to send a reading for each sensor that depends on it.
+const dependents_per_extra_turn = 6
+
+// With `by_load`, a relay gets extra turns for the sensors that depend on it.
 pub type Sharing = one_each | by_load
 
 // Other modules can't write these fields, so a plan always matches its land. `dependents` says how
@@ -54,7 +56,7 @@ fn turns_wanted(tree: Tree, dependents: [Size], sharing: Sharing) -> List<Link> 
   var turns = List<Link>()
   for from, relay in tree.relays {
     to = relay else continue
-    extra = if sharing == :by_load { dependents[from] / readings_per_turn } else { 0 }
+    extra = if sharing == :by_load { dependents[from] / dependents_per_extra_turn } else { 0 }
     turns.extend(List.filled(1 + extra, Link { from, to }))
   }
 

@@ -7,13 +7,13 @@ fn play(edit survey: Survey, slots: Int) {
 
 fn pile_sizes(survey: Survey) -> List<Size> { survey.ledger.piles.map(pile => pile.size) }
 
-test "a turn carries six readings one hop" {
-  var survey = Survey(chain(2), :one_each)
-  for _ in 0..8 { survey.take_reading(2, :fair) }
+test "a turn carries twelve readings one hop" {
+  var survey = Survey(chain(3), :one_each)
+  for _ in 0..14 { survey.take_reading(2, :fair) }
   play(edit survey, 2)
-  expect pile_sizes(survey) == [0, 6, 2]
-  play(edit survey, 1)
-  expect pile_sizes(survey) == [0, 0, 2] and survey.ledger.delivered == 6
+  expect pile_sizes(survey) == [0, 12, 2, 0]
+  play(edit survey, 2)
+  expect pile_sizes(survey) == [0, 0, 2, 0] and survey.ledger.delivered == 12
 }
 
 test "a sensor holds off while its relay's pile is full" {

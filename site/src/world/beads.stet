@@ -9,7 +9,7 @@ import ./places { mast_height, point_of }
 const flight_seconds: F32 = 0.6
 
 // Each bead of a batch sets off this much of a flight after the one before.
-const stagger: F32 = 0.09
+const stagger: F32 = 0.055
 
 // Seeds that are this angle apart pack evenly, as they do in a sunflower.
 const golden_angle: F32 = 2.39996

@@ -15,7 +15,7 @@ pub const slot_seconds = 0.9
 pub const call_seconds = 3.2
 
 // A sensor takes readings this many times as often while it's rained on.
-const hurry_in_rain = 6.0
+const hurry_in_rain = 4.0
 
 // A new world has already run for this long, so that there's something to see at once.
 const head_start_seconds = 200
@@ -29,7 +29,7 @@ pub data Call { from: Spot, to: Spot, slot: Size, slot_count: Size, carried: Siz
 pub type World {
   pub survey: Survey,
   pub weather: Weather,
-  pub interval: Int = 25,
+  pub interval: Int = 14,
   pub readonly time: F64 = 0.0,
   pub readonly delay: F64? = none,
   pub readonly calls: List<Call> = [],
@@ -91,7 +91,7 @@ fn World.play_slot(edit self) {
 fn World.note_delays(edit self, delivered: [Reading]) {
   for reading in delivered {
     delay = F64(@survey.clock - reading.taken_at) * slot_seconds
-    @delay = (@delay else delay) * 0.98 + delay * 0.02
+    @delay = (@delay else delay) * 0.99 + delay * 0.01
   }
 }
 

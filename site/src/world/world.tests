@@ -18,13 +18,13 @@ test "slots go by at the same rate, however long a frame is" {
 test "readings pile up at the busy relays where branches meet" {
   world = World(Scene.pass.land(1))
   sizes = world.survey.ledger.piles.map(pile => pile.size)
-  expect sizes[1] > 50 and sizes[4] > 50 and sizes.count(size => size > 20) == 2
+  expect sizes[1] > 50 and sizes[4] > 50 and sizes.count(size => size > 40) == 2
 }
 
 test "sharing turns by load clears the piles" {
   var world = World(Scene.homestead.land(1))
   world.weather = Weather(9999)
-  run(edit world, 300)
+  run(edit world, 900)
   expect world.survey.ledger.piles.any(pile => pile.size > 80) and (world.delay else 0.0) > 90.0
   world.survey.share_turns(:by_load)
   run(edit world, 900)
