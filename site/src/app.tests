@@ -52,6 +52,12 @@ test "the base is a red barn, and each sensor has a lamp and a line to its relay
     expect max(lamp.r, max(lamp.g, lamp.b)) == 255
     expect brightest_near(tab, (from.x + to.x) / 2, (from.y + to.y) / 2).b > 110
   }
+
+  lamps = plan.slots
+    .map(slot => plan.land.stations[slot[0].from])
+    .map(foot => color_at(tab, foot.x, foot.y - 29))
+  (orange, green, violet) = (lamps[0], lamps[3], lamps[8])
+  expect orange.r > orange.b + 60 and green.g > green.r + 40 and violet.b > violet.g + 60
 }
 
 test "rings spread from a radio that's speaking, in its slot's color" {
@@ -68,6 +74,9 @@ test "rings spread from a radio that's speaking, in its slot's color" {
   colors = List.filled_by(70, k => color_at(tab, call.from.x, call.from.y + 30 + 2 * k))
   is_blue = colors.map(color => color.b > color.g + 20)
   expect List.filled_by(69, k => is_blue[k + 1] and not is_blue[k]).count(it => it) >= 2
+
+  link = brightest_near(tab, (call.from.x + call.to.x) / 2, (call.from.y + call.to.y) / 2)
+  expect link.b > 240 and link.b > link.r + 40
 }
 
 test "the readings in the largest pile are gold beads around its mast" {
@@ -86,12 +95,13 @@ test "the readings in the largest pile are gold beads around its mast" {
 test "at night the grass is dark and blue, except by the barn's door" {
   set_time_limit(4m)
   tab = open_prairie()
+  open_scene(tab, "Open grass")
   for speed in ["Speed 1×", "Speed 2×"] { tab.click(speed) }
   tab.set_frame_rate(4)
   wait(24s)
   tab.set_frame_rate(10)
   draw(tab)
-  (far, near) = (color_at(tab, -740, 640), color_at(tab, -90, 36))
+  (far, near) = (color_at(tab, -740, 640), color_at(tab, -20, 26))
   expect 30 < brightness(far) < 160 and far.b > far.r
   expect near.r > far.r + 60
 }

@@ -28,7 +28,7 @@ test "a sensor that's cut off says so" {
 expect about_base(Plan(chain(4), :one_each)).lines[0]
   == "It hears from 4 sensors, 1 of them directly."
 
-test "pointing at a sensor shows its card, and rings its rivals in red" with test_tabs {
+test "pointing at a sensor shows its card, its rivals, its route and its reach" with test_tabs {
   set_time_limit(4m)
   (tab, plan) = (open_prairie(), Plan(Scene.homestead.land(1), :one_each))
   expect tab.count(css("aside")) == 0
@@ -40,6 +40,12 @@ test "pointing at a sensor shows its card, and rings its rivals in red" with tes
   rival = plan.land.stations[plan.rivals_of(40).last() else panic("it has neighbors")]
   ring = color_at(tab, rival.x, rival.y + 18)
   expect ring.r > 200 and ring.r > ring.g + 80
+
+  // Its route is white, and so is the edge of its reach, on the side that's toward the middle.
+  relay = plan.land.stations[plan.tree.route(40)[1]]
+  expect brightness(brightest_near(tab, (foot.x + relay.x) / 2, (foot.y + relay.y) / 2)) > 750
+  edge = brightest_near(tab, foot.x, if foot.y > 0 { foot.y - 170 } else { foot.y + 170 })
+  expect min(edge.r, edge.b) > 180
 }
 
 test "pointing at a slot dims the prairie, and rings that slot's receivers" with test_tabs {

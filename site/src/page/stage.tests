@@ -69,6 +69,18 @@ test "a storm darkens the grass, and leaves blue readings in the piles" {
   expect count_dark_grass(tab) >= 10 and count_blue_beads(tab) >= 4
 }
 
+test "rain and cloud are gray over the grass" {
+  set_time_limit(4m)
+  tab = open_prairie()
+  open_scene(tab, "Open grass")
+  tab.click("Storm")
+  press_at(tab, 300, 0)
+  wait(2s)
+  draw(tab)
+  expect colors_from(tab, 200, 40, 120).count(color => color.b > color.g - 12) >= 10
+  expect colors_from(tab, -500, 40, 120).count(color => color.b > color.g - 12) == 0
+}
+
 fn count_dark_grass(tab: BrowserTab) -> Size {
   colors_from(tab, 310, -60, 40).count(color => brightness(color) < 170)
 }
