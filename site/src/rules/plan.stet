@@ -1,6 +1,6 @@
 // A plan for one arrangement of the land: its relay tree, and the round of slots that repeats.
 import ./land { Land, Station }
-import ./slots { Link, Slot, is_clear, pack }
+import ./slots { Link, Slot, is_clear, is_thrifty, pack }
 import ./tree { Tree, is_path_to_base }
 
 // The most readings that a sensor can send in one turn.
@@ -23,6 +23,7 @@ pub type Plan {
   claim @tree.spans(@land)
   // No two links in the same slot interfere at either receiver.
   claim every slot in @slots { is_clear(@land, slot) and not slot.is_empty() }
+  claim is_thrifty(@land, @slots)
   // The slots hold the tree's links, all of them and no others.
   claim every slot in @slots {
     every link in slot { is_in_tree(@tree, link) }

@@ -30,10 +30,20 @@ pub spec fn is_clear(land: Land, slot: [Link]) -> Bool {
   }
 }
 
+// Distant pairs speak together: the link that opened a slot would have clashed in any earlier one.
+pub spec fn is_thrifty(land: Land, slots: [Slot]) -> Bool {
+  every later in 0..slots.size {
+    every earlier in 0..later {
+      slots[earlier].any(link => link.clashes(slots[later][0], land))
+    }
+  }
+}
+
 // A link that's asked for twice gets two slots. The round is shortest if the links that are hardest
 // to fit come first.
 pub fn pack(land: Land, turns: [Link]) -> List<Slot> {
   claim every slot in result { is_clear(land, slot) and not slot.is_empty() }
+  claim is_thrifty(land, result)
   claim every turn in turns {
     any slot in result { slot.has(turn) }
   }

@@ -65,6 +65,7 @@ pub fn Survey.play_slot(edit self) -> List<Turn> {
     invariant every k in at..slot.size {
       @ledger.piles[slot[k].from] == (old @ledger.piles)[slot[k].from]
         and @ledger.piles[slot[k].to] == (old @ledger.piles)[slot[k].to]
+        and (slot[k].to != base or @ledger.deliveries == old @ledger.deliveries)
     }
 
     turns.push(Turn { link, readings: @ledger.pass(link.from, link.to, readings_per_turn) })
@@ -77,7 +78,11 @@ spec fn has_moved(turn: Turn, before: Ledger, after: Ledger) -> Bool {
   (from, to) = (turn.link.from, turn.link.to)
   turn.readings.size == min(readings_per_turn, before.piles[from].size)
     and turn.readings + after.piles[from] == before.piles[from]
-    and (to == base or after.piles[to] == before.piles[to] + turn.readings)
+    and if to == base {
+      after.deliveries == before.deliveries + turn.readings
+    } else {
+      after.piles[to] == before.piles[to] + turn.readings
+    }
 }
 
 pub fn Survey.is_full(self, station: Station) -> Bool {
