@@ -74,7 +74,7 @@ pub fn Ledger.pass(edit self, from: Station, to: Station, most: Size) -> List<Re
 }
 
 pub fn Ledger.add_sensor(edit self) {
-  claim @piles == old @piles + [[]]
+  claim @piles == old @piles + [[]] and @deliveries == old @deliveries and @taken == old @taken
 
   @piles.push([])
 }
@@ -84,7 +84,7 @@ pub fn Ledger.add_sensor(edit self) {
 pub fn Ledger.remove_sensor(edit self, sensor: Station) {
   require sensor != base
   claim @deliveries == old @deliveries + old @piles[sensor]
-  claim @piles == (old @piles).swap_removed(sensor)
+  claim @piles == (old @piles).swap_removed(sensor) and @taken == old @taken
 
   carried = @piles.swap_remove(sensor)
   @delivered += carried.size

@@ -50,14 +50,16 @@ fn Round.first_slot_owed(self, plan: Plan) -> Size? {
 }
 
 pub fn Round.add_sensor(edit self) {
-  claim @number == old @number and @has_spoken == old @has_spoken + [false]
+  claim @number == old @number and @played == old @played
+  claim @has_spoken == old @has_spoken + [false]
 
   @has_spoken.push(false)
 }
 
 // The last station takes the sensor's position.
 pub fn Round.remove_sensor(edit self, sensor: Station) {
-  claim @number == old @number and @has_spoken == (old @has_spoken).swap_removed(sensor)
+  claim @number == old @number and @played == old @played
+  claim @has_spoken == (old @has_spoken).swap_removed(sensor)
 
   _ = @has_spoken.swap_remove(sensor)
 }

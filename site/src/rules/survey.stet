@@ -20,8 +20,22 @@ pub type Survey {
   pub readonly clock: Int = 0,
 }
   claim @ledger.piles.size == @plan.land.stations.size == @round.has_spoken.size
+  // Each of these has one method that may change it, whatever methods are added later.
+  claim every method except [share_turns] { @plan.sharing == old @plan.sharing }
+  claim every method except [rearrange] {
+    @plan.land.hills == old @plan.land.hills and @plan.land.range == old @plan.land.range
+  }
+  claim every method except [take_reading] { @ledger.taken == old @ledger.taken }
+  claim every method except [play_slot] {
+    @clock == old @clock
+      and @round.number == old @round.number
+      and @round.played == old @round.played
+  }
 
 pub fn Survey.new(land: Land, sharing: Sharing) -> Survey {
+  claim result.plan.land == land and result.plan.sharing == sharing
+  claim result.clock == 0 and result.ledger.taken == 0
+
   count = land.stations.size
   Survey { plan: Plan(land, sharing), round: Round(count), ledger: Ledger(count) }
 }
@@ -107,17 +121,16 @@ pub fn Survey.rearrange(edit self, take land: Land) {
 }
 
 pub fn Survey.share_turns(edit self, sharing: Sharing) {
-  claim @plan.sharing == sharing
-    and identical(@ledger, old @ledger)
-    and identical(@round, old @round)
+  claim @plan.sharing == sharing and @plan.land == old @plan.land
+  claim identical(@ledger, old @ledger) and identical(@round, old @round)
 
   @plan = Plan(@plan.land, sharing)
 }
 
 pub fn Survey.add_sensor(edit self, spot: Spot) {
   claim @plan.land.stations == old @plan.land.stations + [spot]
-  claim @ledger.piles == old @ledger.piles + [[]]
-  claim @round.number == old @round.number and @round.has_spoken == old @round.has_spoken + [false]
+  claim @ledger.piles == old @ledger.piles + [[]] and @ledger.deliveries == old @ledger.deliveries
+  claim @round.has_spoken == old @round.has_spoken + [false]
 
   @plan = Plan(Land { ..@plan.land, stations: @plan.land.stations + [spot] }, @plan.sharing)
   @round.add_sensor()
@@ -130,7 +143,6 @@ pub fn Survey.remove_sensor(edit self, sensor: Station) {
   claim @plan.land.stations == (old @plan.land.stations).swap_removed(sensor)
   claim @ledger.piles == (old @ledger.piles).swap_removed(sensor)
   claim @ledger.deliveries == old @ledger.deliveries + old @ledger.piles[sensor]
-  claim @round.number == old @round.number
   claim @round.has_spoken == (old @round.has_spoken).swap_removed(sensor)
 
   var stations = @plan.land.stations

@@ -35,6 +35,18 @@ test "a sensor that's cut off keeps its readings until it has a route again" {
   expect pile_sizes(survey) == [0, 0] and survey.ledger.delivered == 8
 }
 
+test "each edit leaves the settings, the hills and the place in the round as they were" {
+  ground = Land { ..chain(8), hills: [Hill { center: at(50, 200), radius: 30 }], range: 105 }
+  var survey = Survey(ground, :one_each)
+  play(edit survey, 2)
+  survey.share_turns(:by_load)
+  survey.add_sensor(at(900, 0))
+  survey.remove_sensor(9)
+  survey.rearrange(survey.plan.land)
+  expect survey.plan == Plan(ground, :by_load)
+  expect (survey.clock, survey.round.number, survey.round.played) == (2, 1, 2)
+}
+
 type Step = slot | readings | add(i8, i8) | remove(u8) | move(u8, i8, i8) | share(Sharing)
 
 // Takes one step, and returns the readings that it delivered.
