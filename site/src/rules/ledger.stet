@@ -27,6 +27,12 @@ pub type Ledger {
   }
   claim @delivered == @deliveries.size
   claim @taken == @delivered + @piles.sum(pile => pile.size)
+  // No reading is ever forgotten, and no delivery is undone.
+  claim every method {
+    @taken >= old @taken
+      and @delivered >= old @delivered
+      and @deliveries[..old @delivered] == old @deliveries
+  }
 
 pub fn Ledger.new(stations: Size) -> Ledger {
   require stations >= 1
@@ -35,12 +41,18 @@ pub fn Ledger.new(stations: Size) -> Ledger {
   Ledger { piles: List.filled(stations, []) }
 }
 
-pub fn Ledger.waiting(self) -> Int { @taken - @delivered }
+pub fn Ledger.waiting(self) -> Int {
+  claim result == @piles.sum(pile => pile.size)
+
+  @taken - @delivered
+}
 
 pub fn Ledger.record(edit self, sensor: Station, sky: Sky, now: Int) {
   require sensor != base
   claim @piles[sensor] == old @piles[sensor] + [Reading { serial: old @taken, sky, taken_at: now }]
+  claim @taken == old @taken + 1
   claim @piles.size == old @piles.size and @deliveries == old @deliveries
+  claim every other, pile in old @piles { other == sensor or @piles[other] == pile }
 
   @piles[sensor].push(Reading { serial: @taken, sky, taken_at: now })
   @taken += 1

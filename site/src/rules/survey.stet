@@ -26,6 +26,9 @@ pub type Survey {
     @plan.land.hills == old @plan.land.hills and @plan.land.range == old @plan.land.range
   }
   claim every method except [take_reading] { @ledger.taken == old @ledger.taken }
+  claim every method except [play_slot, remove_sensor] {
+    @ledger.deliveries == old @ledger.deliveries
+  }
   claim every method except [play_slot] {
     @clock == old @clock
       and @round.number == old @round.number
@@ -44,9 +47,11 @@ pub fn Survey.new(land: Land, sharing: Sharing) -> Survey {
 
 // Everyone who has a turn in the next slot sends their oldest readings to their relay.
 pub fn Survey.play_slot(edit self) -> List<Turn> {
-  claim identical(@plan, old @plan) and @ledger.taken == old @ledger.taken
+  claim identical(@plan, old @plan) and @clock == old @clock + 1
   claim is_clear(@plan.land, result.map(turn => turn.link))
-  claim if not @plan.slots.is_empty() {
+  claim if @plan.slots.is_empty() {
+    result.is_empty() and identical(@round, old @round)
+  } else {
     result.map(turn => turn.link) == @plan.slots[@round.played - 1]
   }
 
@@ -65,6 +70,14 @@ pub fn Survey.play_slot(edit self) -> List<Turn> {
   // A turn carries the front of its sender's pile, to the back of its relay's or into the base.
   claim every turn in result { has_moved(turn, old @ledger, @ledger) }
 
+  // Nothing else moves.
+  claim every station, pile in old @ledger.piles {
+    @ledger.piles[station] == pile
+      or any turn in result { turn.link.from == station or turn.link.to == station }
+  }
+
+  claim @ledger.deliveries == old @ledger.deliveries or any turn in result { turn.link.to == base }
+
   @clock += 1
   if @plan.slots.is_empty() { return [] }
 
@@ -82,15 +95,23 @@ pub fn Survey.play_slot(edit self) -> List<Turn> {
         and (slot[k].to != base or @ledger.deliveries == old @ledger.deliveries)
     }
 
+    invariant every station, pile in old @ledger.piles {
+      @ledger.piles[station] == pile
+        or any k in 0..at { slot[k].from == station or slot[k].to == station }
+    }
+
+    invariant @ledger.deliveries == old @ledger.deliveries or any k in 0..at { slot[k].to == base }
+
     turns.push(Turn { link, readings: @ledger.pass(link.from, link.to, readings_per_turn) })
   }
 
   turns
 }
 
+// The 12 is README.md's, and is written out so that a slip in `readings_per_turn` is caught.
 spec fn has_moved(turn: Turn, before: Ledger, after: Ledger) -> Bool {
   (from, to) = (turn.link.from, turn.link.to)
-  turn.readings.size == min(readings_per_turn, before.piles[from].size)
+  turn.readings.size == min(12, before.piles[from].size)
     and turn.readings + after.piles[from] == before.piles[from]
     and if to == base {
       after.deliveries == before.deliveries + turn.readings
@@ -129,7 +150,7 @@ pub fn Survey.share_turns(edit self, sharing: Sharing) {
 
 pub fn Survey.add_sensor(edit self, spot: Spot) {
   claim @plan.land.stations == old @plan.land.stations + [spot]
-  claim @ledger.piles == old @ledger.piles + [[]] and @ledger.deliveries == old @ledger.deliveries
+  claim @ledger.piles == old @ledger.piles + [[]]
   claim @round.has_spoken == old @round.has_spoken + [false]
 
   @plan = Plan(Land { ..@plan.land, stations: @plan.land.stations + [spot] }, @plan.sharing)

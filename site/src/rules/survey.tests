@@ -16,6 +16,16 @@ test "a turn carries twelve readings one hop" {
   expect pile_sizes(survey) == [0, 0, 2, 0] and survey.ledger.delivered == 12
 }
 
+test "a slot with no link to the base delivers nothing, and leaves the other piles alone" {
+  var survey = Survey(chain(4), :one_each)
+  play(edit survey, 1)
+  for sensor in [1, 2, 2, 3, 4, 4, 4] { survey.take_reading(sensor, :fair) }
+  expect survey.play_slot().map(turn => turn.link) == [Link { from: 2, to: 1 }]
+  expect survey.ledger.piles.map(pile => pile.map(reading => reading.serial))
+    == [[], [0, 1, 2], [], [3], [4, 5, 6]]
+  expect survey.ledger.delivered == 0
+}
+
 test "a sensor holds off while its relay's pile is full" {
   var survey = Survey(chain(2), :one_each)
   for _ in 0..20 { survey.take_reading(1, :fair) }
