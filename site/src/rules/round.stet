@@ -11,25 +11,68 @@ pub type Round {
   pub readonly has_spoken: List<Bool>,
 }
 
-pub fn Round.new(stations: Size) -> Round { Round { has_spoken: List.filled(stations, false) } }
+pub fn Round.new(stations: Size) -> Round {
+  claim result.number == 1 and result.played == 0
+  claim result.has_spoken.size == stations and not result.has_spoken.has(true)
+
+  Round { has_spoken: List.filled(stations, false) }
+}
+
+// A round is over just when its slots have run out and every sensor with a route has spoken in it.
+pub spec fn Round.is_over(self, plan: Plan) -> Bool {
+  @played >= plan.slots.size
+    and every sensor, relay in plan.tree.relays { relay is none or @has_spoken[sensor] }
+}
+
+// Whether this slot has a sensor that's still waiting for its turn.
+pub spec fn Round.owes(self, slot: Slot) -> Bool {
+  any link in slot { @has_spoken.get(link.from) == false }
+}
+
+// The most slots that this round can still take, if the plan stays as it is: those that are ahead,
+// and one more pass if somebody's slot has gone by without them.
+pub spec fn Round.most_slots_left(self, plan: Plan) -> Int {
+  claim 0 <= result <= 2 * plan.slots.size
+
+  gone_by = min(@played, plan.slots.size)
+  has_missed = any at in 0..gone_by { @owes(plan.slots[at]) }
+  plan.slots.size - gone_by + (if has_missed { plan.slots.size } else { 0 })
+}
+
+// The round moves to its next slot, or back to one that's owed, or else a new round begins.
+pub spec fn moves_on(before: Round, after: Round, plan: Plan) -> Bool {
+  if before.is_over(plan) {
+    after.number == before.number + 1 and after.played == 1
+  } else if before.played < plan.slots.size {
+    after.number == before.number and after.played == before.played + 1
+  } else {
+    after.number == before.number and before.owes(plan.slots[after.played - 1])
+  }
+}
+
+// No round goes on forever, and one that begins under this plan takes no more than its slots.
+pub spec fn nears_its_end(before: Round, after: Round, plan: Plan) -> Bool {
+  after.most_slots_left(plan)
+    < (if after.number == before.number { before.most_slots_left(plan) } else { plan.slots.size })
+}
+
+// A sensor counts as having spoken just if it has had a slot in this very round.
+pub spec fn notes_speakers(before: Round, after: Round, slot: Slot) -> Bool {
+  every sensor, has_spoken in after.has_spoken {
+    has_spoken
+      == ((any link in slot { link.from == sensor })
+        or (after.number == before.number and before.has_spoken[sensor]))
+  }
+}
 
 // Moves on to the next slot, and returns it.
 pub fn Round.advance(edit self, plan: Plan) -> Slot {
   require @has_spoken.size == plan.land.stations.size and not plan.slots.is_empty()
   claim 1 <= @played <= plan.slots.size and result == plan.slots[@played - 1]
-  claim if old @played < plan.slots.size { @played == old @played + 1 }
   claim @has_spoken.size == old @has_spoken.size
-
-  // A round ends just when its slots have run out and every sensor with a route has spoken in it.
-  spec is_over = old @played >= plan.slots.size
-    and every sensor, relay in plan.tree.relays { relay is none or (old @has_spoken)[sensor] }
-  claim @number == old @number + (if is_over { 1 } else { 0 })
-
-  // A sensor counts as having spoken only if it had a slot in this very round.
-  claim every sensor, has_spoken in @has_spoken {
-    has_spoken
-      == (result.any(link => link.from == sensor) or (not is_over and (old @has_spoken)[sensor]))
-  }
+  claim moves_on(old self, self, plan)
+  claim notes_speakers(old self, self, result)
+  claim nears_its_end(old self, self, plan)
 
   if @played >= plan.slots.size {
     if @first_slot_owed(plan) is some(owed) {

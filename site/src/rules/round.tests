@@ -25,6 +25,13 @@ test "a sensor whose slot has gone by when it arrives still speaks in that round
     == [(1, [3]), (1, [1, 4]), (1, [2]), (1, [3]), (2, [1, 4])]
 }
 
+test "a make-up goes back only as far as the first slot that's owed" {
+  var round = Round(5)
+  _ = play(edit round, Plan(chain(4), :one_each), 3)
+  round.add_sensor()
+  expect play(edit round, Plan(chain(5), :one_each), 3) == [(1, [2, 5]), (1, [3]), (2, [1, 4])]
+}
+
 test "a round that has shrunk past its place starts over" {
   var round = Round(4)
   _ = play(edit round, Plan(chain(3), :one_each), 3)

@@ -3,7 +3,7 @@
 import ./land { Land, Spot, Station, base }
 import ./ledger { Ledger, Reading, Sky }
 import ./plan { Plan, Sharing, readings_per_turn }
-import ./round { Round }
+import ./round { Round, moves_on, nears_its_end, notes_speakers }
 import ./slots { Link, is_clear }
 
 // A pile counts as full once it has this many readings for each sensor that it serves.
@@ -38,6 +38,8 @@ pub type Survey {
 pub fn Survey.new(land: Land, sharing: Sharing) -> Survey {
   claim result.plan.land == land and result.plan.sharing == sharing
   claim result.clock == 0 and result.ledger.taken == 0
+  claim result.round.number == 1 and result.round.played == 0
+  claim not result.round.has_spoken.has(true)
 
   count = land.stations.size
   Survey { plan: Plan(land, sharing), round: Round(count), ledger: Ledger(count) }
@@ -60,11 +62,9 @@ pub fn Survey.play_slot(edit self) -> List<Turn> {
     if @round.number != old @round.number and relay is not none { (old @round.has_spoken)[sensor] }
   }
 
-  claim every sensor, has_spoken in @round.has_spoken {
-    if has_spoken {
-      result.any(turn => turn.link.from == sensor)
-        or (@round.number == old @round.number and (old @round.has_spoken)[sensor])
-    }
+  claim notes_speakers(old @round, @round, result.map(turn => turn.link))
+  claim if not @plan.slots.is_empty() {
+    moves_on(old @round, @round, @plan) and nears_its_end(old @round, @round, @plan)
   }
 
   // A turn carries the front of its sender's pile, to the back of its relay's or into the base.

@@ -104,3 +104,22 @@ test "left alone, every reading that has a route is delivered" (seed: u32, shari
   play(edit survey, survey.plan.slots.size * survey.plan.land.stations.size)
   expect pile_sizes(survey) == survey.plan.tree.hops.map(hops => if hops is none { 1 } else { 0 })
 }
+
+test "after any changes the round ends, and the next is just the plan's slots in order" (
+  seed: u32,
+  steps: List<Step>,
+) {
+  var survey = Survey(random_land(seed), :one_each)
+  for step in steps { _ = apply(edit survey, step) }
+  (number, slots) = (survey.round.number, copy survey.plan.slots)
+  if slots.is_empty() { return }
+
+  var heard = List<(Int, List<Link>)>()
+  for _ in 0..3 * slots.size + 1 {
+    links = survey.play_slot().map(turn => turn.link)
+    heard.push((survey.round.number, links))
+  }
+
+  expect heard.filter(it => it.0 == number + 1).map(it => it.1) == slots
+  expect survey.round.number > number + 1
+}
