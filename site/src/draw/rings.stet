@@ -4,7 +4,7 @@ import gpu
 import graphics { RenderPass }
 import math { tau }
 import shading { Quad, Rgb, Rgba, Vec2, cos, exp, smoothstep }
-import ../world/places { point_of }
+import ../world/places { noise_range_of, point_of }
 import ../world/world { Call, World, call_seconds, slot_seconds }
 import ./colors { slot_color }
 import ./look { Look }
@@ -53,7 +53,7 @@ fn ripple_of(world: World, call: Call) -> Ripple {
     spacing: 10 + range * 0.08,
     count: 4 + F32(call.carried) * 0.3,
     range,
-    noise_range: F32(land.noise_range()),
+    noise_range: noise_range_of(land),
   }
 }
 

@@ -8,7 +8,8 @@ import ./hills { Mound }
 pub fn obstacles(land: Land, from: Spot) -> gpu.Buffer<Mound> {
   near = land.hills.filter(
     hill => not hill.has_on_summit(from)
-      and hill.center.distance_squared(from) < (land.noise_range() + hill.radius).pow(2)
+      and 4 * hill.center.distance_squared(from)
+        < (land.noise_half_meters() + 2 * hill.radius).pow(2)
   )
   gpu.Buffer.of(near.map(Mound.of))
 }

@@ -6,7 +6,7 @@ import shading {
 }
 import ../rules/land { Land, Spot, Station }
 import ../rules/plan { Plan }
-import ../world/places { point_of }
+import ../world/places { noise_range_of, point_of }
 import ./colors { slot_color }
 import ./links { Strand }
 import ./look { Look }
@@ -86,7 +86,7 @@ fn draw_markers(edit pass: RenderPass, look: Look, markers: List<Marker>) {
 
 // A solid line marks where a radio can be understood, and a dashed one where its noise ends.
 fn draw_earshot(edit pass: RenderPass, look: Look, land: Land, from: Spot, color: Rgb) {
-  (range, noise_range) = (F32(land.range), F32(land.noise_range()))
+  (range, noise_range) = (F32(land.range), noise_range_of(land))
   mounds = sight.obstacles(land, from)
   pass.draw_quads(
     gpu.Buffer.of([point_of(from)]),

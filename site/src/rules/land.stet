@@ -50,21 +50,22 @@ pub fn Land.distance_squared(self, from: Station, to: Station) -> Int {
   @stations[from].distance_squared(@stations[to])
 }
 
-// A signal that's too faint to understand can still ruin another, out to half as far again.
-pub fn Land.noise_range(self) -> Int { @range * 3 / 2 }
+// A signal that's too faint to understand can still ruin another, out to half as far again. That's
+// counted in half meters, since at an odd range it isn't a whole number of meters.
+pub fn Land.noise_half_meters(self) -> Int { @range * 3 }
 
-fn Land.carries(self, from: Station, to: Station, meters: Int) -> Bool {
+fn Land.carries(self, from: Station, to: Station, half_meters: Int) -> Bool {
   (here, there) = (@stations[from], @stations[to])
-  here.distance_squared(there) <= meters * meters
+  4 * here.distance_squared(there) <= half_meters * half_meters
     and not @hills.any(hill => hill.blocks(here, there))
 }
 
 // Whether `to` understands `from`, provided that nobody else drowns it out.
-pub fn Land.reaches(self, from: Station, to: Station) -> Bool { @carries(from, to, @range) }
+pub fn Land.reaches(self, from: Station, to: Station) -> Bool { @carries(from, to, 2 * @range) }
 
 // Whether `from` ruins any other message that `to` is listening to.
 pub fn Land.disturbs(self, from: Station, to: Station) -> Bool {
-  @carries(from, to, @noise_range())
+  @carries(from, to, @noise_half_meters())
 }
 
 // Whatever a station can understand is also loud enough to disturb it.

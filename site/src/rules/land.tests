@@ -6,6 +6,25 @@ test "speech carries to the end of the range, and noise half as far again" {
   expect [1, 2, 3, 4].map(to => land.disturbs(0, to)) == [true, true, true, false]
 }
 
+test "at an odd range, noise carries through the last half meter" {
+  // Noise ends at 157.5 meters. These are 157.46 and 157.54 meters from the base.
+  land = Land { stations: [at(0, 0), at(157, 12), at(157, 13)], range: 105 }
+  expect land.disturbs(1, 0) and not land.disturbs(2, 0)
+}
+
+test "at every range, speech and noise end where a tape measure says" {
+  for range in 100..=320 {
+    for x in [range - 1, range, range * 3 / 2 - 1, range * 3 / 2] {
+      for y in 0..50 {
+        land = Land { stations: [at(-7, 3), at(x - 7, 3 - y)], range }
+        meters = F64(x * x + y * y).sqrt()
+        expect land.reaches(1, 0) == (meters <= F64(range))
+        expect land.disturbs(1, 0) == (meters <= F64(range) * 1.5)
+      }
+    }
+  }
+}
+
 test "a hill stops both speech and noise" {
   land = Land { stations: [at(-60, 0), at(60, 0)], hills: [Hill { center: at(0, 0), radius: 30 }] }
   expect not land.reaches(0, 1) and not land.disturbs(0, 1)

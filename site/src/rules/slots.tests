@@ -15,6 +15,11 @@ test "noise at either receiver keeps two links apart" {
   expect pack(land, [near, far]).size == 2 and pack(land, [far, near]).size == 2
 }
 
+test "at an odd range, the very edge of the noise still keeps two links apart" {
+  land = Land { stations: [at(0, 0), at(-50, 0), at(200, 12), at(157, 12)], range: 105 }
+  expect pack(land, [link(1, 0), link(3, 2)]).size == 2
+}
+
 test "a hill between two links lets them share a slot" {
   stations: List<Spot> = [at(0, 0), at(0, 40), at(140, 0), at(140, 40)]
   turns = [link(1, 0), link(3, 2)]
