@@ -1,5 +1,6 @@
 // The prairie as a radio sees it: where the stations and hills are, and who can hear whom. All
 // lengths are whole meters, so that every answer here is exact.
+import ./geometry { gap_squared, is_in_sight, is_in_the_way, peak_decides }
 
 // The prairie reaches this far from its middle in each direction.
 pub const half_width = 1500
@@ -32,6 +33,8 @@ pub fn Hill.has_on_summit(self, spot: Spot) -> Bool {
 
 // A hill blocks a signal that would have to cross it, unless one of the radios is on its summit.
 pub fn Hill.blocks(self, from: Spot, to: Spot) -> Bool {
+  claim result == is_in_the_way(self, from, to)
+
   (path_x, path_y) = (to.x - from.x, to.y - from.y)
   (hill_x, hill_y) = (@center.x - from.x, @center.y - from.y)
   length_squared = from.distance_squared(to)
@@ -39,6 +42,8 @@ pub fn Hill.blocks(self, from: Spot, to: Spot) -> Bool {
   // These are the hill's distances along the path and to its side, each times the path's length.
   along = path_x * hill_x + path_y * hill_y
   aside = path_x * hill_y - path_y * hill_x
+
+  proof peak_decides(self, from, to, along, aside)
 
   0 < along < length_squared
     and aside * aside < @radius * @radius * length_squared
@@ -61,11 +66,28 @@ fn Land.carries(self, from: Station, to: Station, half_meters: Int) -> Bool {
 }
 
 // Whether `to` understands `from`, provided that nobody else drowns it out.
-pub fn Land.reaches(self, from: Station, to: Station) -> Bool { @carries(from, to, 2 * @range) }
+pub fn Land.reaches(self, from: Station, to: Station) -> Bool {
+  claim result
+    == (gap_squared(@stations[from], @stations[to]) <= @range * @range
+      and is_in_sight(self, from, to))
+
+  @carries(from, to, 2 * @range)
+}
 
 // Whether `from` ruins any other message that `to` is listening to.
 pub fn Land.disturbs(self, from: Station, to: Station) -> Bool {
+  claim result
+    == (4 * gap_squared(@stations[from], @stations[to]) <= 9 * @range * @range
+      and is_in_sight(self, from, to))
+
   @carries(from, to, @noise_half_meters())
+}
+
+// If one radio can hear another, then it can be heard by it too.
+pub proof fn hearing_is_mutual(land: Land, from: Station, to: Station) {
+  require from < land.stations.size and to < land.stations.size
+  claim land.reaches(from, to) == land.reaches(to, from)
+  claim land.disturbs(from, to) == land.disturbs(to, from)
 }
 
 // Whatever a station can understand is also loud enough to disturb it.

@@ -30,6 +30,12 @@ pub spec fn is_clear(land: Land, slot: [Link]) -> Bool {
   }
 }
 
+// Two links are only kept apart if one would really spoil the other.
+pub proof fn clashes_are_real(land: Land, one: Link, other: Link) {
+  require every end in [one.from, one.to, other.from, other.to] { end < land.stations.size }
+  claim one.clashes(other, land) == not is_clear(land, [one, other])
+}
+
 // Distant pairs speak together: the link that opened a slot would have clashed in any earlier one.
 pub spec fn is_thrifty(land: Land, slots: [Slot]) -> Bool {
   every later in 0..slots.size {
@@ -54,6 +60,9 @@ pub fn pack(land: Land, turns: [Link]) -> List<Slot> {
 
   var slots = List<Slot>()
   for turn in turns {
+    invariant every slot in slots { is_clear(land, slot) and not slot.is_empty() }
+    invariant is_thrifty(land, slots)
+
     if emptiest_fit(land, slots, turn) is some(at) {
       slots[at].push(turn)
     } else {
