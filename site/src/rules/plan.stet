@@ -21,6 +21,8 @@ pub type Plan {
   pub readonly slots: List<Slot>,
 }
   claim @tree.spans(@land)
+  claim @dependents.size == @tree.relays.size
+  claim every station, count in @dependents { count == @tree.load(station) }
   // No two links in the same slot interfere at either receiver.
   claim every slot in @slots { is_clear(@land, slot) and not slot.is_empty() }
   claim is_thrifty(@land, @slots)

@@ -4,7 +4,16 @@ import ./land { Land, Station, base }
 
 // Both lists have an item for each station. A sensor that's cut off has no hops and no relay, and
 // the base has no relay.
-pub data Tree { hops: List<Size?>, relays: List<Station?> }
+pub type Tree { pub readonly hops: List<Size?>, pub readonly relays: List<Station?> }
+  claim @relays.size == @hops.size >= 1 and @hops[base] == 0
+  // A relay is one hop nearer, so following relays leads to the base.
+  claim every from, relay in @relays {
+    if relay is some(to) {
+      to < @hops.size and @hops[to] is some(rest) and @hops[from] == rest + 1
+    } else {
+      from == base or @hops[from] is none
+    }
+  }
 
 // A station within reach of one that has a route has a route too, at most one hop longer.
 pub spec fn leaves_nobody_out(land: Land, hops: [Size?]) -> Bool {
@@ -17,17 +26,10 @@ pub spec fn leaves_nobody_out(land: Land, hops: [Size?]) -> Bool {
   }
 }
 
-// A relay can hear its sensor and is one hop nearer, so following relays leads to the base.
+// The tree leaves nobody out, and each relay can hear its sensor.
 pub spec fn Tree.spans(self, land: Land) -> Bool {
-  leaves_nobody_out(land, @hops) and @relays.size == @hops.size and every from in 0..@hops.size {
-    if @relays[from] is some(to) {
-      to < @hops.size
-        and land.reaches(from, to)
-        and @hops[to] is some(rest)
-        and @hops[from] == rest + 1
-    } else {
-      from == base or @hops[from] is none
-    }
+  leaves_nobody_out(land, @hops) and every from, relay in @relays {
+    if relay is some(to) { land.reaches(from, to) }
   }
 }
 
@@ -102,10 +104,50 @@ fn nearest_at(land: Land, hops: [Size?], from: Station, depth: Size) -> Station?
   nearest
 }
 
+spec fn Tree.depth(self, station: Int) -> Int {
+  if @hops.get(station) is some(some(count)) { count } else { 0 }
+}
+
+// Whether the readings that leave `from` go on to visit `station`.
+pub spec fn Tree.leads(self, from: Int, station: Int) -> Bool {
+  decreases @depth(from)
+  claim if result {
+    @hops.get(station) is some(some(count)) and count < @depth(from)
+  }
+
+  relay = @relays.get(from) else return false
+  relay is some(to) and (to == station or @leads(to, station))
+}
+
+// How many other sensors' readings pass through this station.
+pub spec fn Tree.load(self, station: Int) -> Int {
+  range_list(0, @relays.size).count(sensor => @leads(sensor, station))
+}
+
 // The stations that a sensor's readings visit, from the sensor itself to the base.
 pub fn Tree.route(self, from: Station) -> List<Station> {
+  require from < @relays.size
+  claim terminates
+  claim result.size == 1 + (@hops[from] else 0) and result[0] == from
+  claim every k in 1..result.size { @relays[result[k - 1]] == result[k] }
+  claim every station: Station {
+    result[1..].count(it => it == station) == Int(@leads(from, station))
+  }
+
   var route: List<Station> = [from], last = from
   while @relays[last] is some(next) {
+    decreases @depth(last)
+    invariant route.size + @depth(last) == 1 + @depth(from)
+    invariant last < @relays.size
+      and route.size >= 1
+      and route[0] == from
+      and route[route.size - 1] == last
+    invariant every k in 1..route.size { @relays[route[k - 1]] == route[k] }
+    invariant every station: Station {
+      route[1..].count(it => it == station) + Int(@leads(last, station))
+        == Int(@leads(from, station))
+    }
+
     route.push(next)
     last = next
   }
@@ -115,9 +157,26 @@ pub fn Tree.route(self, from: Station) -> List<Station> {
 
 // For each station, how many other sensors' readings pass through it.
 pub fn Tree.dependents(self) -> List<Size> {
+  claim result.size == @relays.size
+  claim every station, count in result { count == @load(station) }
+
   var counts: List<Size> = List.filled(@relays.size, 0)
   for sensor in 0..@relays.size {
-    for relay in @route(sensor)[1..] { counts[relay] += 1 }
+    invariant counts.size == @relays.size
+    invariant every station, count in counts {
+      count == range_list(0, sensor).count(other => @leads(other, station))
+    }
+
+    spec before = counts
+    onward = @route(sensor)[1..]
+    for at, relay in onward {
+      invariant counts.size == before.size
+      invariant every station, count in counts {
+        count == before[station] + onward[..at].count(it => it == station)
+      }
+
+      counts[relay] += 1
+    }
   }
 
   counts
@@ -136,4 +195,13 @@ pub proof fn finds_every_path(land: Land, tree: Tree, path: [Station]) {
   claim tree.hops[path[0]] is some(count) and count < path.size
 
   if path.size > 1 { finds_every_path(land, tree, path[1..]) }
+}
+
+// Every sensor that has a route depends on the base, and nobody depends on one that's cut off.
+pub proof fn routes_end_at_the_base(tree: Tree, sensor: Station) {
+  require 0 < sensor < tree.hops.size
+  claim tree.leads(sensor, base) == (tree.hops[sensor] is not none)
+  claim if tree.hops[sensor] is none {
+    every other: Int { not tree.leads(other, sensor) }
+  }
 }

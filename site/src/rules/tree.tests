@@ -1,5 +1,5 @@
 import ./helpers { at, chain, random_land }
-import ./land { Hill }
+import ./land { Hill, Spot }
 
 test "a row of sensors passes readings along" {
   tree = Tree(chain(3))
@@ -22,6 +22,14 @@ test "readings go around a hill, and a sensor with no way around is cut off" {
   hills = [Hill { center: at(80, 0), radius: 40 }]
   expect Tree(Land { stations: [at(0, 0), at(160, 0), at(80, 120)], hills }).route(1) == [1, 2, 0]
   expect Tree(Land { stations: [at(0, 0), at(160, 0)], hills }).hops == [0, none]
+}
+
+test "a relay's dependents are those of all its branches, and a cut-off sensor has none" {
+  // Stations 2 and 3 both speak to 1, and 4 speaks to 3. Stations 5 and 6 only have each other.
+  stations: List<Spot> = [
+    at(0, 0), at(100, 0), at(200, 0), at(100, 100), at(100, 200), at(900, 0), at(950, 0),
+  ]
+  expect Tree(Land { stations, range: 100 }).dependents() == [4, 3, 0, 1, 0, 0, 0]
 }
 
 // Tries every shortcut until none helps.
