@@ -35,6 +35,20 @@ pub type Plan {
       any slot in @slots { slot.has(Link { from, to }) }
     }
   }
+  // Each link has just the share of the slots that's due to it.
+  claim every from, relay in @tree.relays {
+    if relay is some(to) {
+      @slots.count(slot => slot.has(Link { from, to })) == turns_due(@sharing, @dependents[from])
+    }
+  }
+
+// The 6 is README.md's, and is written out so that a slip in `dependents_per_extra_turn` is caught.
+spec fn turns_due(sharing: Sharing, dependents: Int) -> Int {
+  match sharing {
+    :one_each => 1
+    :by_load => 1 + dependents / 6
+  }
+}
 
 pub spec fn is_in_tree(tree: Tree, link: Link) -> Bool {
   link.from < tree.relays.size and tree.relays[link.from] == link.to
@@ -51,13 +65,29 @@ pub fn Plan.new(take land: Land, sharing: Sharing) -> Plan {
 
 // The busiest relays come first, since the air is most crowded around them.
 fn turns_wanted(tree: Tree, dependents: [Size], sharing: Sharing) -> List<Link> {
+  require dependents.size == tree.relays.size
   claim every link in result { is_in_tree(tree, link) }
   claim every from, relay in tree.relays {
     if relay is some(to) { result.has(Link { from, to }) }
   }
 
+  claim every from, relay in tree.relays {
+    if relay is some(to) {
+      result.count(turn => turn == Link { from, to }) == turns_due(sharing, dependents[from])
+    }
+  }
+
   var turns = List<Link>()
   for from, relay in tree.relays {
+    invariant every link: Link {
+      turns.count(turn => turn == link)
+        == (if link.from < from and is_in_tree(tree, link) {
+          turns_due(sharing, dependents[link.from])
+        } else {
+          0
+        })
+    }
+
     to = relay else continue
     extra = if sharing == :by_load { dependents[from] / dependents_per_extra_turn } else { 0 }
     turns.extend(List.filled(1 + extra, Link { from, to }))

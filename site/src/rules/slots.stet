@@ -50,6 +50,10 @@ pub spec fn is_thrifty(land: Land, slots: [Slot]) -> Bool {
 pub fn pack(land: Land, turns: [Link]) -> List<Slot> {
   claim every slot in result { is_clear(land, slot) and not slot.is_empty() }
   claim is_thrifty(land, result)
+  claim every link: Link {
+    result.count(slot => slot.has(link)) == turns.count(turn => turn == link)
+  }
+
   claim every turn in turns {
     any slot in result { slot.has(turn) }
   }
@@ -59,9 +63,12 @@ pub fn pack(land: Land, turns: [Link]) -> List<Slot> {
   }
 
   var slots = List<Slot>()
-  for turn in turns {
+  for done, turn in turns {
     invariant every slot in slots { is_clear(land, slot) and not slot.is_empty() }
     invariant is_thrifty(land, slots)
+    invariant every link: Link {
+      slots.count(slot => slot.has(link)) == turns[..done].count(other => other == link)
+    }
 
     if emptiest_fit(land, slots, turn) is some(at) {
       slots[at].push(turn)
