@@ -120,13 +120,41 @@ spec fn has_moved(turn: Turn, before: Ledger, after: Ledger) -> Bool {
     }
 }
 
+// Eight for each sensor that the station serves, counting its own. The 8 is README.md's too.
+spec fn full_size(plan: Plan, station: Int) -> Int { 8 * (1 + plan.tree.load(station)) }
+
 pub fn Survey.is_full(self, station: Station) -> Bool {
+  claim result == (@ledger.piles[station].size >= full_size(@plan, station))
+
   @ledger.piles[station].size >= backlog_per_sensor * (1 + @plan.dependents[station])
+}
+
+spec fn Survey.is_held_up(self, sensor: Station) -> Bool {
+  any station, pile in @ledger.piles {
+    (station == sensor or @plan.tree.leads(sensor, station))
+      and pile.size >= full_size(@plan, station)
+  }
 }
 
 // No reading is ever thrown away. So that piles can't grow forever, a sensor takes none while
 // there's a full one on its route.
 pub fn Survey.take_reading(edit self, sensor: Station, sky: Sky) {
+  require sensor != base
+  claim if (old self).is_held_up(sensor) {
+    identical(@ledger, old @ledger)
+  } else {
+    @ledger.taken == old @ledger.taken + 1
+      and @ledger.piles[sensor]
+        == old @ledger.piles[sensor]
+          + [Reading { serial: old @ledger.taken, sky, taken_at: @clock }]
+  }
+
+  claim every other, pile in old @ledger.piles { other == sensor or @ledger.piles[other] == pile }
+  claim identical(@plan, old @plan) and identical(@round, old @round)
+
+  // However often it's asked, a sensor never overfills its own pile.
+  claim @ledger.piles[sensor].size <= max(old @ledger.piles[sensor].size, full_size(@plan, sensor))
+
   if @plan.tree.route(sensor).any(station => @is_full(station)) { return }
   @ledger.record(sensor, sky, @clock)
 }

@@ -33,6 +33,17 @@ test "a sensor holds off while its relay's pile is full" {
   expect pile_sizes(survey) == [0, 16, 0]
 }
 
+test "a full pile holds up everyone behind it, and nobody else" {
+  // Sensor 4 is on the other side of the base from the row.
+  var survey = Survey(chain(3), :one_each)
+  survey.add_sensor(at(-100, 0))
+  for _ in 0..23 { survey.take_reading(1, :fair) }
+  survey.take_reading(3, :fair)
+  survey.take_reading(1, :fair)
+  for sensor in 1..=4 { survey.take_reading(sensor, :fair) }
+  expect pile_sizes(survey) == [0, 24, 0, 1, 1]
+}
+
 test "a sensor that's cut off keeps its readings until it has a route again" {
   var survey =
     Survey(Land { ..chain(1), hills: [Hill { center: at(50, 0), radius: 30 }] }, :one_each)
