@@ -2,12 +2,15 @@
 // lengths are whole meters, so that every answer here is exact.
 import ./geometry { gap_squared, is_in_sight, is_in_the_way, peak_decides }
 
+must only panic explicitly
+
 // The prairie reaches this far from its middle in each direction.
 pub const half_width = 1500
 
 pub type Meters = Int where -half_width <= it <= half_width
 pub type Radius = Int where 20 <= it <= 160
 pub type Range = Int where 100 <= it <= 320
+type HalfMeters = Int where 0 <= it <= 4 * half_width
 
 pub data Spot { x: Meters, y: Meters }
 pub data Hill { center: Spot, radius: Radius }
@@ -52,6 +55,8 @@ pub fn Hill.blocks(self, from: Spot, to: Spot) -> Bool {
 }
 
 pub fn Land.distance_squared(self, from: Station, to: Station) -> Int {
+  require from < @stations.size and to < @stations.size
+
   @stations[from].distance_squared(@stations[to])
 }
 
@@ -59,7 +64,9 @@ pub fn Land.distance_squared(self, from: Station, to: Station) -> Int {
 // counted in half meters, since at an odd range it isn't a whole number of meters.
 pub fn Land.noise_half_meters(self) -> Int { @range * 3 }
 
-fn Land.carries(self, from: Station, to: Station, half_meters: Int) -> Bool {
+fn Land.carries(self, from: Station, to: Station, half_meters: HalfMeters) -> Bool {
+  require from < @stations.size and to < @stations.size
+
   (here, there) = (@stations[from], @stations[to])
   4 * here.distance_squared(there) <= half_meters * half_meters
     and not @hills.any(hill => hill.blocks(here, there))
@@ -67,6 +74,7 @@ fn Land.carries(self, from: Station, to: Station, half_meters: Int) -> Bool {
 
 // Whether `to` understands `from`, provided that nobody else drowns it out.
 pub fn Land.reaches(self, from: Station, to: Station) -> Bool {
+  require from < @stations.size and to < @stations.size
   claim result
     == (gap_squared(@stations[from], @stations[to]) <= @range * @range
       and is_in_sight(self, from, to))
@@ -76,6 +84,7 @@ pub fn Land.reaches(self, from: Station, to: Station) -> Bool {
 
 // Whether `from` ruins any other message that `to` is listening to.
 pub fn Land.disturbs(self, from: Station, to: Station) -> Bool {
+  require from < @stations.size and to < @stations.size
   claim result
     == (4 * gap_squared(@stations[from], @stations[to]) <= 9 * @range * @range
       and is_in_sight(self, from, to))

@@ -2,6 +2,8 @@
 // since a reading that reaches it has been delivered.
 import ./land { Station, base }
 
+must only panic explicitly
+
 pub type Sky = fair | rain
 
 // Readings are numbered in the order that they're taken. `taken_at` counts slots.
@@ -48,7 +50,7 @@ pub fn Ledger.waiting(self) -> Int {
 }
 
 pub fn Ledger.record(edit self, sensor: Station, sky: Sky, now: Int) {
-  require sensor != base
+  require base < sensor < @piles.size
   claim @piles[sensor] == old @piles[sensor] + [Reading { serial: old @taken, sky, taken_at: now }]
   claim @taken == old @taken + 1
   claim @piles.size == old @piles.size and @deliveries == old @deliveries
@@ -60,7 +62,7 @@ pub fn Ledger.record(edit self, sensor: Station, sky: Sky, now: Int) {
 
 // Moves the oldest readings, up to `most`, from one station to another, and returns them.
 pub fn Ledger.pass(edit self, from: Station, to: Station, most: Size) -> List<Reading> {
-  require from != to
+  require from != to and from < @piles.size and to < @piles.size
   claim result.size == min(most, old @piles[from].size)
     and result + @piles[from] == old @piles[from]
   claim if to == base {
@@ -94,7 +96,7 @@ pub fn Ledger.add_sensor(edit self) {
 // Whoever picks up a sensor carries its readings to the base by hand. The last station takes its
 // position.
 pub fn Ledger.remove_sensor(edit self, sensor: Station) {
-  require sensor != base
+  require base < sensor < @piles.size
   claim @deliveries == old @deliveries + old @piles[sensor]
   claim @piles == (old @piles).swap_removed(sensor) and @taken == old @taken
 

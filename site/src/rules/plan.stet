@@ -3,6 +3,8 @@ import ./land { Land, Station }
 import ./slots { Link, Slot, is_clear, is_thrifty, pack }
 import ./tree { Tree, is_path_to_base }
 
+must only panic explicitly
+
 // The most readings that a sensor can send in one turn.
 pub const readings_per_turn = 12
 
@@ -23,9 +25,6 @@ pub type Plan {
   claim @tree.spans(@land)
   claim @dependents.size == @tree.relays.size
   claim every station, count in @dependents { count == @tree.load(station) }
-  // No two links in the same slot interfere at either receiver.
-  claim every slot in @slots { is_clear(@land, slot) and not slot.is_empty() }
-  claim is_thrifty(@land, @slots)
   // The slots hold the tree's links, all of them and no others.
   claim every slot in @slots {
     every link in slot { is_in_tree(@tree, link) }
@@ -35,6 +34,9 @@ pub type Plan {
       any slot in @slots { slot.has(Link { from, to }) }
     }
   }
+  // No two links in the same slot interfere at either receiver.
+  claim every slot in @slots { is_clear(@land, slot) and not slot.is_empty() }
+  claim is_thrifty(@land, @slots)
   // Each link has just the share of the slots that's due to it.
   claim every from, relay in @tree.relays {
     if relay is some(to) {
@@ -108,6 +110,8 @@ pub fn Plan.turns_of(self, sensor: Station) -> List<Size> {
 
 // The other sensors whose links clash with this one's, so that they can never share its slot.
 pub fn Plan.rivals_of(self, sensor: Station) -> List<Station> {
+  require sensor < @land.stations.size
+
   own = Link { from: sensor, to: @tree.relays[sensor] else return [] }
   var rivals = List<Station>()
   for from, relay in @tree.relays {

@@ -4,6 +4,8 @@ import ./land { Station }
 import ./plan { Plan }
 import ./slots { Slot }
 
+must only panic explicitly
+
 // `played` is how many of the plan's slots have gone by. `has_spoken` has an item for each station.
 pub type Round {
   pub readonly number: Int = 1,
@@ -78,7 +80,9 @@ pub fn Round.advance(edit self, plan: Plan) -> Slot {
     if @first_slot_owed(plan) is some(owed) {
       @played = owed
     } else {
-      self = Round { number: @number + 1, has_spoken: List.filled(@has_spoken.size, false) }
+      @number += 1
+      @played = 0
+      @has_spoken.fill(false)
     }
   }
 
@@ -89,6 +93,8 @@ pub fn Round.advance(edit self, plan: Plan) -> Slot {
 }
 
 fn Round.first_slot_owed(self, plan: Plan) -> Size? {
+  require @has_spoken.size == plan.land.stations.size
+
   plan.slots.find_where(slot => slot.any(link => not @has_spoken[link.from]))
 }
 
@@ -101,6 +107,7 @@ pub fn Round.add_sensor(edit self) {
 
 // The last station takes the sensor's position.
 pub fn Round.remove_sensor(edit self, sensor: Station) {
+  require sensor < @has_spoken.size
   claim @number == old @number and @played == old @played
   claim @has_spoken == (old @has_spoken).swap_removed(sensor)
 

@@ -1,13 +1,21 @@
 // Packs links into time slots, so that those which share a slot don't interfere.
 import ./land { Land, Station }
 
+must only panic explicitly
+
 pub data Link { from: Station, to: Station }
 
 // The links that are used at the same moment.
 pub type Slot = List<Link>
 
+pub fn Link.is_on(self, land: Land) -> Bool {
+  @from < land.stations.size and @to < land.stations.size
+}
+
 // A radio does one thing at a time, and can't listen through someone else's noise.
 pub fn Link.clashes(self, other: Link, land: Land) -> Bool {
+  require @is_on(land) and other.is_on(land)
+
   @from == other.from
     or @from == other.to
     or @to == other.from
@@ -32,7 +40,7 @@ pub spec fn is_clear(land: Land, slot: [Link]) -> Bool {
 
 // Two links are only kept apart if one would really spoil the other.
 pub proof fn clashes_are_real(land: Land, one: Link, other: Link) {
-  require every end in [one.from, one.to, other.from, other.to] { end < land.stations.size }
+  require one.is_on(land) and other.is_on(land)
   claim one.clashes(other, land) == not is_clear(land, [one, other])
 }
 
@@ -48,6 +56,7 @@ pub spec fn is_thrifty(land: Land, slots: [Slot]) -> Bool {
 // A link that's asked for twice gets two slots. The round is shortest if the links that are hardest
 // to fit come first.
 pub fn pack(land: Land, turns: [Link]) -> List<Slot> {
+  proved require every turn in turns { turn.is_on(land) }
   claim every slot in result { is_clear(land, slot) and not slot.is_empty() }
   claim is_thrifty(land, result)
   claim every link: Link {
@@ -82,6 +91,10 @@ pub fn pack(land: Land, turns: [Link]) -> List<Slot> {
 
 // Choosing the emptiest slot spreads the talk evenly over the round.
 fn emptiest_fit(land: Land, slots: [Slot], turn: Link) -> Size? {
+  proved require turn.is_on(land) and every slot in slots {
+    every link in slot { link.is_on(land) }
+  }
+
   claim if result is some(at) {
     at < slots.size and not slots[at].any(link => link.clashes(turn, land))
   } else {

@@ -6,6 +6,8 @@ import ./plan { Plan, Sharing, readings_per_turn }
 import ./round { Round, moves_on, nears_its_end, notes_speakers }
 import ./slots { Link, is_clear }
 
+must only panic explicitly
+
 // A pile counts as full once it has this many readings for each sensor that it serves.
 pub const backlog_per_sensor = 8
 
@@ -36,6 +38,7 @@ pub type Survey {
   }
 
 pub fn Survey.new(land: Land, sharing: Sharing) -> Survey {
+  claim terminates
   claim result.plan.land == land and result.plan.sharing == sharing
   claim result.clock == 0 and result.ledger.taken == 0
   claim result.round.number == 1 and result.round.played == 0
@@ -49,6 +52,7 @@ pub fn Survey.new(land: Land, sharing: Sharing) -> Survey {
 
 // Everyone who has a turn in the next slot sends their oldest readings to their relay.
 pub fn Survey.play_slot(edit self) -> List<Turn> {
+  claim terminates
   claim identical(@plan, old @plan) and @clock == old @clock + 1
   claim is_clear(@plan.land, result.map(turn => turn.link))
   claim if @plan.slots.is_empty() {
@@ -124,6 +128,7 @@ spec fn has_moved(turn: Turn, before: Ledger, after: Ledger) -> Bool {
 spec fn full_size(plan: Plan, station: Int) -> Int { 8 * (1 + plan.tree.load(station)) }
 
 pub fn Survey.is_full(self, station: Station) -> Bool {
+  require station < @plan.land.stations.size
   claim result == (@ledger.piles[station].size >= full_size(@plan, station))
 
   @ledger.piles[station].size >= backlog_per_sensor * (1 + @plan.dependents[station])
@@ -139,7 +144,8 @@ spec fn Survey.is_held_up(self, sensor: Station) -> Bool {
 // No reading is ever thrown away. So that piles can't grow forever, a sensor takes none while
 // there's a full one on its route.
 pub fn Survey.take_reading(edit self, sensor: Station, sky: Sky) {
-  require sensor != base
+  require base < sensor < @plan.land.stations.size
+  claim terminates
   claim if (old self).is_held_up(sensor) {
     identical(@ledger, old @ledger)
   } else {
@@ -164,12 +170,14 @@ pub fn Survey.take_reading(edit self, sensor: Station, sky: Sky) {
 // Moves stations, or changes the hills or the range. Each sensor keeps its readings.
 pub fn Survey.rearrange(edit self, take land: Land) {
   require land.stations.size == @plan.land.stations.size
+  claim terminates
   claim @plan.land == land and identical(@ledger, old @ledger) and identical(@round, old @round)
 
   @plan = Plan(land, @plan.sharing)
 }
 
 pub fn Survey.share_turns(edit self, sharing: Sharing) {
+  claim terminates
   claim @plan.sharing == sharing and @plan.land == old @plan.land
   claim identical(@ledger, old @ledger) and identical(@round, old @round)
 
@@ -177,6 +185,7 @@ pub fn Survey.share_turns(edit self, sharing: Sharing) {
 }
 
 pub fn Survey.add_sensor(edit self, spot: Spot) {
+  claim terminates
   claim @plan.land.stations == old @plan.land.stations + [spot]
   claim @ledger.piles == old @ledger.piles + [[]]
   claim @round.has_spoken == old @round.has_spoken + [false]
@@ -188,7 +197,8 @@ pub fn Survey.add_sensor(edit self, spot: Spot) {
 
 // The sensor's readings are carried to the base by hand, and the last station takes its position.
 pub fn Survey.remove_sensor(edit self, sensor: Station) {
-  require sensor != base
+  require base < sensor < @plan.land.stations.size
+  claim terminates
   claim @plan.land.stations == (old @plan.land.stations).swap_removed(sensor)
   claim @ledger.piles == (old @ledger.piles).swap_removed(sensor)
   claim @ledger.deliveries == old @ledger.deliveries + old @ledger.piles[sensor]

@@ -2,6 +2,8 @@
 // neighbor, its relay, which is a hop nearer.
 import ./land { Land, Station, base }
 
+must only panic explicitly
+
 // Both lists have an item for each station. A sensor that's cut off has no hops and no relay, and
 // the base has no relay.
 pub type Tree { pub readonly hops: List<Size?>, pub readonly relays: List<Station?> }
@@ -54,6 +56,9 @@ fn count_hops(land: Land) -> List<Size?> {
   var hops: List<Size?> = List.filled(land.stations.size, none), depth: Size = 0
   hops[base] = 0
   while hops.has(depth) {
+    // Every depth so far has a station, so there can't be more depths than stations.
+    decreases hops.size - depth
+    invariant hops.count(found => found is some(count) and count < depth) >= depth
     invariant every found in hops { (found else 0) <= depth }
     invariant every from in 0..hops.size {
       every to in 0..hops.size {
@@ -78,12 +83,15 @@ fn count_hops(land: Land) -> List<Size?> {
 }
 
 fn nearest_relay(land: Land, hops: [Size?], from: Station) -> Station? {
+  require from < hops.size == land.stations.size
+
   count = try hops[from]
   if count == 0 { none } else { nearest_at(land, hops, from, count - 1) }
 }
 
 // The nearest station that can hear `from`, of those that are `depth` hops from the base.
 fn nearest_at(land: Land, hops: [Size?], from: Station, depth: Size) -> Station? {
+  require from < hops.size == land.stations.size
   claim if result is some(to) {
     to < hops.size and hops[to] == depth and land.reaches(from, to)
   } else {
