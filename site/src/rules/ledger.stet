@@ -29,12 +29,14 @@ pub type Ledger {
   }
   claim @delivered == @deliveries.size
   claim @taken == @delivered + @piles.sum(pile => pile.size)
-  // No reading is ever forgotten, and no delivery is undone.
-  claim every method {
-    @taken >= old @taken
-      and @delivered >= old @delivered
-      and @deliveries[..old @delivered] == old @deliveries
-  }
+  claim every method { @follows(old self) }
+
+// No reading has been forgotten since then, and no delivery has been undone.
+pub spec fn Ledger.follows(self, earlier: Ledger) -> Bool {
+  @taken >= earlier.taken
+    and @delivered >= earlier.delivered
+    and @deliveries[..earlier.delivered] == earlier.deliveries
+}
 
 pub fn Ledger.new(stations: Size) -> Ledger {
   require stations >= 1

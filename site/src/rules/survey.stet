@@ -22,6 +22,7 @@ pub type Survey {
   pub readonly clock: Int = 0,
 }
   claim @ledger.piles.size == @plan.land.stations.size == @round.has_spoken.size
+  claim every method { @ledger.follows(old @ledger) }
   // Each of these has one method that may change it, whatever methods are added later.
   claim every method except [share_turns] { @plan.sharing == old @plan.sharing }
   claim every method except [rearrange] {

@@ -51,7 +51,22 @@ fn hill_at(land: Land, point: Vec2) -> Size? {
   land.hills.find_last_where(hill => hill.covers(spot_near(point)))
 }
 
+// A tool leaves the settings and the time alone, loses no reading, and keeps to the limits. Those
+// are README.md's, and are written out so that a slip in the constants is caught.
+spec fn is_fair_work(before: Survey, after: Survey) -> Bool {
+  after.plan.sharing == before.plan.sharing
+    and after.plan.land.range == before.plan.land.range
+    and after.clock == before.clock
+    and after.round.number == before.round.number
+    and after.ledger.taken == before.ledger.taken
+    and after.ledger.follows(before.ledger)
+    and after.plan.land.stations.size <= max(1 + 160, before.plan.land.stations.size)
+    and after.plan.land.hills.size <= max(60, before.plan.land.hills.size)
+}
+
 pub fn Hand.press(edit self, edit survey: Survey, point: Vec2, reach: F32) {
+  claim is_fair_work(old survey, survey)
+
   station = station_at(survey.plan.land, point, reach)
   hill = hill_at(survey.plan.land, point)
   @grip = match @tool {
@@ -75,6 +90,8 @@ pub fn Hand.press(edit self, edit survey: Survey, point: Vec2, reach: F32) {
 
 // Call this on each frame of a press, whether or not the pointer has moved.
 pub fn Hand.hold(edit self, edit survey: Survey, point: Vec2, reach: F32, seconds: F32) {
+  claim is_fair_work(old survey, survey)
+
   var land = survey.plan.land
   match @grip else return {
     :station(station, offset) => land.stations[station] = spot_near(point + offset)

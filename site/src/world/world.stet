@@ -55,16 +55,27 @@ pub fn World.new(land: Land, sharing: Sharing = :one_each) -> World {
   world
 }
 
+// Time changes neither the land nor the plan, and loses no reading.
+spec fn has_only_aged(before: Survey, after: Survey) -> Bool {
+  identical(after.plan, before.plan) and after.ledger.follows(before.ledger)
+}
+
 pub fn World.step(edit self, seconds: F64) {
+  claim has_only_aged(old @survey, @survey)
+
   @run_survey(seconds)
   @beads.follow(@survey, F32(seconds))
 }
 
 fn World.run_survey(edit self, seconds: F64) {
+  claim has_only_aged(old @survey, @survey)
+
   @time += seconds
   @weather.step(F32(seconds), edit @rng)
   @take_readings(seconds)
   while @next_slot_time <= @time {
+    invariant has_only_aged(old @survey, @survey)
+
     @play_slot()
     @next_slot_time += slot_seconds
   }
@@ -74,6 +85,8 @@ fn World.run_survey(edit self, seconds: F64) {
 }
 
 fn World.play_slot(edit self) {
+  claim has_only_aged(old @survey, @survey)
+
   for turn in @survey.play_slot() {
     if turn.link.to == base { @note_delays(turn.readings) }
     stations = @survey.plan.land.stations
@@ -97,8 +110,12 @@ fn World.note_delays(edit self, delivered: [Reading]) {
 
 // A sensor that has just been planted takes its first reading at once.
 fn World.take_readings(edit self, seconds: F64) {
+  claim has_only_aged(old @survey, @survey)
+
   count = @survey.plan.land.stations.size
   for sensor in 1..count {
+    invariant has_only_aged(old @survey, @survey)
+
     is_raining = @weather.is_raining_at(point_of(@survey.plan.land.stations[sensor]))
     (sky, hurry) = if is_raining { (Sky.rain, hurry_in_rain) } else { (Sky.fair, 1.0) }
     if sensor >= @stations_seen or @rng.chance(seconds * hurry / F64(@interval)) {

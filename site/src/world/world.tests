@@ -1,4 +1,7 @@
 import shading { vec2 }
+import ../rules/land { Range }
+import ../rules/helpers { random_land }
+import ./hand { Hand, Tool }
 import ./scenes { Scene }
 
 fn run(edit world: World, seconds: Int) {
@@ -70,4 +73,49 @@ test "piles stop growing when the radios can't keep up" {
   waiting = world.survey.ledger.waiting()
   run(edit world, 900)
   expect 500 < world.survey.ledger.waiting() < waiting + 150
+}
+
+type Deed = stroke(Tool, i8, i8, i8, i8) | range(Range) | share(Sharing) | storm | wait
+type Deeds = List<Deed> where it.size <= 12
+
+// Does the deed, and then lets one slot go by.
+fn perform(edit world: World, deed: Deed) {
+  match deed {
+    :stroke(tool, a, b, c, d) => {
+      var hand = Hand()
+      hand.tool = tool
+      hand.press(edit world.survey, vec2(F32(a), F32(b)) * 3, 60)
+      hand.hold(edit world.survey, vec2(F32(c), F32(d)) * 3, 60, 0.5)
+    }
+    :range(range) => world.survey.rearrange(Land { ..world.survey.plan.land, range })
+    :share(sharing) => world.survey.share_turns(sharing)
+    :storm => world.weather.brew(vec2(0, 0))
+    :wait => {}
+  }
+
+  world.step(world.seconds_to_next_slot() + 0.01)
+}
+
+test "whatever a person does, the calls on show don't interfere, and each reading has one bead" (
+  seed: u32,
+  deeds: Deeds,
+) {
+  set_time_limit(2m)
+  var world = World(random_land(seed))
+  for deed in deeds {
+    perform(edit world, deed)
+    (ground, ledger) = (world.survey.plan.land, world.survey.ledger)
+    calls = world.calls.filter(call => world.time - call.began < slot_seconds / 2.0)
+    expect calls.is_empty() == world.survey.plan.slots.is_empty()
+    for call in calls {
+      expect Land { ..ground, stations: [call.from, call.to] }.reaches(0, 1)
+      expect calls.filter(
+        other => Land { ..ground, stations: [other.from, call.to] }.disturbs(0, 1)
+      ) == [call]
+    }
+
+    for station in 1..ledger.piles.size {
+      expect world.beads.all().count(bead => bead.holder == station) == ledger.piles[station].size
+    }
+  }
 }
