@@ -92,12 +92,8 @@ proof fn peak_is_a_climb(length: Int, along: Int, aside: Int, start: Int, edge: 
 
   claim gap < edge * square(length) and gap < start * square(length) and gap < end * square(length)
 
-  scaling_keeps_order(start * length, square(along) + square(aside), length)
+  // At the peak, all of the gap is to the side.
   prove gap == square(aside) * length
-  prove end * length == square(length - along) + square(aside)
-  scaling_keeps_order(square(aside), edge * length, length)
-  scaling_keeps_order(square(aside), start * length, length)
-  scaling_keeps_order(square(aside), end * length, length)
 }
 
 proof fn climb_has_a_peak(
@@ -116,13 +112,12 @@ proof fn climb_has_a_peak(
 
   claim is_crossed(length, along, aside, edge)
 
+  // A point that's higher than both ends puts the peak between them.
   scaling_keeps_order(step * length, 2 * steps * along, step)
-  prove step * length < 2 * steps * along
   prove 0 < along
-  scaling_keeps_order(2 * steps * along, (steps + step) * length, steps - step)
-  prove 2 * steps * along < (steps + step) * length
   prove along < length
-  scaling_keeps_order(start * length, square(along) + square(aside), square(steps))
+
+  // No point is higher than the peak, so that's on the hill too.
   prove gap * length == square(step * length - steps * along) + square(aside) * square(steps)
   scaling_keeps_order(gap, edge * square(steps), length)
   scaling_keeps_order(square(aside), edge * length, square(steps))

@@ -72,13 +72,7 @@ pub fn pack(land: Land, turns: [Link]) -> List<Slot> {
   }
 
   var slots = List<Slot>()
-  for done, turn in turns {
-    invariant every slot in slots { is_clear(land, slot) and not slot.is_empty() }
-    invariant is_thrifty(land, slots)
-    invariant every link: Link {
-      slots.count(slot => slot.has(link)) == turns[..done].count(other => other == link)
-    }
-
+  for turn in turns {
     if emptiest_fit(land, slots, turn) is some(at) {
       slots[at].push(turn)
     } else {

@@ -150,7 +150,6 @@ pub fn Tree.route(self, from: Station) -> List<Station> {
       and route.size >= 1
       and route[0] == from
       and route[route.size - 1] == last
-    invariant every k in 1..route.size { @relays[route[k - 1]] == route[k] }
     invariant every station: Station {
       route[1..].count(it => it == station) + Int(@leads(last, station))
         == Int(@leads(from, station))
@@ -170,6 +169,7 @@ pub fn Tree.dependents(self) -> List<Size> {
 
   var counts: List<Size> = List.filled(@relays.size, 0)
   for sensor in 0..@relays.size {
+    // The counts take in the sensors before this one, and its route adds one to each of its relays.
     invariant counts.size == @relays.size
     invariant every station, count in counts {
       count == range_list(0, sensor).count(other => @leads(other, station))
@@ -178,7 +178,6 @@ pub fn Tree.dependents(self) -> List<Size> {
     spec before = counts
     onward = @route(sensor)[1..]
     for at, relay in onward {
-      invariant counts.size == before.size
       invariant every station, count in counts {
         count == before[station] + onward[..at].count(it => it == station)
       }

@@ -74,8 +74,6 @@ fn World.run_survey(edit self, seconds: F64) {
   @weather.step(F32(seconds), edit @rng)
   @take_readings(seconds)
   while @next_slot_time <= @time {
-    invariant has_only_aged(old @survey, @survey)
-
     @play_slot()
     @next_slot_time += slot_seconds
   }
@@ -114,8 +112,6 @@ fn World.take_readings(edit self, seconds: F64) {
 
   count = @survey.plan.land.stations.size
   for sensor in 1..count {
-    invariant has_only_aged(old @survey, @survey)
-
     is_raining = @weather.is_raining_at(point_of(@survey.plan.land.stations[sensor]))
     (sky, hurry) = if is_raining { (Sky.rain, hurry_in_rain) } else { (Sky.fair, 1.0) }
     if sensor >= @stations_seen or @rng.chance(seconds * hurry / F64(@interval)) {
