@@ -18,31 +18,63 @@ Storms drift through and set off a rush of blue readings, and day turns to night
 ## The rules
 
 The brief gives three rules, and all are proved, for any stations and hills and through any change to
-them. The proofs are in site/src/rules, and say nothing of a call that panics or never ends.
+them. The proofs are in site/src/rules.
 
 1. **No two links in the same slot interfere at either receiver.** No receiver is speaking, or is sent
    two messages, or is within the noise of any speaker but its own. A link only opens a new slot if
-   it clashes with something in every slot that there is.
+   it would interfere with something in every slot that there is.
 2. **Every sensor with a path to the base gets a turn in each round.** The tree finds every such
    sensor, by a route with the fewest hops, and each has a slot. If the plan changes partway through a
-   round, that round doesn't end until every sensor that now has a route has spoken in it.
+   round, that round doesn't end until every sensor that now has a route has spoken in it, and it only
+   goes back to a slot that has a sensor who's still waiting. Rounds do end, so long as any sensor has
+   a route: after the last change, within two passes of the slots, and from then on after each pass.
 3. **Each reading is held in one place until it's delivered exactly once.** Every reading that has been
    taken is in just one pile or has been delivered just once, and never both. A turn moves the readings
-   that have waited longest in its sender's pile, up to 12, to its relay.
+   that have waited longest in its sender's pile, up to 12, to its relay. A slot changes no other pile,
+   and delivers nothing unless it has a link to the base. No delivery is ever undone.
+
+So are these, with the numbers that the next section gives:
+
+- **Who can hear whom,** which rules 1 and 2 rest on. Speech and noise carry just as far as they
+  should, at every range, and are stopped just by a hill that's in the way. Hearing is mutual.
+- **The load.** A relay's count of dependents is the number of sensors whose routes pass through it.
+  Each sensor with a route has just one slot in the plan, or by load, just its share.
+- **Full piles.** A sensor that's asked for a reading adds one to its own pile, unless there's a full
+  pile on its route, and then nothing changes.
+- **What an edit leaves alone.** Changing the sharing keeps the land, and changing the land keeps the
+  sharing. Adding or removing a sensor keeps the hills and the range. No edit moves the round on, or
+  touches a reading, except to deliver those of a sensor that's removed.
+- **What the tools and time leave alone.** No tool changes the range or the sharing, or goes past the
+  limits on sensors and hills. Time passing doesn't change the plan. Neither loses a reading.
+
+### Where the proofs stop
+
+Each call that makes or changes a survey is proved to end, and the code in rules/ to keep its indexes
+and sums in range, apart from counters that would have to overflow. That's for a call that names a
+station that exists, and never the base as a sensor, and that rearranges the land without changing the
+number of stations. Those are checked at run time, where the tools and the page make the call. The
+claims about tools and time say nothing of a call that panics or never ends. All of the proofs take
+Stet's own library on trust.
 
 These are only tested:
 
-- Who can hear whom. The proofs take that from `Land.reaches` and `Land.disturbs`, whose geometry is
-  compared with a walk along the path.
 - That a reading with a route does arrive in the end, that piles stop growing, and that the scenes'
   rounds are short. The packing is greedy, and needn't find the shortest round.
-- The tools, the weather, the beads, the page's text and the picture. Tests open the page on a GPU
-  that's drawn in software, and look for each kind of thing. It hasn't been run on a real one.
+- That a sensor picks the nearest of the relays that are a hop closer.
+- That the world plays slots and asks for readings at the right times, and shows the calls that were
+  made.
+- That each control and tool makes the edit that it should. Nothing is proved about page/ or draw/,
+  and the page is free to replace the whole survey, as it does to open a scene.
+- The weather, the beads, the page's text and the picture. Tests open the page on a GPU that's drawn
+  in software, and look for each kind of thing. It hasn't been run on a real one.
 
 ## Where the brief was silent
 
-- A radio is understood out to its range, and is noise for half as far again.
-- A hill blocks both speech and noise, unless one of the two radios is on its summit, the inner half.
+- A radio is understood out to its range, and is noise for half as far again, with no rounding: at a
+  range of 105 m, that's 157.5 m.
+- A hill blocks both speech and noise, unless one of the two radios is on its summit, the inner half. It's
+  in the way if the straight path between them crosses it at a point that's nearer its top than either
+  radio is, so a radio on a slope can still speak away from the hill.
 - A sensor that's cut off keeps its readings, and blinks red. If a sensor is removed, its readings are
   carried to the base by hand, which counts as their delivery.
 - No reading is thrown away. A pile is full at eight for each sensor that it serves, counting its own,
