@@ -14,7 +14,7 @@ pub fn Link.is_on(self, land: Land) -> Bool {
 
 // A radio does one thing at a time, and can't listen through someone else's noise.
 pub fn Link.clashes(self, other: Link, land: Land) -> Bool {
-  require @is_on(land) and other.is_on(land)
+  proved require @is_on(land) and other.is_on(land)
 
   @from == other.from
     or @from == other.to
