@@ -55,6 +55,24 @@ test "sweeping removes the sensors, and leaves the base and the hills" {
   expect survey.plan.land.stations == [at(0, 0)] and survey.plan.land.hills.size == 1
 }
 
+// A click lasts a few frames, and the pointer slips a little before it's let go.
+fn click(edit survey: Survey, tool: Tool, point: Vec2) {
+  stroke(edit survey, tool, point, point + vec2(3, -2), tenths: 3)
+}
+
+test "a click removes the sensor that's pointed at, and not its close neighbors" {
+  var survey = Survey(Land { stations: [0, 200, 224, 176].map(x => at(x, 0)) }, :one_each)
+  click(edit survey, :remove, vec2(200, -14))
+  expect survey.plan.land.stations.map(spot => spot.x).sorted() == [0, 176, 224]
+}
+
+test "a click where two hills overlap levels just the one on top" {
+  hills = [0, 62].map(y => Hill { center: at(300, y), radius: 50 })
+  var survey = Survey(Land { ..chain(0), hills }, :one_each)
+  click(edit survey, :remove, vec2(300, 31))
+  expect survey.plan.land.hills == [hills[0]]
+}
+
 test "sensors and hills run out" {
   var survey = Survey(chain(0), :one_each)
   for k in 0..170 {
