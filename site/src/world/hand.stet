@@ -64,8 +64,19 @@ spec fn is_fair_work(before: Survey, after: Survey) -> Bool {
     and after.plan.land.hills.size <= max(60, before.plan.land.hills.size)
 }
 
+// How many sensors and hills have been taken away.
+spec fn count_lost(before: Land, after: Land) -> Int {
+  max(before.stations.size - after.stations.size, 0) + max(before.hills.size - after.hills.size, 0)
+}
+
+spec fn Hand.is_removing(self) -> Bool { @grip is some(:removing_sensors | :removing_hills) }
+
 pub fn Hand.press(edit self, edit survey: Survey, point: Vec2, reach: F32) {
   claim is_fair_work(old survey, survey)
+
+  // Only Remove takes anything away, and its press takes one thing at most.
+  claim count_lost(old survey.plan.land, survey.plan.land) <= Int(old @tool == :remove)
+  claim if @is_removing() { old @tool == :remove }
 
   station = station_at(survey.plan.land, point, reach)
   hill = hill_at(survey.plan.land, point)
@@ -91,6 +102,9 @@ pub fn Hand.press(edit self, edit survey: Survey, point: Vec2, reach: F32) {
 // Call this on each frame of a press, whether or not the pointer has moved.
 pub fn Hand.hold(edit self, edit survey: Survey, point: Vec2, reach: F32, seconds: F32) {
   claim is_fair_work(old survey, survey)
+  claim if not (old self).is_removing() {
+    count_lost(old survey.plan.land, survey.plan.land) == 0 and not @is_removing()
+  }
 
   var land = survey.plan.land
   match @grip else return {

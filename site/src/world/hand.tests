@@ -1,4 +1,4 @@
-import ../rules/helpers { at, chain }
+import ../rules/helpers { at, chain, random_land }
 
 // Presses at one point, and drags to another over this many tenths of a second.
 fn stroke(edit survey: Survey, tool: Tool, from: Vec2, to: Vec2, tenths: Int = 10) {
@@ -71,6 +71,21 @@ test "a click where two hills overlap levels just the one on top" {
   var survey = Survey(Land { ..chain(0), hills }, :one_each)
   click(edit survey, :remove, vec2(300, 31))
   expect survey.plan.land.hills == [hills[0]]
+}
+
+test "however crowded the land is, a click with any tool adds or removes one thing at most" (
+  seed: u32,
+  tool: Tool,
+) {
+  land = random_land(seed)
+  for spot in land.stations + land.hills.map(hill => hill.center) {
+    var survey = Survey(land, :one_each)
+    click(edit survey, tool, point_of(spot))
+    after = survey.plan.land
+    expect (after.stations.size - land.stations.size).abs()
+        + (after.hills.size - land.hills.size).abs()
+      <= 1
+  }
 }
 
 test "sensors and hills run out" {
