@@ -18,14 +18,18 @@ const hill_growth_per_second: F32 = 60
 
 pub type Tool = move | sensors | base | hills | storm | remove
 
+type Swept = sensors | hills
+
 // What a press has taken hold of. An `offset` goes from the pointer to the thing that it's moving.
+// A press of Remove has `picked` one thing, and only starts `sweeping` once it has left its
+// `start`.
 type Grip =
   | station(station: Station, offset: Vec2)
   | hill(hill: Size, offset: Vec2)
   | scattering
   | raising(hill: Size, radius: F32)
-  | removing_sensors
-  | removing_hills
+  | picked(Swept, start: Vec2)
+  | sweeping(Swept)
 
 pub type Hand { pub tool: Tool = :move, grip: Grip? = none }
 
@@ -69,7 +73,7 @@ spec fn count_lost(before: Land, after: Land) -> Int {
   max(before.stations.size - after.stations.size, 0) + max(before.hills.size - after.hills.size, 0)
 }
 
-spec fn Hand.is_removing(self) -> Bool { @grip is some(:removing_sensors | :removing_hills) }
+spec fn Hand.is_removing(self) -> Bool { @grip is some(:picked(_, _) | :sweeping(_)) }
 
 pub fn Hand.press(edit self, edit survey: Survey, point: Vec2, reach: F32) {
   claim is_fair_work(old survey, survey)
@@ -89,14 +93,10 @@ pub fn Hand.press(edit self, edit survey: Survey, point: Vec2, reach: F32) {
     :base => :station(base, Vec2.zero())
     :hills => start_hill(edit survey, hill, point)
     :storm => none  // A storm isn't part of the land, so there's nothing to hold.
-    :remove => if station is none and hill is not none {
-      :removing_hills
-    } else {
-      :removing_sensors
-    }
+    :remove => :picked(pick_up(edit survey, station, hill), point)
   }
 
-  @hold(edit survey, point, reach, 0)
+  if @tool != :remove { @hold(edit survey, point, reach, 0) }
 }
 
 // Call this on each frame of a press, whether or not the pointer has moved.
@@ -106,15 +106,20 @@ pub fn Hand.hold(edit self, edit survey: Survey, point: Vec2, reach: F32, second
     count_lost(old survey.plan.land, survey.plan.land) == 0 and not @is_removing()
   }
 
+  if @grip is some(:picked(swept, start)) and (point - start).length() > reach / 2 {
+    @grip = :sweeping(swept)
+  }
+
   var land = survey.plan.land
   match @grip else return {
     :station(station, offset) => land.stations[station] = spot_near(point + offset)
     :hill(hill, offset) => land.hills[hill].center = spot_near(point + offset)
     :raising(hill, radius) =>
       @grip = raise(edit land.hills, hill, radius + seconds * hill_growth_per_second, point)
-    :removing_hills => land.hills.retain(hill => not hill.covers(spot_near(point)))
+    :picked(_, _) => return
+    :sweeping(:hills) => land.hills.retain(hill => not hill.covers(spot_near(point)))
     :scattering => return add_sensor(edit survey, point, scatter_gap)
-    :removing_sensors => {
+    :sweeping(:sensors) => {
       if station_at(land, point, reach) is some(sensor) and sensor != base {
         survey.remove_sensor(sensor)
       }
@@ -129,6 +134,19 @@ pub fn Hand.hold(edit self, edit survey: Survey, point: Vec2, reach: F32, second
 fn grab(land: Land, station: Station?, hill: Size?, point: Vec2) -> Grip? {
   if station is some(at) { return :station(at, point_of(land.stations[at]) - point) }
   hill.map(at => Grip.hill(at, point_of(land.hills[at].center) - point))
+}
+
+// Removes the one thing that's pointed at, and returns what a drag would go on to sweep up.
+fn pick_up(edit survey: Survey, station: Station?, hill: Size?) -> Swept {
+  if station is none and hill is some(at) {
+    var land = survey.plan.land
+    _ = land.hills.remove(at)
+    survey.rearrange(land)
+    return :hills
+  }
+
+  if station is some(sensor) and sensor != base { survey.remove_sensor(sensor) }
+  :sensors
 }
 
 fn add_sensor(edit survey: Survey, point: Vec2, gap: Int) {

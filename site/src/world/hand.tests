@@ -55,6 +55,14 @@ test "sweeping removes the sensors, and leaves the base and the hills" {
   expect survey.plan.land.stations == [at(0, 0)] and survey.plan.land.hills.size == 1
 }
 
+test "sweeping from a hill levels a whole ridge, and leaves the sensors" {
+  var survey = Survey(chain(3), :one_each)
+  stroke(edit survey, :hills, vec2(200, -300), vec2(200, 300))
+  expect survey.plan.land.hills.size > 5
+  stroke(edit survey, :remove, vec2(200, -300), vec2(200, 300), tenths: 30)
+  expect survey.plan.land == chain(3)
+}
+
 // A click lasts a few frames, and the pointer slips a little before it's let go.
 fn click(edit survey: Survey, tool: Tool, point: Vec2) {
   stroke(edit survey, tool, point, point + vec2(3, -2), tenths: 3)
