@@ -96,6 +96,15 @@ test "however crowded the land is, a click with any tool adds or removes one thi
   }
 }
 
+test "a click far beyond the prairie's edge doesn't level a hill that stands on the edge" {
+  var survey =
+    Survey(Land { ..chain(0), hills: [Hill { center: at(1480, 0), radius: 50 }] }, :one_each)
+  click(edit survey, :remove, vec2(2400, 0))
+  expect survey.plan.land.hills.size == 1
+  click(edit survey, :remove, vec2(1520, 0))
+  expect survey.plan.land.hills.is_empty()
+}
+
 test "sensors and hills run out" {
   var survey = Survey(chain(0), :one_each)
   for k in 0..170 {
