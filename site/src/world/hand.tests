@@ -105,6 +105,19 @@ test "a click far beyond the prairie's edge doesn't level a hill that stands on 
   expect survey.plan.land.hills.is_empty()
 }
 
+// The land fills the prairie, and the stroke may be well outside it.
+test "Move and Remove leave alone whatever the pointer hasn't been near" (a: i8, b: i8) {
+  lines = [-1500, -750, 0, 750, 1500]
+  spots = lines.flat_map(x => lines.map(y => at(x, y)))
+  hills = spots.map(center => Hill { center, radius: 160 })
+  var survey = Survey(Land { stations: spots, hills }, :one_each)
+  start = vec2(F32(a), F32(b)) * 20
+  stroke(edit survey, each(Tool.move, Tool.remove), start, start + vec2(20, 0), tenths: 2)
+  for hill in hills.filter(it => (point_of(it.center) - start).length() > 180) {
+    expect survey.plan.land.hills.has(hill) and survey.plan.land.stations.has(hill.center)
+  }
+}
+
 test "sensors and hills run out" {
   var survey = Survey(chain(0), :one_each)
   for k in 0..170 {
