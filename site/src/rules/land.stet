@@ -27,8 +27,6 @@ pub fn Spot.distance_squared(self, other: Spot) -> Int {
   (@x - other.x) * (@x - other.x) + (@y - other.y) * (@y - other.y)
 }
 
-pub fn Hill.covers(self, spot: Spot) -> Bool { @center.distance_squared(spot) < @radius * @radius }
-
 // A hill's summit is its inner half, and the rest is its slope.
 pub fn Hill.has_on_summit(self, spot: Spot) -> Bool {
   4 * @center.distance_squared(spot) < @radius * @radius

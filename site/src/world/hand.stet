@@ -1,7 +1,7 @@
 // What the person does to the land: the tool that they hold, and what a press or a drag does with
 // it.
 import shading { Vec2, vec2 }
-import ../rules/land { Hill, Land, Station, base }
+import ../rules/land { Hill, Land, Spot, Station, base }
 import ../rules/survey { Survey }
 import ./places { mast_height, point_of, spot_near }
 
@@ -51,8 +51,12 @@ pub fn station_at(land: Land, point: Vec2, reach: F32) -> Station? {
   if nearest <= reach { distances.find(nearest) } else { none }
 }
 
+fn covers(hill: Hill, point: Vec2) -> Bool {
+  (point_of(hill.center) - point).length() < F32(hill.radius)
+}
+
 fn hill_at(land: Land, point: Vec2) -> Size? {
-  land.hills.find_last_where(hill => hill.covers(spot_near(point)))
+  land.hills.find_last_where(hill => covers(hill, point))
 }
 
 // A tool leaves the settings and the time alone, loses no reading, and keeps to the limits. Those
@@ -91,7 +95,7 @@ pub fn Hand.press(edit self, edit survey: Survey, point: Vec2, reach: F32) {
       :scattering
     }
     :base => :station(base, Vec2.zero())
-    :hills => start_hill(edit survey, hill, point)
+    :hills => start_hill(edit survey, spot_near(point))
     :storm => none  // A storm isn't part of the land, so there's nothing to hold.
     :remove => :picked(pick_up(edit survey, station, hill), point)
   }
@@ -117,7 +121,7 @@ pub fn Hand.hold(edit self, edit survey: Survey, point: Vec2, reach: F32, second
     :raising(hill, radius) =>
       @grip = raise(edit land.hills, hill, radius + seconds * hill_growth_per_second, point)
     :picked(_, _) => return
-    :sweeping(:hills) => land.hills.retain(hill => not hill.covers(spot_near(point)))
+    :sweeping(:hills) => land.hills.retain(hill => not covers(hill, point))
     :scattering => return add_sensor(edit survey, point, scatter_gap)
     :sweeping(:sensors) => {
       if station_at(land, point, reach) is some(sensor) and sensor != base {
@@ -158,12 +162,15 @@ fn add_sensor(edit survey: Survey, point: Vec2, gap: Int) {
 }
 
 // A press on a hill raises that one further.
-fn start_hill(edit survey: Survey, under: Size?, point: Vec2) -> Grip? {
+fn start_hill(edit survey: Survey, spot: Spot) -> Grip? {
   var land = survey.plan.land
-  if under is some(hill) { return :raising(hill, F32(land.hills[hill].radius)) }
+  if hill_at(land, point_of(spot)) is some(hill) {
+    return :raising(hill, F32(land.hills[hill].radius))
+  }
+
   if land.hills.size >= most_hills { return none }
 
-  land.hills.push(Hill { center: spot_near(point), radius: new_hill_radius })
+  land.hills.push(Hill { center: spot, radius: new_hill_radius })
   survey.rearrange(land)
   :raising(survey.plan.land.hills.size - 1, new_hill_radius)
 }
