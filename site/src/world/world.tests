@@ -34,6 +34,18 @@ test "sharing turns by load clears the piles" {
   expect world.survey.ledger.piles.all(pile => pile.size < 40) and (world.delay else 99.0) < 70.0
 }
 
+test "once a sensor has been rescued, the delay is that of its latest readings" {
+  var world = World(Land { stations: [0, 900].map(x => Spot { x, y: 0 }) })
+  run(edit world, 100)
+  world.survey.rearrange(Land { stations: [0, 100].map(x => Spot { x, y: 0 }) })
+  run(edit world, 2)
+  expect (world.delay else 0.0) > 200.0
+
+  // It's next to the base, and speaks in every slot.
+  run(edit world, 120)
+  expect world.delay is some(seconds) and seconds < 1.0
+}
+
 test "the newest calls are those of the slot that was just played" {
   world = World(Scene.homestead.land(1))
   (plan, slot) = (world.survey.plan, world.survey.round.played - 1)
