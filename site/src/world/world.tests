@@ -46,6 +46,41 @@ test "once a sensor has been rescued, the delay is that of its latest readings" 
   expect world.delay is some(seconds) and seconds < 1.0
 }
 
+// Plays one slot, and returns how many slots old each reading was that left the piles in it.
+fn watch_slot(edit world: World) -> List<Int> {
+  before = copy world.survey
+  world.step(world.seconds_to_next_slot() + 0.01)
+  ledger = world.survey.ledger
+  fresh = List.filled_by(ledger.taken - before.ledger.taken, k => Reading {
+    serial: before.ledger.taken + k,
+    sky: :fair,
+    taken_at: before.clock,
+  })
+
+  held = Set.of(ledger.piles.flat_map(pile => pile.map(reading => reading.serial)))
+  (before.ledger.piles.flat_map(pile => pile) + fresh)
+    .filter(reading => not held.has(reading.serial))
+    .map(reading => world.survey.clock - reading.taken_at)
+}
+
+test "in a survey of any size, the delay is the average of the last minute's arrivals" (
+  seed: u32,
+  range: Range,
+) {
+  set_time_limit(2m)
+  var world = World(random_land(seed)), ages = List<List<Int>>()
+  world.survey.rearrange(Land { ..world.survey.plan.land, range })
+  for slot in 0..90 {
+    ages.push(watch_slot(edit world))
+
+    // The 67th slot back was played 59.4 seconds ago.
+    if slot < 66 or ages[slot].is_empty() { continue }
+    recent = ages[slot - 66..].flat_map(batch => batch)
+    average = F64(recent.sum()) * 0.9 / F64(recent.size)
+    expect ((world.delay else 0.0) - average).abs() < 0.001
+  }
+}
+
 test "the newest calls are those of the slot that was just played" {
   world = World(Scene.homestead.land(1))
   (plan, slot) = (world.survey.plan, world.survey.round.played - 1)
