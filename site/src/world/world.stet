@@ -20,6 +20,12 @@ const hurry_in_rain = 4.0
 // A new world has already run for this long, so that there's something to see at once.
 const head_start_seconds = 200
 
+// The delay is an average over this long, up to the latest reading's arrival.
+const delay_window_seconds = 60.0
+
+// A reading that has reached the base by radio. Both of these are in seconds.
+data Arrival { time: F64, delay: F64 }
+
 // A turn that's being taken, or has just ended. It keeps its own places, since the land may change
 // while its rings spread. `carried` is the number of readings that it sent.
 pub data Call { from: Spot, to: Spot, slot: Size, slot_count: Size, carried: Size, began: F64 }
@@ -34,6 +40,7 @@ pub type World {
   pub readonly delay: F64? = none,
   pub readonly calls: List<Call> = [],
   pub readonly beads: Beads = Beads(),
+  arrivals: List<Arrival> = [],
   next_slot_time: F64 = 0.0,
   stations_seen: Size,
   rng: Rng,
@@ -100,10 +107,18 @@ fn World.play_slot(edit self) {
 }
 
 fn World.note_delays(edit self, delivered: [Reading]) {
+  if delivered.is_empty() { return }
+
+  now = @next_slot_time
+  @arrivals.retain(arrival => now - arrival.time < delay_window_seconds)
   for reading in delivered {
-    delay = F64(@survey.clock - reading.taken_at) * slot_seconds
-    @delay = (@delay else delay) * 0.99 + delay * 0.01
+    @arrivals.push(Arrival {
+      time: now,
+      delay: F64(@survey.clock - reading.taken_at) * slot_seconds,
+    })
   }
+
+  @delay = @arrivals.sum(arrival => arrival.delay) / F64(@arrivals.size)
 }
 
 // A sensor that has just been planted takes its first reading at once.
