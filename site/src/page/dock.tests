@@ -31,6 +31,19 @@ test "the survey can be paused, stepped and sped up" {
   expect figure(tab, "slot") == "Slot 10 of 12"
 }
 
+test "four quick presses of Next slot play four slots" {
+  set_time_limit(4m)
+  tab = open_prairie()
+  tab.click("Pause")
+  for _ in 0..4 {
+    tab.click("Next slot")
+    wait(200ms)
+  }
+
+  wait(2s)
+  expect figure(tab, "slot") == "Slot 11 of 12"
+}
+
 test "turns by load make the round longer" {
   set_time_limit(4m)
   tab = open_prairie()
