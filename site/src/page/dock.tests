@@ -44,6 +44,24 @@ test "four quick presses of Next slot play four slots" {
   expect figure(tab, "slot") == "Slot 11 of 12"
 }
 
+test "each press of Next slot plays just one, at any pace and any speed" {
+  set_time_limit(4m)
+  tab = open_prairie()
+  tab.click("Pause")
+  var slot = 7
+  for (pause, speed) in [(0ms, 1), (100ms, 2), (400ms, 4), (500ms, 1), (1s, 2)] {
+    for _ in 0..3 {
+      tab.click("Next slot")
+      wait(pause)
+    }
+
+    wait(1s)
+    slot = (slot + 2) % 12 + 1
+    expect figure(tab, "slot") == "Slot {slot} of 12"
+    tab.click("Speed {speed}×")
+  }
+}
+
 test "turns by load make the round longer" {
   set_time_limit(4m)
   tab = open_prairie()
