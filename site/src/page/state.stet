@@ -59,8 +59,10 @@ pub fn change_speed() {
   @speed = if @speed == 4 { 1 } else { @speed * 2 }
 }
 
-// Plays until halfway through the next slot, when its readings are in the air.
+// Plays until halfway through the next slot, when its readings are in the air. A step that's
+// still under way is finished at once, so that every press counts.
 pub fn step_one_slot() {
+  @world.step(@coasting)
   @is_paused = true
   @coasting = @world.seconds_to_next_slot() + slot_seconds / 2.0
 }
