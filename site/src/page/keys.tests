@@ -20,3 +20,12 @@ test "keys choose tools, step the round and open the guide" {
   tab.click("Back to the prairie")
   expect tab.count(css("dialog")) == 0
 }
+
+test "holding P pauses, and doesn't play again" {
+  set_time_limit(4m)
+  tab = open_prairie()
+  tab.key_down("p")
+  tab.key_repeat("p")
+  tab.key_up("p")
+  expect tab.is_visible("Play")
+}
