@@ -29,3 +29,18 @@ test "holding P pauses, and doesn't play again" {
   tab.key_up("p")
   expect tab.is_visible("Play")
 }
+
+test "no shortcut does any more for being held" {
+  set_time_limit(4m)
+  tab = open_prairie()
+  tab.press("p")
+  for key in ["n", "t", "0", "6"] {
+    tab.key_down(key)
+    wait(1500ms)
+    before = tab.screen()
+    tab.key_repeat(key)
+    wait(1500ms)
+    expect tab.screen() == before
+    tab.key_up(key)
+  }
+}
