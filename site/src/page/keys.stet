@@ -24,6 +24,7 @@ pub live commands = Tool.all.map(tool => Command {
 var listener = Listener()
 
 pub fn press(event: KeyEvent) {
+  if event.repeat { return }
   match @listener.press(event, @commands) else return {
     :tool(tool) => state.choose(tool)
     :pause => state.toggle_pause()
