@@ -60,3 +60,14 @@ test "pointing at a slot dims the prairie, and rings that slot's receivers" with
     expect brightness(brightest_near(tab, foot.x, foot.y + 18)) > 560
   }
 }
+
+test "a slot that has left the round isn't lit when the round grows again" with test_tabs {
+  set_time_limit(4m)
+  tab = open_prairie()
+  tab.press("t")
+  tab.focus(css(".round li:nth-child(20)"))
+  expect tab.texts(css("aside h2")) == ["Slot 20"]
+  tab.press("t")
+  tab.click("Turns by load")
+  expect tab.count(css("aside")) == 0
+}
