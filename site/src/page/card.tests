@@ -71,3 +71,20 @@ test "a slot that has left the round isn't lit when the round grows again" with 
   tab.click("Turns by load")
   expect tab.count(css("aside")) == 0
 }
+
+test "however a slot goes from under the pointer or the focus, it comes back unlit" with test_tabs {
+  set_time_limit(4m)
+  (tab, slot) = (open_prairie(), css(".round li:nth-child(20)"))
+  tab.press("t")
+  for is_by_mouse in [true, false] {
+    for loses_gpu in [true, false] {
+      if is_by_mouse { tab.hover(slot) } else { tab.focus(slot) }
+      expect tab.texts(css("aside h2")) == ["Slot 20"]
+
+      if loses_gpu { tab.lose_gpu(missing_for: 1s) } else { tab.press("t") }
+      point_at(tab, -760, 400)
+      if loses_gpu { wait(3s) } else { tab.press("t") }
+      expect tab.count(slot) == 1 and tab.count(css("aside")) == 0
+    }
+  }
+}
