@@ -21,6 +21,7 @@ pub view RoundStrip() {
           <li
             aria-label="Slot {slot + 1}: {size.with_noun("speaker", "speakers")}"
             tabindex="0"
+            on.mount={stage.forget_slot(slot)}
             on.pointerenter={stage.choose_slot(slot)}
             on.pointerleave={if not event.touch { stage.choose_slot(none) }}
             on.focus={stage.choose_slot(slot)}

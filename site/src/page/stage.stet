@@ -77,6 +77,12 @@ fn pointed_at() -> Vec2? { @pointer.map(((x, y)) => @camera.point_under(x, y)) }
 
 pub fn choose_slot(slot: Size?) { @chosen_slot = slot }
 
+// A slot that leaves the page is never told that the pointer or the focus has left it, so each
+// calls this when it appears.
+pub fn forget_slot(slot: Size) {
+  if @chosen_slot == slot { @chosen_slot = none }
+}
+
 fn find_focus() -> Focus? {
   plan = state.world.survey.plan
   if @chosen_slot is some(slot) and slot < plan.slots.size { return :slot(slot) }
