@@ -36,6 +36,13 @@ test "the beads of a sensor that's picked up fly to the barn" {
   expect beads.all().size == 3 and beads.all().all(bead => bead.position.x < 40)
 }
 
+test "picking up one sensor doesn't throw another's beads in the air" {
+  var (survey, beads) = sample()
+  survey.remove_sensor(1)
+  beads.follow(survey, 0.3)
+  expect are_near(beads, 200) and beads.all().all(bead => bead.lift() == 0)
+}
+
 test "no bead in a pile hides another" {
   var survey = Survey(chain(9), :one_each), beads = Beads()
   for _ in 0..70 { survey.take_reading(1, :fair) }
