@@ -1,4 +1,4 @@
-import ../rules/helpers { chain }
+import ../rules/helpers { at, chain, random_land }
 
 // Sensor 2, which stands 200 meters east of the base, holds three readings.
 fn sample() -> (Survey, Beads) {
@@ -41,6 +41,32 @@ test "picking up one sensor doesn't throw another's beads in the air" {
   survey.remove_sensor(1)
   beads.follow(survey, 0.3)
   expect are_near(beads, 200) and beads.all().all(bead => bead.lift() == 0)
+}
+
+type Change = remove(u8) | add(i8, i8) | move(u8, i8, i8)
+
+test "as the land is changed, a bead only flies if its reading has been delivered" (
+  seed: u32,
+  changes: List<Change>,
+) {
+  var survey = Survey(random_land(seed), :one_each), beads = Beads()
+  for sensor in 1..survey.plan.land.stations.size { survey.take_reading(sensor, :fair) }
+  beads.follow(survey, 9)
+  for change in changes {
+    var land = survey.plan.land
+    count = land.stations.size
+    match change {
+      :remove(which) => if count > 1 { survey.remove_sensor(1 + Int(which) % (count - 1)) }
+      :add(x, y) => survey.add_sensor(at(x, y))
+      :move(which, x, y) => {
+        land.stations[Int(which) % count] = at(x, y)
+        survey.rearrange(land)
+      }
+    }
+
+    beads.follow(survey, 0.1)
+    expect beads.all().all(bead => bead.holder == base or bead.lift() == 0)
+  }
 }
 
 test "no bead in a pile hides another" {
