@@ -15,10 +15,12 @@ const stagger: F32 = 0.055
 const golden_angle: F32 = 2.39996
 
 // A bead keeps its `angle` in a pile, and moves inward as its `rank` in the queue falls. `progress`
-// is how far it has flown from `start`, and is below 0 while it waits to set off.
+// is how far it has flown from `start`, and is below 0 while it waits to set off. `foot` is
+// where its holder stands.
 pub data Bead {
   sky: Sky,
   holder: Station,
+  foot: Vec2,
   angle: F32,
   rank: F32,
   start: Vec2,
@@ -58,12 +60,15 @@ fn Beads.seat(self, pile: [Reading], station: Station, foot: Vec2, seconds: F32)
   var beads = List<Bead>(), delay: F32 = 0
   for rank, reading in pile {
     var bead = @held.get(reading.serial) else Bead.fresh(reading.sky, foot)
-    if bead.holder != station {
+
+    // It's the same pile if its sensor has only been moved, or only been given another's number.
+    if bead.holder != station and bead.foot != foot {
       angle = (beads.last()?.angle else F32(station)) + golden_angle
       bead = Bead { ..bead.sent_to(station, delay), angle, rank: F32(rank) }
       delay = min(delay + stagger, 1)
     }
 
+    (bead.holder, bead.foot) = (station, foot)
     bead.rank = mix(bead.rank, F32(rank), saturate(seconds * 4))
     bead.fly(foot + direction(bead.angle) * vec2(5.1, 4.4) * (bead.rank + 4).sqrt(), seconds)
     beads.push(bead)
@@ -75,7 +80,7 @@ fn Beads.seat(self, pile: [Reading], station: Station, foot: Vec2, seconds: F32)
 // A new reading drops from the top of its mast. No pile is the base's, so it counts as an arrival.
 fn Bead.fresh(sky: Sky, foot: Vec2) -> Bead {
   top = foot - vec2(0, mast_height)
-  Bead { sky, holder: base, angle: 0, rank: 0, start: top, progress: 0, position: top }
+  Bead { sky, holder: base, foot: top, angle: 0, rank: 0, start: top, progress: 0, position: top }
 }
 
 fn Bead.sent_to(self, holder: Station, delay: F32) -> Bead {
