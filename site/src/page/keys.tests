@@ -44,3 +44,12 @@ test "no shortcut does any more for being held" {
     tab.key_up(key)
   }
 }
+
+test "a sensor can be planted and looked at with only a keyboard" {
+  set_time_limit(4m)
+  tab = open_prairie()
+  for key in ["2", "tab", "enter"] { tab.press(key) }
+  expect figure(tab, "sensors") == "72" and tab.texts(css("aside h2")) == ["Sensor 72"]
+  tab.press("tab")
+  expect tab.count(css("aside")) == 0
+}
