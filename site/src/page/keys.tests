@@ -1,5 +1,5 @@
-import test_tabs { css, wait }
-import ../helpers { figure, open_prairie }
+import test_tabs { BrowserTab, css, wait }
+import ../helpers { draw, figure, has_barn_at, open_prairie, open_scene, point_at }
 
 with test_tabs
 
@@ -52,4 +52,77 @@ test "a sensor can be planted and looked at with only a keyboard" {
   expect figure(tab, "sensors") == "72" and tab.texts(css("aside h2")) == ["Sensor 72"]
   tab.press("tab")
   expect tab.count(css("aside")) == 0
+}
+
+// The crosshair starts 60 meters south of the prairie's middle, and an arrow moves it by 20.
+const crosshair = css(".crosshair")
+
+// Each of these goes 200 meters south, from beside a sensor of the honeycomb.
+fn drag_by_mouse(tab: BrowserTab) {
+  point_at(tab, 80, 100)
+  tab.pointer_down()
+  for k in 1..=10 {
+    point_at(tab, 80, 100 + 20 * k)
+    wait(100ms)
+  }
+
+  tab.pointer_up()
+}
+
+fn drag_by_keys(tab: BrowserTab) {
+  tab.focus(crosshair)
+  for key in ["right", "right", "right", "right", "down", "down"] { tab.press(key) }
+  tab.key_down("enter")
+  for _ in 1..=10 {
+    tab.key_repeat("enter")
+    tab.press("down")
+    wait(100ms)
+  }
+
+  tab.key_up("enter")
+}
+
+// The figures and the round, a little while after this work is done on a new honeycomb.
+fn outcome(tab: BrowserTab, work: fn()) -> List<Text> {
+  open_scene(tab, "Honeycomb")
+  work()
+  tab.click("Play")
+  wait(4s)
+  tab.click("Pause")
+  ["sensors", "cut-off", "waiting", "delivered", "slot"].map(id => figure(tab, id))
+}
+
+test "every tool does the same from the keyboard as it does from the mouse" {
+  set_time_limit(4m)
+  tab = open_prairie()
+  tab.click("Pause")
+  untouched = outcome(tab, () => {})
+  for tool in Tool.all {
+    tab.click(label_of(tool))
+    by_mouse = outcome(tab, () => drag_by_mouse(tab))
+    expect by_mouse != untouched
+    expect outcome(tab, () => drag_by_keys(tab)) == by_mouse
+  }
+}
+
+test "the keyboard pans and zooms" {
+  set_time_limit(4m)
+  tab = open_prairie()
+  tab.focus(crosshair)
+  for key in ["shift+right", "up"] { tab.press(key) }
+  draw(tab)
+  expect has_barn_at(tab, -170, 30) and not has_barn_at(tab, -70, 10)
+  tab.press("+")
+  draw(tab)
+  expect not has_barn_at(tab, -170, 30)
+  tab.press("0")
+  draw(tab)
+  expect has_barn_at(tab, -70, 10)
+}
+
+test "the keyboard can reach every tooltip" {
+  set_time_limit(4m)
+  tab = open_prairie()
+  expect tab.count(css("[data-tip]")) > 5
+  expect tab.count(css("[data-tip]:not(button, [tabindex='0'])")) == 0
 }
