@@ -18,6 +18,33 @@ canvas.movable:active { cursor: grabbing; }
 
 .no-gpu { position: fixed; inset: 45% 1rem auto; text-align: center; }
 
+/* The keyboard's pointer, which only shows while it has the focus */
+
+.crosshair {
+  position: fixed;
+  inset: 0;
+  width: 34px;
+  height: 34px;
+  margin: auto;
+  border-radius: 50%;
+  background: radial-gradient(circle, #fff 2px, #000 3px, transparent 4px);
+  box-shadow: 0 0 0 2px #000;
+  pointer-events: none;
+  opacity: 0;
+}
+
+.crosshair:focus { outline: 2px solid #fff; outline-offset: -2px; opacity: 1; }
+.crosshair:not(:focus) + p { display: none; }
+
+#crosshair-keys {
+  position: fixed;
+  inset: auto 0 130px;
+  width: fit-content;
+  margin: auto;
+  padding: 4px 12px;
+  pointer-events: none;
+}
+
 /* The title and the figures */
 
 main > header {
@@ -111,6 +138,7 @@ main > footer {
   .figures { justify-content: space-between; gap: 8px; padding: 3px 12px; }
   .figures dd { font-size: 14px; }
   aside { top: auto; bottom: 168px; left: 8px; right: 8px; max-width: none; }
+  #crosshair-keys { inset: 116px 0 auto; font-size: 12px; }
   aside p { display: inline; margin-right: 0.3em; }
   main > footer { bottom: 8px; padding: 8px; }
   .tools { width: 100%; }

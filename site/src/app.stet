@@ -5,7 +5,7 @@ import ./page/card { Card }
 import ./page/dock { Dock }
 import ./page/figures { Figures }
 import ./page/keys
-import ./page/stage { Stage }
+import ./page/stage { Crosshair, Stage }
 import ./page/toolbar { ToolHint }
 
 var has_gpu: Bool? = none
@@ -39,6 +39,7 @@ task play {
 view Page() {
   <main class="dark" on.keydown={keys.press(event)}>
     <Stage/>
+    if @has_gpu == true { <Crosshair/> }
     <header>
       <hgroup>
         <h1>"Taking Turns on the Prairie"</h1>

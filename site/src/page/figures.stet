@@ -18,7 +18,7 @@ pub view Figures() {
       <dt>"Delivered"</dt>
       <dd id="delivered">{state.world.survey.ledger.delivered.with_commas()}</dd>
     </div>
-    <div data-tip="How long the latest readings took to reach the base">
+    <div tabindex="0" data-tip="How long the latest readings took to reach the base">
       <dt>"Delay"</dt><dd id="delay">{@delay}</dd>
     </div>
   </dl>

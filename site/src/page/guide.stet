@@ -31,7 +31,11 @@ pub view Guide() {
         <li>"Wall off some sensors with a ridge, and rescue them with a relay on its summit."</li>
         <li>"Raise hills between the branches. How short can you make the round?"</li>
       </ul>
-      <div class="wide-only"><h3>"Keys"</h3><shortcuts.Sheet commands={keys.commands}/></div>
+      <div class="wide-only">
+        <h3>"Keys"</h3>
+        <p>"Tab to the crosshair, aim it with the arrows, and use a tool with Enter."</p>
+        <shortcuts.Sheet commands={keys.commands}/>
+      </div>
       <footer>
         <button class="primary" on.click={@is_open = false}>"Back to the prairie"</button>
       </footer>

@@ -1,5 +1,5 @@
-import test_tabs { BrowserTab, css, wait }
-import ../helpers { draw, figure, has_barn_at, open_prairie, open_scene, point_at }
+import test_tabs { BrowserTab, TestColor, css, wait }
+import ../helpers { color_at, draw, figure, has_barn_at, open_prairie, open_scene, point_at }
 
 with test_tabs
 
@@ -82,18 +82,23 @@ fn drag_by_keys(tab: BrowserTab) {
   tab.key_up("enter")
 }
 
-// The figures and the round, a little while after this work is done on a new honeycomb.
-fn outcome(tab: BrowserTab, work: fn()) -> List<Text> {
+// The figures, and the colors along the drag, once this work is done on a new honeycomb.
+fn outcome(tab: BrowserTab, work: fn()) -> (List<Text>, List<TestColor>) {
   open_scene(tab, "Honeycomb")
   work()
-  tab.click("Play")
-  wait(4s)
-  tab.click("Pause")
-  ["sensors", "cut-off", "waiting", "delivered", "slot"].map(id => figure(tab, id))
+
+  // This puts the view back, and leaves nothing pointed at.
+  tab.press("0")
+  tab.click("One turn each")
+  draw(tab)
+  (
+    ["sensors", "cut-off", "waiting", "delivered", "slot"].map(id => figure(tab, id)),
+    List.filled_by(12, k => color_at(tab, 80, 80 + 20 * k)),
+  )
 }
 
 test "every tool does the same from the keyboard as it does from the mouse" {
-  set_time_limit(4m)
+  set_time_limit(10m)
   tab = open_prairie()
   tab.click("Pause")
   untouched = outcome(tab, () => {})
@@ -103,6 +108,33 @@ test "every tool does the same from the keyboard as it does from the mouse" {
     expect by_mouse != untouched
     expect outcome(tab, () => drag_by_keys(tab)) == by_mouse
   }
+}
+
+test "the crosshair lets go when the mouse takes over, or the focus leaves" {
+  set_time_limit(4m)
+  tab = open_prairie()
+  open_scene(tab, "Open grass")
+  tab.focus(crosshair)
+  tab.key_down("enter")
+
+  // A nudge of the mouse doesn't carry the keyboard's stroke to it.
+  point_at(tab, 300, 0)
+  wait(200ms)
+  expect figure(tab, "sensors") == "1"
+
+  tab.pointer_down()
+  point_at(tab, 400, 0)
+  tab.pointer_up()
+  tab.key_up("enter")
+  expect figure(tab, "sensors") == "3"
+
+  tab.focus(crosshair)
+  tab.key_down("enter")
+  tab.press("tab")
+  tab.key_up("enter")
+  point_at(tab, -400, 0)
+  wait(200ms)
+  expect figure(tab, "sensors") == "3"
 }
 
 test "the keyboard pans and zooms" {

@@ -1,8 +1,8 @@
-// The canvas. It draws the world, and turns what pointers do into work for the hand or the camera.
+// The canvas. It draws the world, and turns pointers and keys into work for the hand or the camera.
 import browser
 import graphics
 import shading { Vec2 }
-import extra/gestures { Pointers }
+import extra/gestures { Motion, Pointers }
 import ../draw/picture
 import ../draw/spotlight { Focus }
 import ../world/hand { station_at }
@@ -17,6 +17,9 @@ var pointers = Pointers.new()
 
 // Where the pointer is, in the page's pixels.
 var pointer: (F64, F64)? = none
+
+// Whether the keyboard was used more lately, in which case it's the crosshair that points.
+var is_aiming = false
 
 // Where a finger has come down, while it may still be the start of a pinch.
 var undecided: Vec2? = none
@@ -48,6 +51,24 @@ pub view Stage() {
   ></canvas>
 }
 
+// The keyboard's pointer. It stays in the middle of the window, and the prairie moves under it.
+pub view Crosshair() {
+  <div
+    class="crosshair"
+    role="application"
+    aria-label="Crosshair"
+    aria-describedby="crosshair-keys"
+    tabindex="0"
+    on.focus={aim()}
+    on.blur={stop_aiming()}
+    on.keydown={steer(event)}
+    on.keyup={if is_button(event) and @is_aiming { finish_stroke() }}
+  ></div>
+  <p id="crosshair-keys" class="panel">
+    "Arrows move, faster with Shift. + and - zoom. Enter presses, or drags if it's held."
+  </p>
+}
+
 // In a tall window, a scene is laid out from top to bottom.
 pub fn open(scene: Scene) {
   state.open(scene, @camera.height > @camera.width)
@@ -73,7 +94,13 @@ pub fn show_frame(canvas: HTMLCanvasElement, seconds: F64) {
   picture.draw(canvas, state.world, @camera.shown(), @focus)
 }
 
-fn pointed_at() -> Vec2? { @pointer.map(((x, y)) => @camera.point_under(x, y)) }
+fn pointed_at() -> Vec2? {
+  if @is_aiming {
+    return @camera.point_under(@camera.width / 2.0, @camera.height / 2.0)
+  }
+
+  @pointer.map(((x, y)) => @camera.point_under(x, y))
+}
 
 pub fn choose_slot(slot: Size?) { @chosen_slot = slot }
 
@@ -98,9 +125,17 @@ fn keep_working(seconds: F64) {
   }
 }
 
+fn finish_stroke() {
+  keep_working(0.0)
+  let_go()
+}
+
+// ## The mouse and fingers
+
 // A second finger, or any button but the main one, moves the view in place of using the tool.
 fn press(event: PointerEvent) {
   @pointers.press(event)
+  stop_aiming()
   @chosen_slot = none
   @pointer = (event.x, event.y)
   if @pointers.count() > 1 or event.button != 0 { return let_go() }
@@ -127,6 +162,7 @@ fn let_go() {
 
 fn move(event: PointerEvent) {
   @pointer = (event.x, event.y)
+  if not state.hand.is_busy() { stop_aiming() }
   motion = @pointers.move(event) else return
   if @undecided is none and not state.hand.is_busy() { @camera.follow(motion) }
 }
@@ -134,6 +170,32 @@ fn move(event: PointerEvent) {
 fn lift(event: PointerEvent) {
   @pointers.lift(event)
   use_tool()
-  keep_working(0.0)
-  let_go()
+  finish_stroke()
+}
+
+// ## The keyboard
+
+// Whatever is held is let go as the crosshair takes over or gives way, so that it doesn't jump.
+fn aim() {
+  if not @is_aiming { let_go() }
+  @is_aiming = true
+}
+
+fn stop_aiming() {
+  if @is_aiming { let_go() }
+  @is_aiming = false
+}
+
+fn is_button(event: KeyEvent) -> Bool { event.key is "Enter" | " " }
+
+fn steer(event: KeyEvent) {
+  // An arrow moves by a tenth of this many pixels. The 0 key is left to the page's shortcuts.
+  frame = if event.shift { 500.0 } else { 100.0 }
+  if event.key != "0" and gestures.key(event, frame, frame) is some(motion) {
+    aim()
+    @camera.follow(Motion { ..motion, x: @camera.width / 2.0, y: @camera.height / 2.0 })
+  } else if is_button(event) and not event.repeat {
+    aim()
+    if pointed_at() is some(point) { state.press(point, @camera.reach()) }
+  }
 }
