@@ -23,6 +23,7 @@ pub type Plan {
   pub readonly slots: List<Slot>,
 }
   claim @tree.spans(@land)
+  claim @tree.picks_nearest(@land)
   claim @dependents.size == @tree.relays.size
   claim every station, count in @dependents { count == @tree.load(station) }
   // The slots hold the tree's links, all of them and no others.

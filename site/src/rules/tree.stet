@@ -1,5 +1,6 @@
 // The relay tree. Each sensor that can get a message to the base passes its readings to one
 // neighbor, its relay, which is a hop nearer.
+import ./geometry { gap_squared }
 import ./land { Land, Station, base }
 
 must only panic explicitly
@@ -35,8 +36,20 @@ pub spec fn Tree.spans(self, land: Land) -> Bool {
   }
 }
 
+// Of the stations that are a hop closer and can hear a sensor, none is nearer than its relay.
+pub spec fn Tree.picks_nearest(self, land: Land) -> Bool {
+  every from, relay in @relays {
+    every other in 0..@hops.size {
+      if relay is some(to) and is_next_hop(land, @hops, from, other) {
+        gap_squared(land.stations[from], land.stations[to])
+          <= gap_squared(land.stations[from], land.stations[other])
+      }
+    }
+  }
+}
+
 pub fn Tree.new(land: Land) -> Tree {
-  claim result.spans(land)
+  claim result.spans(land) and result.picks_nearest(land)
 
   hops = count_hops(land)
   Tree { hops, relays: List.filled_by(hops.size, from => nearest_relay(land, hops, from)) }
@@ -96,6 +109,12 @@ fn nearest_at(land: Land, hops: [Size?], from: Station, depth: Size) -> Station?
     to < hops.size and hops[to] == depth and land.reaches(from, to)
   } else {
     every to in 0..hops.size { not (hops[to] == depth and land.reaches(from, to)) }
+  }
+
+  claim every other in 0..hops.size {
+    if result is some(to) and hops[other] == depth and land.reaches(from, other) {
+      land.distance_squared(from, to) <= land.distance_squared(from, other)
+    }
   }
 
   var nearest: Station? = none
