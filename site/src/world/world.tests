@@ -106,6 +106,23 @@ test "a storm brings a rush of rain readings, from the sensors that are under it
   expect rainy[1] >= 5 and rainy[2] >= 5 and rainy[3] == 0
 }
 
+// Over the whole run, chance alone puts the count out by about one percent.
+test "sensors take readings as often as the setting says, and four times as often in rain" {
+  set_time_limit(2m)
+  (is_raining, frames_a_second) = (each(false, true), each(1, 5))
+  var world = World(Land { stations: [0, -100, -50, 50, 100].map(x => Spot { x, y: 0 }) })
+  world.interval = 10
+  before = world.survey.ledger.taken
+  for _ in 0..20_000 {
+    world.weather = Weather(999)
+    if is_raining { world.weather.brew(vec2(0, 0), age: 10) }
+    for _ in 0..frames_a_second { world.step(1.0 / F64(frames_a_second)) }
+  }
+
+  due = if is_raining { 32_000 } else { 8_000 }
+  expect (world.survey.ledger.taken - before - due).abs() < due * 4 / 100
+}
+
 test "a new sensor takes one reading straight away" {
   var world = World(Scene.empty.land(1))
   world.survey.add_sensor(Spot { x: 900, y: 0 })
