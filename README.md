@@ -11,9 +11,25 @@ Storms drift through and set off a rush of blue readings, and day turns to night
 - Scatter sensors, place the base, raise hills and ridges, or drag any of them. The plan follows at once.
 - Point at a sensor to see its reach, its route and who it takes turns with. Point at a slot in the
   strip to see who shares it.
-- Call a storm, and then switch to **Turns by load** to drain the piles.
+- Call a storm on the homestead, and then switch to **Turns by load** to drain the piles.
 - Open one of six scenes, change the radios' range, pause, step a slot at a time, pan and zoom.
   `?` lists the keys.
+- Without a mouse, Tab to the crosshair. The arrows move the prairie under it, + and - zoom, and Enter
+  is its button.
+
+## Questions for the owner
+
+1. **Should a survey be kept?** Nothing is saved and there's no undo. A reload, or picking any scene,
+   even the one that's ticked, discards the land that someone laid out and its undelivered readings,
+   without asking. The page could keep the land in the browser, and ask before a scene replaces it.
+2. **Does removing a sensor deliver its readings?** They're carried to the base by hand and count as
+   Delivered, even if it never had a route. They could be counted apart, or wait where it stood.
+3. **Should Turns by load always help?** It does where branches meet at a few relays, but along a chain
+   it lengthens the round for everyone. On Spiral the round goes from 6 slots to 18, and the delay more
+   than triples. Extra turns could go only to relays that can't keep up.
+4. **Should piles have a fixed limit?** A full pile grows with the sensors that it serves. One line of
+   160 sensors that read every 3 seconds holds nearly 90,000 readings after an hour, and each is a bead
+   that's moved on every frame. A fixed limit would keep that quick, but hold up readings sooner.
 
 ## The rules
 
@@ -39,13 +55,16 @@ So are these, with the numbers that the next section gives:
   should, at every range, and are stopped just by a hill that's in the way. Hearing is mutual.
 - **The load.** A relay's count of dependents is the number of sensors whose routes pass through it.
   Each sensor with a route has just one slot in the plan, or by load, just its share.
+- **Relays, turns and rivals.** A sensor picks the nearest of the relays that are a hop closer. The plan
+  lists just the slots in which it speaks, and just the sensors that could never share one with it.
 - **Full piles.** A sensor that's asked for a reading adds one to its own pile, unless there's a full
   pile on its route, and then nothing changes.
 - **What an edit leaves alone.** Changing the sharing keeps the land, and changing the land keeps the
   sharing. Adding or removing a sensor keeps the hills and the range. No edit moves the round on, or
   touches a reading, except to deliver those of a sensor that's removed.
 - **What the tools and time leave alone.** No tool changes the range or the sharing, or goes past the
-  limits on sensors and hills. Time passing doesn't change the plan. Neither loses a reading.
+  limits on sensors and hills. Only Remove leaves fewer of either, and its first touch takes one at
+  most. Time passing doesn't change the plan. Neither loses a reading.
 
 ### Where the proofs stop
 
@@ -60,11 +79,11 @@ These are only tested:
 
 - That a reading with a route does arrive in the end, that piles stop growing, and that the scenes'
   rounds are short. The packing is greedy, and needn't find the shortest round.
-- That a sensor picks the nearest of the relays that are a hop closer.
-- That the world plays slots and asks for readings at the right times, and shows the calls that were
-  made.
-- That each control and tool makes the edit that it should. Nothing is proved about page/ or draw/,
-  and the page is free to replace the whole survey, as it does to open a scene.
+- That the world plays slots and asks for readings at the right times, shows the calls that were
+  made, and works out the delay.
+- That each control and tool makes the edit that it should, by pointer or by keyboard, and that the rest
+  of a click removes nothing more. Nothing is proved about page/ or draw/, and the page is free to
+  replace the whole survey, as it does to open a scene.
 - The weather, the beads, the page's text and the picture. Tests open the page on a GPU that's drawn
   in software, and look for each kind of thing. It hasn't been run on a real one.
 
@@ -80,7 +99,10 @@ These are only tested:
 - No reading is thrown away. A pile is full at eight for each sensor that it serves, counting its own,
   and a sensor takes no new ones while there's a full pile on its route.
 - By load, a relay gets an extra turn for every six sensors that depend on it.
-- There can be 160 sensors and 60 hills. Nothing is saved, and opening a scene starts a new survey.
+- Delay is the average for the readings that came in by radio in the minute up to the latest one.
+- There can be 160 sensors and 60 hills. When a sensor is removed, the last one takes its number.
+- Opening a scene starts a new survey, with that scene's range and the usual rate of readings. It keeps
+  the sharing and the speed. Resizing the window shows the whole scene again.
 
 ## The code
 
@@ -89,7 +111,7 @@ These are only tested:
 | rules/ | The land, the tree, the slots, the round and the ledger, in whole numbers. Start with survey.stet |
 | world/ | Time, weather, beads, scenes and tools, none of which needs a GPU |
 | draw/ | The shaders. picture.stet puts a frame together |
-| page/ | The canvas's pointer and camera, and the controls |
+| page/ | The canvas's pointer, crosshair and camera, and the controls |
 
 The page uses Stet's look, icons, menus, dialog, tooltips, shortcuts and gestures. It leaves
 extra/zoomable, which scales a picture that has edges, since the GPU draws the prairie afresh for each
