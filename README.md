@@ -25,8 +25,8 @@ Storms drift through and set off a rush of blue readings, and day turns to night
 2. **Does removing a sensor deliver its readings?** They're carried to the base by hand and count as
    Delivered, even if it never had a route. They could be counted apart, or wait where it stood.
 3. **Should Turns by load always help?** It does where branches meet at a few relays, but along a chain
-   it lengthens the round for everyone. On Spiral the round goes from 6 slots to 18, and the delay more
-   than triples. Extra turns could go only to relays that can't keep up.
+   it lengthens the round for everyone. On Spiral the round goes from 6 slots to 18, and the delay
+   about triples. Extra turns could go only to relays that can't keep up.
 4. **Should piles have a fixed limit?** A full pile grows with the sensors that it serves. One line of
    160 sensors that read every 3 seconds holds nearly 90,000 readings after an hour, and each is a bead
    that's moved on every frame. A fixed limit would keep that quick, but hold up readings sooner.
