@@ -17,19 +17,34 @@ Storms drift through and set off a rush of blue readings, and day turns to night
 - Without a mouse, Tab to the crosshair. The arrows move the prairie under it, + and - zoom, and Enter
   is its button.
 
-## Questions for the owner
+## Keeping a layout
 
-1. **Should a survey be kept?** Nothing is saved and there's no undo. A reload, or picking any scene,
-   even the one that's ticked, discards the land that someone laid out and its undelivered readings,
-   without asking. The page could keep the land in the browser, and ask before a scene replaces it.
-2. **Does removing a sensor deliver its readings?** They're carried to the base by hand and count as
-   Delivered, even if it never had a route. They could be counted apart, or wait where it stood.
-3. **Should Turns by load always help?** It does where branches meet at a few relays, but along a chain
-   it lengthens the round for everyone. On Spiral the round goes from 6 slots to 18, and the delay
-   about triples. Extra turns could go only to relays that can't keep up.
-4. **Should piles have a fixed limit?** A full pile grows with the sensors that it serves. One line of
-   160 sensors that read every 3 seconds holds nearly 90,000 readings after an hour, and each is a bead
-   that's moved on every frame. A fixed limit would keep that quick, but hold up readings sooner.
+- **A layout comes back from a reload just as it was left,** with the same relay tree and the same slots.
+  The browser keeps the base, each sensor's place and number, the hills, the range, the readings' interval
+  and the sharing. A change is kept by the time that its click or drag ends, paused or not.
+- Opening the page starts a new survey on that layout. Readings, counts and weather aren't kept, and
+  nothing is moved or turned to suit the window. A first visit opens Homestead.
+- The view that the page opens with, and Show the whole scene, show the base and every sensor, clear of
+  the figures and the controls.
+- **Land that a tool has changed is never replaced by a scene without its user's yes.** Picking any scene,
+  even the ticked one, asks first, and still does after a reload. Declining, or Escape, changes nothing.
+  An untouched scene is replaced without asking. Storms, settings and the sharing don't touch it.
+- If what was kept can't be read, or is outside the limits, the page opens Homestead and says so. If the
+  browser won't keep anything, the page still works, and says that the layout isn't being kept.
+- With two tabs, the later change is the one that's kept, whole. Neither tab's land changes under its
+  user, and a tab that's only opened or left running overwrites nothing.
+
+## Counting readings
+
+- **Every reading taken in a survey is counted in just one of Waiting, Delivered and By hand.**
+- Delivered means delivered by radio. A removed sensor's readings are carried to the base by hand, which
+  is their one delivery. They count in By hand, and not in Delivered or Delay. That figure starts at 0 in
+  each survey, and is only shown above 0.
+- Turns by load needn't always help. It does where branches meet at a few relays, but along a chain it
+  can lengthen the delay. On Spiral the round goes from 6 slots to 18, and the delay about triples.
+- Piles have no fixed limit, since a full one grows with the sensors that it serves. The largest case is
+  a known limit: one line of 160 sensors that read every 3 seconds holds nearly 90,000 readings after an
+  hour, and each is a bead that's moved on every frame.
 
 ## The rules
 
@@ -94,8 +109,7 @@ These are only tested:
 - A hill blocks both speech and noise, unless one of the two radios is on its summit, the inner half. It's
   in the way if the straight path between them crosses it at a point that's nearer its top than either
   radio is, so a radio on a slope can still speak away from the hill.
-- A sensor that's cut off keeps its readings, and blinks red. If a sensor is removed, its readings are
-  carried to the base by hand, which counts as their delivery.
+- A sensor that's cut off keeps its readings, and blinks red.
 - No reading is thrown away. A pile is full at eight for each sensor that it serves, counting its own,
   and a sensor takes no new ones while there's a full pile on its route.
 - By load, a relay gets an extra turn for every six sensors that depend on it.
