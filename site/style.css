@@ -135,7 +135,8 @@ main > footer {
   h1 { font-size: 20px; }
   hgroup { padding: 0 6px; }
   hgroup p { font-size: 12px; }
-  .figures { justify-content: space-between; gap: 8px; padding: 3px 12px; }
+  .figures { justify-content: space-between; gap: 4px; padding: 3px 12px; }
+  .figures div { flex: 0 1 3.2em; min-width: auto; }
   .figures dd { font-size: 14px; }
   aside { top: auto; bottom: 168px; left: 8px; right: 8px; max-width: none; }
   #crosshair-keys { inset: 116px 0 auto; font-size: 12px; }

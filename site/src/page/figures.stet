@@ -4,6 +4,7 @@ import ./state
 pub view Figures() {
   live sensors = state.world.survey.plan.land.stations.size - 1
   live cut_off = state.world.survey.plan.tree.hops.count(hops => hops is none)
+  live by_hand = state.world.survey.ledger.by_hand
   live delay = state.world.delay.map(seconds => "{seconds.to_fixed(0)} s") else "–"
 
   <dl class="figures panel">
@@ -18,6 +19,9 @@ pub view Figures() {
       <dt>"Delivered"</dt>
       <dd id="delivered">{state.world.survey.ledger.delivered.with_commas()}</dd>
     </div>
+    if @by_hand > 0 {
+      <div><dt>"By hand"</dt><dd id="by-hand">{@by_hand.with_commas()}</dd></div>
+    }
     <div tabindex="0" data-tip="How long the latest readings took to reach the base">
       <dt>"Delay"</dt><dd id="delay">{@delay}</dd>
     </div>

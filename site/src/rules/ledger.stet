@@ -13,12 +13,13 @@ pub spec fn copies(readings: [Reading], serial: Int) -> Int {
   readings.count(reading => reading.serial == serial)
 }
 
-// `deliveries` lists all that the base has ever received. Only proofs read it, so it takes no
-// memory.
+// `delivered` counts the readings that reached the base by radio, and `by_hand` those that were
+// carried there. `deliveries` lists both kinds. Only proofs read it, so it takes no memory.
 pub type Ledger {
   pub readonly piles: List<List<Reading>>,
   pub readonly taken: Int = 0,
   pub readonly delivered: Int = 0,
+  pub readonly by_hand: Int = 0,
   pub readonly deliveries: ProofOnly<List<Reading>> = proof_only([]),
 }
   claim @piles.size >= 1 and @piles[base].is_empty()
@@ -27,15 +28,17 @@ pub type Ledger {
     @piles.sum(pile => copies(pile, serial)) + copies(@deliveries, serial)
       == (if 0 <= serial < @taken { 1 } else { 0 })
   }
-  claim @delivered == @deliveries.size
-  claim @taken == @delivered + @piles.sum(pile => pile.size)
+  // So it's counted in just one of Delivered, By hand and Waiting.
+  claim @delivered >= 0 and @by_hand >= 0 and @delivered + @by_hand == @deliveries.size
+  claim @taken == @delivered + @by_hand + @piles.sum(pile => pile.size)
   claim every method { @follows(old self) }
 
 // No reading has been forgotten since then, and no delivery has been undone.
 pub spec fn Ledger.follows(self, earlier: Ledger) -> Bool {
   @taken >= earlier.taken
     and @delivered >= earlier.delivered
-    and @deliveries[..earlier.delivered] == earlier.deliveries
+    and @by_hand >= earlier.by_hand
+    and @deliveries[..earlier.delivered + earlier.by_hand] == earlier.deliveries
 }
 
 pub fn Ledger.new(stations: Size) -> Ledger {
@@ -48,7 +51,7 @@ pub fn Ledger.new(stations: Size) -> Ledger {
 pub fn Ledger.waiting(self) -> Int {
   claim result == @piles.sum(pile => pile.size)
 
-  @taken - @delivered
+  @taken - @delivered - @by_hand
 }
 
 pub fn Ledger.record(edit self, sensor: Station, sky: Sky, now: Int) {
@@ -73,7 +76,7 @@ pub fn Ledger.pass(edit self, from: Station, to: Station, most: Size) -> List<Re
     @piles[to] == old @piles[to] + result and @deliveries == old @deliveries
   }
 
-  claim @piles.size == old @piles.size and @taken == old @taken
+  claim @piles.size == old @piles.size and @taken == old @taken and @by_hand == old @by_hand
   claim every other, pile in old @piles { other == from or other == to or @piles[other] == pile }
 
   count = min(most, @piles[from].size)
@@ -100,9 +103,10 @@ pub fn Ledger.add_sensor(edit self) {
 pub fn Ledger.remove_sensor(edit self, sensor: Station) {
   require base < sensor < @piles.size
   claim @deliveries == old @deliveries + old @piles[sensor]
+  claim @by_hand == old @by_hand + old @piles[sensor].size and @delivered == old @delivered
   claim @piles == (old @piles).swap_removed(sensor) and @taken == old @taken
 
   carried = @piles.swap_remove(sensor)
-  @delivered += carried.size
+  @by_hand += carried.size
   @deliveries = proof_only(@deliveries + carried)
 }

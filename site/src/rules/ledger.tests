@@ -23,9 +23,9 @@ test "readings that reach the base are delivered" {
   expect (ledger.delivered, ledger.waiting()) == (3, 1)
 }
 
-test "a sensor that's picked up delivers what it held" {
+test "a sensor that's picked up has what it held carried by hand" {
   var ledger = sample()
   ledger.remove_sensor(1)
   expect serials(ledger) == [[], [1, 2, 3]]
-  expect (ledger.delivered, ledger.waiting()) == (1, 3)
+  expect (ledger.delivered, ledger.by_hand, ledger.waiting()) == (0, 1, 3)
 }

@@ -32,6 +32,8 @@ pub type Survey {
   claim every method except [play_slot, remove_sensor] {
     @ledger.deliveries == old @ledger.deliveries
   }
+  claim every method except [remove_sensor] { @ledger.by_hand == old @ledger.by_hand }
+  claim every method except [play_slot] { @ledger.delivered == old @ledger.delivered }
   claim every method except [play_slot] {
     @clock == old @clock
       and @round.number == old @round.number
@@ -203,6 +205,7 @@ pub fn Survey.remove_sensor(edit self, sensor: Station) {
   claim @plan.land.stations == (old @plan.land.stations).swap_removed(sensor)
   claim @ledger.piles == (old @ledger.piles).swap_removed(sensor)
   claim @ledger.deliveries == old @ledger.deliveries + old @ledger.piles[sensor]
+  claim @ledger.by_hand == old @ledger.by_hand + old @ledger.piles[sensor].size
   claim @round.has_spoken == (old @round.has_spoken).swap_removed(sensor)
 
   var stations = @plan.land.stations

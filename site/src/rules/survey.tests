@@ -109,6 +109,19 @@ test "whatever is changed, each reading stays in one place until it's delivered 
   }
 }
 
+test "whatever is changed, a reading is counted by the way that it came" (
+  seed: u32,
+  steps: List<Step>,
+) {
+  var survey = Survey(random_land(seed), :one_each), by_radio = 0, by_hand = 0
+  for step in steps {
+    arrived = apply(edit survey, step).size
+    if step is :slot { by_radio += arrived } else { by_hand += arrived }
+    expect (survey.ledger.delivered, survey.ledger.by_hand) == (by_radio, by_hand)
+    expect survey.ledger.waiting() == pile_sizes(survey).sum()
+  }
+}
+
 test "left alone, every reading that has a route is delivered" (seed: u32, sharing: Sharing) {
   var survey = Survey(random_land(seed), sharing)
   _ = apply(edit survey, :readings)

@@ -59,14 +59,16 @@ fn hill_at(land: Land, point: Vec2) -> Size? {
   land.hills.find_last_where(hill => covers(hill, point))
 }
 
-// A tool leaves the settings and the time alone, loses no reading, and keeps to the limits. Those
-// are README.md's, and are written out so that a slip in the constants is caught.
+// A tool leaves the settings and the time alone, loses no reading, adds none to Delivered, and
+// keeps to the limits. Those are README.md's, and are written out so that a slip in the constants
+// is caught.
 spec fn is_fair_work(before: Survey, after: Survey) -> Bool {
   after.plan.sharing == before.plan.sharing
     and after.plan.land.range == before.plan.land.range
     and after.clock == before.clock
     and after.round.number == before.round.number
     and after.ledger.taken == before.ledger.taken
+    and after.ledger.delivered == before.ledger.delivered
     and after.ledger.follows(before.ledger)
     and after.plan.land.stations.size <= max(1 + 160, before.plan.land.stations.size)
     and after.plan.land.hills.size <= max(60, before.plan.land.hills.size)

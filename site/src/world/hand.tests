@@ -140,5 +140,6 @@ test "any strokes, even off the prairie, keep every reading" (
     stroke(edit survey, tool, vec2(F32(a), F32(b)) * 14, vec2(F32(c), F32(d)) * 14, tenths: 3)
   }
 
-  expect survey.ledger.piles.sum(pile => pile.size) + survey.ledger.delivered == 5
+  expect survey.ledger.piles.sum(pile => pile.size) + survey.ledger.by_hand == 5
+  expect survey.ledger.delivered == 0
 }

@@ -62,9 +62,11 @@ pub fn World.new(land: Land, sharing: Sharing = :one_each) -> World {
   world
 }
 
-// Time changes neither the land nor the plan, and loses no reading.
+// Time changes neither the land nor the plan, loses no reading, and carries none by hand.
 spec fn has_only_aged(before: Survey, after: Survey) -> Bool {
-  identical(after.plan, before.plan) and after.ledger.follows(before.ledger)
+  identical(after.plan, before.plan)
+    and after.ledger.follows(before.ledger)
+    and after.ledger.by_hand == before.ledger.by_hand
 }
 
 pub fn World.step(edit self, seconds: F64) {
