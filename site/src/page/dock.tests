@@ -69,3 +69,10 @@ test "turns by load make the round longer" {
   expect tab.count(css(".round li")) == 23
     and tab.attribute("Turns by load", "aria-pressed") == "true"
 }
+
+test "How it works says that turns by load needn't help" {
+  set_time_limit(4m)
+  tab = open_prairie()
+  tab.click("How it works")
+  expect tab.has_text(css("dialog"), "along a chain it can lengthen the delay")
+}

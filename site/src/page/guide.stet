@@ -22,7 +22,8 @@ pub view Guide() {
       </p>
       <p>
         "Each bead is a reading: gold for fair weather, and blue for rain. A turn carries up to 12 "
-        "of them one hop toward the barn, so they pile up at the relays that everyone depends on."
+        "of them one hop toward the barn, so they pile up at the relays that everyone depends on. "
+        "Turns by load gives those relays extra turns, but along a chain it can lengthen the delay."
       </p>
       <h3>"Things to try"</h3>
       <ul>
