@@ -146,3 +146,8 @@ main > footer {
   .tools button { flex: 1; }
   .round { gap: 0; margin-right: 4px; }
 }
+
+/* Some hints take two lines here. A change of tool mustn't push the figures down over the masts. */
+@media (max-width: 480px) {
+  #hint { min-height: 2lh; }
+}

@@ -1,6 +1,8 @@
 // Helpers for tests that open the page. They use a window in which a meter is half a pixel, and
 // take places in meters from the prairie's middle.
 import test_tabs { BrowserTab, TestColor, css, open_blank_tab, wait }
+import ./page/camera { Camera }
+import ./rules/land { Land, base }
 
 const canvas = css("canvas")
 
@@ -70,4 +72,21 @@ pub fn has_barn_at(tab: BrowserTab, x: Int, y: Int) -> Bool {
 pub fn open_scene(tab: BrowserTab, title: Str) {
   tab.click("Scenes")
   tab.click(title)
+}
+
+// Points at the lamp of each station in the whole scene, which fails if anything covers it or it's
+// out of the window, and then at its foot, where its card has to appear.
+pub fn expect_in_sight(tab: BrowserTab, land: Land, is_upright: Bool = false) {
+  window = tab.bounding_box(canvas)
+  (header, dock) = (tab.bounding_box(css("main > header")), tab.bounding_box(css("main > footer")))
+  var camera = Camera(window.width, window.height)
+  camera.fit(land, is_upright, (header.y + header.height).ceil() + 3.0, dock.y - 16.0)
+  (corner, scale) = (camera.shown().top_left.to_f64(), window.width / F64(camera.shown().size.x))
+  for station, spot in land.stations {
+    (x, y) = ((F64(spot.x) - corner.x) * scale, (F64(spot.y) - corner.y) * scale)
+    (height, title) = if station == base { (78.0, "The base") } else { (33.0, "Sensor {station}") }
+    tab.point_at(canvas, x, y - height * scale)
+    tab.point_at(canvas, x, y)
+    expect tab.texts(css("aside h2")) == [title]
+  }
 }

@@ -6,7 +6,7 @@ import shading {
   Quad, Rgb, Rgba, Vec2, abs, black, exp, fract, sin, smoothstep, srgb, step, transparent, vec2,
 }
 import ../rules/land { Station, base }
-import ../world/places { mast_height, point_of }
+import ../world/places { mast_height, point_of, tower_height }
 import ../world/world { World }
 import ./colors { slot_color }
 import ./look { Look }
@@ -21,7 +21,7 @@ const tin: Rgb = srgb(0xaab6bd)
 const lantern: Rgb = srgb(0xffc45e)
 const warning: Rgb = srgb(0xff3a24)
 
-const tower_top: Vec2 = vec2(0, -74)
+const tower_top: Vec2 = vec2(0, -tower_height)
 
 // `glow` is how brightly its lamp shines, where 1 is a radio that's speaking.
 pub data Mast { foot: Vec2, lamp: Rgb, glow: F32, is_base: Bool }

@@ -1,31 +1,48 @@
 // Which part of the prairie the window shows.
 import shading { Camera2d, Vec2, vec2 }
 import extra/gestures { Motion, Placement }
-import ../rules/land { half_width }
+import ../rules/land { Land, base, half_width }
+import ../world/places { mast_height, point_of, tower_height }
 import ../world/scenes
+
+// The whole scene has this many meters of grass around it.
+const margin: F32 = 30
+const lamp_radius: F32 = 5
 
 // The window's size is in the page's pixels, which are what pointers report.
 pub type Camera { pub readonly width: F64, pub readonly height: F64, placement: Placement }
 
-// Shows a whole scene, in the space between the controls.
-pub fn Camera.new(width: F64, height: F64, is_scene_upright: Bool) -> Camera {
-  scene = scenes.size.to_f64() + 60.0
-  (across, down) = if is_scene_upright { (scene.y, scene.x) } else { (scene.x, scene.y) }
-  (top_bar, bottom_bar) = bars(width)
-  room = max(height - top_bar - bottom_bar, height / 2.0)
-  placement = Placement {
-    x: width / 2.0,
-    y: (height + top_bar - bottom_bar) / 2.0,
-    scale: min(width / across, room / down),
-  }
-
-  Camera { width, height, placement }
+pub fn Camera.new(width: F64, height: F64) -> Camera {
+  Camera { width, height, placement: Placement { x: width / 2.0, y: height / 2.0, scale: 1.0 } }
 }
 
-// About how many pixels the controls cover at the top of the window, and at the bottom. They take
-// more rows in a narrow one.
-fn bars(width: F64) -> (F64, F64) {
-  if width <= 680.0 { (110.0, 160.0) } else { (70.0, 130.0) }
+// Shows the whole scene, between two heights in the window.
+pub fn Camera.fit(edit self, land: Land, is_scene_upright: Bool, top: F64, bottom: F64) {
+  (first, last) = corners(land, is_scene_upright)
+  (size, middle) = ((last - first).to_f64(), ((first + last) / 2).to_f64())
+
+  // In a tiny window, the controls may leave no room at all.
+  scale = min(@width / size.x, max(bottom - top, 1.0) / size.y)
+  @placement = Placement {
+    x: @width / 2.0 - middle.x * scale,
+    y: (top + bottom) / 2.0 - middle.y * scale,
+    scale,
+  }
+}
+
+// The scene's rectangle, stretched to take in each station from its pile to its lamp.
+fn corners(land: Land, is_scene_upright: Bool) -> (Vec2, Vec2) {
+  half = scenes.size / 2 + margin
+  var last = if is_scene_upright { vec2(half.y, half.x) } else { half }
+  var first = -last
+  for station, spot in land.stations {
+    foot = point_of(spot)
+    height = (if station == base { tower_height } else { mast_height }) + lamp_radius
+    first = first.min(foot - vec2(margin, height))
+    last = last.max(foot + margin)
+  }
+
+  (first, last)
 }
 
 // Pans and zooms, but keeps the middle of the window on the prairie.

@@ -1,6 +1,7 @@
 // The canvas. It draws the world, and turns pointers and keys into work for the hand or the camera.
 import browser
 import graphics
+import page
 import shading { Vec2 }
 import extra/gestures { Motion, Pointers }
 import ../draw/picture
@@ -12,8 +13,11 @@ import ./camera { Camera }
 import ./state
 
 pub var screen: HTMLCanvasElement? = none
-var camera = Camera(1.0, 1.0, false)
+var camera = Camera(1.0, 1.0)
 var pointers = Pointers.new()
+
+// Whether the whole scene has been asked for, and isn't shown yet.
+var is_fit_due = false
 
 // Where the pointer is, in the page's pixels.
 var pointer: (F64, F64)? = none
@@ -75,18 +79,33 @@ pub fn open(scene: Scene) {
   show_whole_scene()
 }
 
-pub fn show_whole_scene() {
-  @camera = Camera(@camera.width, @camera.height, state.is_scene_upright)
+// The figures and the controls change size with what they say, so they're measured once it's drawn.
+pub action show_whole_scene() {
+  restart if running
+
+  @is_fit_due = true
+  await next_draw()
+  fit_view()
+}
+
+// While the GPU is lost there are no controls to measure, so the fit is left to the next frame.
+fn fit_view() {
+  header = page.rect("main > header") else return
+  dock = page.rect("main > footer") else return
+  (top, bottom) = ((header.y + header.height).ceil() + 3.0, dock.y - 16.0)
+  @camera.fit(state.world.survey.plan.land, state.is_scene_upright, top, bottom)
+  @is_fit_due = false
 }
 
 pub fn show_frame(canvas: HTMLCanvasElement, seconds: F64) {
   (width, height) = (F64(max(canvas.client_width, 1)), F64(max(canvas.client_height, 1)))
   if (width, height) != (@camera.width, @camera.height) {
-    @camera = Camera(width, height, state.is_scene_upright)
+    (@camera, @is_fit_due) = (Camera(width, height), true)
   }
 
   // The first scene waits until now, when the window's shape is known.
   if state.scene is none { open(:homestead) }
+  if @is_fit_due { fit_view() }
 
   keep_working(seconds)
   state.run_for(seconds)

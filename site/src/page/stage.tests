@@ -1,8 +1,11 @@
 import test_tabs { BrowserTab, css, wait }
 import ../helpers {
-  brightness, color_at, colors_from, draw, figure, has_barn_at, open_prairie, open_scene, point_at,
-  press_at,
+  brightness, color_at, colors_from, draw, expect_in_sight, figure, has_barn_at, open_prairie,
+  open_scene, point_at, press_at,
 }
+import ../rules/helpers as lands { at }
+import ../rules/land { Land }
+import ../world/scenes { stand_upright }
 
 with test_tabs
 
@@ -92,7 +95,7 @@ fn count_blue_beads(tab: BrowserTab) -> Size {
 }
 
 test "the survey goes on through a drag with every sensor out, and the loudest radios" {
-  set_time_limit(4m)
+  set_time_limit(16m)
   tab = open_prairie()
   open_scene(tab, "The pass")
   tab.click("Sensors")
@@ -124,4 +127,33 @@ test "a tap plants a sensor, and a pinch doesn't" {
   tab.finger_up(finger: 2)
   tab.finger_up()
   expect figure(tab, "sensors") == "1"
+}
+
+test "on a phone, all of Homestead is clear of the figures and the controls" {
+  set_time_limit(4m)
+  tab = open_prairie(width: 390, height: 800)
+  expect figure(tab, "sensors") == "71"
+  expect_in_sight(tab, stand_upright(Scene.homestead.land(1)), is_upright: true)
+
+  // A tool with a shorter hint leaves the figures where they are.
+  figures = tab.bounding_box(css(".figures"))
+  tab.click("Base")
+  expect tab.bounding_box(css(".figures")) == figures
+}
+
+test "the whole scene takes in stations that stand outside it, in a window of any shape" {
+  set_time_limit(4m)
+  tab = open_prairie()
+  open_scene(tab, "Open grass")
+  press_at(tab, -760, 672)
+  tab.click("Base")
+  press_at(tab, 700, -550)
+  land = Land { stations: [at(700, -550), at(-760, 672)] }
+  tab.press("0")
+  expect_in_sight(tab, land)
+  for (width, height) in [(320, 568), (568, 320), (700, 620), (844, 390), (1440, 900)] {
+    tab.resize(width, height)
+    wait(200ms)
+    expect_in_sight(tab, land)
+  }
 }

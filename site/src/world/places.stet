@@ -2,8 +2,9 @@
 import shading { Vec2, vec2 }
 import ../rules/land { Land, Spot, half_width }
 
-// A mast is drawn far taller than life, so that it can be seen.
+// A mast is drawn far taller than life, so that it can be seen, and so is the barn's tower.
 pub const mast_height: F32 = 29
+pub const tower_height: F32 = 74
 
 pub fn point_of(spot: Spot) -> Vec2 { vec2(F32(spot.x), F32(spot.y)) }
 
