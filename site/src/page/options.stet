@@ -3,6 +3,7 @@ import icons { Icon }
 import widgets/menus
 import ../rules/land { Range }
 import ../world/scenes { Scene }
+import ../world/world { Interval }
 import ./stage
 import ./state
 
@@ -50,8 +51,8 @@ pub view Settings() {
         aria-label="Interval"
         min="3"
         max="40"
-        value={state.world.interval}
-        on.input={state.set_interval(value)}
+        value={Int(state.world.interval)}
+        on.input={if Interval.of(value) is some(seconds) { state.set_interval(seconds) }}
       />
       <small>"Rain makes them four times as frequent."</small>
     </label>

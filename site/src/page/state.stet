@@ -4,7 +4,7 @@ import ../rules/land { Land, Range }
 import ../rules/plan { Sharing }
 import ../world/hand { Hand, Tool }
 import ../world/scenes { Scene }
-import ../world/world { World, slot_seconds }
+import ../world/world { Interval, World, slot_seconds }
 
 pub var world = World(Scene.empty.land(1))
 pub var hand = Hand()
@@ -32,7 +32,7 @@ pub fn set_range(range: Range) {
   @world.survey.rearrange(Land { ..@world.survey.plan.land, range })
 }
 
-pub fn set_interval(seconds: Int) { @world.interval = seconds }
+pub fn set_interval(seconds: Interval) { @world.interval = seconds }
 
 pub fn share_turns(sharing: Sharing) { @world.survey.share_turns(sharing) }
 

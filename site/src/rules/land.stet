@@ -1,5 +1,6 @@
 // The prairie as a radio sees it: where the stations and hills are, and who can hear whom. All
 // lengths are whole meters, so that every answer here is exact.
+import json { Json }
 import ./geometry { gap_squared, is_in_sight, is_in_the_way, peak_decides }
 
 must only panic explicitly
@@ -12,15 +13,15 @@ pub type Radius = Int where 20 <= it <= 160
 pub type Range = Int where 100 <= it <= 320
 type HalfMeters = Int where 0 <= it <= 4 * half_width
 
-pub data Spot { x: Meters, y: Meters }
-pub data Hill { center: Spot, radius: Radius }
+pub data Spot is Json { x: Meters, y: Meters }
+pub data Hill is Json { center: Spot, radius: Radius }
 
 // A station is the base or a sensor, and is known by its position in `Land.stations`.
 pub type Station = Size
 pub const base: Station = 0
 
 // `range` is how far away a radio can be understood.
-pub data Land { stations: List<Spot>, hills: List<Hill> = [], range: Range = 170 }
+pub data Land is Json { stations: List<Spot>, hills: List<Hill> = [], range: Range = 170 }
   where stations.size >= 1
 
 pub fn Spot.distance_squared(self, other: Spot) -> Int {

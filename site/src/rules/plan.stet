@@ -1,4 +1,5 @@
 // A plan for one arrangement of the land: its relay tree, and the round of slots that repeats.
+import json { Json }
 import ./land { Land, Station }
 import ./slots { Link, Slot, is_clear, is_thrifty, pack }
 import ./tree { Tree, is_path_to_base }
@@ -12,6 +13,7 @@ const dependents_per_extra_turn = 6
 
 // With `by_load`, a relay gets extra turns for the sensors that depend on it.
 pub type Sharing = one_each | by_load
+Sharing is Json
 
 // Other modules can't write these fields, so a plan always matches its land. `dependents` says how
 // many other sensors' readings pass through each station.

@@ -1,4 +1,5 @@
 // Ready-made surveys to start from. Each shows off something different about taking turns.
+import json { Json }
 import random { Rng }
 import shading { Vec2, direction, vec2 }
 import ../rules/land { Hill, Land, Radius, Spot }
@@ -15,6 +16,7 @@ pub table Scene | title: Str {
   spiral        | "Spiral"
   empty         | "Open grass"
 }
+Scene is Json
 
 // The seed decides where scattered sensors fall.
 pub fn Scene.land(self, seed: Int) -> Land {

@@ -11,6 +11,9 @@ import ./weather { Weather }
 
 pub const slot_seconds = 0.9
 
+pub type Interval = Int where 3 <= it <= 40
+pub const usual_interval: Interval = 14
+
 // A call's rings have died away after this long.
 pub const call_seconds = 3.2
 
@@ -35,7 +38,7 @@ pub data Call { from: Spot, to: Spot, slot: Size, slot_count: Size, carried: Siz
 pub type World {
   pub survey: Survey,
   pub weather: Weather,
-  pub interval: Int = 14,
+  pub interval: Interval = usual_interval,
   pub readonly time: F64 = 0.0,
   pub readonly delay: F64? = none,
   pub readonly calls: List<Call> = [],
@@ -46,11 +49,19 @@ pub type World {
   rng: Rng,
 }
 
-pub fn World.new(land: Land, sharing: Sharing = :one_each) -> World {
+pub fn World.new(
+  land: Land,
+  sharing: Sharing = :one_each,
+  interval: Interval = usual_interval,
+) -> World {
+  claim result.survey.plan.land == land and result.survey.plan.sharing == sharing
+  claim result.interval == interval and result.survey.ledger.by_hand == 0
+
   weather = Weather(head_start_seconds + 12)
   var world = World {
     survey: Survey(land, sharing),
     weather,
+    interval,
     stations_seen: land.stations.size,
     rng: random.new(1),
   }
