@@ -64,6 +64,7 @@ h1 {
 }
 
 hgroup, hgroup p { margin: 0; color: #fff6df; text-shadow: 0 1px 2px #000, 0 0 6px #000a, 0 0 18px #000a; }
+#keeping { color: #ffd25e; font-weight: 600; }
 
 .figures { display: flex; gap: 18px; margin: 0; padding: 6px 16px; pointer-events: auto; }
 .figures div { min-width: 3.2em; }

@@ -4,6 +4,7 @@ import widgets/tooltips
 import ./page/card { Card }
 import ./page/dock { Dock }
 import ./page/figures { Figures }
+import ./page/keeping { KeepingNotice }
 import ./page/keys
 import ./page/stage { Crosshair, Stage }
 import ./page/toolbar { ToolHint }
@@ -44,6 +45,7 @@ view Page() {
       <hgroup>
         <h1>"Taking Turns on the Prairie"</h1>
         if @has_gpu == true { <ToolHint/> }
+        <KeepingNotice/>
       </hgroup>
       if @has_gpu == true { <Figures/> }
     </header>

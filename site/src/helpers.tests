@@ -7,14 +7,24 @@ import ./rules/land { Land, base }
 const canvas = css("canvas")
 
 pub fn open_prairie(width: Int = 780, height: Int = 620) -> BrowserTab {
+  tab = blank_tab(width, height)
+  load(tab)
+  tab
+}
+
+pub fn blank_tab(width: Int = 780, height: Int = 620) -> BrowserTab {
   tab = open_blank_tab()
   tab.add_gpu()
   tab.resize(width, height)
   tab.set_frame_rate(10)
+  tab
+}
+
+// Loads the page, or loads it again.
+pub fn load(tab: BrowserTab) {
   tab.visit("/")
   tab.set_gpu_drawing(false)
   wait(300ms)
-  tab
 }
 
 // Drawing in software is slow, so it's only turned on just before a look.
@@ -67,6 +77,12 @@ pub fn figure(tab: BrowserTab, id: Str) -> Text { tab.texts(css("#{id}")).join("
 pub fn has_barn_at(tab: BrowserTab, x: Int, y: Int) -> Bool {
   wall = color_at(tab, x - 13, y)
   wall.r > 2 * wall.g
+}
+
+pub fn change_setting(tab: BrowserTab, name: Str, value: Int) {
+  tab.click("Settings")
+  tab.type(css("[aria-label={name}]"), "{value}")
+  tab.press("escape")
 }
 
 pub fn open_scene(tab: BrowserTab, title: Str) {

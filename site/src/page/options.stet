@@ -14,7 +14,7 @@ pub view SceneMenu() {
       <span>"Scenes"</span>
     }
     for scene in Scene.all {
-      <menus.RadioItem checked={state.scene == scene} on.click={stage.open(scene)}>
+      <menus.RadioItem checked={state.origin?.scene == scene} on.click={stage.open(scene)}>
         {scene.title}
       </menus.RadioItem>
     }

@@ -93,7 +93,7 @@ fn fit_view() {
   header = page.rect("main > header") else return
   dock = page.rect("main > footer") else return
   (top, bottom) = ((header.y + header.height).ceil() + 3.0, dock.y - 16.0)
-  @camera.fit(state.world.survey.plan.land, state.is_scene_upright, top, bottom)
+  @camera.fit(state.world.survey.plan.land, state.origin?.is_upright == true, top, bottom)
   @is_fit_due = false
 }
 
@@ -103,8 +103,12 @@ pub fn show_frame(canvas: HTMLCanvasElement, seconds: F64) {
     (@camera, @is_fit_due) = (Camera(width, height), true)
   }
 
-  // The first scene waits until now, when the window's shape is known.
-  if state.scene is none { open(:homestead) }
+  // The first survey waits until now, when the window's shape is known.
+  if state.origin is none {
+    state.start(is_upright: height > width)
+    show_whole_scene()
+  }
+
   if @is_fit_due { fit_view() }
 
   keep_working(seconds)

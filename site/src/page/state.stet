@@ -3,38 +3,60 @@ import shading { Vec2 }
 import ../rules/land { Land, Range }
 import ../rules/plan { Sharing }
 import ../world/hand { Hand, Tool }
+import ../world/layout { Layout, Origin }
 import ../world/scenes { Scene }
 import ../world/world { Interval, World, slot_seconds }
+import ./keeping
 
 pub var world = World(Scene.empty.land(1))
 pub var hand = Hand()
-pub var scene: Scene? = none
-pub var is_scene_upright = false
-var seed = 1
 pub var is_paused = false
 pub var speed = 1
+
+// This is none until the first survey starts.
+pub var origin: Origin? = none
 
 // While the world is paused, it still has this many seconds to run, to finish a single step.
 var coasting = 0.0
 
+// Starts the first survey, on the layout that was kept if there is one.
+pub fn start(is_upright: Bool) {
+  if @origin is none {
+    begin(keeping.recall(Layout.of_scene(:homestead, 1, is_upright, :one_each)))
+  }
+}
+
 // Starts a new survey. Opening the same scene again scatters its sensors afresh.
 pub fn open(chosen: Scene, is_upright: Bool) {
-  @seed = if @scene == chosen { @seed + 1 } else { 1 }
-  land = chosen.land(@seed)
-  @world =
-    World(if is_upright { scenes.stand_upright(land) } else { land }, @world.survey.plan.sharing)
-  (@scene, @is_scene_upright) = (chosen, is_upright)
-  @hand.release()
+  seed: u32 = if @origin is some(last) and last.scene == chosen { last.seed +% 1 } else { 1 }
+  begin(Layout.of_scene(chosen, seed, is_upright, @world.survey.plan.sharing))
   if chosen == :empty { @hand.tool = :sensors }
+  keep_layout()
+}
+
+fn begin(layout: Layout) {
+  (@world, @origin) = (layout.new_world(), layout.origin)
+  @hand.release()
+}
+
+fn keep_layout() {
+  if @origin is some(origin) { keeping.keep(Layout.of_world(@world, origin)) }
 }
 
 pub fn set_range(range: Range) {
   @world.survey.rearrange(Land { ..@world.survey.plan.land, range })
+  keep_layout()
 }
 
-pub fn set_interval(seconds: Interval) { @world.interval = seconds }
+pub fn set_interval(seconds: Interval) {
+  @world.interval = seconds
+  keep_layout()
+}
 
-pub fn share_turns(sharing: Sharing) { @world.survey.share_turns(sharing) }
+pub fn share_turns(sharing: Sharing) {
+  @world.survey.share_turns(sharing)
+  keep_layout()
+}
 
 // ## The hand
 
@@ -42,14 +64,28 @@ pub fn choose(tool: Tool) { @hand.tool = tool }
 
 pub fn press(point: Vec2, reach: F32) {
   if @hand.tool == :storm { @world.weather.brew(point) }
+  before = copy @world.survey.plan.land
   @hand.press(edit @world.survey, point, reach)
+  note_touch(before)
 }
 
 pub fn hold(point: Vec2, reach: F32, seconds: F64) {
+  before = copy @world.survey.plan.land
   @hand.hold(edit @world.survey, point, reach, F32(seconds))
+  note_touch(before)
 }
 
-pub fn release() { @hand.release() }
+fn note_touch(before: Land) {
+  if @world.survey.plan.land != before {
+    @origin = @origin.map(it => Origin { ..it, is_touched: true })
+  }
+}
+
+// Every click and drag ends here, even one that's interrupted.
+pub fn release() {
+  @hand.release()
+  keep_layout()
+}
 
 // ## Time
 

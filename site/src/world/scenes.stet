@@ -16,6 +16,7 @@ pub table Scene | title: Str {
   spiral        | "Spiral"
   empty         | "Open grass"
 }
+
 Scene is Json
 
 // The seed decides where scattered sensors fall.
