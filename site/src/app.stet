@@ -1,5 +1,6 @@
 // The page: a canvas that the GPU draws on each frame, with the controls over it.
 import gpu
+import widgets/dialog
 import widgets/tooltips
 import ./page/card { Card }
 import ./page/dock { Dock }
@@ -7,7 +8,15 @@ import ./page/figures { Figures }
 import ./page/keeping { KeepingNotice }
 import ./page/keys
 import ./page/stage { Crosshair, Stage }
+import ./page/state
 import ./page/toolbar { ToolHint }
+
+// Land that a tool has changed is never replaced without its user's yes.
+claim before state.begin(_) {
+  last state.has_started returned false
+    or last state.is_touched returned false
+    or last dialog.confirm returned true
+}
 
 var has_gpu: Bool? = none
 
@@ -56,6 +65,7 @@ view Page() {
     if @has_gpu == false {
       <p class="no-gpu">"This page needs a browser that has WebGPU."</p>
     }
+    <dialog.ConfirmDialog/>
     <tooltips.Tooltips/>
   </main>
 }

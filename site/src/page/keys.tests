@@ -85,6 +85,7 @@ fn drag_by_keys(tab: BrowserTab) {
 // The figures, and the colors along the drag, once this work is done on a new honeycomb.
 fn outcome(tab: BrowserTab, work: fn()) -> (List<Text>, List<TestColor>) {
   open_scene(tab, "Honeycomb")
+  if tab.count(css("dialog")) > 0 { tab.click("Replace") }
   work()
 
   // This puts the view back, and leaves nothing pointed at.

@@ -1,11 +1,29 @@
 // The menu of scenes, and the settings for the radios and the sensors.
 import icons { Icon }
+import widgets/dialog
 import widgets/menus
 import ../rules/land { Range }
 import ../world/scenes { Scene }
 import ../world/world { Interval }
 import ./stage
 import ./state
+
+action pick(scene: Scene) {
+  skip if running
+
+  if state.is_touched() {
+    is_agreed = await dialog.confirm(
+      "Replace your layout?",
+      detail: "{scene.title} will take the place of the land that you've changed. That can't be undone.",
+      accept: "Replace",
+      decline: "Keep my layout",
+      is_destructive: true,
+    )
+    if not is_agreed { return }
+  }
+
+  stage.open(scene)
+}
 
 pub view SceneMenu() {
   <menus.Menu class="ghost scenes" aria-label="Scenes" popup_label="Scenes">
@@ -14,7 +32,7 @@ pub view SceneMenu() {
       <span>"Scenes"</span>
     }
     for scene in Scene.all {
-      <menus.RadioItem checked={state.origin?.scene == scene} on.click={stage.open(scene)}>
+      <menus.RadioItem checked={state.origin?.scene == scene} on.click={pick(scene)}>
         {scene.title}
       </menus.RadioItem>
     }

@@ -1,5 +1,5 @@
-import test_tabs { css, wait }
-import ../helpers { figure, open_prairie, open_scene, press_at }
+import test_tabs { BrowserTab, css, wait }
+import ../helpers { change_setting, figure, load, open_prairie, open_scene, point_at, press_at }
 
 with test_tabs
 
@@ -61,4 +61,79 @@ test "frequent readings make the piles grow" {
   wait(5s)
   expect tab.has_text(css(".settings"), "A reading about every 5 s")
   expect (figure(tab, "waiting").to_int() else 0) > before + 40
+}
+
+fn is_asking(tab: BrowserTab) -> Bool { tab.is_visible("Replace your layout?") }
+
+test "a scene replaces changed land only after a yes, even once the page has been reloaded" {
+  set_time_limit(4m)
+  tab = open_prairie()
+  open_scene(tab, "Open grass")
+  for east in [100, 200, 600] { press_at(tab, east, 0) }
+  load(tab)
+  kept = tab.stored(:local, "layout")
+  expect figure(tab, "round") == "Round 112"
+
+  // Five rounds go by while the question is open.
+  open_scene(tab, "Honeycomb")
+  expect is_asking(tab)
+  wait(9s)
+  tab.press("escape")
+  expect not is_asking(tab)
+  open_scene(tab, "Open grass")
+  tab.click("Keep my layout")
+  expect (figure(tab, "sensors"), figure(tab, "round")) == ("3", "Round 117")
+
+  // A stray Enter declines too.
+  open_scene(tab, "Honeycomb")
+  tab.press("enter")
+  expect not is_asking(tab) and tab.stored(:local, "layout") == kept
+
+  open_scene(tab, "Honeycomb")
+  tab.click("Replace")
+  expect figure(tab, "sensors") == "78"
+  open_scene(tab, "Spiral")
+  expect not is_asking(tab) and figure(tab, "sensors") == "50"
+  load(tab)
+  expect figure(tab, "sensors") == "50"
+  open_scene(tab, "Honeycomb")
+  expect not is_asking(tab) and figure(tab, "sensors") == "78"
+}
+
+test "storms, settings, the sharing and idle clicks don't touch a scene, but a drag does" {
+  set_time_limit(4m)
+  tab = open_prairie()
+  for tool in ["Storm", "Remove", "Move"] {
+    tab.click(tool)
+    press_at(tab, -760, 672)
+  }
+
+  // This takes hold of the barn, and puts it down where it was.
+  press_at(tab, -70, 0)
+  change_setting(tab, "Range", 200)
+  change_setting(tab, "Interval", 5)
+  tab.click("Turns by load")
+  open_scene(tab, "Lookout")
+  expect not is_asking(tab)
+
+  foot = Scene.lookout.land(1).stations[1]
+  point_at(tab, foot.x, foot.y - 10)
+  tab.pointer_down()
+  point_at(tab, foot.x + 30, foot.y)
+  tab.pointer_up()
+  open_scene(tab, "Lookout")
+  expect is_asking(tab)
+}
+
+test "each tool that changes the land touches it" {
+  set_time_limit(4m)
+  tab = open_prairie()
+  open_scene(tab, "Honeycomb")
+  for (tool, east) in [("Sensors", 60), ("Base", 60), ("Hills", 60), ("Remove", 120)] {
+    tab.click(tool)
+    press_at(tab, east, -10)
+    open_scene(tab, "Honeycomb")
+    expect is_asking(tab)
+    tab.click("Replace")
+  }
 }

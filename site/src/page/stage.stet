@@ -104,7 +104,7 @@ pub fn show_frame(canvas: HTMLCanvasElement, seconds: F64) {
   }
 
   // The first survey waits until now, when the window's shape is known.
-  if state.origin is none {
+  if not state.has_started() {
     state.start(is_upright: height > width)
     show_whole_scene()
   }

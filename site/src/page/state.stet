@@ -19,9 +19,13 @@ pub var origin: Origin? = none
 // While the world is paused, it still has this many seconds to run, to finish a single step.
 var coasting = 0.0
 
+pub fn has_started() -> Bool { @origin is not none }
+
+pub fn is_touched() -> Bool { @origin?.is_touched == true }
+
 // Starts the first survey, on the layout that was kept if there is one.
 pub fn start(is_upright: Bool) {
-  if @origin is none {
+  if not has_started() {
     begin(keeping.recall(Layout.of_scene(:homestead, 1, is_upright, :one_each)))
   }
 }
