@@ -12,11 +12,11 @@ import ./page/state
 import ./page/toolbar { ToolHint }
 
 // Land that a tool has changed is never replaced without its user's yes.
-claim before state.begin(_) {
-  last state.has_started returned false
-    or last state.is_touched returned false
-    or last dialog.confirm returned true
+claim before state.open(_, _) {
+  state.is_touched returned false or dialog.confirm returned true
 }
+
+claim never uses state.begin except [state.open, state.start]
 
 var has_gpu: Bool? = none
 

@@ -25,6 +25,8 @@ pub fn is_touched() -> Bool { @origin?.is_touched == true }
 
 // Starts the first survey, on the layout that was kept if there is one.
 pub fn start(is_upright: Bool) {
+  claim before begin(_) { has_started returned false }
+
   if not has_started() {
     begin(keeping.recall(Layout.of_scene(:homestead, 1, is_upright, :one_each)))
   }

@@ -24,21 +24,26 @@ pub fn Layout.of_scene(scene: Scene, seed: u32, is_upright: Bool, sharing: Shari
   }
 }
 
+// A layout comes back just as it was left, by the claims of these three.
 pub fn Layout.of_world(world: World, origin: Origin) -> Layout {
+  claim describes(result, world) and result.origin == origin
+
   plan = world.survey.plan
   Layout { land: plan.land, sharing: plan.sharing, interval: world.interval, origin }
 }
 
-pub fn Layout.new_world(self) -> World { World(@land, @sharing, @interval) }
+pub proof fn reads_back(kept: Layout) { claim json.try_decode<Layout>(json.encode(kept)) == kept }
 
-// Whatever is kept can be read, and starts a survey on the same land with the same settings.
-pub proof fn comes_back(left: World, origin: Origin) {
-  require left.survey.plan.land.stations.size <= 1 + 160 and left.survey.plan.land.hills.size <= 60
-  claim json.try_decode<Layout>(json.encode(Layout.of_world(left, origin))) is some(found)
-    and found.origin == origin
-    and found.new_world().interval == left.interval
-    and found.new_world().survey.plan.land == left.survey.plan.land
-    and found.new_world().survey.plan.sharing == left.survey.plan.sharing
+pub fn Layout.new_world(self) -> World {
+  claim describes(self, result)
+
+  World(@land, @sharing, @interval)
+}
+
+spec fn describes(kept: Layout, world: World) -> Bool {
+  kept.land == world.survey.plan.land
+    and kept.sharing == world.survey.plan.sharing
+    and kept.interval == world.interval
 }
 
 // No text gives a layout that's outside the limits. They're README.md's, and are written out so
