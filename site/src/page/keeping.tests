@@ -1,8 +1,8 @@
 import json
 import test_tabs { BrowserTab, css, wait }
 import ../helpers {
-  blank_tab, change_setting, expect_in_sight, figure, load, open_prairie, open_scene, point_at,
-  press_at,
+  blank_tab, change_setting, draw, expect_in_sight, figure, load, open_prairie, open_scene,
+  point_at, press_at,
 }
 import ../rules/helpers as lands { at, chain }
 import ../rules/land { Hill, Land }
@@ -194,4 +194,20 @@ test "of two tabs' changes the later is kept whole, even if their strokes overla
   second.click("Turns by load")
   expect stored(first).land == hilly and stored(first).sharing == :by_load
   expect figure(first, "sensors") == "4"
+}
+
+test "the largest layout opens, even in a window that the controls fill" {
+  set_time_limit(8m)
+  stations = List.filled_by(161, k => at(k % 13 * 250 - 1500, k / 13 * 250 - 1500))
+  hills = stations[..60].map(center => Hill { center, radius: 160 })
+  land = Land { stations, hills, range: 320 }
+  tab = blank_tab(width: 320, height: 240)
+  tab.store(:local, "layout", text_of(land))
+  load(tab)
+  draw(tab)
+  expect figure(tab, "sensors") == "160"
+
+  tab.resize(390, 800)
+  wait(200ms)
+  expect_in_sight(tab, land)
 }
