@@ -80,6 +80,12 @@ So are these, with the numbers that the next section gives:
 - **What the tools and time leave alone.** No tool changes the range or the sharing, or goes past the
   limits on sensors and hills. Only Remove leaves fewer of either, and its first touch takes one at
   most. Time passing doesn't change the plan. Neither loses a reading.
+- **The counts.** Waiting, Delivered and By hand add up to the readings that were taken. Only a slot adds
+  to Delivered. Only removing a sensor adds to By hand, and by just what it held.
+- **A kept layout.** It has its survey's land, sharing and interval, reads back from its text as it was
+  written, and starts a survey that has the same three. No text reads as one that's outside the limits.
+- **Asking first.** The page only opens a scene from the menu once it has found that the land isn't marked
+  as touched, or has had a yes. Marking it is only tested.
 
 ### Where the proofs stop
 
@@ -97,8 +103,9 @@ These are only tested:
 - That the world plays slots and asks for readings at the right times, shows the calls that were
   made, and works out the delay.
 - That each control and tool makes the edit that it should, by pointer or by keyboard, and that the rest
-  of a click removes nothing more. Nothing is proved about page/ or draw/, and the page is free to
-  replace the whole survey, as it does to open a scene.
+  of a click removes nothing more. Apart from asking first, nothing is proved about page/ or draw/.
+- That the page keeps each change and opens on what was kept, that the same layout gives the same tree
+  and slots, what two tabs do, and that the whole scene is in sight.
 - The weather, the beads, the page's text and the picture. Tests open the page on a GPU that's drawn
   in software, and look for each kind of thing. It hasn't been run on a real one.
 
@@ -114,9 +121,17 @@ These are only tested:
   and a sensor takes no new ones while there's a full pile on its route.
 - By load, a relay gets an extra turn for every six sensors that depend on it.
 - Delay is the average for the readings that came in by radio in the minute up to the latest one.
-- There can be 160 sensors and 60 hills. When a sensor is removed, the last one takes its number.
+- There can be 160 sensors and 60 hills, up to 1,500 m each way from the middle. A hill's radius is 20 to
+  160 m, the range is 100 to 320 m, and the interval is 3 to 40 s. When a sensor is removed, the last
+  one takes its number.
 - Opening a scene starts a new survey, with that scene's range and the usual rate of readings. It keeps
   the sharing and the speed. Resizing the window shows the whole scene again.
+- A reload keeps the scene's tick, but not the tool, the speed, a pause or the view. A first visit's
+  Homestead is kept at once, so a reload in a window of another shape doesn't turn it.
+- A layout that can't be read is left where it is, and the page says so, until the next change.
+- A tab only asks about its own land. If that's untouched, picking a scene there is the later change,
+  and is kept in place of another tab's layout, until that tab's next change.
+- A browser that's killed, and not closed, may lose the last minute's changes.
 
 ## The code
 
@@ -130,7 +145,8 @@ These are only tested:
 The page uses Stet's look, icons, menus, dialog, tooltips, shortcuts and gestures. It leaves
 extra/zoomable, which scales a picture that has edges, since the GPU draws the prairie afresh for each
 view and a drag usually belongs to a tool. It leaves extra/tree_view too, since the relay tree is drawn
-on the land.
+on the land, and widgets/toasts, since a toast about the kept layout would cover the sensors or the
+dock, and couldn't be taken back once keeping works again.
 
     stet prove    # proves the claims
     stet test     # runs the tests, which need Chromium
