@@ -39,6 +39,7 @@ test "the readings of a sensor that never had a route count as By hand" with tes
     == [waiting - 8, delivered, 8]
 
   open_scene(tab, "Spiral")
+  tab.click("Replace")
   expect not tab.is_visible("By hand")
 }
 

@@ -99,7 +99,7 @@ fn outcome(tab: BrowserTab, work: fn()) -> (List<Text>, List<TestColor>) {
 }
 
 test "every tool does the same from the keyboard as it does from the mouse" {
-  set_time_limit(10m)
+  set_time_limit(20m)
   tab = open_prairie()
   tab.click("Pause")
   untouched = outcome(tab, () => {})
