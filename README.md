@@ -25,7 +25,7 @@ Storms drift through and set off a rush of blue readings, and day turns to night
 - Opening the page starts a new survey on that layout. Readings, counts and weather aren't kept, and
   nothing is moved or turned to suit the window. A first visit opens Homestead.
 - The view that the page opens with, and Show the whole scene, show the base and every sensor, clear of
-  the figures and the controls.
+  the figures and the controls. A card, or the crosshair's line of help, can still lie over some.
 - **Land that a tool has changed is never replaced by a scene without its user's yes.** Picking any scene,
   even the ticked one, asks first, and still does after a reload. Declining, or Escape, changes nothing.
   An untouched scene is replaced without asking. Storms, settings and the sharing don't touch it.
