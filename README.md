@@ -12,10 +12,32 @@ Storms drift through and set off a rush of blue readings, and day turns to night
 - Point at a sensor to see its reach, its route and who it takes turns with. Point at a slot in the
   strip to see who shares it.
 - Call a storm on the homestead, and then switch to **Turns by load** to drain the piles.
-- Open one of six scenes, change the radios' range, pause, step a slot at a time, pan and zoom.
-  `?` lists the keys.
+- Point at **Strain** to find the bottleneck, and choose **Turns as needed** to relieve it.
+- Open one of six scenes, change the radios' range, pause, step a slot at a time, pan and zoom. A button
+  in the dock shows the whole scene again, and `?` lists the keys.
 - Without a mouse, Tab to the crosshair. The arrows move the prairie under it, + and - zoom, and Enter
   is its button.
+
+## Keeping up
+
+- **A sensor's strain is what it must send in a round, divided by what its turns in that round can carry.**
+  It must send, for itself and for each dependent, the round's seconds divided by the interval. A slot
+  lasts 0.9 s. A turn carries 12, or 8 if the sensor relays for nobody, since its pile is full at 8.
+- A sensor's card shows its strain as a whole percent, rounded up. One that's cut off has none.
+- The figure Strain is the highest, or a dash if no sensor has a route. That sensor is the bottleneck,
+  and on an exact tie it's the lowest number. Pointing at the figure, focusing it or tapping it
+  spotlights the bottleneck, with its card.
+- Above 100%, the figure warns, the bottleneck is marked on the land, and a sentence names it. That gives
+  the shortest whole interval at which these same turns would be at 100% or less, or says that even 40 s
+  won't do. All of this follows each change at once, paused or not.
+- Strain is an average, and counts neither rain nor piles. So chance or rain can still fill a pile
+  below 100%.
+- **Turns as needed is at 90% or less whenever either other sharing is. Above 90%, it's never more
+  strained than either.** If One turn each gives 90% or less, it has just those slots. Otherwise it gives
+  extra turns where they help, and whenever Turns by load reaches 90% or less, it has no more slots than
+  that. It needn't find the best round there is.
+- It depends on the land, the range and the interval alone, so moving the interval can change the plan
+  partway through a round. T goes through all three sharings, and a first visit has One turn each.
 
 ## Keeping a layout
 
@@ -25,10 +47,11 @@ Storms drift through and set off a rush of blue readings, and day turns to night
 - Opening the page starts a new survey on that layout. Readings, counts and weather aren't kept, and
   nothing is moved or turned to suit the window. A first visit opens Homestead.
 - The view that the page opens with, and Show the whole scene, show the base and every sensor, clear of
-  the figures and the controls. A card, or the crosshair's line of help, can still lie over some.
+  the figures, the sentence and the controls. A card, or the crosshair's line of help, can still lie over some.
 - **Land that a tool has changed is never replaced by a scene without its user's yes.** Picking any scene,
-  even the ticked one, asks first, and still does after a reload. Declining, or Escape, changes nothing.
-  An untouched scene is replaced without asking. Storms, settings and the sharing don't touch it.
+  even the ticked one, asks first, and still does after a reload. It also asks if it would overwrite such
+  land that another tab has kept. Declining, or Escape, changes nothing. Otherwise an untouched scene is
+  replaced without asking. Storms, settings and the sharing don't touch it.
 - If what was kept can't be read, or is outside the limits, the page opens Homestead and says so. If the
   browser won't keep anything, the page still works, and says that the layout isn't being kept.
 - With two tabs, the later change is the one that's kept, whole. Neither tab's land changes under its
@@ -40,6 +63,10 @@ Storms drift through and set off a rush of blue readings, and day turns to night
 - Delivered means delivered by radio. A removed sensor's readings are carried to the base by hand, which
   is their one delivery. They count in By hand, and not in Delivered or Delay. That figure starts at 0 in
   each survey, and is only shown above 0.
+- **Every reading that's due is either taken or missed, and never both.** It's missed if there's a full
+  pile on its sensor's route, which for a sensor that's cut off is its own. Missed counts those from the
+  survey's start, is only shown above 0, and isn't lowered by removing a sensor. They count in no other
+  figure. A sensor's card gives its own count, which follows it when its number changes.
 - Turns by load needn't always help. It does where branches meet at a few relays, but along a chain it
   can lengthen the delay. On Spiral the round goes from 6 slots to 18, and the delay about triples.
 - Piles have no fixed limit, since a full one grows with the sensors that it serves. The largest case is
@@ -129,8 +156,6 @@ These are only tested:
 - A reload keeps the scene's tick, but not the tool, the speed, a pause or the view. A first visit's
   Homestead is kept at once, so a reload in a window of another shape doesn't turn it.
 - A layout that can't be read is left where it is, and the page says so, until the next change.
-- A tab only asks about its own land. If that's untouched, picking a scene there is the later change,
-  and is kept in place of another tab's layout, until that tab's next change.
 - A browser that's killed, and not closed, may lose the last minute's changes.
 
 ## The code
