@@ -3,8 +3,8 @@ import icons { Icon }
 import widgets/dialog
 import widgets/menus
 import ../rules/land { Range }
+import ../rules/plan { Interval }
 import ../world/scenes { Scene }
-import ../world/world { Interval }
 import ./stage
 import ./state
 
@@ -41,6 +41,7 @@ pub view SceneMenu() {
 
 pub view Settings() {
   live range = Int(state.world.survey.plan.land.range)
+  live interval = Int(state.world.survey.plan.interval)
 
   <menus.Popover
     class="ghost icon"
@@ -63,13 +64,13 @@ pub view Settings() {
       <small>"Louder radios need fewer hops, but a longer round."</small>
     </label>
     <label>
-      "A reading about every {state.world.interval} s"
+      "A reading about every {@interval} s"
       <input
         type="range"
         aria-label="Interval"
         min="3"
         max="40"
-        value={Int(state.world.interval)}
+        value={@interval}
         on.input={if Interval.of(value) is some(seconds) { state.set_interval(seconds) }}
       />
       <small>"Rain makes them four times as frequent."</small>

@@ -1,11 +1,11 @@
 // The world that the page shows, and all the ways in which the page can change it.
 import shading { Vec2 }
 import ../rules/land { Land, Range }
-import ../rules/plan { Sharing }
+import ../rules/plan { Interval, Sharing }
 import ../world/hand { Hand, Tool }
 import ../world/layout { Layout, Origin }
 import ../world/scenes { Scene }
-import ../world/world { Interval, World, slot_seconds }
+import ../world/world { World, slot_seconds }
 import ./keeping
 
 pub var world = World(Scene.empty.land(1))
@@ -55,7 +55,7 @@ pub fn set_range(range: Range) {
 }
 
 pub fn set_interval(seconds: Interval) {
-  @world.interval = seconds
+  @world.survey.set_interval(seconds)
   keep_layout()
 }
 

@@ -15,11 +15,16 @@ const dependents_per_extra_turn = 6
 pub type Sharing = one_each | by_load
 Sharing is Json
 
+// The average wait between one sensor's readings, in seconds.
+pub type Interval = Int where 3 <= it <= 40
+pub const usual_interval: Interval = 14
+
 // Other modules can't write these fields, so a plan always matches its land. `dependents` says how
 // many other sensors' readings pass through each station.
 pub type Plan {
   pub readonly land: Land,
   pub readonly sharing: Sharing,
+  pub readonly interval: Interval,
   pub readonly tree: Tree,
   pub readonly dependents: List<Size>,
   pub readonly slots: List<Slot>,
@@ -59,13 +64,13 @@ pub spec fn is_in_tree(tree: Tree, link: Link) -> Bool {
   link.from < tree.relays.size and tree.relays[link.from] == link.to
 }
 
-pub fn Plan.new(take land: Land, sharing: Sharing) -> Plan {
-  claim result.land == land and result.sharing == sharing
+pub fn Plan.new(take land: Land, sharing: Sharing, interval: Interval = usual_interval) -> Plan {
+  claim result.land == land and result.sharing == sharing and result.interval == interval
 
   tree = Tree(land)
   dependents = tree.dependents()
   slots = pack(land, turns_wanted(tree, dependents, sharing))
-  Plan { land, sharing, tree, dependents, slots }
+  Plan { land, sharing, interval, tree, dependents, slots }
 }
 
 // The busiest relays come first, since the air is most crowded around them.

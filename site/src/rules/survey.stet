@@ -2,7 +2,7 @@
 // the land, and it's the only way in to them for the rest of the program.
 import ./land { Land, Spot, Station, base }
 import ./ledger { Ledger, Reading, Sky }
-import ./plan { Plan, Sharing, readings_per_turn }
+import ./plan { Interval, Plan, Sharing, readings_per_turn, usual_interval }
 import ./round { Round, moves_on, nears_its_end, notes_speakers }
 import ./slots { Link, is_clear }
 
@@ -25,6 +25,7 @@ pub type Survey {
   claim every method { @ledger.follows(old @ledger) }
   // Each of these has one method that may change it, whatever methods are added later.
   claim every method except [share_turns] { @plan.sharing == old @plan.sharing }
+  claim every method except [set_interval] { @plan.interval == old @plan.interval }
   claim every method except [rearrange] {
     @plan.land.hills == old @plan.land.hills and @plan.land.range == old @plan.land.range
   }
@@ -40,15 +41,16 @@ pub type Survey {
       and @round.played == old @round.played
   }
 
-pub fn Survey.new(land: Land, sharing: Sharing) -> Survey {
+pub fn Survey.new(land: Land, sharing: Sharing, interval: Interval = usual_interval) -> Survey {
   claim terminates
   claim result.plan.land == land and result.plan.sharing == sharing
+  claim result.plan.interval == interval
   claim result.clock == 0 and result.ledger.taken == 0
   claim result.round.number == 1 and result.round.played == 0
   claim not result.round.has_spoken.has(true)
 
   count = land.stations.size
-  Survey { plan: Plan(land, sharing), round: Round(count), ledger: Ledger(count) }
+  Survey { plan: Plan(land, sharing, interval), round: Round(count), ledger: Ledger(count) }
 }
 
 // ## Time passing
@@ -176,7 +178,7 @@ pub fn Survey.rearrange(edit self, take land: Land) {
   claim terminates
   claim @plan.land == land and identical(@ledger, old @ledger) and identical(@round, old @round)
 
-  @plan = Plan(land, @plan.sharing)
+  @plan = Plan(land, @plan.sharing, @plan.interval)
 }
 
 pub fn Survey.share_turns(edit self, sharing: Sharing) {
@@ -184,7 +186,15 @@ pub fn Survey.share_turns(edit self, sharing: Sharing) {
   claim @plan.sharing == sharing and @plan.land == old @plan.land
   claim identical(@ledger, old @ledger) and identical(@round, old @round)
 
-  @plan = Plan(@plan.land, sharing)
+  @plan = Plan(@plan.land, sharing, @plan.interval)
+}
+
+pub fn Survey.set_interval(edit self, interval: Interval) {
+  claim terminates
+  claim @plan.interval == interval and @plan.land == old @plan.land
+  claim identical(@ledger, old @ledger) and identical(@round, old @round)
+
+  @plan = Plan(@plan.land, @plan.sharing, interval)
 }
 
 pub fn Survey.add_sensor(edit self, spot: Spot) {
@@ -193,7 +203,11 @@ pub fn Survey.add_sensor(edit self, spot: Spot) {
   claim @ledger.piles == old @ledger.piles + [[]]
   claim @round.has_spoken == old @round.has_spoken + [false]
 
-  @plan = Plan(Land { ..@plan.land, stations: @plan.land.stations + [spot] }, @plan.sharing)
+  @plan = Plan(
+    Land { ..@plan.land, stations: @plan.land.stations + [spot] },
+    @plan.sharing,
+    @plan.interval,
+  )
   @round.add_sensor()
   @ledger.add_sensor()
 }
@@ -210,7 +224,7 @@ pub fn Survey.remove_sensor(edit self, sensor: Station) {
 
   var stations = @plan.land.stations
   _ = stations.swap_remove(sensor)
-  @plan = Plan(Land { ..@plan.land, stations }, @plan.sharing)
+  @plan = Plan(Land { ..@plan.land, stations }, @plan.sharing, @plan.interval)
   @round.remove_sensor(sensor)
   @ledger.remove_sensor(sensor)
 }

@@ -60,15 +60,23 @@ test "each edit leaves the settings, the hills and the place in the round as the
   ground = Land { ..chain(8), hills: [Hill { center: at(50, 200), radius: 30 }], range: 105 }
   var survey = Survey(ground, :one_each)
   play(edit survey, 2)
+  survey.set_interval(20)
   survey.share_turns(:by_load)
   survey.add_sensor(at(900, 0))
   survey.remove_sensor(9)
   survey.rearrange(survey.plan.land)
-  expect survey.plan == Plan(ground, :by_load)
+  expect survey.plan == Plan(ground, :by_load, 20)
   expect (survey.clock, survey.round.number, survey.round.played) == (2, 1, 2)
 }
 
-type Step = slot | readings | add(i8, i8) | remove(u8) | move(u8, i8, i8) | share(Sharing)
+type Step =
+  | slot
+  | readings
+  | add(i8, i8)
+  | remove(u8)
+  | move(u8, i8, i8)
+  | share(Sharing)
+  | interval(Interval)
 
 // Takes one step, and returns the readings that it delivered.
 fn apply(edit survey: Survey, step: Step) -> List<Reading> {
@@ -91,6 +99,7 @@ fn apply(edit survey: Survey, step: Step) -> List<Reading> {
       survey.rearrange(moved)
     }
     :share(sharing) => survey.share_turns(sharing)
+    :interval(seconds) => survey.set_interval(seconds)
   }
 
   []

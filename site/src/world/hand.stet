@@ -64,6 +64,7 @@ fn hill_at(land: Land, point: Vec2) -> Size? {
 // is caught.
 spec fn is_fair_work(before: Survey, after: Survey) -> Bool {
   after.plan.sharing == before.plan.sharing
+    and after.plan.interval == before.plan.interval
     and after.plan.land.range == before.plan.land.range
     and after.clock == before.clock
     and after.round.number == before.round.number

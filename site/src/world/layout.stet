@@ -1,10 +1,10 @@
 // All that's kept of a survey from one visit to the next.
 import json { Json }
 import ../rules/land { Land, Spot }
-import ../rules/plan { Sharing }
+import ../rules/plan { Interval, Sharing, usual_interval }
 import ./hand { most_hills, most_sensors }
 import ./scenes { Scene }
-import ./world { Interval, World, usual_interval }
+import ./world { World }
 
 // The scene that a layout began as. `is_touched` says whether a tool has changed its land since.
 pub data Origin is Json { scene: Scene, seed: u32, is_upright: Bool, is_touched: Bool }
@@ -29,7 +29,7 @@ pub fn Layout.of_world(world: World, origin: Origin) -> Layout {
   claim describes(result, world) and result.origin == origin
 
   plan = world.survey.plan
-  Layout { land: plan.land, sharing: plan.sharing, interval: world.interval, origin }
+  Layout { land: plan.land, sharing: plan.sharing, interval: plan.interval, origin }
 }
 
 pub proof fn reads_back(kept: Layout) { claim json.try_decode<Layout>(json.encode(kept)) == kept }
@@ -43,7 +43,7 @@ pub fn Layout.new_world(self) -> World {
 spec fn describes(kept: Layout, world: World) -> Bool {
   kept.land == world.survey.plan.land
     and kept.sharing == world.survey.plan.sharing
-    and kept.interval == world.interval
+    and kept.interval == world.survey.plan.interval
 }
 
 // No text gives a layout that's outside the limits. They're README.md's, and are written out so

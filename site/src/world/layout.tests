@@ -18,11 +18,11 @@ test "after any strokes, a layout comes back with the same tree and the same slo
   }
 
   left.survey.share_turns(sharing)
-  left.interval = interval
+  left.survey.set_interval(interval)
   found = json.decode<Layout>(json.encode(Layout.of_world(left, origin)))
   opened = found.new_world()
   expect opened.survey.plan == left.survey.plan
-  expect opened.interval == interval and found.origin == origin
+  expect opened.survey.plan.interval == interval and found.origin == origin
   expect opened.survey.ledger.by_hand == 0
 }
 

@@ -3,16 +3,13 @@ import random { Rng }
 import shading { smoothstep }
 import ../rules/land { Land, Spot, base }
 import ../rules/ledger { Reading, Sky }
-import ../rules/plan { Sharing }
+import ../rules/plan { Interval, Sharing, usual_interval }
 import ../rules/survey { Survey }
 import ./beads { Beads }
 import ./places { point_of }
 import ./weather { Weather }
 
 pub const slot_seconds = 0.9
-
-pub type Interval = Int where 3 <= it <= 40
-pub const usual_interval: Interval = 14
 
 // A call's rings have died away after this long.
 pub const call_seconds = 3.2
@@ -33,12 +30,11 @@ data Arrival { time: F64, delay: F64 }
 // while its rings spread. `carried` is the number of readings that it sent.
 pub data Call { from: Spot, to: Spot, slot: Size, slot_count: Size, carried: Size, began: F64 }
 
-// `time` is in seconds, and so is `interval`, the average wait between one sensor's readings.
-// `delay` is how long the latest readings took to reach the base by radio, on average.
+// `time` is in seconds, and so is `delay`, which is how long the latest readings took to reach the
+// base by radio, on average.
 pub type World {
   pub survey: Survey,
   pub weather: Weather,
-  pub interval: Interval = usual_interval,
   pub readonly time: F64 = 0.0,
   pub readonly delay: F64? = none,
   pub readonly calls: List<Call> = [],
@@ -55,13 +51,12 @@ pub fn World.new(
   interval: Interval = usual_interval,
 ) -> World {
   claim result.survey.plan.land == land and result.survey.plan.sharing == sharing
-  claim result.interval == interval and result.survey.ledger.by_hand == 0
+  claim result.survey.plan.interval == interval and result.survey.ledger.by_hand == 0
 
   weather = Weather(head_start_seconds + 12)
   var world = World {
-    survey: Survey(land, sharing),
+    survey: Survey(land, sharing, interval),
     weather,
-    interval,
     stations_seen: land.stations.size,
     rng: random.new(1),
   }
@@ -142,7 +137,7 @@ fn World.take_readings(edit self, seconds: F64) {
   for sensor in 1..count {
     is_raining = @weather.is_raining_at(point_of(@survey.plan.land.stations[sensor]))
     (sky, hurry) = if is_raining { (Sky.rain, hurry_in_rain) } else { (Sky.fair, 1.0) }
-    if sensor >= @stations_seen or @rng.chance(seconds * hurry / F64(@interval)) {
+    if sensor >= @stations_seen or @rng.chance(seconds * hurry / F64(@survey.plan.interval)) {
       @survey.take_reading(sensor, sky)
     }
   }

@@ -111,7 +111,7 @@ test "sensors take readings as often as the setting says, and four times as ofte
   set_time_limit(2m)
   (is_raining, frames_a_second) = (each(false, true), each(1, 5))
   var world = World(Land { stations: [0, -100, -50, 50, 100].map(x => Spot { x, y: 0 }) })
-  world.interval = 10
+  world.survey.set_interval(10)
   before = world.survey.ledger.taken
   for _ in 0..20_000 {
     world.weather = Weather(999)
@@ -132,14 +132,21 @@ test "a new sensor takes one reading straight away" {
 
 test "piles stop growing when the radios can't keep up" {
   var world = World(Scene.pass.land(1))
-  world.interval = 5
+  world.survey.set_interval(5)
   run(edit world, 900)
   waiting = world.survey.ledger.waiting()
   run(edit world, 900)
   expect 500 < world.survey.ledger.waiting() < waiting + 150
 }
 
-type Deed = stroke(Tool, i8, i8, i8, i8) | range(Range) | share(Sharing) | storm | wait
+type Deed =
+  | stroke(Tool, i8, i8, i8, i8)
+  | range(Range)
+  | share(Sharing)
+  | interval(Interval)
+  | storm
+  | wait
+
 type Deeds = List<Deed> where it.size <= 12
 
 // Does the deed, and then lets one slot go by.
@@ -153,6 +160,7 @@ fn perform(edit world: World, deed: Deed) {
     }
     :range(range) => world.survey.rearrange(Land { ..world.survey.plan.land, range })
     :share(sharing) => world.survey.share_turns(sharing)
+    :interval(seconds) => world.survey.set_interval(seconds)
     :storm => world.weather.brew(vec2(0, 0))
     :wait => {}
   }
