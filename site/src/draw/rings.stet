@@ -48,7 +48,7 @@ fn ripple_of(world: World, call: Call) -> Ripple {
   Ripple {
     center: point_of(call.from),
     color: slot_color(call.slot, call.slot_count),
-    front: range * 1.9 * (1 - exp(age / slot_seconds * -0.75)),
+    front: range * 1.9 * (1 - exp(age / F32(slot_seconds) * -0.75)),
     strength: smoothstep(call_seconds, 0.2, age),
     spacing: 10 + range * 0.08,
     count: 4 + F32(call.carried) * 0.3,

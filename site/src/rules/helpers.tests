@@ -8,6 +8,19 @@ pub fn chain(sensors: Size) -> Land {
   Land { stations: List.filled_by(sensors + 1, k => at(k * 100, 0)), range: 100 }
 }
 
+// Thirty sensors around the base, 140 meters from it.
+pub fn ring() -> Land {
+  sensors = List.filled_by(30, k => {
+    angle = F64(k) * 0.20944
+    at(
+      (angle.cos() * 140.0).round().to_int_clamped(-140, 140),
+      (angle.sin() * 140.0).round().to_int_clamped(-140, 140),
+    )
+  })
+
+  Land { stations: [at(0, 0)] + sensors }
+}
+
 // Up to 40 stations among hills. Most are in reach of others, and some are cut off.
 pub fn random_land(seed: u32) -> Land {
   var rng = random.new(seed)

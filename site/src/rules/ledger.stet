@@ -4,6 +4,9 @@ import ./land { Station, base }
 
 must only panic explicitly
 
+// A pile counts as full once it has this many readings for each sensor that it serves.
+pub const backlog_per_sensor = 8
+
 pub type Sky = fair | rain
 
 // Readings are numbered in the order that they're taken. `taken_at` counts slots.

@@ -2,6 +2,7 @@
 import json { Json }
 import ./land { Land, Station }
 import ./slots { Link, Slot, is_clear, is_thrifty, pack }
+import ./strain { Bottleneck, Strain, find_bottleneck, is_bottleneck, is_strain }
 import ./tree { Tree, is_path_to_base }
 
 must only panic explicitly
@@ -20,18 +21,20 @@ pub type Interval = Int where 3 <= it <= 40
 pub const usual_interval: Interval = 14
 
 // Other modules can't write these fields, so a plan always matches its land. `dependents` says how
-// many other sensors' readings pass through each station.
+// many other sensors' readings pass through each station, and `turns` how many slots it speaks in.
 pub type Plan {
   pub readonly land: Land,
   pub readonly sharing: Sharing,
   pub readonly interval: Interval,
   pub readonly tree: Tree,
   pub readonly dependents: List<Size>,
+  pub readonly turns: List<Size>,
   pub readonly slots: List<Slot>,
+  pub readonly bottleneck: Bottleneck?,
 }
   claim @tree.spans(@land)
   claim @tree.picks_nearest(@land)
-  claim @dependents.size == @tree.relays.size
+  claim @dependents.size == @turns.size == @tree.relays.size
   claim every station, count in @dependents { count == @tree.load(station) }
   // The slots hold the tree's links, all of them and no others.
   claim every slot in @slots {
@@ -48,9 +51,13 @@ pub type Plan {
   // Each link has just the share of the slots that's due to it.
   claim every from, relay in @tree.relays {
     if relay is some(to) {
-      @slots.count(slot => slot.has(Link { from, to })) == turns_due(@sharing, @dependents[from])
+      @slots.count(slot => slot.has(Link { from, to })) == @turns[from]
+        and @turns[from] == turns_due(@sharing, @dependents[from])
+    } else {
+      @turns[from] == 0
     }
   }
+  claim is_bottleneck(@bottleneck, @dependents, @turns, @slots.size, @interval)
 
 // The 6 is README.md's, and is written out so that a slip in `dependents_per_extra_turn` is caught.
 spec fn turns_due(sharing: Sharing, dependents: Int) -> Int {
@@ -69,41 +76,50 @@ pub fn Plan.new(take land: Land, sharing: Sharing, interval: Interval = usual_in
 
   tree = Tree(land)
   dependents = tree.dependents()
-  slots = pack(land, turns_wanted(tree, dependents, sharing))
-  Plan { land, sharing, interval, tree, dependents, slots }
+  turns: List<Size> = List.filled_by(dependents.size, station => match sharing {
+    _ if tree.relays[station] is none => 0
+    :one_each => 1
+    :by_load => 1 + dependents[station] / dependents_per_extra_turn
+  })
+
+  slots = pack(land, links_wanted(tree, dependents, turns))
+  bottleneck = find_bottleneck(dependents, turns, slots.size, interval)
+  Plan { land, sharing, interval, tree, dependents, turns, slots, bottleneck }
 }
 
 // The busiest relays come first, since the air is most crowded around them.
-fn turns_wanted(tree: Tree, dependents: [Size], sharing: Sharing) -> List<Link> {
-  require dependents.size == tree.relays.size
+fn links_wanted(tree: Tree, dependents: [Size], turns: [Size]) -> List<Link> {
+  require dependents.size == turns.size == tree.relays.size
   claim every link in result { is_in_tree(tree, link) }
   claim every from, relay in tree.relays {
-    if relay is some(to) { result.has(Link { from, to }) }
-  }
-
-  claim every from, relay in tree.relays {
     if relay is some(to) {
-      result.count(turn => turn == Link { from, to }) == turns_due(sharing, dependents[from])
+      result.count(link => link == Link { from, to }) == turns[from]
     }
   }
 
-  var turns = List<Link>()
+  var links = List<Link>()
   for from, relay in tree.relays {
     invariant every link: Link {
-      turns.count(turn => turn == link)
-        == (if link.from < from and is_in_tree(tree, link) {
-          turns_due(sharing, dependents[link.from])
-        } else {
-          0
-        })
+      links.count(it => it == link)
+        == (if link.from < from and is_in_tree(tree, link) { turns[link.from] } else { 0 })
     }
 
     to = relay else continue
-    extra = if sharing == :by_load { dependents[from] / dependents_per_extra_turn } else { 0 }
-    turns.extend(List.filled(1 + extra, Link { from, to }))
+    links.extend(List.filled(turns[from], Link { from, to }))
   }
 
-  turns.sorted_by(turn => -dependents[turn.from])
+  links.sorted_by(link => -dependents[link.from])
+}
+
+pub fn Plan.strain_of(self, sensor: Station) -> Strain? {
+  require sensor < @land.stations.size
+  claim (result is none) == (@tree.relays[sensor] is none)
+  claim if result is some(strain) {
+    is_strain(strain, @tree.load(sensor), @turns[sensor], @slots.size, @interval)
+  }
+
+  if @turns[sensor] == 0 { return none }
+  Strain(@dependents[sensor], @turns[sensor], @slots.size, @interval)
 }
 
 // The positions in the round of the slots in which this sensor speaks.

@@ -1,15 +1,12 @@
 // A survey in progress. It keeps the plan, the round and the readings in step through any change to
 // the land, and it's the only way in to them for the rest of the program.
 import ./land { Land, Spot, Station, base }
-import ./ledger { Ledger, Reading, Sky }
+import ./ledger { Ledger, Reading, Sky, backlog_per_sensor }
 import ./plan { Interval, Plan, Sharing, readings_per_turn, usual_interval }
 import ./round { Round, moves_on, nears_its_end, notes_speakers }
 import ./slots { Link, is_clear }
 
 must only panic explicitly
-
-// A pile counts as full once it has this many readings for each sensor that it serves.
-pub const backlog_per_sensor = 8
 
 // What one sensor sent in one slot, which may be nothing.
 pub data Turn { link: Link, readings: List<Reading> }

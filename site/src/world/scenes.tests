@@ -23,3 +23,20 @@ test "standing a scene upright doesn't change who talks to whom" {
   expect upright.stations[0] == Spot { x: 10, y: -70 }
   expect Plan(upright, :one_each).slots == Plan(ground, :one_each).slots
 }
+
+test "each scene's strain, and what its bottleneck needs if it can't keep up" {
+  (scene, one_each, by_load, sensor, needed) = each(
+    (Scene.homestead, 129, 74, 2, 18),
+    (Scene.pass, 277, 84, 1, 39),
+    (Scene.lookout, 119, 68, 55, 17),
+    (Scene.honeycomb, 87, 49, 0, 0),
+    (Scene.spiral, 55, 58, 0, 0),
+  )
+  worst = Plan(scene.land(1), :one_each).bottleneck else panic("it has sensors")
+  expect worst.strain.percent() == one_each and worst.strain.is_too_high() == (one_each > 100)
+  if one_each > 100 {
+    expect worst.sensor == sensor and worst.strain.interval_needed(14) == needed
+  }
+
+  expect Plan(scene.land(1), :by_load).bottleneck?.strain.percent() == by_load
+}

@@ -4,12 +4,13 @@ import shading { smoothstep }
 import ../rules/land { Land, Spot, base }
 import ../rules/ledger { Reading, Sky }
 import ../rules/plan { Interval, Sharing, usual_interval }
+import ../rules/strain { tenths_of_a_second_per_slot }
 import ../rules/survey { Survey }
 import ./beads { Beads }
 import ./places { point_of }
 import ./weather { Weather }
 
-pub const slot_seconds = 0.9
+pub const slot_seconds = F64(tenths_of_a_second_per_slot) / 10.0
 
 // A call's rings have died away after this long.
 pub const call_seconds = 3.2
