@@ -50,10 +50,10 @@ canvas.movable:active { cursor: grabbing; }
 main > header {
   position: fixed;
   inset: 14px 16px auto 22px;
-  display: flex;
+  display: grid;
+  grid-template-columns: 1fr auto;
   align-items: start;
-  justify-content: space-between;
-  gap: 6px 16px;
+  gap: 0 16px;
   pointer-events: none;
 }
 
@@ -63,19 +63,25 @@ h1 {
   letter-spacing: 0;
 }
 
-hgroup, hgroup p { margin: 0; color: #fff6df; text-shadow: 0 1px 2px #000, 0 0 6px #000a, 0 0 18px #000a; }
+hgroup, hgroup p, #overload { margin: 0; color: #fff6df; text-shadow: 0 1px 2px #000, 0 0 6px #000a, 0 0 18px #000a; }
 #keeping { color: #ffd25e; font-weight: 600; }
+
+/* Its room is kept while it's empty, so that it doesn't come to lie over the whole scene. */
+#overload { grid-column: 1 / -1; min-height: 20px; line-height: 20px; color: #ffd25e; font-weight: 600; }
 
 .figures { display: flex; gap: 18px; margin: 0; padding: 6px 16px; pointer-events: auto; }
 .figures div { min-width: 3.2em; }
 .figures dt { font-size: 11px; color: #c5c9b4; white-space: nowrap; }
 .figures dd { margin: 0; font-size: 17px; line-height: 1.2; font-variant-numeric: tabular-nums; white-space: nowrap; }
 .figures .cut-off * { color: #ff9482; }
+.figures .strain { align-content: center; margin: 0 -8px; padding: 0 8px; border-radius: 8px; cursor: help; }
+.figures .too-high { background: #ffb020; }
+.figures .too-high * { color: #1c1503; font-weight: 600; }
 #waiting { color: #ffd25e; }
 
 /* The card about what's pointed at */
 
-aside { position: fixed; top: 78px; left: 16px; max-width: 250px; padding: 10px 14px; pointer-events: none; }
+aside { position: fixed; top: 98px; left: 16px; max-width: 250px; padding: 10px 14px; pointer-events: none; }
 aside h2 { margin: 0 0 4px; font-size: 15px; }
 aside p { margin: 3px 0 0; font-size: 13px; line-height: 1.35; color: #dfe2d0; }
 
@@ -127,20 +133,40 @@ main > footer {
   aside { top: auto; bottom: 12px; left: 12px; box-sizing: border-box; width: calc(50vw - 494px); }
 }
 
+/* The figures take two rows, however many there are, so a new one doesn't make the header taller. */
+@media (max-width: 1150px) {
+  main > header { grid-template-rows: 1fr auto; }
+  .figures { display: grid; grid: auto auto / auto-flow auto; grid-row: span 2; gap: 0 10px; padding: 2.5px 12px; }
+  .figures div { min-width: auto; }
+  .figures dt { line-height: 15px; }
+  .figures dd { font-size: 15px; }
+  .figures .strain { grid-row: span 2; margin-left: 0; }
+  hgroup p, #overload { font-size: 12px; }
+  #overload { grid-column: 1; }
+}
+
 @media (max-width: 920px) {
   .tools span, .scenes span { display: none; }
 }
 
-@media (max-width: 680px) {
-  main > header { inset: 8px 8px auto; flex-direction: column; align-items: stretch; }
+@media (max-width: 770px) {
+  main > header { inset: 8px 8px auto; grid: none / 100%; }
   h1 { font-size: 20px; }
-  hgroup { padding: 0 6px; }
-  hgroup p { font-size: 12px; }
-  .figures { justify-content: space-between; gap: 4px; padding: 3px 12px; }
-  .figures div { flex: 0 1 3.2em; min-width: auto; }
+  hgroup, #overload { padding: 0 6px; }
+  .figures { display: flex; grid-row: auto; justify-content: space-between; gap: 4px; margin-top: 6px; }
   .figures dd { font-size: 14px; }
+  aside { top: 126px; }
+}
+
+/* A tall card would go under the dock. */
+@media (max-height: 480px) {
+  aside { max-width: 520px; }
+  aside p { display: inline; margin-right: 0.3em; }
+}
+
+@media (max-width: 680px) {
   aside { top: auto; bottom: 168px; left: 8px; right: 8px; max-width: none; }
-  #crosshair-keys { inset: 116px 0 auto; font-size: 12px; }
+  #crosshair-keys { inset: 184px 0 auto; font-size: 12px; }
   aside p { display: inline; margin-right: 0.3em; }
   main > footer { bottom: 8px; padding: 8px; }
   .tools { width: 100%; }
@@ -151,4 +177,6 @@ main > footer {
 /* Some hints take two lines here. A change of tool mustn't push the figures down over the masts. */
 @media (max-width: 480px) {
   #hint { min-height: 2lh; }
+  .figures { display: grid; justify-content: stretch; gap: 0 6px; }
+  #overload { min-height: 32px; padding-top: 2px; line-height: 16px; }
 }

@@ -4,7 +4,7 @@ import widgets/dialog
 import widgets/tooltips
 import ./page/card { Card }
 import ./page/dock { Dock }
-import ./page/figures { Figures }
+import ./page/figures { Figures, StrainNotice }
 import ./page/keeping { KeepingNotice }
 import ./page/keys
 import ./page/stage { Crosshair, Stage }
@@ -56,7 +56,10 @@ view Page() {
         if @has_gpu == true { <ToolHint/> }
         <KeepingNotice/>
       </hgroup>
-      if @has_gpu == true { <Figures/> }
+      if @has_gpu == true {
+        <Figures/>
+        <StrainNotice/>
+      }
     </header>
     if @has_gpu == true {
       <Card/>

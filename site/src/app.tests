@@ -115,7 +115,7 @@ test "on a phone, the scene stands upright and the controls fit" {
 
   // The barn is 70 meters north of the middle, where in a wide window it's to the west.
   draw(tab)
-  wall = tab.color_at(css("canvas"), 194.0, 351.0)
+  wall = tab.color_at(css("canvas"), 194.0, 389.0)
   expect wall.r > 2 * wall.g
 }
 

@@ -1,22 +1,37 @@
 // Helpers for tests that open the page. They use a window in which a meter is half a pixel, and
 // take places in meters from the prairie's middle.
+import json
 import test_tabs { BrowserTab, TestColor, css, open_blank_tab, wait }
 import ./page/camera { Camera }
 import ./rules/land { Land, base }
+import ./rules/plan { Interval, usual_interval }
+import ./world/layout { Layout }
 
 const canvas = css("canvas")
 
-pub fn open_prairie(width: Int = 780, height: Int = 620) -> BrowserTab {
+pub fn open_prairie(width: Int = 780, height: Int = 640) -> BrowserTab {
   tab = blank_tab(width, height)
   load(tab)
   tab
 }
 
-pub fn blank_tab(width: Int = 780, height: Int = 620) -> BrowserTab {
+pub fn blank_tab(width: Int = 780, height: Int = 640) -> BrowserTab {
   tab = open_blank_tab()
   tab.add_gpu()
   tab.resize(width, height)
   tab.set_frame_rate(10)
+  tab
+}
+
+// What a browser would have kept of this land.
+pub fn text_of(land: Land, interval: Interval = usual_interval) -> Text {
+  json.encode(Layout { ..Layout.of_scene(:empty, 1, false, :one_each), land, interval })
+}
+
+pub fn open_on(land: Land, interval: Interval = usual_interval) -> BrowserTab {
+  tab = blank_tab()
+  tab.store(:local, "layout", text_of(land, interval))
+  load(tab)
   tab
 }
 
@@ -34,7 +49,7 @@ pub fn draw(tab: BrowserTab) {
   tab.set_gpu_drawing(false)
 }
 
-fn pixel_of(x: Int, y: Int) -> (F64, F64) { (390.0 + F64(x) / 2.0, 280.0 + F64(y) / 2.0) }
+fn pixel_of(x: Int, y: Int) -> (F64, F64) { (390.0 + F64(x) / 2.0, 300.0 + F64(y) / 2.0) }
 
 pub fn point_at(tab: BrowserTab, x: Int, y: Int) {
   (across, down) = pixel_of(x, y)

@@ -3,6 +3,7 @@ import browser
 import graphics { Extent, Frame }
 import shading { Camera2d, black, transparent }
 import ../world/world { World }
+import ./bottleneck
 import ./grass
 import ./ground
 import ./hills
@@ -44,6 +45,7 @@ pub fn draw(canvas: HTMLCanvasElement, world: World, view: Camera2d, focus: Focu
     readings.draw(edit pass, look, world.beads.all())
     if focus is some(subject) { spotlight.draw(edit pass, look, plan, subject) }
     stations.draw(edit pass, look, masts)
+    bottleneck.draw(edit pass, look, plan)
   })
 }
 

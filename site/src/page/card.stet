@@ -52,6 +52,8 @@ fn about_sensor(survey: Survey, sensor: Station) -> Notes {
     lines.push("It has no path to the base, so it keeps them until it does.")
   }
 
+  if plan.strain_of(sensor) is some(strain) { lines.push("Its strain is {strain.percent()}%.") }
+
   Notes { title: "Sensor {sensor}", lines }
 }
 

@@ -12,6 +12,7 @@ test "a sensor's card says where it stands in the plan" {
     "It's 3 hops from the base, and relays for 6 others.",
     "It speaks in slots 5, 6.",
     "It takes turns with 4 neighbors, ringed in red.",
+    "Its strain is 12%.",
   ]
 }
 

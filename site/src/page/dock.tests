@@ -76,3 +76,10 @@ test "How it works says that turns by load needn't help" {
   tab.click("How it works")
   expect tab.has_text(css("dialog"), "along a chain it can lengthen the delay")
 }
+
+test "How it works says that a pile can fill below 100%" {
+  set_time_limit(4m)
+  tab = open_prairie()
+  tab.click("How it works")
+  expect tab.has_text(css("dialog"), "chance or rain can still fill a pile below 100%")
+}

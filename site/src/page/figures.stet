@@ -1,4 +1,6 @@
 // The numbers at the top of the page, which say how the survey is going.
+import ../rules/plan { Plan }
+import ./stage
 import ./state
 
 pub view Figures() {
@@ -25,5 +27,42 @@ pub view Figures() {
     <div tabindex="0" data-tip="How long the latest readings took to reach the base">
       <dt>"Delay"</dt><dd id="delay">{@delay}</dd>
     </div>
+    <StrainFigure/>
   </dl>
+}
+
+view StrainFigure() {
+  live strain = state.world.survey.plan.bottleneck?.strain
+
+  <div
+    class="strain"
+    class.too-high={@strain?.is_too_high() == true}
+    tabindex="0"
+    on.mount={stage.forget(:bottleneck)}
+    on.pointerenter={stage.choose(:bottleneck)}
+    on.pointerleave={if not event.touch { stage.forget(:bottleneck) }}
+    on.focus={stage.choose(:bottleneck)}
+    on.blur={stage.forget(:bottleneck)}
+  >
+    <dt>"Strain"</dt>
+    <dd id="strain">{@strain.map(it => "{it.percent()}%") else "–"}</dd>
+  </div>
+}
+
+pub view StrainNotice() {
+  live sentence = about_overload(state.world.survey.plan)
+
+  <p id="overload" role="status">
+    if @sentence is some(sentence) { {sentence} }
+  </p>
+}
+
+fn about_overload(plan: Plan) -> Text? {
+  worst = try plan.overloaded()
+  remedy = match worst.strain.interval_needed(plan.interval) {
+    some(seconds) => "These turns need an interval of {seconds} s or more."
+    none => "With these turns, even 40 s won't do."
+  }
+
+  "Sensor {worst.sensor} can't keep up. {remedy}"
 }

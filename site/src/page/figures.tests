@@ -1,5 +1,9 @@
 import test_tabs { BrowserTab, becomes_true, css, wait }
-import ../helpers { figure, open_prairie, open_scene, point_at, press_at }
+import ../helpers {
+  change_setting, color_at, draw, figure, open_on, open_prairie, open_scene, point_at, press_at,
+}
+import ../rules/helpers as lands { at, ring }
+import ../rules/land { Land, Spot }
 import ../world/scenes { Scene }
 import ../world/world { World }
 
@@ -43,7 +47,7 @@ test "the readings of a sensor that never had a route count as By hand" with tes
   expect not tab.is_visible("By hand")
 }
 
-test "a relay's readings count as By hand too, and all six figures fit a phone" with test_tabs {
+test "a relay's readings count as By hand too, and all the figures fit a phone" with test_tabs {
   set_time_limit(4m)
   tab = open_prairie()
   tab.click("Pause")
@@ -60,5 +64,111 @@ test "a relay's readings count as By hand too, and all six figures fit a phone" 
   tab.click("Sensors")
   press_at(tab, -760, 672)
   tab.resize(320, 568)
-  expect tab.count(css(".figures div")) == 6 and not tab.overflows_horizontally(css(".figures"))
+  expect tab.count(css(".figures div")) == 7 and not tab.overflows_horizontally(css(".figures"))
+}
+
+// The figure, and the sentence. The figure warns just when there is one.
+fn strain_shown(tab: BrowserTab) -> (Text, Text) {
+  expect (tab.count(css(".too-high")) == 1) == (figure(tab, "overload") != "")
+  (figure(tab, "strain"), figure(tab, "overload"))
+}
+
+fn needs(sensor: Int, seconds: Int) -> Text {
+  "Sensor {sensor} can't keep up. These turns need an interval of {seconds} s or more."
+}
+
+test "each scene shows its strain, and a sentence if it can't keep up" with test_tabs {
+  set_time_limit(4m)
+  tab = open_prairie()
+  expect strain_shown(tab) == ("129%", needs(2, 18))
+  for (title, one_each, sentence) in [
+    ("The pass", "277%", needs(1, 39)),
+    ("Lookout", "119%", needs(55, 17)),
+    ("Honeycomb", "87%", ""),
+    ("Spiral", "55%", ""),
+    ("Open grass", "–", ""),
+  ] {
+    open_scene(tab, title)
+    expect strain_shown(tab) == (one_each, sentence)
+  }
+}
+
+test "the strain follows each change while the survey is paused" with test_tabs {
+  set_time_limit(4m)
+
+  // This is a row of ten sensors, which runs east from a base that leaves room for another.
+  tab = open_on(Land { stations: List.filled_by(11, k => at(k * 100 - 500, 0)) })
+  tab.click("Pause")
+  change_setting(tab, "Interval", 3)
+  expect strain_shown(tab) == ("100%", "") and tab.count(css(".round li")) == 4
+
+  tab.click("Sensors")
+  press_at(tab, 600, 0)
+  expect strain_shown(tab) == ("110%", needs(1, 4))
+  expect tab.has_text(css("aside"), "Its strain is 15%.")
+  point_at(tab, -300, 0)
+  expect tab.has_text(css("aside"), "Its strain is 100%.")
+
+  tab.click("Turns by load")
+  expect strain_shown(tab) == ("120%", needs(6, 4))
+}
+
+// This looks at the warning sign, beside its exclamation mark.
+fn is_marked(tab: BrowserTab, foot: Spot) -> Bool {
+  draw(tab)
+  [36, 56].all(east => {
+    color = color_at(tab, foot.x + east, foot.y - 30)
+    color.r > 245 and 165 < color.g < 190 and color.b < 60
+  })
+}
+
+test "the bottleneck is marked on the land only while it can't keep up" with test_tabs {
+  set_time_limit(4m)
+  tab = open_on(ring(), 3)
+  tab.click("Pause")
+  expect strain_shown(tab) == ("113%", needs(1, 4)) and is_marked(tab, at(140, 0))
+  change_setting(tab, "Interval", 4)
+  expect strain_shown(tab) == ("85%", "") and not is_marked(tab, at(140, 0))
+}
+
+test "the sentence says when no interval would do" {
+  long_row = Land { stations: List.filled_by(31, k => at(k * 100 - 1500, 0)), range: 100 }
+  crowded = Land { ..long_row, stations: long_row.stations + List.filled(20, at(1500, 50)) }
+  expect about_overload(Plan(crowded, :one_each))
+    == "Sensor 1 can't keep up. With these turns, even 40 s won't do."
+}
+
+test "the figure spotlights the bottleneck, by pointer, focus or finger" with test_tabs {
+  set_time_limit(4m)
+  (tab, strain, title) = (open_prairie(), css(".strain"), css("aside h2"))
+  tab.hover(strain)
+  expect tab.texts(title) == ["Sensor 2"] and tab.has_text(css("aside"), "Its strain is 129%.")
+  point_at(tab, -760, 672)
+  expect tab.count(title) == 0
+
+  // The spotlight goes with the bottleneck, even one that keeps up.
+  tab.focus(strain)
+  expect tab.texts(title) == ["Sensor 2"]
+  tab.press("t")
+  sensor = Plan(Scene.homestead.land(1), :by_load).bottleneck?.sensor else panic("it has sensors")
+  expect sensor != 2 and tab.texts(title) == ["Sensor {sensor}"]
+  tab.focus("Pause")
+  expect tab.count(title) == 0
+
+  tab.tap(strain)
+  wait(1s)
+  expect tab.texts(title) == ["Sensor {sensor}"]
+  tab.finger_down(css("canvas"), 10.0, 636.0)
+  tab.finger_up()
+  expect tab.count(title) == 0
+
+  tab.hover(strain)
+  tab.lose_gpu(missing_for: 1s)
+  point_at(tab, -760, 672)
+  wait(3s)
+  expect tab.count(strain) == 1 and tab.count(title) == 0
+
+  open_scene(tab, "Open grass")
+  tab.hover(strain)
+  expect tab.count(title) == 0
 }

@@ -25,6 +25,10 @@ pub view Guide() {
         "of them one hop toward the barn, so they pile up at the relays that everyone depends on. "
         "Turns by load gives those relays extra turns, but along a chain it can lengthen the delay."
       </p>
+      <p>
+        "Strain is what the most burdened sensor must send, over what its turns can carry. Above "
+        "100% it can't keep up. It's an average, so chance or rain can still fill a pile below 100%."
+      </p>
       <h3>"Things to try"</h3>
       <ul>
         <li>"Point at a sensor to see who it waits for, or at a slot to see who shares it."</li>

@@ -1,8 +1,8 @@
 import json
 import test_tabs { BrowserTab, css, wait }
 import ../helpers {
-  blank_tab, change_setting, draw, expect_in_sight, figure, load, open_prairie, open_scene,
-  point_at, press_at,
+  blank_tab, change_setting, draw, expect_in_sight, figure, load, open_on, open_prairie, open_scene,
+  point_at, press_at, text_of,
 }
 import ../rules/helpers as lands { at, chain }
 import ../rules/land { Hill, Land }
@@ -12,17 +12,6 @@ with test_tabs
 
 fn stored(tab: BrowserTab) -> Layout {
   json.decode<Layout>(tab.stored(:local, "layout") else panic("something was kept"))
-}
-
-fn text_of(land: Land) -> Text {
-  json.encode(Layout { ..Layout.of_scene(:empty, 1, false, :one_each), land })
-}
-
-fn open_on(land: Land) -> BrowserTab {
-  tab = blank_tab()
-  tab.store(:local, "layout", text_of(land))
-  load(tab)
-  tab
 }
 
 test "a reload brings back the sensors, the hill and the settings" {
@@ -77,18 +66,18 @@ test "a stroke is kept however it ends, even while the survey is paused" {
   tab.pointer_up()
   expect stored(tab).land.stations == [at(200, 40)]
 
-  tab.finger_down(css("canvas"), 450.0, 280.0)
+  tab.finger_down(css("canvas"), 450.0, 300.0)
   wait(200ms)
   tab.cancel_touch()
   expect stored(tab).land.stations == [at(120, 0)]
 
   tab.press_in(css(".crosshair"), "enter")
-  expect stored(tab).land.stations == [at(0, 60)]
+  expect stored(tab).land.stations == [at(0, 40)]
 
   tab.press("right")
   tab.key_down("enter")
   tab.press("tab")
-  expect stored(tab).land.stations == [at(20, 60)]
+  expect stored(tab).land.stations == [at(20, 40)]
 }
 
 test "far sensors are still east and south on a phone, and in sight" {
@@ -97,9 +86,9 @@ test "far sensors are still east and south on a phone, and in sight" {
   tab = open_prairie()
   open_scene(tab, "Open grass")
 
-  // The crosshair starts 60 meters south. An arrow moves it by 20, or by 100 with Shift.
+  // The crosshair starts 40 meters south. An arrow moves it by 20, or by 100 with Shift.
   tab.focus(css(".crosshair"))
-  for _ in 0..3 { tab.press("up") }
+  for _ in 0..2 { tab.press("up") }
   for _ in 0..14 { tab.press("shift+right") }
   tab.press("enter")
   for _ in 0..14 {

@@ -54,7 +54,7 @@ test "a sensor can be planted and looked at with only a keyboard" {
   expect tab.count(css("aside")) == 0
 }
 
-// The crosshair starts 60 meters south of the prairie's middle, and an arrow moves it by 20.
+// The crosshair starts 40 meters south of the prairie's middle, and an arrow moves it by 20.
 const crosshair = css(".crosshair")
 
 // Each of these goes 200 meters south, from beside a sensor of the honeycomb.
@@ -71,7 +71,7 @@ fn drag_by_mouse(tab: BrowserTab) {
 
 fn drag_by_keys(tab: BrowserTab) {
   tab.focus(crosshair)
-  for key in ["right", "right", "right", "right", "down", "down"] { tab.press(key) }
+  for key in ["right", "right", "right", "right", "down", "down", "down"] { tab.press(key) }
   tab.key_down("enter")
   for _ in 1..=10 {
     tab.key_repeat("enter")

@@ -21,11 +21,11 @@ pub view RoundStrip() {
           <li
             aria-label="Slot {slot + 1}: {size.with_noun("speaker", "speakers")}"
             tabindex="0"
-            on.mount={stage.forget_slot(slot)}
-            on.pointerenter={stage.choose_slot(slot)}
-            on.pointerleave={if not event.touch { stage.choose_slot(none) }}
-            on.focus={stage.choose_slot(slot)}
-            on.blur={stage.choose_slot(none)}
+            on.mount={stage.forget(:slot(slot))}
+            on.pointerenter={stage.choose(:slot(slot))}
+            on.pointerleave={if not event.touch { stage.forget(:slot(slot)) }}
+            on.focus={stage.choose(:slot(slot))}
+            on.blur={stage.forget(:slot(slot))}
             aria-current={slot + 1 == @playing}
             style.color="hsl({slot_hue(slot, @sizes.size)} 100% 72%)"
           >

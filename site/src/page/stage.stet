@@ -28,8 +28,10 @@ var is_aiming = false
 // Where a finger has come down, while it may still be the start of a pinch.
 var undecided: Vec2? = none
 
-// The slot that's pointed at in the round's strip.
-var chosen_slot: Size? = none
+// What's pointed at outside the canvas: a slot in the round's strip, or the figure for strain.
+pub type Choice = slot(Size) | bottleneck
+
+var chosen: Choice? = none
 
 pub live focus = find_focus()
 
@@ -125,17 +127,21 @@ fn pointed_at() -> Vec2? {
   @pointer.map(((x, y)) => @camera.point_under(x, y))
 }
 
-pub fn choose_slot(slot: Size?) { @chosen_slot = slot }
+pub fn choose(choice: Choice) { @chosen = choice }
 
-// A slot that leaves the page is never told that the pointer or the focus has left it, so each
-// calls this when it appears.
-pub fn forget_slot(slot: Size) {
-  if @chosen_slot == slot { @chosen_slot = none }
+// An element that leaves the page is never told that the pointer or the focus has left it, so each
+// also calls this when it appears.
+pub fn forget(choice: Choice) {
+  if @chosen == choice { @chosen = none }
 }
 
 fn find_focus() -> Focus? {
   plan = state.world.survey.plan
-  if @chosen_slot is some(slot) and slot < plan.slots.size { return :slot(slot) }
+  if @chosen is some(:slot(slot)) and slot < plan.slots.size { return :slot(slot) }
+  if @chosen is some(:bottleneck) and plan.bottleneck is some(worst) {
+    return :station(worst.sensor)
+  }
+
   point = try pointed_at()
   pointed = state.hand.held_station() else station_at(plan.land, point, @camera.reach())
   if pointed is some(station) { return :station(station) }
@@ -159,7 +165,7 @@ fn finish_stroke() {
 fn press(event: PointerEvent) {
   @pointers.press(event)
   stop_aiming()
-  @chosen_slot = none
+  @chosen = none
   @pointer = (event.x, event.y)
   if @pointers.count() > 1 or event.button != 0 { return let_go() }
 

@@ -41,7 +41,9 @@ test "the wheel zooms about the pointer" {
   tab = open_prairie()
   draw(tab)
   expect has_barn_at(tab, -70, 10)
-  tab.scroll_by(css("canvas"), 0.0, -300.0)
+
+  // One turn of the wheel would only move the barn's other wall to the same place.
+  for _ in 0..2 { tab.scroll_by(css("canvas"), 0.0, -300.0) }
   draw(tab)
   expect not has_barn_at(tab, -70, 10)
 }
@@ -117,12 +119,12 @@ test "a tap plants a sensor, and a pinch doesn't" {
   set_time_limit(4m)
   tab = open_prairie()
   open_scene(tab, "Open grass")
-  tab.finger_down(css("canvas"), 450.0, 280.0)
+  tab.finger_down(css("canvas"), 450.0, 300.0)
   tab.finger_up()
   expect figure(tab, "sensors") == "1"
 
-  tab.finger_down(css("canvas"), 200.0, 280.0)
-  tab.finger_down(css("canvas"), 300.0, 280.0, finger: 2)
+  tab.finger_down(css("canvas"), 200.0, 300.0)
+  tab.finger_down(css("canvas"), 300.0, 300.0, finger: 2)
   wait(500ms)
   tab.finger_up(finger: 2)
   tab.finger_up()
@@ -147,8 +149,8 @@ test "the whole scene takes in stations that stand outside it, in a window of an
   open_scene(tab, "Open grass")
   press_at(tab, -760, 672)
   tab.click("Base")
-  press_at(tab, 700, -550)
-  land = Land { stations: [at(700, -550), at(-760, 672)] }
+  press_at(tab, 700, -590)
+  land = Land { stations: [at(700, -590), at(-760, 672)] }
   tab.press("0")
   expect_in_sight(tab, land)
   for (width, height) in [(320, 568), (568, 320), (700, 620), (844, 390), (1440, 900)] {

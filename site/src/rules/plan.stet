@@ -2,7 +2,7 @@
 import json { Json }
 import ./land { Land, Station }
 import ./slots { Link, Slot, is_clear, is_thrifty, pack }
-import ./strain { Bottleneck, Strain, find_bottleneck, is_bottleneck, is_strain }
+import ./strain { Bottleneck, Strain, find_bottleneck, is_bottleneck, is_strain, is_within }
 import ./tree { Tree, is_path_to_base }
 
 must only panic explicitly
@@ -120,6 +120,18 @@ pub fn Plan.strain_of(self, sensor: Station) -> Strain? {
 
   if @turns[sensor] == 0 { return none }
   Strain(@dependents[sensor], @turns[sensor], @slots.size, @interval)
+}
+
+// The bottleneck, if it can't keep up.
+pub fn Plan.overloaded(self) -> Bottleneck? {
+  claim if @bottleneck is some(worst) and not is_within(worst.strain, 100) {
+    result == worst
+  } else {
+    result is none
+  }
+
+  worst = try @bottleneck
+  if worst.strain.is_too_high() { worst } else { none }
 }
 
 // The positions in the round of the slots in which this sensor speaks.

@@ -11,8 +11,7 @@ fn summary(plan: Plan) -> (Int, Int, Int) {
 // This is none if the plan keeps up, and otherwise holds the interval that it needs, if any will
 // do.
 fn warning(plan: Plan) -> Interval?? {
-  strain = (try plan.bottleneck).strain
-  if strain.is_too_high() { some(strain.interval_needed(plan.interval)) } else { none }
+  plan.overloaded().map(worst => worst.strain.interval_needed(plan.interval))
 }
 
 fn row(sensors: Size) -> Land { Land { ..chain(sensors), range: 170 } }
