@@ -73,7 +73,7 @@ hgroup, hgroup p, #overload { margin: 0; color: #fff6df; text-shadow: 0 1px 2px 
 .figures div { min-width: 3.2em; }
 .figures dt { font-size: 11px; color: #c5c9b4; white-space: nowrap; }
 .figures dd { margin: 0; font-size: 17px; line-height: 1.2; font-variant-numeric: tabular-nums; white-space: nowrap; }
-.figures .cut-off * { color: #ff9482; }
+.figures .cut-off *, .figures .missed * { color: #ff9482; }
 .figures .strain { align-content: center; margin: 0 -8px; padding: 0 8px; border-radius: 8px; cursor: help; }
 .figures .too-high { background: #ffb020; }
 .figures .too-high * { color: #1c1503; font-weight: 600; }

@@ -53,6 +53,7 @@ fn about_sensor(survey: Survey, sensor: Station) -> Notes {
   }
 
   if plan.strain_of(sensor) is some(strain) { lines.push("Its strain is {strain.percent()}%.") }
+  lines.push("It has missed {survey.missed_by[sensor].with_noun("reading", "readings")}.")
 
   Notes { title: "Sensor {sensor}", lines }
 }

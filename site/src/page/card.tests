@@ -13,6 +13,7 @@ test "a sensor's card says where it stands in the plan" {
     "It speaks in slots 5, 6.",
     "It takes turns with 4 neighbors, ringed in red.",
     "Its strain is 12%.",
+    "It has missed 0 readings.",
   ]
 }
 
@@ -23,6 +24,7 @@ test "a sensor that's cut off says so" {
     "It holds 8 readings.",
     "Its pile is full, so new readings are on hold.",
     "It has no path to the base, so it keeps them until it does.",
+    "It has missed 1 reading.",
   ]
 }
 

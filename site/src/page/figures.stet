@@ -7,6 +7,7 @@ pub view Figures() {
   live sensors = state.world.survey.plan.land.stations.size - 1
   live cut_off = state.world.survey.plan.tree.hops.count(hops => hops is none)
   live by_hand = state.world.survey.ledger.by_hand
+  live missed = state.world.survey.missed
   live delay = state.world.delay.map(seconds => "{seconds.to_fixed(0)} s") else "–"
 
   <dl class="figures panel">
@@ -23,6 +24,15 @@ pub view Figures() {
     </div>
     if @by_hand > 0 {
       <div><dt>"By hand"</dt><dd id="by-hand">{@by_hand.with_commas()}</dd></div>
+    }
+    if @missed > 0 {
+      <div
+        class="missed"
+        tabindex="0"
+        data-tip="Readings that weren't taken, since a pile was full"
+      >
+        <dt>"Missed"</dt><dd id="missed">{@missed.with_commas()}</dd>
+      </div>
     }
     <div tabindex="0" data-tip="How long the latest readings took to reach the base">
       <dt>"Delay"</dt><dd id="delay">{@delay}</dd>

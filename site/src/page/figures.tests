@@ -47,7 +47,41 @@ test "the readings of a sensor that never had a route count as By hand" with tes
   expect not tab.is_visible("By hand")
 }
 
-test "a relay's readings count as By hand too, and all the figures fit a phone" with test_tabs {
+test "a cut-off sensor misses readings once it's full, and they stay missed" with test_tabs {
+  set_time_limit(4m)
+  tab = open_prairie()
+  open_scene(tab, "Open grass")
+  press_at(tab, 600, 0)
+  expect figure(tab, "strain") == "–"
+  for speed in ["Speed 1×", "Speed 2×"] { tab.click(speed) }
+  tab.set_frame_rate(4)
+  while number(tab, "waiting") < 8 {
+    expect not tab.is_visible("Missed")
+    wait(1s)
+  }
+
+  expect becomes_true(1m, () => figure(tab, "missed") == "2")
+  expect tab.is_visible("Missed") and number(tab, "waiting") == 8
+  point_at(tab, 600, -10)
+  expect tab.has_text(css("aside"), "It has missed 2 readings.")
+  press_at(tab, 100, 0)
+  expect figure(tab, "strain") == "1%"
+
+  tab.click("Pause")
+  missed = number(tab, "missed")
+  tab.click("Remove")
+  press_at(tab, 600, -10)
+  expect (number(tab, "by-hand"), number(tab, "missed")) == (8, missed)
+  point_at(tab, 100, -10)
+  expect tab.texts(css("aside h2")) == ["Sensor 1"]
+  expect tab.has_text(css("aside"), "It has missed 0 readings.")
+
+  open_scene(tab, "Open grass")
+  tab.click("Replace")
+  expect not tab.is_visible("Missed")
+}
+
+test "a relay's readings count as By hand too, and seven figures fit a phone" with test_tabs {
   set_time_limit(4m)
   tab = open_prairie()
   tab.click("Pause")

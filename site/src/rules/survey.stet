@@ -11,14 +11,18 @@ must only panic explicitly
 // What one sensor sent in one slot, which may be nothing.
 pub data Turn { link: Link, readings: List<Reading> }
 
-// `clock` counts the slots that have gone by.
+// `clock` counts the slots that have gone by. `missed` counts the readings that were due but
+// weren't taken, and `missed_by` has each station's part of those, for the stations that are still
+// there.
 pub type Survey {
   pub readonly plan: Plan,
   pub readonly round: Round,
   pub readonly ledger: Ledger,
   pub readonly clock: Int = 0,
+  pub readonly missed: Int = 0,
+  pub readonly missed_by: List<Int>,
 }
-  claim @ledger.piles.size == @plan.land.stations.size == @round.has_spoken.size
+  claim @ledger.piles.size == @plan.land.stations.size == @round.has_spoken.size == @missed_by.size
   claim every method { @ledger.follows(old @ledger) }
   // Each of these has one method that may change it, whatever methods are added later.
   claim every method except [share_turns] { @plan.sharing == old @plan.sharing }
@@ -26,7 +30,12 @@ pub type Survey {
   claim every method except [rearrange] {
     @plan.land.hills == old @plan.land.hills and @plan.land.range == old @plan.land.range
   }
-  claim every method except [take_reading] { @ledger.taken == old @ledger.taken }
+  claim every method except [take_reading] {
+    @ledger.taken == old @ledger.taken and @missed == old @missed
+  }
+  claim every method except [take_reading, add_sensor, remove_sensor] {
+    @missed_by == old @missed_by
+  }
   claim every method except [play_slot, remove_sensor] {
     @ledger.deliveries == old @ledger.deliveries
   }
@@ -43,11 +52,17 @@ pub fn Survey.new(land: Land, sharing: Sharing, interval: Interval = usual_inter
   claim result.plan.land == land and result.plan.sharing == sharing
   claim result.plan.interval == interval
   claim result.clock == 0 and result.ledger.taken == 0
+  claim result.missed == 0 and every count in result.missed_by { count == 0 }
   claim result.round.number == 1 and result.round.played == 0
   claim not result.round.has_spoken.has(true)
 
   count = land.stations.size
-  Survey { plan: Plan(land, sharing, interval), round: Round(count), ledger: Ledger(count) }
+  Survey {
+    plan: Plan(land, sharing, interval),
+    round: Round(count),
+    ledger: Ledger(count),
+    missed_by: List.filled(count, 0),
+  }
 }
 
 // ## Time passing
@@ -143,8 +158,8 @@ spec fn Survey.is_held_up(self, sensor: Station) -> Bool {
   }
 }
 
-// No reading is ever thrown away. So that piles can't grow forever, a sensor takes none while
-// there's a full one on its route.
+// No reading is ever thrown away. So that piles can't grow forever, a sensor misses those that
+// are due while there's a full one on its route.
 pub fn Survey.take_reading(edit self, sensor: Station, sky: Sky) {
   require base < sensor < @plan.land.stations.size
   claim terminates
@@ -157,14 +172,25 @@ pub fn Survey.take_reading(edit self, sensor: Station, sky: Sky) {
           + [Reading { serial: old @ledger.taken, sky, taken_at: @clock }]
   }
 
+  // It's either taken or missed, and never both. A miss is counted for this sensor, and no other.
+  claim @ledger.taken + @missed == old @ledger.taken + old @missed + 1
+  claim @missed == old @missed + Int((old self).is_held_up(sensor))
+  claim every station, count in old @missed_by {
+    @missed_by[station] == count + (if station == sensor { @missed - old @missed } else { 0 })
+  }
+
   claim every other, pile in old @ledger.piles { other == sensor or @ledger.piles[other] == pile }
   claim identical(@plan, old @plan) and identical(@round, old @round)
 
   // However often it's asked, a sensor never overfills its own pile.
   claim @ledger.piles[sensor].size <= max(old @ledger.piles[sensor].size, full_size(@plan, sensor))
 
-  if @plan.tree.route(sensor).any(station => @is_full(station)) { return }
-  @ledger.record(sensor, sky, @clock)
+  if @plan.tree.route(sensor).any(station => @is_full(station)) {
+    @missed += 1
+    @missed_by[sensor] += 1
+  } else {
+    @ledger.record(sensor, sky, @clock)
+  }
 }
 
 // ## Changing the land
@@ -199,6 +225,7 @@ pub fn Survey.add_sensor(edit self, spot: Spot) {
   claim @plan.land.stations == old @plan.land.stations + [spot]
   claim @ledger.piles == old @ledger.piles + [[]]
   claim @round.has_spoken == old @round.has_spoken + [false]
+  claim @missed_by == old @missed_by + [0]
 
   @plan = Plan(
     Land { ..@plan.land, stations: @plan.land.stations + [spot] },
@@ -207,6 +234,7 @@ pub fn Survey.add_sensor(edit self, spot: Spot) {
   )
   @round.add_sensor()
   @ledger.add_sensor()
+  @missed_by.push(0)
 }
 
 // The sensor's readings are carried to the base by hand, and the last station takes its position.
@@ -218,10 +246,12 @@ pub fn Survey.remove_sensor(edit self, sensor: Station) {
   claim @ledger.deliveries == old @ledger.deliveries + old @ledger.piles[sensor]
   claim @ledger.by_hand == old @ledger.by_hand + old @ledger.piles[sensor].size
   claim @round.has_spoken == (old @round.has_spoken).swap_removed(sensor)
+  claim @missed_by == (old @missed_by).swap_removed(sensor)
 
   var stations = @plan.land.stations
   _ = stations.swap_remove(sensor)
   @plan = Plan(Land { ..@plan.land, stations }, @plan.sharing, @plan.interval)
   @round.remove_sensor(sensor)
   @ledger.remove_sensor(sensor)
+  _ = @missed_by.swap_remove(sensor)
 }

@@ -42,6 +42,21 @@ test "a full pile holds up everyone behind it, and nobody else" {
   survey.take_reading(1, :fair)
   for sensor in 1..=4 { survey.take_reading(sensor, :fair) }
   expect pile_sizes(survey) == [0, 24, 0, 1, 1]
+
+  // A miss belongs to the sensor whose reading was due, and not to the one whose pile was full.
+  expect survey.missed == 3 and survey.missed_by == [0, 1, 1, 1, 0]
+}
+
+test "a sensor's misses follow it to a new number, and a removed one's stay in the total" {
+  var survey = Survey(Land { stations: [0, 400, 800, 1200].map(x => at(x, 0)) }, :one_each)
+  for sensor in 1..=3 {
+    for _ in 0..8 + sensor { survey.take_reading(sensor, :fair) }
+  }
+
+  survey.remove_sensor(1)
+  survey.add_sensor(at(400, 0))
+  expect survey.missed == 6 and survey.missed_by == [0, 3, 2, 0]
+  expect (survey.ledger.taken, survey.ledger.waiting(), survey.ledger.by_hand) == (24, 16, 8)
 }
 
 test "a sensor that's cut off keeps its readings until it has a route again" {
@@ -128,6 +143,20 @@ test "whatever is changed, a reading is counted by the way that it came" (
     if step is :slot { by_radio += arrived } else { by_hand += arrived }
     expect (survey.ledger.delivered, survey.ledger.by_hand) == (by_radio, by_hand)
     expect survey.ledger.waiting() == pile_sizes(survey).sum()
+  }
+}
+
+test "whatever is changed, each reading that's due is either taken or missed" (
+  seed: u32,
+  steps: List<Step>,
+) {
+  var survey = Survey(random_land(seed), :one_each), due = 0
+
+  // The first of these fill the piles.
+  for step in List.filled(9, Step.readings) + steps {
+    if step is :readings { due += survey.plan.land.stations.size - 1 }
+    _ = apply(edit survey, step)
+    expect survey.ledger.taken + survey.missed == due
   }
 }
 

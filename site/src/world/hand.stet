@@ -69,6 +69,7 @@ spec fn is_fair_work(before: Survey, after: Survey) -> Bool {
     and after.clock == before.clock
     and after.round.number == before.round.number
     and after.ledger.taken == before.ledger.taken
+    and after.missed == before.missed
     and after.ledger.delivered == before.ledger.delivered
     and after.ledger.follows(before.ledger)
     and after.plan.land.stations.size <= max(1 + 160, before.plan.land.stations.size)
