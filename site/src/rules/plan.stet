@@ -12,8 +12,16 @@ pub const readings_per_turn = 12
 
 const dependents_per_extra_turn = 6
 
-// With `by_load`, a relay gets extra turns for the sensors that depend on it.
-pub type Sharing = one_each | by_load
+// Turns as needed aims for a strain of this many percent, or less.
+const aim = 90
+
+// It searches on each frame of a drag, so it stops before it has packed more turns than this in
+// all.
+const search_budget = 1500
+
+// With `by_load`, a relay gets extra turns for the sensors that depend on it. With `as_needed`, it
+// only gets those that it takes to bring its strain down to the aim.
+pub type Sharing = one_each | by_load | as_needed
 Sharing is Json
 
 // The average wait between one sensor's readings, in seconds.
@@ -52,7 +60,7 @@ pub type Plan {
   claim every from, relay in @tree.relays {
     if relay is some(to) {
       @slots.count(slot => slot.has(Link { from, to })) == @turns[from]
-        and @turns[from] == turns_due(@sharing, @dependents[from])
+        and is_due(@turns[from], @sharing, @dependents[from])
     } else {
       @turns[from] == 0
     }
@@ -60,10 +68,11 @@ pub type Plan {
   claim is_bottleneck(@bottleneck, @dependents, @turns, @slots.size, @interval)
 
 // The 6 is README.md's, and is written out so that a slip in `dependents_per_extra_turn` is caught.
-spec fn turns_due(sharing: Sharing, dependents: Int) -> Int {
+spec fn is_due(turns: Int, sharing: Sharing, dependents: Int) -> Bool {
   match sharing {
-    :one_each => 1
-    :by_load => 1 + dependents / 6
+    :one_each => turns == 1
+    :by_load => turns == 1 + dependents / 6
+    :as_needed => turns >= 1
   }
 }
 
@@ -75,11 +84,39 @@ pub fn Plan.new(take land: Land, sharing: Sharing, interval: Interval = usual_in
   claim result.land == land and result.sharing == sharing and result.interval == interval
 
   tree = Tree(land)
+  if sharing != :as_needed { return by_rule(land, tree, sharing, interval) }
+
+  one_each = by_rule(land, tree, :one_each, interval)
+  if one_each.meets_aim() { return Plan { ..one_each, sharing } }
+
+  by_load = by_rule(land, tree, :by_load, interval)
+  shortest = one_each.slots.size
+  var best = if by_load.is_better_than(one_each) { by_load } else { one_each }
+  best.look_for_better(shortest)
+  Plan { ..best, sharing }
+}
+
+// The plan for a sharing in which each sensor's turns follow from its dependents.
+fn by_rule(land: Land, tree: Tree, sharing: Sharing, interval: Interval) -> Plan {
+  proved require tree.spans(land) and tree.picks_nearest(land)
+  claim result.land == land and result.sharing == sharing and result.interval == interval
+
+  packed(land, tree, sharing, interval, dependents => {
+    if sharing == :by_load { 1 + dependents / dependents_per_extra_turn } else { 1 }
+  })
+}
+
+// `share` says how many turns a sensor gets, if it has a route and so many dependents.
+fn packed(
+  land: Land,
+  tree: Tree,
+  sharing: Sharing,
+  interval: Interval,
+  share: fn(Size) -> Size,
+) -> Plan {
   dependents = tree.dependents()
-  turns: List<Size> = List.filled_by(dependents.size, station => match sharing {
-    _ if tree.relays[station] is none => 0
-    :one_each => 1
-    :by_load => 1 + dependents[station] / dependents_per_extra_turn
+  turns: List<Size> = List.filled_by(dependents.size, station => {
+    if tree.relays[station] is none { 0 } else { share(dependents[station]) }
   })
 
   slots = pack(land, links_wanted(tree, dependents, turns))
@@ -110,6 +147,59 @@ fn links_wanted(tree: Tree, dependents: [Size], turns: [Size]) -> List<Link> {
 
   links.sorted_by(link => -dependents[link.from])
 }
+
+// ## Turns as needed
+
+fn Plan.percent(self) -> Int { @bottleneck?.strain.percent() else 0 }
+
+fn Plan.meets_aim(self) -> Bool { @percent() <= aim }
+
+// Of plans that meet the aim, the shorter is better. Otherwise it's the less strained.
+fn Plan.is_better_than(self, other: Plan) -> Bool {
+  (some(mine), some(theirs)) = (@bottleneck, other.bottleneck) else return false
+  if not (@meets_aim() and other.meets_aim()) {
+    if theirs.strain.exceeds(mine.strain) { return true }
+    if mine.strain.exceeds(theirs.strain) { return false }
+  }
+
+  @slots.size < other.slots.size
+}
+
+// Gives each sensor the turns that it would need in a round of this length. If those make the round
+// longer than that, it tries again with the new length.
+fn Plan.look_for_better(edit self, shortest: Size) {
+  (land, tree, interval) = (copy @land, copy @tree, @interval)
+  var length = shortest, budget = search_budget
+
+  // Once even a sensor with no dependents needs a second turn, more turns only repeat the round.
+  while turns_needed(0, length, interval) == 1 {
+    cost = @dependents[1..].sum(count => turns_needed(count, length, interval))
+    if not 0 < cost <= budget { return }
+    budget -= cost
+
+    tried = packed(land, tree, :as_needed, interval, count => turns_needed(count, length, interval))
+    if tried.is_better_than(self) and tried.is_worth_its_length(self) { self = tried }
+    if tried.meets_aim() { return }
+
+    // A long round could otherwise use up the budget, a slot at a time.
+    length = max(tried.slots.size, length + length / 8)
+  }
+}
+
+// A longer round means longer delays, so it has to keep up, or else take a tenth off the strain.
+fn Plan.is_worth_its_length(self, other: Plan) -> Bool {
+  @slots.size <= other.slots.size
+    or @meets_aim()
+    or @percent() <= 100 < other.percent()
+    or @percent() <= other.percent() - other.percent() / 10
+}
+
+// The fewest turns that keep a sensor within the aim, in a round of this many slots.
+fn turns_needed(dependents: Size, slots: Size, interval: Interval) -> Size {
+  max(Strain(dependents, 1, slots, interval).percent().ceil_div(aim), 1)
+}
+
+// ## What a plan says about each sensor
 
 pub fn Plan.strain_of(self, sensor: Station) -> Strain? {
   require sensor < @land.stations.size

@@ -47,6 +47,15 @@ fn largest() -> Text {
 
 expect json.encode(json.decode<Layout>(largest())) == largest()
 
+test "each sharing is read by the name that it's kept under" {
+  (name, sharing) = each(
+    ("one_each", Sharing.one_each),
+    ("by_load", Sharing.by_load),
+    ("as_needed", Sharing.as_needed),
+  )
+  expect json.decode<Layout>(largest().replace("by_load", name)).sharing == sharing
+}
+
 test "a layout that's past any limit isn't read" {
   (within, past) = each(
     (`"stations":[`, `"stations":[{"x":0,"y":0},`),

@@ -1,4 +1,4 @@
-import ../rules/plan { Plan }
+import ../rules/plan { Interval, Plan, Sharing }
 
 test "every scene fits its rectangle, and starts with nobody cut off" (scene: Scene, seed: u8) {
   ground = scene.land(seed)
@@ -39,4 +39,31 @@ test "each scene's strain, and what its bottleneck needs if it can't keep up" {
   }
 
   expect Plan(scene.land(1), :by_load).bottleneck?.strain.percent() == by_load
+}
+
+test "turns as needed bring every scene to 90%, in a short round" {
+  (scene, most_slots) = each((Scene.homestead, 16), (Scene.pass, 24), (Scene.lookout, 17))
+  plan = Plan(scene.land(1), :as_needed)
+  expect plan.slots.size <= most_slots and (plan.bottleneck?.strain.percent() else 999) <= 90
+}
+
+test "turns as needed are one each, in a scene where that's enough" {
+  (scene, interval, slots) =
+    each((Scene.honeycomb, 14, 9), (Scene.spiral, 14, 6), (Scene.homestead, 20, 12))
+  plan = Plan(scene.land(1), :as_needed, Interval(interval))
+  expect plan.slots.size == slots and plan.slots == Plan(scene.land(1), :one_each).slots
+}
+
+test "turns as needed can reach 90% where neither other sharing does" {
+  percents = Sharing.all.map(it => Plan(Scene.lookout.land(1), it, 9).bottleneck?.strain.percent())
+  expect percents == [185, 105, 85]
+}
+
+test "short of 90%, a longer round is only used if it helps a good deal" {
+  // Spiral would need 66 slots to get from 110% to 107%.
+  expect Plan(Scene.spiral.land(1), :as_needed, 7).slots.size == 6
+
+  // By load, these are at 135% and 390%.
+  expect Plan(Scene.lookout.land(1), :as_needed, 7).bottleneck?.strain.percent() == 99
+  expect Plan(Scene.pass.land(1), :as_needed, 3).bottleneck?.strain.percent() == 338
 }

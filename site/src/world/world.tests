@@ -34,6 +34,32 @@ test "sharing turns by load clears the piles" {
   expect world.survey.ledger.piles.all(pile => pile.size < 40) and (world.delay else 99.0) < 70.0
 }
 
+// The share of the readings due that are missed, over half an hour without storms.
+fn share_missed(sharing: Sharing) -> F64 {
+  var world = World(Scene.pass.land(1), sharing)
+  world.weather = Weather(9999)
+  run(edit world, 1800)
+  F64(world.survey.missed) / F64(world.survey.missed + world.survey.ledger.taken)
+}
+
+test "the pass misses over a quarter of its readings, but hardly any with turns as needed" {
+  set_time_limit(2m)
+  expect share_missed(:one_each) > 0.25 and share_missed(:as_needed) < 0.01
+}
+
+test "when the interval changes the plan partway through a round, everyone still speaks in it" {
+  var survey = Survey(Scene.homestead.land(1), :as_needed, 20), heard = Set<Int>()
+  played = each(1..=12)
+  for slot in 0..40 {
+    if slot == played { survey.set_interval(14) }
+    turns = survey.play_slot()
+    if survey.round.number > 1 { break }
+    for turn in turns { heard.add(turn.link.from) }
+  }
+
+  expect survey.plan.slots.size > 12 and survey.round.number == 2 and heard.size == 71
+}
+
 test "once a sensor has been rescued, the delay is that of its latest readings" {
   var world = World(Land { stations: [0, 900].map(x => Spot { x, y: 0 }) })
   run(edit world, 100)
