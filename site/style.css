@@ -91,7 +91,7 @@ main > footer {
   position: fixed;
   inset: auto 0 12px;
   box-sizing: border-box;
-  width: min(940px, 100% - 16px);
+  width: min(1000px, 100% - 16px);
   margin: auto;
   padding: 10px 12px;
 }
@@ -129,8 +129,8 @@ main > footer {
 /* Windows of other sizes */
 
 /* There's room for the card beside the dock. */
-@media (min-width: 1400px) {
-  aside { top: auto; bottom: 12px; left: 12px; box-sizing: border-box; width: calc(50vw - 494px); }
+@media (min-width: 1460px) {
+  aside { top: auto; bottom: 12px; left: 12px; box-sizing: border-box; width: calc(50vw - 524px); }
 }
 
 /* The figures take two rows, however many there are, so a new one doesn't make the header taller. */
@@ -145,7 +145,7 @@ main > footer {
   #overload { grid-column: 1; }
 }
 
-@media (max-width: 920px) {
+@media (max-width: 1040px) {
   .tools span, .scenes span { display: none; }
 }
 
@@ -156,27 +156,35 @@ main > footer {
   .figures { display: flex; grid-row: auto; justify-content: space-between; gap: 4px; margin-top: 6px; }
   .figures dd { font-size: 14px; }
   aside { top: 126px; }
+  .sharings button { padding: 0 6px; font-size: 12px; }
 }
 
 /* A tall card would go under the dock. */
 @media (max-height: 480px) {
-  aside { max-width: 520px; }
+  aside { max-width: 310px; }
   aside p { display: inline; margin-right: 0.3em; }
 }
 
 @media (max-width: 680px) {
-  aside { top: auto; bottom: 168px; left: 8px; right: 8px; max-width: none; }
+  aside { top: auto; bottom: 112px; left: 8px; right: 8px; max-width: none; }
   #crosshair-keys { inset: 184px 0 auto; font-size: 12px; }
   aside p { display: inline; margin-right: 0.3em; }
   main > footer { bottom: 8px; padding: 8px; }
-  .tools { width: 100%; }
-  .tools button { flex: 1; }
+  .controls { gap: 8px 4px; }
+  .tools { flex: 1; min-width: 0; }
+  .tools button { flex: 1; min-width: 0; padding: 0; }
   .round { gap: 0; margin-right: 4px; }
+}
+
+@media (max-width: 560px) {
+  aside { bottom: 168px; }
+  .sharings { order: 1; width: 100%; }
+  .sharings button { flex: auto; padding: 0 2px; font-size: min(13px, 3.75vw); }
 }
 
 /* Some hints take two lines here. A change of tool mustn't push the figures down over the masts. */
 @media (max-width: 480px) {
   #hint { min-height: 2lh; }
   .figures { display: grid; justify-content: stretch; gap: 0 6px; }
-  #overload { min-height: 32px; padding-top: 2px; line-height: 16px; }
+  #overload { min-height: 32px; margin-top: 2px; line-height: 16px; }
 }

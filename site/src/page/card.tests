@@ -86,7 +86,12 @@ test "however a slot goes from under the pointer or the focus, it comes back unl
 
       if loses_gpu { tab.lose_gpu(missing_for: 1s) } else { tab.press("t") }
       point_at(tab, -760, 400)
-      if loses_gpu { wait(3s) } else { tab.press("t") }
+      if loses_gpu {
+        wait(3s)
+      } else {
+        for _ in 0..2 { tab.press("t") }
+      }
+
       expect tab.count(slot) == 1 and tab.count(css("aside")) == 0
     }
   }

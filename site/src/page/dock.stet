@@ -4,6 +4,7 @@ import ../rules/plan { Sharing }
 import ./guide { Guide }
 import ./options { SceneMenu, Settings }
 import ./round_strip { RoundStrip }
+import ./stage
 import ./state
 import ./toolbar { Toolbar }
 
@@ -11,13 +12,21 @@ pub view Dock() {
   <footer class="panel">
     <div class="top">
       <RoundStrip/>
+      <button
+        class="ghost icon"
+        aria-label="Show the whole scene"
+        data-tip="Show the whole scene"
+        on.click={stage.show_whole_scene()}
+      >
+        <Icon name={icons.scan}/>
+      </button>
       <SceneMenu/>
       <Settings/>
       <Guide/>
     </div>
     <div class="controls">
       <Toolbar/>
-      <div class="segmented" role="group" aria-label="Turns in a round">
+      <div class="segmented sharings" role="group" aria-label="Turns in a round">
         <SharingButton
           sharing={:one_each}
           label="One turn each"
@@ -27,6 +36,11 @@ pub view Dock() {
           sharing={:by_load}
           label="Turns by load"
           tip="Busy relays speak more often, and the round is longer"
+        />
+        <SharingButton
+          sharing={:as_needed}
+          label="Turns as needed"
+          tip="Extra turns where they help, aiming for a strain of 90% or less"
         />
       </div>
       <Playback/>

@@ -1,5 +1,5 @@
 import test_tabs { BrowserTab, css, wait }
-import ../helpers { figure, open_prairie }
+import ../helpers { change_setting, figure, load, open_prairie, open_scene }
 
 with test_tabs
 
@@ -68,6 +68,35 @@ test "turns by load make the round longer" {
   tab.click("Turns by load")
   expect tab.count(css(".round li")) == 23
     and tab.attribute("Turns by load", "aria-pressed") == "true"
+}
+
+fn slots(tab: BrowserTab) -> List<Text?> {
+  List.filled_by(
+    tab.count(css(".round li")),
+    k => tab.attribute(css(".round li:nth-child({k + 1})"), "aria-label"),
+  )
+}
+
+test "turns as needed follow the interval, and outlast a reload and a change of scene" {
+  set_time_limit(4m)
+  tab = open_prairie()
+  tab.click("Pause")
+  one_each = slots(tab)
+  tab.click("Turns as needed")
+  change_setting(tab, "Interval", 20)
+  expect slots(tab) == one_each and figure(tab, "strain") == "90%"
+
+  before = ["waiting", "delivered", "round"].map(id => figure(tab, id))
+  change_setting(tab, "Interval", 14)
+  as_needed = slots(tab)
+  expect (figure(tab, "slot"), figure(tab, "strain")) == ("Slot 7 of 14", "75%")
+  expect ["waiting", "delivered", "round"].map(id => figure(tab, id)) == before
+
+  load(tab)
+  expect tab.attribute("Turns as needed", "aria-pressed") == "true" and slots(tab) == as_needed
+  open_scene(tab, "The pass")
+  expect tab.attribute("Turns as needed", "aria-pressed") == "true"
+  expect (tab.count(css(".round li")), figure(tab, "strain")) == (22, "85%")
 }
 
 test "How it works says that turns by load needn't help" {

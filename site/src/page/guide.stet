@@ -28,7 +28,8 @@ pub view Guide() {
       <p>
         "Strain is what the most burdened sensor must send, over what its turns can carry. Above "
         "100% it can't keep up. It's an average, so chance or rain can still fill a pile below 100%. "
-        "A reading that's due while there's a full pile on its route is missed."
+        "A reading that's due while there's a full pile on its route is missed. "
+        "Turns as needed gives extra turns where they help, and aims for 90% or less."
       </p>
       <h3>"Things to try"</h3>
       <ul>

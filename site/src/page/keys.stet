@@ -1,5 +1,6 @@
 // The keyboard's shortcuts.
 import widgets/shortcuts { Command, Listener }
+import ../rules/plan { Sharing }
 import ../world/hand { Tool }
 import ./guide
 import ./stage
@@ -29,10 +30,14 @@ pub fn press(event: KeyEvent) {
     :tool(tool) => state.choose(tool)
     :pause => state.toggle_pause()
     :next_slot => state.step_one_slot()
-    :switch_sharing => state.share_turns(
-      if state.world.survey.plan.sharing == :by_load { :one_each } else { :by_load }
-    )
+    :switch_sharing => state.share_turns(after(state.world.survey.plan.sharing))
     :whole_scene => stage.show_whole_scene()
     :guide => guide.open()
   }
+}
+
+table after(sharing: Sharing) -> Sharing {
+  :one_each  => :by_load
+  :by_load   => :as_needed
+  :as_needed => :one_each
 }

@@ -21,6 +21,15 @@ test "keys choose tools, step the round and open the guide" {
   expect tab.count(css("dialog")) == 0
 }
 
+test "T goes through all three sharings" {
+  set_time_limit(4m)
+  tab = open_prairie()
+  for label in ["One turn each", "Turns by load", "Turns as needed", "One turn each"] {
+    expect tab.texts(css(".sharings [aria-pressed=true]")) == [label]
+    tab.press("t")
+  }
+}
+
 test "holding P pauses, and doesn't play again" {
   set_time_limit(4m)
   tab = open_prairie()
