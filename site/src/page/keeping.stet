@@ -1,5 +1,5 @@
-// The browser's copy of the layout. A tab reads it once, as it opens, and from then on only
-// replaces it, so no tab's land follows another's.
+// The browser's copy of the layout. A tab takes its land from it once, as it opens, so no tab's
+// land follows another's.
 import storage
 import ../world/layout { Layout }
 
@@ -29,6 +29,14 @@ pub fn recall(first: Layout) -> Layout {
   }
 
   first
+}
+
+// Whether what's kept now is tool-changed land that isn't this tab's. It's read again, since a tab
+// that has been frozen in the background may not have heard of another's change.
+pub fn holds_others_work() -> Bool {
+  @kept.read_again()
+  found = @kept.found else return false
+  found.origin.is_touched and not (@latest is some(own) and own.origin.is_touched and own.land == found.land)
 }
 
 // A click that changed nothing mustn't overwrite another tab's work.

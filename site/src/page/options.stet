@@ -5,16 +5,24 @@ import widgets/menus
 import ../rules/land { Range }
 import ../rules/plan { Interval }
 import ../world/scenes { Scene }
+import ./keeping
 import ./stage
 import ./state
+
+table work_at_stake(is_in_this_tab: Bool, is_in_another: Bool) -> Str? {
+  false | false => none
+  true  | false => "the land that you've changed"
+  false | true  => "the land that you've changed in another tab"
+  true  | true  => "the land that you've changed, both here and in another tab"
+}
 
 action pick(scene: Scene) {
   skip if running
 
-  if state.is_touched() {
+  if work_at_stake(state.is_touched(), keeping.holds_others_work()) is some(work) {
     is_agreed = await dialog.confirm(
       "Replace your layout?",
-      detail: "{scene.title} will take the place of the land that you've changed. That can't be undone.",
+      detail: "{scene.title} will take the place of {work}. That can't be undone.",
       accept: "Replace",
       decline: "Keep my layout",
       is_destructive: true,

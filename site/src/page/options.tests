@@ -137,3 +137,46 @@ test "each tool that changes the land touches it" {
     tab.click("Replace")
   }
 }
+
+test "a scene asks before it overwrites the land that another tab has kept" {
+  set_time_limit(4m)
+  first = open_prairie()
+  open_scene(first, "Open grass")
+  second = open_prairie()
+  for east in [100, 200, 600] { press_at(first, east, 0) }
+
+  open_scene(second, "Spiral")
+  expect is_asking(second) and second.has_text(css("dialog"), "changed in another tab")
+  second.click("Keep my layout")
+  expect figure(second, "sensors") == "0"
+  load(second)
+  expect figure(second, "sensors") == "3"
+
+  // Both tabs now have the same land, until the first changes it again.
+  open_scene(second, "Spiral")
+  expect is_asking(second) and not second.has_text(css("dialog"), "another tab")
+  second.press("escape")
+  press_at(first, 300, 0)
+  open_scene(second, "Spiral")
+  expect second.has_text(css("dialog"), "both here and in another tab")
+  second.click("Replace")
+  expect (figure(first, "sensors"), figure(second, "sensors")) == ("4", "50")
+
+  // Another tab's untouched scene is replaced without asking.
+  open_scene(first, "Lookout")
+  first.click("Replace")
+  open_scene(second, "Honeycomb")
+  expect not is_asking(second) and figure(second, "sensors") == "78"
+}
+
+test "land that was given up isn't asked about again, though its place couldn't be taken" {
+  set_time_limit(4m)
+  tab = open_prairie()
+  open_scene(tab, "Open grass")
+  press_at(tab, 100, 0)
+  tab.set_storage_full(true)
+  open_scene(tab, "Spiral")
+  tab.click("Replace")
+  open_scene(tab, "Honeycomb")
+  expect not is_asking(tab) and figure(tab, "sensors") == "78"
+}
