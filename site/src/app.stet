@@ -13,7 +13,8 @@ import ./page/toolbar { ToolHint }
 
 // Land that a tool has changed, here or in another tab, is never replaced without its user's yes.
 claim before state.open(_, _) {
-  (state.is_touched returned false and keeping.holds_others_work returned false) or dialog.confirm returned true
+  (state.is_touched returned false and keeping.holds_others_work returned false)
+    or dialog.confirm returned true
 }
 
 claim never uses state.begin except [state.open, state.start]

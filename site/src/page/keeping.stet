@@ -36,7 +36,8 @@ pub fn recall(first: Layout) -> Layout {
 pub fn holds_others_work() -> Bool {
   @kept.read_again()
   found = @kept.found else return false
-  found.origin.is_touched and not (@latest is some(own) and own.origin.is_touched and own.land == found.land)
+  found.origin.is_touched
+    and not (@latest is some(own) and own.origin.is_touched and own.land == found.land)
 }
 
 // A click that changed nothing mustn't overwrite another tab's work.

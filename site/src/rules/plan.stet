@@ -2,7 +2,9 @@
 import json { Json }
 import ./land { Land, Station }
 import ./slots { Link, Slot, is_clear, is_thrifty, pack }
-import ./strain { Bottleneck, Strain, find_bottleneck, is_bottleneck, is_strain, is_within }
+import ./strain {
+  Bottleneck, Strain, find_bottleneck, is_bottleneck, is_higher, is_strain, is_within,
+}
 import ./tree { Tree, is_path_to_base }
 
 must only panic explicitly
@@ -91,8 +93,10 @@ pub fn Plan.new(take land: Land, sharing: Sharing, interval: Interval = usual_in
 
   by_load = by_rule(land, tree, :by_load, interval)
   shortest = one_each.slots.size
-  var best = if by_load.is_better_than(one_each) { by_load } else { one_each }
-  best.look_for_better(shortest)
+  start = if by_load.is_better_than(one_each) { by_load } else { one_each }
+  best = improved(start, shortest)
+  proof doing_as_well_carries(best, start, one_each)
+  proof doing_as_well_carries(best, start, by_load)
   Plan { ..best, sharing }
 }
 
@@ -101,27 +105,33 @@ fn by_rule(land: Land, tree: Tree, sharing: Sharing, interval: Interval) -> Plan
   proved require tree.spans(land) and tree.picks_nearest(land)
   claim result.land == land and result.sharing == sharing and result.interval == interval
 
-  packed(land, tree, sharing, interval, dependents => {
-    if sharing == :by_load { 1 + dependents / dependents_per_extra_turn } else { 1 }
-  })
-}
-
-// `share` says how many turns a sensor gets, if it has a route and so many dependents.
-fn packed(
-  land: Land,
-  tree: Tree,
-  sharing: Sharing,
-  interval: Interval,
-  share: fn(Size) -> Size,
-) -> Plan {
   dependents = tree.dependents()
-  turns: List<Size> = List.filled_by(dependents.size, station => {
-    if tree.relays[station] is none { 0 } else { share(dependents[station]) }
+  turns: List<Size> = List.filled_by(dependents.size, station => match sharing {
+    _ if tree.relays[station] is none => 0
+    :by_load => 1 + dependents[station] / dependents_per_extra_turn
+    else => 1
   })
 
-  slots = pack(land, links_wanted(tree, dependents, turns))
+  slots = pack_turns(land, tree, dependents, turns)
   bottleneck = find_bottleneck(dependents, turns, slots.size, interval)
   Plan { land, sharing, interval, tree, dependents, turns, slots, bottleneck }
+}
+
+fn pack_turns(land: Land, tree: Tree, dependents: [Size], turns: [Size]) -> List<Slot> {
+  proved require dependents.size == turns.size == tree.relays.size == land.stations.size
+  claim every slot in result { is_clear(land, slot) and not slot.is_empty() }
+  claim is_thrifty(land, result)
+  claim every slot in result {
+    every link in slot { is_in_tree(tree, link) }
+  }
+
+  claim every from, relay in tree.relays {
+    if relay is some(to) {
+      result.count(slot => slot.has(Link { from, to })) == turns[from]
+    }
+  }
+
+  pack(land, links_wanted(tree, dependents, turns))
 }
 
 // The busiest relays come first, since the air is most crowded around them.
@@ -152,12 +162,18 @@ fn links_wanted(tree: Tree, dependents: [Size], turns: [Size]) -> List<Link> {
 
 fn Plan.percent(self) -> Int { @bottleneck?.strain.percent() else 0 }
 
-fn Plan.meets_aim(self) -> Bool { @percent() <= aim }
+fn Plan.meets_aim(self) -> Bool {
+  claim result == is_at_ease(self)
 
-// Of plans that meet the aim, the shorter is better. Otherwise it's the less strained.
+  @percent() <= aim
+}
+
+// Of plans that meet the aim, the shorter is better. Of those that don't, it's the less strained.
 fn Plan.is_better_than(self, other: Plan) -> Bool {
-  (some(mine), some(theirs)) = (@bottleneck, other.bottleneck) else return false
-  if not (@meets_aim() and other.meets_aim()) {
+  claim if result { does_as_well(self, other) } else { does_as_well(other, self) }
+
+  if @meets_aim() != other.meets_aim() { return @meets_aim() }
+  if not @meets_aim() and (@bottleneck, other.bottleneck) is (some(mine), some(theirs)) {
     if theirs.strain.exceeds(mine.strain) { return true }
     if mine.strain.exceeds(theirs.strain) { return false }
   }
@@ -165,25 +181,64 @@ fn Plan.is_better_than(self, other: Plan) -> Bool {
   @slots.size < other.slots.size
 }
 
-// Gives each sensor the turns that it would need in a round of this length. If those make the round
+// Gives each sensor the turns that it would need in a round of some length. If those make the round
 // longer than that, it tries again with the new length.
-fn Plan.look_for_better(edit self, shortest: Size) {
-  (land, tree, interval) = (copy @land, copy @tree, @interval)
-  var length = shortest, budget = search_budget
+fn improved(start: Plan, shortest: Size) -> Plan {
+  claim result.land == start.land and result.interval == start.interval
+  claim does_as_well(result, start)
+
+  var best = copy start, length = shortest, budget = search_budget
 
   // Once even a sensor with no dependents needs a second turn, more turns only repeat the round.
-  while turns_needed(0, length, interval) == 1 {
-    cost = @dependents[1..].sum(count => turns_needed(count, length, interval))
-    if not 0 < cost <= budget { return }
-    budget -= cost
+  while turns_needed(0, length, start.interval) == 1 {
+    decreases budget
+    invariant budget >= 0 and best.land == start.land and best.interval == start.interval
+    invariant does_as_well(best, start)
 
-    tried = packed(land, tree, :as_needed, interval, count => turns_needed(count, length, interval))
-    if tried.is_better_than(self) and tried.is_worth_its_length(self) { self = tried }
-    if tried.meets_aim() { return }
+    turns = start.turns_for_round(length)
+    cost = turns.sum(count => i128(count))
+    if not 0 < cost <= budget { break }
+    budget -= Int(cost)
+
+    tried = start.with_turns(turns)
+    if tried.is_better_than(best) and tried.is_worth_its_length(best) {
+      proof doing_as_well_carries(tried, best, start)
+      best = copy tried
+    }
+
+    if tried.meets_aim() { break }
 
     // A long round could otherwise use up the budget, a slot at a time.
     length = max(tried.slots.size, length + length / 8)
   }
+
+  best
+}
+
+spec fn Plan.leaves_nobody_silent(self, turns: [Size]) -> Bool {
+  turns.size == @tree.relays.size
+    and every station, count in turns { (count == 0) == (@tree.relays[station] is none) }
+}
+
+fn Plan.turns_for_round(self, slots: Size) -> List<Size> {
+  claim @leaves_nobody_silent(result)
+
+  List.filled_by(@dependents.size, station => {
+    if @tree.relays[station] is none {
+      0
+    } else {
+      turns_needed(@dependents[station], slots, @interval)
+    }
+  })
+}
+
+fn Plan.with_turns(self, turns: [Size]) -> Plan {
+  proved require @leaves_nobody_silent(turns)
+  claim result.land == @land and result.interval == @interval
+
+  slots = pack_turns(@land, @tree, @dependents, turns)
+  bottleneck = find_bottleneck(@dependents, turns, slots.size, @interval)
+  Plan { ..self, sharing: :as_needed, turns, slots, bottleneck }
 }
 
 // A longer round means longer delays, so it has to keep up, or else take a tenth off the strain.
@@ -197,6 +252,51 @@ fn Plan.is_worth_its_length(self, other: Plan) -> Bool {
 // The fewest turns that keep a sensor within the aim, in a round of this many slots.
 fn turns_needed(dependents: Size, slots: Size, interval: Interval) -> Size {
   max(Strain(dependents, 1, slots, interval).percent().ceil_div(aim), 1)
+}
+
+// The 90 is README.md's. A plan in which nobody has a route has no strain.
+spec fn is_at_ease(plan: Plan) -> Bool {
+  if plan.bottleneck is some(worst) { is_within(worst.strain, 90) }
+}
+
+spec fn is_more_strained(plan: Plan, other: Plan) -> Bool {
+  plan.bottleneck is some(mine)
+    and (if other.bottleneck is some(theirs) { is_higher(mine.strain, theirs.strain) })
+}
+
+// If the other is at 90% or less, so is this, in no more slots. Above 90%, it's no more strained.
+spec fn does_as_well(plan: Plan, other: Plan) -> Bool {
+  (if is_at_ease(other) { is_at_ease(plan) and plan.slots.size <= other.slots.size })
+    and (is_at_ease(plan) or not is_more_strained(plan, other))
+}
+
+proof fn doing_as_well_carries(first: Plan, second: Plan, third: Plan) {
+  require does_as_well(first, second) and does_as_well(second, third)
+  claim does_as_well(first, third)
+
+  if not is_at_ease(first)
+      and (first.bottleneck, second.bottleneck, third.bottleneck)
+        is (some(low), some(middle), some(top)) {
+    strain.order_carries(low.strain.load, low.strain.capacity, middle.strain, top.strain)
+  }
+}
+
+spec fn keeps_its_promises(as_needed: Plan, one_each: Plan, by_load: Plan) -> Bool {
+  if is_at_ease(one_each) {
+    as_needed.slots == one_each.slots and is_at_ease(as_needed)
+  } else {
+    does_as_well(as_needed, one_each) and does_as_well(as_needed, by_load)
+  }
+}
+
+pub proof fn as_needed_is_never_worse(land: Land, interval: Interval) {
+  claim if Plan(land, :as_needed, interval) returns as_needed {
+    if Plan(land, :one_each, interval) returns one_each {
+      if Plan(land, :by_load, interval) returns by_load {
+        keeps_its_promises(as_needed, one_each, by_load)
+      }
+    }
+  }
 }
 
 // ## What a plan says about each sensor

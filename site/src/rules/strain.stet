@@ -14,8 +14,14 @@ pub data Strain { load: Int, capacity: Int } where load >= 0 and capacity > 0
 // The most strained sensor.
 pub data Bottleneck { sensor: Station, strain: Strain }
 
-// Both sides are scaled by ten intervals. The numbers are README.md's, and are written out so that
+// These two are scaled by ten intervals. Their numbers are README.md's, and are written out so that
 // a slip in the constants is caught.
+spec fn must_send(dependents: Int, slots: Int) -> Int { (1 + dependents) * slots * 9 }
+
+spec fn can_carry(dependents: Int, turns: Int, interval: Int) -> Int {
+  turns * (if dependents == 0 { 8 } else { 12 }) * interval * 10
+}
+
 pub spec fn is_strain(
   strain: Strain,
   dependents: Int,
@@ -23,8 +29,8 @@ pub spec fn is_strain(
   slots: Int,
   interval: Int,
 ) -> Bool {
-  strain.load == (1 + dependents) * slots * 9
-    and strain.capacity == turns * (if dependents == 0 { 8 } else { 12 }) * interval * 10
+  strain.load == must_send(dependents, slots)
+    and strain.capacity == can_carry(dependents, turns, interval)
 }
 
 pub spec fn is_higher(one: Strain, other: Strain) -> Bool {
@@ -93,14 +99,31 @@ pub spec fn is_bottleneck(
   worst = found else return every count in turns { count == 0 }
   worst.sensor < turns.size
     and turns[worst.sensor] > 0
-    and worst.strain == Strain(dependents[worst.sensor], turns[worst.sensor], slots, interval)
+    and is_strain(worst.strain, dependents[worst.sensor], turns[worst.sensor], slots, interval)
     and every sensor, count in turns {
       if count > 0 {
-        strain = Strain(dependents[sensor], count, slots, interval)
-        not is_higher(strain, worst.strain)
-          and (sensor >= worst.sensor or is_higher(worst.strain, strain))
+        outranks(
+          worst,
+          sensor,
+          must_send(dependents[sensor], slots),
+          can_carry(dependents[sensor], count, interval),
+        )
       }
     }
+}
+
+// Its strain is higher than this sensor's, or else the same, and its number is no higher.
+spec fn outranks(worst: Bottleneck, sensor: Int, load: Int, capacity: Int) -> Bool {
+  margin = worst.strain.load * capacity - load * worst.strain.capacity
+  margin > 0 or (margin == 0 and worst.sensor <= sensor)
+}
+
+// Whatever is no higher than `middle` is no higher than `top`, and is lower if `middle` is.
+pub proof fn order_carries(load: Int, capacity: Int, middle: Strain, top: Strain) {
+  require capacity > 0 and load * middle.capacity <= middle.load * capacity
+  require not is_higher(middle, top)
+  claim load * top.capacity <= top.load * capacity
+  claim if is_higher(top, middle) { load * top.capacity < top.load * capacity }
 }
 
 pub fn find_bottleneck(
@@ -114,9 +137,27 @@ pub fn find_bottleneck(
 
   var worst: Bottleneck? = none
   for sensor, count in turns {
+    invariant is_bottleneck(worst, dependents, turns[..sensor], slots, interval)
+
     if count == 0 { continue }
     strain = Strain(dependents[sensor], count, slots, interval)
     if worst is some(it) and not strain.exceeds(it.strain) { continue }
+    prove every earlier in 0..sensor {
+      if turns[earlier] > 0 {
+        must_send(dependents[earlier], slots) * strain.capacity
+          < strain.load * can_carry(dependents[earlier], turns[earlier], interval)
+      }
+    } by {
+      if turns[earlier] > 0 and worst is some(it) {
+        order_carries(
+          must_send(dependents[earlier], slots),
+          can_carry(dependents[earlier], turns[earlier], interval),
+          it.strain,
+          strain,
+        )
+      }
+    }
+
     worst = Bottleneck { sensor, strain }
   }
 

@@ -23,6 +23,8 @@ pub type Survey {
   pub readonly missed_by: List<Int>,
 }
   claim @ledger.piles.size == @plan.land.stations.size == @round.has_spoken.size == @missed_by.size
+  // The plan depends on these alone, and not on the changes that led to them.
+  claim if Plan(@plan.land, @plan.sharing, @plan.interval) returns fresh { @plan == fresh }
   claim every method { @ledger.follows(old @ledger) }
   // Each of these has one method that may change it, whatever methods are added later.
   claim every method except [share_turns] { @plan.sharing == old @plan.sharing }
