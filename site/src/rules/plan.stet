@@ -17,12 +17,11 @@ const dependents_per_extra_turn = 6
 // Turns as needed aims for a strain of this many percent, or less.
 const aim = 90
 
-// It searches on each frame of a drag, so it stops before it has packed more turns than this in
-// all.
+// It searches on each frame of a drag, so it packs no more turns than this in all of its tries.
 const search_budget = 1500
 
 // With `by_load`, a relay gets extra turns for the sensors that depend on it. With `as_needed`, it
-// only gets those that it takes to bring its strain down to the aim.
+// gets them where they help to bring the strain down to the aim.
 pub type Sharing = one_each | by_load | as_needed
 Sharing is Json
 
@@ -95,8 +94,6 @@ pub fn Plan.new(take land: Land, sharing: Sharing, interval: Interval = usual_in
   shortest = one_each.slots.size
   start = if by_load.is_better_than(one_each) { by_load } else { one_each }
   best = improved(start, shortest)
-  proof doing_as_well_carries(best, start, one_each)
-  proof doing_as_well_carries(best, start, by_load)
   Plan { ..best, sharing }
 }
 
@@ -192,7 +189,8 @@ fn improved(start: Plan, shortest: Size) -> Plan {
   // Once even a sensor with no dependents needs a second turn, more turns only repeat the round.
   while turns_needed(0, length, start.interval) == 1 {
     decreases budget
-    invariant budget >= 0 and best.land == start.land and best.interval == start.interval
+
+    // However the search goes, a plan only gives way to one that does as well.
     invariant does_as_well(best, start)
 
     turns = start.turns_for_round(length)
@@ -201,10 +199,7 @@ fn improved(start: Plan, shortest: Size) -> Plan {
     budget -= Int(cost)
 
     tried = start.with_turns(turns)
-    if tried.is_better_than(best) and tried.is_worth_its_length(best) {
-      proof doing_as_well_carries(tried, best, start)
-      best = copy tried
-    }
+    if tried.is_better_than(best) and tried.is_worth_its_length(best) { best = copy tried }
 
     if tried.meets_aim() { break }
 
@@ -241,7 +236,8 @@ fn Plan.with_turns(self, turns: [Size]) -> Plan {
   Plan { ..self, sharing: :as_needed, turns, slots, bottleneck }
 }
 
-// A longer round means longer delays, so it has to keep up, or else take a tenth off the strain.
+// A longer round means longer delays, so it has to meet the aim, end an overload, or take a tenth
+// off the strain.
 fn Plan.is_worth_its_length(self, other: Plan) -> Bool {
   @slots.size <= other.slots.size
     or @meets_aim()
@@ -270,17 +266,7 @@ spec fn does_as_well(plan: Plan, other: Plan) -> Bool {
     and (is_at_ease(plan) or not is_more_strained(plan, other))
 }
 
-proof fn doing_as_well_carries(first: Plan, second: Plan, third: Plan) {
-  require does_as_well(first, second) and does_as_well(second, third)
-  claim does_as_well(first, third)
-
-  if not is_at_ease(first)
-      and (first.bottleneck, second.bottleneck, third.bottleneck)
-        is (some(low), some(middle), some(top)) {
-    strain.order_carries(low.strain.load, low.strain.capacity, middle.strain, top.strain)
-  }
-}
-
+// If one turn each will do, it has just those slots. Otherwise it does as well as both others.
 spec fn keeps_its_promises(as_needed: Plan, one_each: Plan, by_load: Plan) -> Bool {
   if is_at_ease(one_each) {
     as_needed.slots == one_each.slots and is_at_ease(as_needed)

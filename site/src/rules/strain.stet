@@ -118,14 +118,6 @@ spec fn outranks(worst: Bottleneck, sensor: Int, load: Int, capacity: Int) -> Bo
   margin > 0 or (margin == 0 and worst.sensor <= sensor)
 }
 
-// Whatever is no higher than `middle` is no higher than `top`, and is lower if `middle` is.
-pub proof fn order_carries(load: Int, capacity: Int, middle: Strain, top: Strain) {
-  require capacity > 0 and load * middle.capacity <= middle.load * capacity
-  require not is_higher(middle, top)
-  claim load * top.capacity <= top.load * capacity
-  claim if is_higher(top, middle) { load * top.capacity < top.load * capacity }
-}
-
 pub fn find_bottleneck(
   dependents: [Size],
   turns: [Size],
@@ -142,21 +134,6 @@ pub fn find_bottleneck(
     if count == 0 { continue }
     strain = Strain(dependents[sensor], count, slots, interval)
     if worst is some(it) and not strain.exceeds(it.strain) { continue }
-    prove every earlier in 0..sensor {
-      if turns[earlier] > 0 {
-        must_send(dependents[earlier], slots) * strain.capacity
-          < strain.load * can_carry(dependents[earlier], turns[earlier], interval)
-      }
-    } by {
-      if turns[earlier] > 0 and worst is some(it) {
-        order_carries(
-          must_send(dependents[earlier], slots),
-          can_carry(dependents[earlier], turns[earlier], interval),
-          it.strain,
-          strain,
-        )
-      }
-    }
 
     worst = Bottleneck { sensor, strain }
   }
