@@ -34,7 +34,7 @@ Storms drift through and set off a rush of blue readings, and day turns to night
   below 100%.
 - **Turns as needed is at 90% or less whenever either other sharing is. Above 90%, it's never more
   strained than either.** If One turn each gives 90% or less, it has just those slots. Otherwise it gives
-  extra turns where they help, and whenever Turns by load reaches 90% or less, it has no more slots than
+  extra turns where they help, and then if Turns by load reaches 90% or less, it has no more slots than
   that. It needn't find the best round there is.
 - It depends on the land, the range and the interval alone, so moving the interval can change the plan
   partway through a round. T goes through all three sharings, and a first visit has One turn each.
@@ -75,8 +75,8 @@ Storms drift through and set off a rush of blue readings, and day turns to night
 
 ## The rules
 
-The brief gives three rules, and all are proved, for any stations and hills and through any change to
-them. The proofs are in site/src/rules.
+The brief gives three rules, and all are proved, for any stations and hills, under all three sharings,
+and through any change to the land or the interval. The proofs are in site/src/rules.
 
 1. **No two links in the same slot interfere at either receiver.** No receiver is speaking, or is sent
    two messages, or is within the noise of any speaker but its own. A link only opens a new slot if
@@ -96,32 +96,47 @@ So are these, with the numbers that the next section gives:
 - **Who can hear whom,** which rules 1 and 2 rest on. Speech and noise carry just as far as they
   should, at every range, and are stopped just by a hill that's in the way. Hearing is mutual.
 - **The load.** A relay's count of dependents is the number of sensors whose routes pass through it.
-  Each sensor with a route has just one slot in the plan, or by load, just its share.
+  Each sensor with a route has just one slot in the plan, or by load just its share, or as needed at
+  least one.
+- **Strain.** Each sensor's is just as "Keeping up" says, and its percent is that rounded up. The
+  bottleneck has the highest, and the lowest number on a tie. It counts as overloaded just when it's
+  above 100%, and the interval that's worked out for it is the shortest that would do, if any up to 40 s
+  would. Putting these on the page is only tested.
+- **Turns as needed** is at 90% or less whenever either other sharing is, and above 90% is no more
+  strained than either. It has One turn each's slots if those give 90% or less, and otherwise no more
+  slots than Turns by load if that does. A survey's plan depends on its land, range, sharing and interval
+  alone. That it ever does better than both is only tested.
 - **Relays, turns and rivals.** A sensor picks the nearest of the relays that are a hop closer. The plan
   lists just the slots in which it speaks, and just the sensors that could never share one with it.
 - **Full piles.** A sensor that's asked for a reading adds one to its own pile, unless there's a full
-  pile on its route, and then nothing changes.
+  pile on its route. Then no pile changes, and one is added to Missed and to that sensor's own count. So
+  it's taken or missed, and never both. Nothing else changes Missed, and a sensor's count follows it to a
+  new number.
 - **What an edit leaves alone.** Changing the sharing keeps the land, and changing the land keeps the
-  sharing. Adding or removing a sensor keeps the hills and the range. No edit moves the round on, or
-  touches a reading, except to deliver those of a sensor that's removed.
-- **What the tools and time leave alone.** No tool changes the range or the sharing, or goes past the
-  limits on sensors and hills. Only Remove leaves fewer of either, and its first touch takes one at
-  most. Time passing doesn't change the plan. Neither loses a reading.
+  sharing. Both keep the interval, and changing that keeps both. Adding or removing a sensor keeps the
+  hills and the range. No edit moves the round on, or touches a reading, except to deliver those of a
+  sensor that's removed.
+- **What the tools and time leave alone.** No tool changes the range, the sharing, the interval or
+  Missed, or goes past the limits on sensors and hills. Only Remove leaves fewer of either, and its
+  first touch takes one at most. Time passing doesn't change the plan. Neither loses a reading.
 - **The counts.** Waiting, Delivered and By hand add up to the readings that were taken. Only a slot adds
   to Delivered. Only removing a sensor adds to By hand, and by just what it held.
 - **A kept layout.** It has its survey's land, sharing and interval, reads back from its text as it was
   written, and starts a survey that has the same three. No text reads as one that's outside the limits.
-- **Asking first.** The page only opens a scene from the menu once it has found that the land isn't marked
-  as touched, or has had a yes. Marking it is only tested.
+- **Asking first.** The page only opens a scene from the menu once it has found that neither its own land
+  nor another tab's kept land is marked as touched, or has had a yes. Marking the land, and reading what
+  another tab has kept, are only tested.
 
 ### Where the proofs stop
 
 Each call that makes or changes a survey is proved to end, and the code in rules/ to keep its indexes
 and sums in range, apart from counters that would have to overflow. That's for a call that names a
 station that exists, and never the base as a sensor, and that rearranges the land without changing the
-number of stations. Those are checked at run time, where the tools and the page make the call. The
-claims about tools and time say nothing of a call that panics or never ends. All of the proofs take
-Stet's own library on trust.
+number of stations. Those are checked at run time, where the tools and the page make the call. So are
+the products in a strain, which 160 sensors come nowhere near overflowing. The claims about tools, time
+and Turns as needed say nothing of a call that panics or never ends, and the claim that a survey's plan
+has no history assumes that making it again would return. All of the proofs take Stet's own library on
+trust.
 
 These are only tested:
 
@@ -133,6 +148,7 @@ These are only tested:
   of a click removes nothing more. Apart from asking first, nothing is proved about page/ or draw/.
 - That the page keeps each change and opens on what was kept, that the same layout gives the same tree
   and slots, what two tabs do, and that the whole scene is in sight.
+- That Turns as needed finds a short round for each scene, and that The pass then misses few readings.
 - The weather, the beads, the page's text and the picture. Tests open the page on a GPU that's drawn
   in software, and look for each kind of thing. It hasn't been run on a real one.
 
@@ -147,6 +163,16 @@ These are only tested:
 - No reading is thrown away. A pile is full at eight for each sensor that it serves, counting its own,
   and a sensor takes no new ones while there's a full pile on its route.
 - By load, a relay gets an extra turn for every six sensors that depend on it.
+- Turns as needed starts from the better of the other two sharings. It tries giving each sensor the turns
+  that it would need in a round of One turn each's length, then in the longer round that those make, and
+  so on. If that doesn't reach 90%, it only takes a longer round that gets down to 100%, or takes a tenth
+  off the strain. Such a round can still be several times as long as by load.
+- That search is cut short to keep a drag smooth, so with many sensors it can miss a round that would
+  do. Timed by hand as JavaScript, a plan for 160 sensors took about 3 ms, and 16 ms on the worst land
+  that was tried, where Turns by load's worst was 12 ms.
+- A survey has already run for 200 s when it opens. Missed counts that time, as Delivered does.
+- The page keeps room for the sentence and for every figure, so that one that appears later doesn't cover
+  the whole scene.
 - Delay is the average for the readings that came in by radio in the minute up to the latest one.
 - There can be 160 sensors and 60 hills, up to 1,500 m each way from the middle. A hill's radius is 20 to
   160 m, the range is 100 to 320 m, and the interval is 3 to 40 s. When a sensor is removed, the last
@@ -156,13 +182,15 @@ These are only tested:
 - A reload keeps the scene's tick, but not the tool, the speed, a pause or the view. A first visit's
   Homestead is kept at once, so a reload in a window of another shape doesn't turn it.
 - A layout that can't be read is left where it is, and the page says so, until the next change.
+- Only a scene asks about another tab's land. A tool, a setting or the sharing is the later change, and
+  is kept in place of that land without asking, until the other tab's next change.
 - A browser that's killed, and not closed, may lose the last minute's changes.
 
 ## The code
 
 | In site/src | |
 |-|-|
-| rules/ | The land, the tree, the slots, the round and the ledger, in whole numbers. Start with survey.stet |
+| rules/ | The land, the tree, the slots, the strain, the round and the ledger, in whole numbers. Start with survey.stet |
 | world/ | Time, weather, beads, scenes and tools, none of which needs a GPU |
 | draw/ | The shaders. picture.stet puts a frame together |
 | page/ | The canvas's pointer, crosshair and camera, and the controls |
