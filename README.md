@@ -39,6 +39,24 @@ Storms drift through and set off a rush of blue readings, and day turns to night
 - It depends on the land, the range and the interval alone, so moving the interval can change the plan
   partway through a round. T goes through all three sharings, and a first visit has One turn each.
 
+## Putting back
+
+- **Put back gives exactly the base, sensors, numbers and hills that were there before the last click or
+  drag of Remove that took anything. It never changes the range, the interval or the sharing.** Ctrl+Z
+  and Cmd+Z press it too.
+- A sensor comes back with its count of misses, and takes no first reading. One that was renumbered gets
+  its own number back, and keeps its pile and its misses.
+- **Its readings don't come back with it.** They were carried to the base by hand, and a reading is
+  delivered exactly once. So it returns with an empty pile, and By hand doesn't fall.
+- Time doesn't go back either. If it had spoken in the round that's still going on, that turn counts.
+  Otherwise, if it has a route, the round waits for it.
+- It works paused or playing, with any tool chosen, and the plan follows at once. During a click or drag
+  it does nothing, even if that only calls a storm or moves the view.
+- It goes back one step only. The button is disabled at first, once it's used, once a tool changes the
+  land in another way, and after a new scene or a reload. Storms, settings, the sharing and a click that
+  changes nothing don't disable it, and it doesn't reverse them.
+- The land that it gives is kept like any other change, and still counts as tool-changed.
+
 ## Keeping a layout
 
 - **A layout comes back from a reload just as it was left,** with the same relay tree and the same slots.
