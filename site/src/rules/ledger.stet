@@ -1,6 +1,7 @@
 // Where every reading is. Each sensor holds a pile of them, oldest first, and the base keeps none,
 // since a reading that reaches it has been delivered.
 import ./land { Station, base }
+import ./removal { Removal }
 
 must only panic explicitly
 
@@ -112,4 +113,13 @@ pub fn Ledger.remove_sensor(edit self, sensor: Station) {
   carried = @piles.swap_remove(sensor)
   @by_hand += carried.size
   @deliveries = proof_only(@deliveries + carried)
+}
+
+// Those that come back hold nothing, since their readings have been delivered.
+pub fn Ledger.put_back(edit self, removal: Removal) {
+  require removal.numbers.size == @piles.size
+
+  var piles = List.filled(removal.land.stations.size, List<Reading>())
+  for station, pile in @piles { piles[removal.numbers[station]] = pile }
+  @piles = piles
 }

@@ -2,6 +2,7 @@
 // has spoken, and makes up any turn that would otherwise be skipped.
 import ./land { Station }
 import ./plan { Plan }
+import ./removal { Removal, renumbered }
 import ./slots { Slot }
 
 must only panic explicitly
@@ -112,4 +113,12 @@ pub fn Round.remove_sensor(edit self, sensor: Station) {
   claim @has_spoken == (old @has_spoken).swap_removed(sensor)
 
   _ = @has_spoken.swap_remove(sensor)
+}
+
+// A turn that a sensor had before it was removed only counts if that round is still going on.
+pub fn Round.put_back(edit self, removal: Removal) {
+  require removal.numbers.size == @has_spoken.size
+
+  returning = removal.spoke_in.map(round => round == @number)
+  @has_spoken = renumbered(@has_spoken, removal.numbers, returning)
 }

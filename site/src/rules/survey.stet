@@ -1,8 +1,9 @@
 // A survey in progress. It keeps the plan, the round and the readings in step through any change to
 // the land, and it's the only way in to them for the rest of the program.
-import ./land { Land, Spot, Station, base }
+import ./land { Hill, Land, Spot, Station, base }
 import ./ledger { Ledger, Reading, Sky, backlog_per_sensor }
 import ./plan { Interval, Plan, Sharing, readings_per_turn, usual_interval }
+import ./removal { Removal, renumbered }
 import ./round { Round, moves_on, nears_its_end, notes_speakers }
 import ./slots { Link, is_clear }
 
@@ -13,7 +14,7 @@ pub data Turn { link: Link, readings: List<Reading> }
 
 // `clock` counts the slots that have gone by. `missed` counts the readings that were due but
 // weren't taken, and `missed_by` has each station's part of those, for the stations that are still
-// there.
+// there. `removal` is what can be put back.
 pub type Survey {
   pub readonly plan: Plan,
   pub readonly round: Round,
@@ -21,21 +22,24 @@ pub type Survey {
   pub readonly clock: Int = 0,
   pub readonly missed: Int = 0,
   pub readonly missed_by: List<Int>,
+  pub readonly removal: Removal? = none,
 }
   claim @ledger.piles.size == @plan.land.stations.size == @round.has_spoken.size == @missed_by.size
   // The plan depends on these alone, and not on the changes that led to them.
   claim if Plan(@plan.land, @plan.sharing, @plan.interval) returns fresh { @plan == fresh }
   claim every method { @ledger.follows(old @ledger) }
-  // Each of these has one method that may change it, whatever methods are added later.
+  claim if @removal is some(removal) { removal.leaves(@plan.land) }
+  // Only the methods that are named may change each of these, whatever methods are added later.
   claim every method except [share_turns] { @plan.sharing == old @plan.sharing }
   claim every method except [set_interval] { @plan.interval == old @plan.interval }
-  claim every method except [rearrange] {
-    @plan.land.hills == old @plan.land.hills and @plan.land.range == old @plan.land.range
+  claim every method except [rearrange] { @plan.land.range == old @plan.land.range }
+  claim every method except [rearrange, remove_hills, put_back] {
+    @plan.land.hills == old @plan.land.hills
   }
   claim every method except [take_reading] {
     @ledger.taken == old @ledger.taken and @missed == old @missed
   }
-  claim every method except [take_reading, add_sensor, remove_sensor] {
+  claim every method except [take_reading, add_sensor, remove_sensor, put_back] {
     @missed_by == old @missed_by
   }
   claim every method except [play_slot, remove_sensor] {
@@ -203,6 +207,7 @@ pub fn Survey.rearrange(edit self, take land: Land) {
   claim terminates
   claim @plan.land == land and identical(@ledger, old @ledger) and identical(@round, old @round)
 
+  if land.stations != @plan.land.stations or land.hills != @plan.land.hills { @removal = none }
   @plan = Plan(land, @plan.sharing, @plan.interval)
 }
 
@@ -237,10 +242,18 @@ pub fn Survey.add_sensor(edit self, spot: Spot) {
   @round.add_sensor()
   @ledger.add_sensor()
   @missed_by.push(0)
+  @removal = none
+}
+
+// ## Removing, and putting back
+
+// What's removed with `joins_last` is put back together with what was removed just before it.
+fn Survey.removal_so_far(self, joins_last: Bool) -> Removal {
+  if joins_last and @removal is some(last) { last } else { Removal(@plan.land) }
 }
 
 // The sensor's readings are carried to the base by hand, and the last station takes its position.
-pub fn Survey.remove_sensor(edit self, sensor: Station) {
+pub fn Survey.remove_sensor(edit self, sensor: Station, joins_last: Bool = false) {
   require base < sensor < @plan.land.stations.size
   claim terminates
   claim @plan.land.stations == (old @plan.land.stations).swap_removed(sensor)
@@ -250,10 +263,33 @@ pub fn Survey.remove_sensor(edit self, sensor: Station) {
   claim @round.has_spoken == (old @round.has_spoken).swap_removed(sensor)
   claim @missed_by == (old @missed_by).swap_removed(sensor)
 
+  var removal = @removal_so_far(joins_last)
+  spoke_in = if @round.has_spoken[sensor] { some(@round.number) } else { none }
+  removal.remove_sensor(sensor, @missed_by[sensor], spoke_in)
+  @removal = removal
+
   var stations = @plan.land.stations
   _ = stations.swap_remove(sensor)
   @plan = Plan(Land { ..@plan.land, stations }, @plan.sharing, @plan.interval)
   @round.remove_sensor(sensor)
   @ledger.remove_sensor(sensor)
   _ = @missed_by.swap_remove(sensor)
+}
+
+pub fn Survey.remove_hills(edit self, take leaving: List<Hill>, joins_last: Bool = false) {
+  claim terminates
+
+  @removal = @removal_so_far(joins_last)
+  @plan = Plan(Land { ..@plan.land, hills: leaving }, @plan.sharing, @plan.interval)
+}
+
+// Brings back the land that the last removal found. Its readings stay delivered.
+pub fn Survey.put_back(edit self) {
+  claim terminates
+
+  removal = @removal.take() else return
+  @plan = Plan(Land { ..removal.land, range: @plan.land.range }, @plan.sharing, @plan.interval)
+  @round.put_back(removal)
+  @ledger.put_back(removal)
+  @missed_by = renumbered(@missed_by, removal.numbers, removal.missed_by)
 }

@@ -84,11 +84,68 @@ test "each edit leaves the settings, the hills and the place in the round as the
   expect (survey.clock, survey.round.number, survey.round.played) == (2, 1, 2)
 }
 
+test "put back gives each sensor its number and its misses, but not the readings that went by hand" {
+  ground = Land { stations: [0, 300, 600, 900, 1200].map(x => at(x, 0)) }
+  var survey = Survey(ground, :one_each)
+  for sensor in 1..=4 {
+    for _ in 0..8 + sensor { survey.take_reading(sensor, :fair) }
+  }
+
+  // The last sensor becomes Sensor 1, and misses another before it goes too. So does its heir.
+  survey.remove_sensor(1)
+  survey.take_reading(1, :fair)
+  survey.remove_sensor(1, joins_last: true)
+  survey.take_reading(1, :fair)
+  survey.put_back()
+  expect survey.plan.land == ground and survey.removal is none
+  expect survey.missed == 12 and survey.missed_by == [0, 1, 2, 4, 5]
+  expect pile_sizes(survey) == [0, 0, 8, 8, 0] and survey.ledger.by_hand == 16
+  expect survey.ledger.piles[3][0].serial == 16
+}
+
+test "a sensor that's put back has had its turn only if it spoke in this very round" {
+  var survey = Survey(chain(3), :one_each)
+  play(edit survey, 2)
+  round = copy survey.round
+  expect round.has_spoken == [false, true, true, false]
+  survey.remove_sensor(each(1..=3))
+  survey.put_back()
+  expect survey.round == round
+
+  survey.remove_sensor(2)
+  play(edit survey, 1)
+  survey.put_back()
+  expect survey.round.number == 2 and survey.round.has_spoken == [false, true, false, false]
+}
+
+test "put back outlasts the settings and leaves them alone, but not another change to the land" {
+  hills = [100, 200, 300].map(y => Hill { center: at(0, y), radius: 60 })
+  ground = Land { ..chain(3), hills }
+  var survey = Survey(ground, :one_each)
+  survey.remove_hills(leaving: hills[1..])
+  survey.remove_hills(leaving: hills[2..], joins_last: true)
+  survey.rearrange(Land { ..survey.plan.land, range: 200 })
+  survey.set_interval(20)
+  survey.share_turns(:by_load)
+  survey.put_back()
+  expect survey.plan == Plan(Land { ..ground, range: 200 }, :by_load, 20)
+
+  survey.remove_sensor(3)
+  match each(0..3) {
+    0 => survey.add_sensor(at(300, 0))
+    1 => survey.rearrange(Land { ..survey.plan.land, stations: [0, 100, 201].map(x => at(x, 0)) })
+    else => survey.rearrange(Land { ..survey.plan.land, hills: [] })
+  }
+
+  expect survey.removal is none
+}
+
 type Step =
   | slot
   | readings
   | add(i8, i8)
-  | remove(u8)
+  | remove(u8, joins_last: Bool)
+  | put_back
   | move(u8, i8, i8)
   | share(Sharing)
   | interval(Interval)
@@ -101,13 +158,14 @@ fn apply(edit survey: Survey, step: Step) -> List<Reading> {
       return survey.play_slot().filter(turn => turn.link.to == base).flat_map(turn => turn.readings)
     :readings => for sensor in 1..count { survey.take_reading(sensor, :fair) }
     :add(x, y) => survey.add_sensor(at(Int(x) * 3, Int(y) * 2))
-    :remove(which) if count > 1 => {
+    :remove(which, joins_last) if count > 1 => {
       sensor = 1 + Int(which) % (count - 1)
       carried = copy survey.ledger.piles[sensor]
-      survey.remove_sensor(sensor)
+      survey.remove_sensor(sensor, joins_last)
       return carried
     }
-    :remove(_) => {}
+    :remove(_, _) => {}
+    :put_back => survey.put_back()
     :move(which, x, y) => {
       var moved = survey.plan.land
       moved.stations[Int(which) % count] = at(Int(x) * 3, Int(y) * 2)
