@@ -43,7 +43,7 @@ test "picking up one sensor doesn't throw another's beads in the air" {
   expect are_near(beads, 200) and beads.all().all(bead => bead.lift() == 0)
 }
 
-type Change = remove(u8) | add(i8, i8) | move(u8, i8, i8)
+type Change = remove(u8) | add(i8, i8) | move(u8, i8, i8) | put_back
 
 test "as the land is changed, a bead only flies if its reading has been delivered" (
   seed: u32,
@@ -57,6 +57,7 @@ test "as the land is changed, a bead only flies if its reading has been delivere
     count = land.stations.size
     match change {
       :remove(which) => if count > 1 { survey.remove_sensor(1 + Int(which) % (count - 1)) }
+      :put_back => survey.put_back()
       :add(x, y) => survey.add_sensor(at(x, y))
       :move(which, x, y) => {
         land.stations[Int(which) % count] = at(x, y)

@@ -31,7 +31,9 @@ type Grip =
   | picked(Swept, start: Vec2)
   | sweeping(Swept)
 
-pub type Hand { pub tool: Tool = :move, grip: Grip? = none }
+// `has_taken` says whether the latest press has removed anything yet. All that it removes is put
+// back together.
+pub type Hand { pub tool: Tool = :move, grip: Grip? = none, has_taken: Bool = false }
 
 pub fn Hand.new() -> Hand { Hand {} }
 
@@ -92,6 +94,7 @@ pub fn Hand.press(edit self, edit survey: Survey, point: Vec2, reach: F32) {
 
   station = station_at(survey.plan.land, point, reach)
   hill = hill_at(survey.plan.land, point)
+  @has_taken = false
   @grip = match @tool {
     :move => grab(survey.plan.land, station, hill, point)
     :sensors => {
@@ -101,7 +104,7 @@ pub fn Hand.press(edit self, edit survey: Survey, point: Vec2, reach: F32) {
     :base => :station(base, Vec2.zero())
     :hills => start_hill(edit survey, spot_near(point))
     :storm => none  // A storm isn't part of the land, so there's nothing to hold.
-    :remove => :picked(pick_up(edit survey, station, hill), point)
+    :remove => :picked(@pick_up(edit survey, station, hill), point)
   }
 
   if @tool != :remove { @hold(edit survey, point, reach, 0) }
@@ -125,15 +128,10 @@ pub fn Hand.hold(edit self, edit survey: Survey, point: Vec2, reach: F32, second
     :raising(hill, radius) =>
       @grip = raise(edit land.hills, hill, radius + seconds * hill_growth_per_second, point)
     :picked(_, _) => return
-    :sweeping(:hills) => land.hills.retain(hill => not covers(hill, point))
+    :sweeping(:hills) =>
+      return @take_hills(edit survey, land.hills.filter(hill => not covers(hill, point)))
     :scattering => return add_sensor(edit survey, point, scatter_gap)
-    :sweeping(:sensors) => {
-      if station_at(land, point, reach) is some(sensor) and sensor != base {
-        survey.remove_sensor(sensor)
-      }
-
-      return
-    }
+    :sweeping(:sensors) => return @take_sensor(edit survey, station_at(land, point, reach))
   }
 
   if land != survey.plan.land { survey.rearrange(land) }
@@ -145,16 +143,30 @@ fn grab(land: Land, station: Station?, hill: Size?, point: Vec2) -> Grip? {
 }
 
 // Removes the one thing that's pointed at, and returns what a drag would go on to sweep up.
-fn pick_up(edit survey: Survey, station: Station?, hill: Size?) -> Swept {
+fn Hand.pick_up(edit self, edit survey: Survey, station: Station?, hill: Size?) -> Swept {
   if station is none and hill is some(at) {
-    var land = survey.plan.land
-    _ = land.hills.remove(at)
-    survey.rearrange(land)
+    var hills = survey.plan.land.hills
+    _ = hills.remove(at)
+    @take_hills(edit survey, hills)
     return :hills
   }
 
-  if station is some(sensor) and sensor != base { survey.remove_sensor(sensor) }
+  @take_sensor(edit survey, station)
   :sensors
+}
+
+fn Hand.take_sensor(edit self, edit survey: Survey, station: Station?) {
+  if station is some(sensor) and sensor != base {
+    survey.remove_sensor(sensor, joins_last: @has_taken)
+    @has_taken = true
+  }
+}
+
+fn Hand.take_hills(edit self, edit survey: Survey, take leaving: List<Hill>) {
+  if leaving.size < survey.plan.land.hills.size {
+    survey.remove_hills(leaving, joins_last: @has_taken)
+    @has_taken = true
+  }
 }
 
 fn add_sensor(edit survey: Survey, point: Vec2, gap: Int) {

@@ -143,3 +143,78 @@ test "any strokes, even off the prairie, keep every reading" (
   expect survey.ledger.piles.sum(pile => pile.size) + survey.ledger.by_hand == 5
   expect survey.ledger.delivered == 0
 }
+
+test "a drag of Remove is put back whole, even one that begins on bare grass" {
+  var survey = Survey(chain(6), :one_each)
+  tap(edit survey, :remove, vec2(600, -14))
+  stroke(edit survey, :remove, vec2(each(50, 100), -14), vec2(400, -14), tenths: 30)
+  expect survey.plan.land.stations == [at(0, 0), at(500, 0)]
+  for _ in 0..2 {
+    survey.put_back()
+    expect survey.plan.land == chain(5)
+  }
+}
+
+test "a click that changes nothing leaves what there is to put back" {
+  ground = Land { ..chain(3), hills: [Hill { center: at(0, 400), radius: 160 }] }
+  var survey = Survey(ground, :one_each)
+  tap(edit survey, :remove, vec2(300, -14))
+  for (tool, x, y) in [
+    (Tool.move, 100, 0),
+    (Tool.move, 0, 400),
+    (Tool.sensors, 100, 0),
+    (Tool.base, 0, 0),
+    (Tool.hills, 0, 400),
+    (Tool.storm, 100, 0),
+    (Tool.remove, 0, 0),
+    (Tool.remove, 0, -400),
+  ] {
+    stroke(edit survey, tool, vec2(F32(x), F32(y)), vec2(F32(x), F32(y)))
+  }
+
+  survey.put_back()
+  expect survey.plan.land == ground
+}
+
+// A stroke goes between two of the things on the land, so that most strokes meet some.
+type Act = stroke(Tool, u8, u8) | sweep(u8, u8) | put_back
+
+// The model is just a copy of the land, from before the stroke.
+test "after any strokes, put back gives the land from before the last, if that was a removal" (
+  seed: u32,
+  acts: List<Act>,
+) {
+  set_time_limit(2m)
+  var survey = Survey(random_land(seed), :one_each), hand = Hand(), earlier: Land? = none
+  for act in acts {
+    before = copy survey.plan.land
+    (tool, from, to) = match act {
+      :stroke(tool, from, to) => (tool, from, to)
+      :sweep(from, to) => (Tool.remove, from, to)
+      :put_back => {
+        survey.put_back()
+        expect survey.plan.land == (earlier.take() else before) and survey.removal is none
+        continue
+      }
+    }
+
+    places = (before.stations + before.hills.map(hill => hill.center)).map(point_of)
+    (start, end) = (places[Int(from) % places.size], places[Int(to) % places.size])
+    hand.tool = tool
+    for k in 0..=4 {
+      point = start.mix(end, F32(k) / 4)
+      if k == 0 {
+        hand.press(edit survey, point, 30)
+      } else {
+        hand.hold(edit survey, point, 30, 0.1)
+      }
+
+      if survey.plan.land != before {
+        earlier = if tool == :remove { before } else { none }
+      }
+    }
+
+    hand.release()
+    expect survey.removal?.land == earlier
+  }
+}

@@ -146,6 +146,13 @@ fn World.take_readings(edit self, seconds: F64) {
   @stations_seen = count
 }
 
+// A sensor that's put back isn't newly planted, so it takes no first reading.
+pub fn World.put_back(edit self) {
+  if @survey.removal is none { return }
+  @survey.put_back()
+  @stations_seen = @survey.plan.land.stations.size
+}
+
 // This is 1 while a call is being made, and falls to 0 as its slot ends.
 pub fn World.loudness(self, call: Call) -> F32 {
   smoothstep(1, 0.75, F32((@time - call.began) / slot_seconds))

@@ -156,6 +156,23 @@ test "a new sensor takes one reading straight away" {
   expect world.survey.ledger.taken == 1 and world.beads.all().size == 1
 }
 
+test "a sensor that's put back takes no first reading, though the next to be planted does" {
+  var world = World(Land { stations: [0, 100, 200, 300].map(x => Spot { x, y: 0 }) })
+  taken = world.survey.ledger.taken
+  world.survey.remove_sensor(1)
+  world.survey.remove_sensor(1, joins_last: true)
+  for _ in 0..each(0, 1) { world.step(0.0) }
+  world.put_back()
+  world.step(0.0)
+  expect world.survey.plan.land.stations.size == 4 and world.survey.ledger.taken == taken
+
+  // There's nothing to put back by now.
+  world.survey.add_sensor(Spot { x: 900, y: 0 })
+  world.put_back()
+  world.step(0.0)
+  expect world.survey.ledger.taken == taken + 1
+}
+
 test "piles stop growing when the radios can't keep up" {
   var world = World(Scene.pass.land(1))
   world.survey.set_interval(5)
@@ -171,6 +188,7 @@ type Deed =
   | share(Sharing)
   | interval(Interval)
   | storm
+  | put_back
   | wait
 
 type Deeds = List<Deed> where it.size <= 12
@@ -188,6 +206,7 @@ fn perform(edit world: World, deed: Deed) {
     :share(sharing) => world.survey.share_turns(sharing)
     :interval(seconds) => world.survey.set_interval(seconds)
     :storm => world.weather.brew(vec2(0, 0))
+    :put_back => world.put_back()
     :wait => {}
   }
 
