@@ -146,7 +146,7 @@ main > footer {
 }
 
 @media (max-width: 1040px) {
-  .tools span, .scenes span { display: none; }
+  .tools span, .put-back span, .scenes span { display: none; }
 }
 
 @media (max-width: 770px) {
@@ -174,6 +174,7 @@ main > footer {
   .tools { flex: 1; min-width: 0; }
   .tools button { flex: 1; min-width: 0; padding: 0; }
   .round { gap: 0; margin-right: 4px; }
+  .round p:only-child { font-size: min(12px, 3.4vw); line-height: 1.1; }
 }
 
 @media (max-width: 560px) {
@@ -187,4 +188,9 @@ main > footer {
   #hint { min-height: 2lh; }
   .figures { display: grid; justify-content: stretch; gap: 0 6px; }
   #overload { min-height: 32px; margin-top: 2px; line-height: 16px; }
+}
+
+/* Five buttons of a finger's full width would leave no room for the round's slots. */
+@media (max-width: 480px) {
+  .top > button { width: 9vw; min-width: 0; padding-inline: 0; }
 }

@@ -88,6 +88,17 @@ pub fn is_gold(color: TestColor) -> Bool {
 // The text of the element that has this id, which is empty if there's none.
 pub fn figure(tab: BrowserTab, id: Str) -> Text { tab.texts(css("#{id}")).join("") }
 
+pub fn slots(tab: BrowserTab) -> List<Text?> {
+  List.filled_by(
+    tab.count(css(".round li")),
+    k => tab.attribute(css(".round li:nth-child({k + 1})"), "aria-label"),
+  )
+}
+
+pub fn stored(tab: BrowserTab) -> Layout {
+  json.decode<Layout>(tab.stored(:local, "layout") else panic("something was kept"))
+}
+
 // Whether the barn stands here, going by its red wall.
 pub fn has_barn_at(tab: BrowserTab, x: Int, y: Int) -> Bool {
   wall = color_at(tab, x - 13, y)
@@ -105,16 +116,22 @@ pub fn open_scene(tab: BrowserTab, title: Str) {
   tab.click(title)
 }
 
-// Points at the lamp of each station in the whole scene, which fails if anything covers it or it's
-// out of the window, and then at its foot, where its card has to appear.
-pub fn expect_in_sight(tab: BrowserTab, land: Land, is_upright: Bool = false) {
+// The place at the window's top left, and the pixels in a meter, while the whole scene is shown.
+pub fn whole_scene(tab: BrowserTab, land: Land, is_upright: Bool) -> ((F64, F64), F64) {
   window = tab.bounding_box(canvas)
   (header, dock) = (tab.bounding_box(css("main > header")), tab.bounding_box(css("main > footer")))
   var camera = Camera(window.width, window.height)
   camera.fit(land, is_upright, (header.y + header.height).ceil() + 3.0, dock.y - 16.0)
-  (corner, scale) = (camera.shown().top_left.to_f64(), window.width / F64(camera.shown().size.x))
+  corner = camera.shown().top_left.to_f64()
+  ((corner.x, corner.y), window.width / F64(camera.shown().size.x))
+}
+
+// Points at the lamp of each station in the whole scene, which fails if anything covers it or it's
+// out of the window, and then at its foot, where its card has to appear.
+pub fn expect_in_sight(tab: BrowserTab, land: Land, is_upright: Bool = false) {
+  ((west, north), scale) = whole_scene(tab, land, is_upright)
   for station, spot in land.stations {
-    (x, y) = ((F64(spot.x) - corner.x) * scale, (F64(spot.y) - corner.y) * scale)
+    (x, y) = ((F64(spot.x) - west) * scale, (F64(spot.y) - north) * scale)
     (height, title) = if station == base { (78.0, "The base") } else { (33.0, "Sensor {station}") }
     tab.point_at(canvas, x, y - height * scale)
     tab.point_at(canvas, x, y)

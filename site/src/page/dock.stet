@@ -13,6 +13,16 @@ pub view Dock() {
     <div class="top">
       <RoundStrip/>
       <button
+        class="ghost put-back"
+        aria-label="Put back"
+        data-tip="Put back what Remove has just taken"
+        disabled={state.world.survey.removal is none}
+        on.click={stage.put_back()}
+      >
+        <Icon name={icons.undo_2}/>
+        <span>"Put back"</span>
+      </button>
+      <button
         class="ghost icon"
         aria-label="Show the whole scene"
         data-tip="Show the whole scene"

@@ -1,5 +1,5 @@
-import test_tabs { BrowserTab, css, wait }
-import ../helpers { change_setting, figure, load, open_prairie, open_scene }
+import test_tabs { css, wait }
+import ../helpers { change_setting, figure, load, open_prairie, open_scene, slots }
 
 with test_tabs
 
@@ -68,13 +68,6 @@ test "turns by load make the round longer" {
   tab.click("Turns by load")
   expect tab.count(css(".round li")) == 23
     and tab.attribute("Turns by load", "aria-pressed") == "true"
-}
-
-fn slots(tab: BrowserTab) -> List<Text?> {
-  List.filled_by(
-    tab.count(css(".round li")),
-    k => tab.attribute(css(".round li:nth-child({k + 1})"), "aria-label"),
-  )
 }
 
 test "turns as needed follow the interval, and outlast a reload and a change of scene" {

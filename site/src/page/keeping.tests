@@ -1,18 +1,13 @@
-import json
-import test_tabs { BrowserTab, css, wait }
+import test_tabs { css, wait }
 import ../helpers {
   blank_tab, change_setting, draw, expect_in_sight, figure, load, open_on, open_prairie, open_scene,
-  point_at, press_at, text_of,
+  point_at, press_at, stored, text_of,
 }
 import ../rules/helpers as lands { at, chain }
 import ../rules/land { Hill, Land }
 import ../world/scenes { Scene, stand_upright }
 
 with test_tabs
-
-fn stored(tab: BrowserTab) -> Layout {
-  json.decode<Layout>(tab.stored(:local, "layout") else panic("something was kept"))
-}
 
 test "a reload brings back the sensors, the hill and the settings" {
   set_time_limit(4m)

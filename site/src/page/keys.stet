@@ -7,7 +7,7 @@ import ./stage
 import ./state
 import ./toolbar { label_of }
 
-pub type Shortcut = tool(Tool) | pause | next_slot | switch_sharing | whole_scene | guide
+pub type Shortcut = tool(Tool) | put_back | pause | next_slot | switch_sharing | whole_scene | guide
 
 pub live commands = Tool.all.map(tool => Command {
   id: Shortcut.tool(tool),
@@ -15,6 +15,7 @@ pub live commands = Tool.all.map(tool => Command {
   keys: "{Int(tool) + 1}",
 })
   + [
+    Command { id: Shortcut.put_back, label: "Put back", keys: "mod+z" },
     Command { id: Shortcut.pause, label: "Pause or play", keys: "p" },
     Command { id: Shortcut.next_slot, label: "Next slot", keys: "n" },
     Command { id: Shortcut.switch_sharing, label: "Switch how turns are shared", keys: "t" },
@@ -28,6 +29,7 @@ pub fn press(event: KeyEvent) {
   if event.repeat { return }
   match @listener.press(event, @commands) else return {
     :tool(tool) => state.choose(tool)
+    :put_back => stage.put_back()
     :pause => state.toggle_pause()
     :next_slot => state.step_one_slot()
     :switch_sharing => state.share_turns(after(state.world.survey.plan.sharing))

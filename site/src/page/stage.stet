@@ -159,6 +159,11 @@ fn finish_stroke() {
   let_go()
 }
 
+// A drag that moves the view uses no tool, and nor does a finger that's still undecided.
+pub fn put_back() {
+  if @pointers.count() == 0 { state.put_back() }
+}
+
 // ## The mouse and fingers
 
 // A second finger, or any button but the main one, moves the view in place of using the tool.

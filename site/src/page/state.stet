@@ -19,6 +19,9 @@ pub var origin: Origin? = none
 // While the world is paused, it still has this many seconds to run, to finish a single step.
 var coasting = 0.0
 
+// Whether a tool is being pressed, even one that has taken hold of nothing.
+var is_pressed = false
+
 pub fn has_started() -> Bool { @origin is not none }
 
 pub fn is_touched() -> Bool { @origin?.is_touched == true }
@@ -69,6 +72,7 @@ pub fn share_turns(sharing: Sharing) {
 pub fn choose(tool: Tool) { @hand.tool = tool }
 
 pub fn press(point: Vec2, reach: F32) {
+  @is_pressed = true
   if @hand.tool == :storm { @world.weather.brew(point) }
   before = copy @world.survey.plan.land
   @hand.press(edit @world.survey, point, reach)
@@ -89,7 +93,14 @@ fn note_touch(before: Land) {
 
 // Every click and drag ends here, even one that's interrupted.
 pub fn release() {
+  @is_pressed = false
   @hand.release()
+  keep_layout()
+}
+
+pub fn put_back() {
+  if @is_pressed { return }
+  @world.put_back()
   keep_layout()
 }
 

@@ -17,11 +17,9 @@ pub type Removal {
 
 // The base keeps its number, and each sensor has its own, among this many stations.
 pub spec fn is_numbering(numbers: [Station], stations: Int) -> Bool {
-  numbers.size >= 1
-    and numbers[base] == base
-    and every station, number in numbers {
-      number < stations and every earlier in 0..station { numbers[earlier] != number }
-    }
+  numbers.size >= 1 and numbers[base] == base and every station, number in numbers {
+    number < stations and every earlier in 0..station { numbers[earlier] != number }
+  }
 }
 
 pub fn Removal.new(take land: Land) -> Removal {
