@@ -118,8 +118,27 @@ pub fn Ledger.remove_sensor(edit self, sensor: Station) {
 // Those that come back hold nothing, since their readings have been delivered.
 pub fn Ledger.put_back(edit self, removal: Removal) {
   require removal.numbers.size == @piles.size
+  claim @piles.size == removal.land.stations.size
+  claim every station, number in removal.numbers { @piles[number] == old @piles[station] }
+  claim every number, pile in @piles { removal.numbers.has(number) or pile.is_empty() }
+  claim @deliveries == old @deliveries and @taken == old @taken and @by_hand == old @by_hand
 
   var piles = List.filled(removal.land.stations.size, List<Reading>())
-  for station, pile in @piles { piles[removal.numbers[station]] = pile }
+  for station, pile in @piles {
+    invariant piles.size == removal.land.stations.size
+    invariant every k in 0..station { piles[removal.numbers[k]] == @piles[k] }
+    invariant every number, placed in piles {
+      placed.is_empty() or any k in 0..station { removal.numbers[k] == number }
+    }
+
+    // Each pile goes to an empty place, so no reading is lost or doubled.
+    invariant piles.sum(it => it.size) == @piles[..station].sum(it => it.size)
+    invariant every serial: Int {
+      piles.sum(it => copies(it, serial)) == @piles[..station].sum(it => copies(it, serial))
+    }
+
+    piles[removal.numbers[station]] = pile
+  }
+
   @piles = piles
 }

@@ -23,7 +23,7 @@ pub spec fn is_numbering(numbers: [Station], stations: Int) -> Bool {
 }
 
 pub fn Removal.new(take land: Land) -> Removal {
-  claim result.land == land and result.leaves(land)
+  claim result.land == land and result.numbers == range_list(0, land.stations.size)
 
   count = land.stations.size
   Removal {
@@ -40,18 +40,41 @@ pub spec fn Removal.leaves(self, rest: Land) -> Bool {
     and every station, number in @numbers { @land.stations[number] == rest.stations[station] }
 }
 
-// The last station takes the sensor's position.
+// The sensor is noted under its old number, no other's note changes, and the last station takes its
+// position.
+pub spec fn notes_sensor(
+  before: Removal,
+  after: Removal,
+  sensor: Station,
+  missed: Int,
+  spoke_in: Int?,
+) -> Bool {
+  number = before.numbers[sensor]
+  after.land == before.land
+    and after.numbers == before.numbers.swap_removed(sensor)
+    and after.missed_by == before.missed_by.with_item_at(number, missed)
+    and after.spoke_in == before.spoke_in.with_item_at(number, spoke_in)
+}
+
 pub fn Removal.remove_sensor(edit self, sensor: Station, missed: Int, spoke_in: Int?) {
   require base < sensor < @numbers.size
+  claim notes_sensor(old self, self, sensor, missed, spoke_in)
 
   number = @numbers.swap_remove(sensor)
   @missed_by[number] = missed
   @spoke_in[number] = spoke_in
 }
 
-// Gives each item of those that stayed its number, among the `others`.
-pub fn renumbered<T: Copy>(stayed: [T], numbers: [Station], take others: List<T>) -> List<T> {
+// Each station that stayed has its item under its old number, and the rest have those of `others`.
+pub fn renumbered<T: Copy + Equal>(
+  stayed: [T],
+  numbers: [Station],
+  take others: List<T>,
+) -> List<T> {
   proved require stayed.size == numbers.size and is_numbering(numbers, others.size)
+  claim result.size == old others.size
+  claim every station, number in numbers { result[number] == stayed[station] }
+  claim every number, item in old others { numbers.has(number) or result[number] == item }
 
   for station, item in stayed { others[numbers[station]] = item }
   others

@@ -118,6 +118,12 @@ pub fn Round.remove_sensor(edit self, sensor: Station) {
 // A turn that a sensor had before it was removed only counts if that round is still going on.
 pub fn Round.put_back(edit self, removal: Removal) {
   require removal.numbers.size == @has_spoken.size
+  claim @number == old @number and @played == old @played
+  claim @has_spoken.size == removal.land.stations.size
+  claim every station, number in removal.numbers { @has_spoken[number] == old @has_spoken[station] }
+  claim every number, round in removal.spoke_in {
+    removal.numbers.has(number) or @has_spoken[number] == (round == @number)
+  }
 
   returning = removal.spoke_in.map(round => round == @number)
   @has_spoken = renumbered(@has_spoken, removal.numbers, returning)

@@ -3,7 +3,7 @@
 import ./land { Hill, Land, Spot, Station, base }
 import ./ledger { Ledger, Reading, Sky, backlog_per_sensor }
 import ./plan { Interval, Plan, Sharing, readings_per_turn, usual_interval }
-import ./removal { Removal, renumbered }
+import ./removal { Removal, notes_sensor, renumbered }
 import ./round { Round, moves_on, nears_its_end, notes_speakers }
 import ./slots { Link, is_clear }
 
@@ -45,6 +45,9 @@ pub type Survey {
   claim every method except [play_slot, remove_sensor] {
     @ledger.deliveries == old @ledger.deliveries
   }
+  claim every method except [rearrange, add_sensor, remove_sensor, remove_hills, put_back] {
+    @removal == old @removal
+  }
   claim every method except [remove_sensor] { @ledger.by_hand == old @ledger.by_hand }
   claim every method except [play_slot] { @ledger.delivered == old @ledger.delivered }
   claim every method except [play_slot] {
@@ -57,7 +60,7 @@ pub fn Survey.new(land: Land, sharing: Sharing, interval: Interval = usual_inter
   claim terminates
   claim result.plan.land == land and result.plan.sharing == sharing
   claim result.plan.interval == interval
-  claim result.clock == 0 and result.ledger.taken == 0
+  claim result.clock == 0 and result.ledger.taken == 0 and result.removal is none
   claim result.missed == 0 and every count in result.missed_by { count == 0 }
   claim result.round.number == 1 and result.round.played == 0
   claim not result.round.has_spoken.has(true)
@@ -206,6 +209,11 @@ pub fn Survey.rearrange(edit self, take land: Land) {
   require land.stations.size == @plan.land.stations.size
   claim terminates
   claim @plan.land == land and identical(@ledger, old @ledger) and identical(@round, old @round)
+  claim if land == Land { ..old @plan.land, range: land.range } {
+    @removal == old @removal
+  } else {
+    @removal is none
+  }
 
   if land.stations != @plan.land.stations or land.hills != @plan.land.hills { @removal = none }
   @plan = Plan(land, @plan.sharing, @plan.interval)
@@ -232,7 +240,7 @@ pub fn Survey.add_sensor(edit self, spot: Spot) {
   claim @plan.land.stations == old @plan.land.stations + [spot]
   claim @ledger.piles == old @ledger.piles + [[]]
   claim @round.has_spoken == old @round.has_spoken + [false]
-  claim @missed_by == old @missed_by + [0]
+  claim @missed_by == old @missed_by + [0] and @removal is none
 
   @plan = Plan(
     Land { ..@plan.land, stations: @plan.land.stations + [spot] },
@@ -249,6 +257,12 @@ pub fn Survey.add_sensor(edit self, spot: Spot) {
 
 // What's removed with `joins_last` is put back together with what was removed just before it.
 fn Survey.removal_so_far(self, joins_last: Bool) -> Removal {
+  claim if joins_last and @removal is some(last) {
+    result == last
+  } else {
+    result.land == @plan.land and result.numbers == range_list(0, @plan.land.stations.size)
+  }
+
   if joins_last and @removal is some(last) { last } else { Removal(@plan.land) }
 }
 
@@ -262,6 +276,14 @@ pub fn Survey.remove_sensor(edit self, sensor: Station, joins_last: Bool = false
   claim @ledger.by_hand == old @ledger.by_hand + old @ledger.piles[sensor].size
   claim @round.has_spoken == (old @round.has_spoken).swap_removed(sensor)
   claim @missed_by == (old @missed_by).swap_removed(sensor)
+  claim @removal is some(noted)
+    and notes_sensor(
+      (old self).removal_so_far(joins_last),
+      noted,
+      sensor,
+      old @missed_by[sensor],
+      if old @round.has_spoken[sensor] { some(@round.number) } else { none },
+    )
 
   var removal = @removal_so_far(joins_last)
   spoke_in = if @round.has_spoken[sensor] { some(@round.number) } else { none }
@@ -278,18 +300,64 @@ pub fn Survey.remove_sensor(edit self, sensor: Station, joins_last: Bool = false
 
 pub fn Survey.remove_hills(edit self, take leaving: List<Hill>, joins_last: Bool = false) {
   claim terminates
+  claim @plan.land == Land { ..old @plan.land, hills: leaving }
+  claim @removal == (old self).removal_so_far(joins_last)
+  claim identical(@ledger, old @ledger) and identical(@round, old @round)
 
   @removal = @removal_so_far(joins_last)
   @plan = Plan(Land { ..@plan.land, hills: leaving }, @plan.sharing, @plan.interval)
 }
 
+// A sensor that stayed keeps its pile, its misses and its turn. One that comes back holds nothing,
+// has the misses that it left with, and has only had its turn if that was in this very round.
+pub spec fn is_put_back(removal: Removal, before: Survey, after: Survey) -> Bool {
+  after.plan.land.stations == removal.land.stations
+    and after.plan.land.hills == removal.land.hills
+    and (every station, number in removal.numbers {
+      after.ledger.piles[number] == before.ledger.piles[station]
+        and after.missed_by[number] == before.missed_by[station]
+        and after.round.has_spoken[number] == before.round.has_spoken[station]
+    })
+    and (every number, missed in removal.missed_by {
+      removal.numbers.has(number)
+        or (after.ledger.piles[number].is_empty()
+          and after.missed_by[number] == missed
+          and after.round.has_spoken[number] == (removal.spoke_in[number] == after.round.number))
+    })
+}
+
 // Brings back the land that the last removal found. Its readings stay delivered.
 pub fn Survey.put_back(edit self) {
   claim terminates
+  claim @removal is none
+  claim if old @removal is some(last) {
+    is_put_back(last, old self, self)
+  } else {
+    identical(self, old self)
+  }
 
   removal = @removal.take() else return
   @plan = Plan(Land { ..removal.land, range: @plan.land.range }, @plan.sharing, @plan.interval)
   @round.put_back(removal)
   @ledger.put_back(removal)
   @missed_by = renumbered(@missed_by, removal.numbers, removal.missed_by)
+}
+
+// A slip that's put back at once leaves no trace, except that its sensor's readings are home.
+pub proof fn a_slip_leaves_no_trace(survey: Survey, sensor: Station) {
+  require base < sensor < survey.plan.land.stations.size
+  claim if after_slip(survey, sensor) returns after {
+    after.plan.land == survey.plan.land
+      and after.round == survey.round
+      and after.missed_by == survey.missed_by
+      and after.ledger.piles == survey.ledger.piles.with_item_at(sensor, [])
+  }
+}
+
+fn after_slip(take survey: Survey, sensor: Station) -> Survey {
+  require base < sensor < survey.plan.land.stations.size
+
+  survey.remove_sensor(sensor)
+  survey.put_back()
+  survey
 }

@@ -85,12 +85,28 @@ spec fn count_lost(before: Land, after: Land) -> Int {
 
 spec fn Hand.is_removing(self) -> Bool { @grip is some(:picked(_, _) | :sweeping(_)) }
 
+// If Remove has changed the land, that's what there is to put back, along with whatever the same
+// stroke took before. Any other change leaves nothing to put back.
+spec fn tracks_removal(before: Survey, after: Survey, is_removing: Bool, had_taken: Bool) -> Bool {
+  if after.plan.land == before.plan.land {
+    after.removal == before.removal
+  } else if not is_removing {
+    after.removal is none
+  } else if had_taken and before.removal is some(earlier) {
+    after.removal?.land == earlier.land
+  } else {
+    after.removal?.land == before.plan.land
+  }
+}
+
 pub fn Hand.press(edit self, edit survey: Survey, point: Vec2, reach: F32) {
   claim is_fair_work(old survey, survey)
 
   // Only Remove takes anything away, and its press takes one thing at most.
   claim count_lost(old survey.plan.land, survey.plan.land) <= Int(old @tool == :remove)
   claim if @is_removing() { old @tool == :remove }
+  claim tracks_removal(old survey, survey, old @tool == :remove, false)
+  claim @has_taken == (old @tool == :remove and survey.plan.land != old survey.plan.land)
 
   station = station_at(survey.plan.land, point, reach)
   hill = hill_at(survey.plan.land, point)
@@ -116,6 +132,11 @@ pub fn Hand.hold(edit self, edit survey: Survey, point: Vec2, reach: F32, second
   claim if not (old self).is_removing() {
     count_lost(old survey.plan.land, survey.plan.land) == 0 and not @is_removing()
   }
+
+  claim tracks_removal(old survey, survey, (old self).is_removing(), old @has_taken)
+  claim @is_removing() == (old self).is_removing()
+  claim @has_taken
+    == (old @has_taken or (@is_removing() and survey.plan.land != old survey.plan.land))
 
   if @grip is some(:picked(swept, start)) and (point - start).length() > reach / 2 {
     @grip = :sweeping(swept)

@@ -5,7 +5,7 @@ import ../rules/land { Land, Spot, base }
 import ../rules/ledger { Reading, Sky }
 import ../rules/plan { Interval, Sharing, usual_interval }
 import ../rules/strain { tenths_of_a_second_per_slot }
-import ../rules/survey { Survey }
+import ../rules/survey { Survey, is_put_back }
 import ./beads { Beads }
 import ./places { point_of }
 import ./weather { Weather }
@@ -53,6 +53,7 @@ pub fn World.new(
 ) -> World {
   claim result.survey.plan.land == land and result.survey.plan.sharing == sharing
   claim result.survey.plan.interval == interval and result.survey.ledger.by_hand == 0
+  claim result.survey.removal is none
 
   weather = Weather(head_start_seconds + 12)
   var world = World {
@@ -69,11 +70,13 @@ pub fn World.new(
   world
 }
 
-// Time changes neither the land nor the plan, loses no reading, and carries none by hand.
+// Time changes neither the land, the plan nor what there is to put back. It loses no reading, and
+// carries none by hand.
 spec fn has_only_aged(before: Survey, after: Survey) -> Bool {
   identical(after.plan, before.plan)
     and after.ledger.follows(before.ledger)
     and after.ledger.by_hand == before.ledger.by_hand
+    and after.removal == before.removal
 }
 
 pub fn World.step(edit self, seconds: F64) {
@@ -148,6 +151,16 @@ fn World.take_readings(edit self, seconds: F64) {
 
 // A sensor that's put back isn't newly planted, so it takes no first reading.
 pub fn World.put_back(edit self) {
+  claim if old @survey.removal is some(last) {
+    is_put_back(last, old @survey, @survey) and @survey.removal is none
+  } else {
+    identical(self, old self)
+  }
+
+  claim @survey.plan.land.range == old @survey.plan.land.range
+    and @survey.plan.interval == old @survey.plan.interval
+    and @survey.plan.sharing == old @survey.plan.sharing
+
   if @survey.removal is none { return }
   @survey.put_back()
   @stations_seen = @survey.plan.land.stations.size
