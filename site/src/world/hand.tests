@@ -218,3 +218,20 @@ test "after any strokes, put back gives the land from before the last, if that w
     expect survey.removal?.land == earlier
   }
 }
+
+test "one drag can take every sensor or every hill of the largest land, and all come back" {
+  set_time_limit(2m)
+  stations = List.filled_by(161, k => at(k % 13 * 100, k / 13 * 100))
+  hills = List.filled_by(60, k => Hill { center: at(k % 6 * -200 - 200, k / 6 * 100), radius: 50 })
+  ground = Land { stations, hills, range: 320 }
+  var survey = Survey(ground, :as_needed, 3), hand = Hand { tool: :remove }
+  plan = copy survey.plan
+  for (places, left) in [(copy stations, (1, 60)), (hills.map(hill => hill.center), (161, 0))] {
+    hand.press(edit survey, point_of(places[0]), 30)
+    for spot in places { hand.hold(edit survey, point_of(spot), 30, 0.1) }
+    hand.release()
+    expect (survey.plan.land.stations.size, survey.plan.land.hills.size) == left
+    survey.put_back()
+    expect survey.plan == plan
+  }
+}
