@@ -9,6 +9,7 @@ Storms drift through and set off a rush of blue readings, and day turns to night
     stet run    # serves it at http://127.0.0.1:8080, for a browser that has WebGPU
 
 - Scatter sensors, place the base, raise hills and ridges, or drag any of them. The plan follows at once.
+- Remove sensors or hills, and take back a slip with **Put back**.
 - Point at a sensor to see its reach, its route and who it takes turns with. Point at a slot in the
   strip to see who shares it.
 - Call a storm on the homestead, and then switch to **Turns by load** to drain the piles.
@@ -137,6 +138,12 @@ So are these, with the numbers that the next section gives:
 - **What the tools and time leave alone.** No tool changes the range, the sharing, the interval or
   Missed, or goes past the limits on sensors and hills. Only Remove leaves fewer of either, and its
   first touch takes one at most. Time passing doesn't change the plan. Neither loses a reading.
+- **Put back.** Once a click or drag of Remove has taken anything, the survey holds the land from before
+  that click or drag. Put back gives just that base and those sensors, numbers and hills, once, and never
+  changes the range, the interval or the sharing. A sensor that stayed keeps its pile, its misses and its
+  turn. One that comes back has an empty pile and the misses that it left with, and has only had its turn
+  if that was in this very round. A new survey has nothing to put back, and nor has one whose land a tool
+  has changed in another way. Time, settings, the sharing and a click that changes nothing leave it.
 - **The counts.** Waiting, Delivered and By hand add up to the readings that were taken. Only a slot adds
   to Delivered. Only removing a sensor adds to By hand, and by just what it held.
 - **A kept layout.** It has its survey's land, sharing and interval, reads back from its text as it was
@@ -164,6 +171,8 @@ These are only tested:
   made, and works out the delay.
 - That each control and tool makes the edit that it should, by pointer or by keyboard, and that the rest
   of a click removes nothing more. Apart from asking first, nothing is proved about page/ or draw/.
+- That the button and its keys put back, that they do nothing during a click or drag, when the button is
+  disabled, and that a sensor that comes back takes no first reading.
 - That the page keeps each change and opens on what was kept, that the same layout gives the same tree
   and slots, what two tabs do, and that the whole scene is in sight.
 - That Turns as needed finds a short round for each scene, and that The pass then misses few readings.
@@ -199,6 +208,8 @@ These are only tested:
   the sharing and the speed. Resizing the window shows the whole scene again.
 - A reload keeps the scene's tick, but not the tool, the speed, a pause or the view. A first visit's
   Homestead is kept at once, so a reload in a window of another shape doesn't turn it.
+- A drag that moves something and brings it back has still changed the land, so it disables Put back.
+  The button stays enabled during a click or drag, though it does nothing then.
 - A layout that can't be read is left where it is, and the page says so, until the next change.
 - Only a scene asks about another tab's land. A tool, a setting or the sharing is the later change, and
   is kept in place of that land without asking, until the other tab's next change.
@@ -208,7 +219,7 @@ These are only tested:
 
 | In site/src | |
 |-|-|
-| rules/ | The land, the tree, the slots, the strain, the round and the ledger, in whole numbers. Start with survey.stet |
+| rules/ | The land, the tree, the slots, the strain, the round, the ledger and what can be put back, in whole numbers. Start with survey.stet |
 | world/ | Time, weather, beads, scenes and tools, none of which needs a GPU |
 | draw/ | The shaders. picture.stet puts a frame together |
 | page/ | The canvas's pointer, crosshair and camera, and the controls |
@@ -217,7 +228,8 @@ The page uses Stet's look, icons, menus, dialog, tooltips, shortcuts and gesture
 extra/zoomable, which scales a picture that has edges, since the GPU draws the prairie afresh for each
 view and a drag usually belongs to a tool. It leaves extra/tree_view too, since the relay tree is drawn
 on the land, and widgets/toasts, since a toast about the kept layout would cover the sensors or the
-dock, and couldn't be taken back once keeping works again.
+dock, and couldn't be taken back once keeping works again. It leaves extra/undo, which brings back a whole
+earlier value, since Put back has to leave the time, the readings and the settings as they are now.
 
     stet prove    # proves the claims
     stet test     # runs the tests, which need Chromium
