@@ -94,90 +94,85 @@ Storms drift through and set off a rush of blue readings, and day turns to night
 
 ## The rules
 
-The brief gives three rules, and all are proved, for any stations and hills, under all three sharings,
-and through any change to the land or the interval. The proofs are in site/src/rules.
+The brief gives three rules. They're proved for any sensors and hills, under all three sharings, and
+through any change to the land or the interval. The proofs are in site/src/rules and site/src/world.
 
 1. **No two links in the same slot interfere at either receiver.** No receiver is speaking, or is sent
-   two messages, or is within the noise of any speaker but its own. A link only opens a new slot if
-   it would interfere with something in every slot that there is.
-2. **Every sensor with a path to the base gets a turn in each round.** The tree finds every such
-   sensor, by a route with the fewest hops, and each has a slot. If the plan changes partway through a
-   round, that round doesn't end until every sensor that now has a route has spoken in it, and it only
-   goes back to a slot that has a sensor who's still waiting. Rounds do end, so long as any sensor has
-   a route: after the last change, within two passes of the slots, and from then on after each pass.
-3. **Each reading is held in one place until it's delivered exactly once.** Every reading that has been
-   taken is in just one pile or has been delivered just once, and never both. A turn moves the readings
-   that have waited longest in its sender's pile, up to 12, to its relay. A slot changes no other pile,
-   and delivers nothing unless it has a link to the base. No delivery is ever undone.
+   two messages, or is within the noise of any speaker but its own. A link only gets a new slot if it
+   would interfere in every earlier one.
+2. **Every sensor with a path to the base gets a turn in each round.** Its route has the fewest hops. If
+   the plan changes partway through a round, the round goes back for any sensor that has a route and
+   hasn't spoken. So long as any sensor has a route, that round ends within two passes of the slots
+   after the last change, and each later round takes one pass.
+3. **Each reading is held in one place until it's delivered exactly once.** It's proved that a reading is
+   either in just one pile or has been delivered just once, by radio or by hand. That it does arrive in
+   the end is only tested. A turn moves the readings that have waited longest in its sender's pile, up to
+   12, to its relay, and a slot moves no others. This holds within one survey: a reload or a new scene
+   starts another, and drops the readings that were waiting.
 
-So are these, with the numbers that the next section gives:
+These are proved too, with the numbers in "Keeping up" and "Where the brief was silent":
 
-- **Who can hear whom,** which rules 1 and 2 rest on. Speech and noise carry just as far as they
-  should, at every range, and are stopped just by a hill that's in the way. Hearing is mutual.
-- **The load.** A relay's count of dependents is the number of sensors whose routes pass through it.
-  Each sensor with a route has just one slot in the plan, or by load just its share, or as needed at
-  least one.
-- **Strain.** Each sensor's is just as "Keeping up" says, and its percent is that rounded up. The
-  bottleneck has the highest, and the lowest number on a tie. It counts as overloaded just when it's
-  above 100%, and the interval that's worked out for it is the shortest that would do, if any up to 40 s
-  would. Putting these on the page is only tested.
+- **Who can hear whom.** Speech and noise carry just as far as they should, and only a hill that's in the
+  way stops them sooner. If one radio hears another, it's heard by it too.
+- **Relays.** A sensor picks the nearest of the relays that are a hop closer. A relay's dependents are the
+  sensors whose routes pass through it.
+- **Turns.** A sensor with a route has one turn under One turn each, its share under Turns by load, and
+  at least one under Turns as needed. The slots that are listed for it are just those in which it speaks.
+  The neighbors that it takes turns with are just those that could never share a slot with it.
+- **Strain.** Each sensor's is as "Keeping up" says, rounded up to a whole percent. The bottleneck has the
+  highest, and the lowest number on a tie. It counts as unable to keep up just when that's above 100%.
+  The interval that's suggested then is the shortest at which the same turns would do, if any up to 40 s
+  would.
 - **Turns as needed** is at 90% or less whenever either other sharing is, and above 90% is no more
-  strained than either. It has One turn each's slots if those give 90% or less, and otherwise no more
-  slots than Turns by load if that does. A survey's plan depends on its land, range, sharing and interval
-  alone. That it ever does better than both is only tested.
-- **Relays, turns and rivals.** A sensor picks the nearest of the relays that are a hop closer. The plan
-  lists just the slots in which it speaks, and just the sensors that could never share one with it.
-- **Full piles.** A sensor that's asked for a reading adds one to its own pile, unless there's a full
-  pile on its route. Then no pile changes, and one is added to Missed and to that sensor's own count. So
-  it's taken or missed, and never both. Nothing else changes Missed, and a sensor's count follows it to a
-  new number.
-- **What an edit leaves alone.** Changing the sharing keeps the land, and changing the land keeps the
-  sharing. Both keep the interval, and changing that keeps both. Adding or removing a sensor keeps the
-  hills and the range. No edit moves the round on, or touches a reading, except to deliver those of a
-  sensor that's removed.
-- **What the tools and time leave alone.** No tool changes the range, the sharing, the interval or
-  Missed, or goes past the limits on sensors and hills. Only Remove leaves fewer of either, and its
-  first touch takes one at most. Time passing doesn't change the plan. Neither loses a reading.
-- **Put back.** Once a click or drag of Remove has taken anything, the survey holds the land from before
-  that click or drag. Put back gives just that base and those sensors, numbers and hills, once, and never
-  changes the range, the interval or the sharing. A sensor that stayed keeps its pile, its misses and its
-  turn. One that comes back has an empty pile and the misses that it left with, and has only had its turn
-  if that was in this very round. A new survey has nothing to put back, and nor has one whose land a tool
-  has changed in another way. Time, settings, the sharing and a click that changes nothing leave it.
+  strained than either. If One turn each gives 90% or less, it has those same slots. Otherwise, if Turns
+  by load does, it has no more slots than that. That it ever does better than both is only tested.
+- **The plan** depends on the land, the range, the sharing and the interval alone, and not on the order
+  of the changes that led to them.
+- **Missed readings.** A reading that's asked for is either taken or missed, and never both. It's missed
+  just when there's a full pile on its route. That adds one to Missed and to its sensor's own count,
+  which follows the sensor to a new number. Nothing else changes Missed.
 - **The counts.** Waiting, Delivered and By hand add up to the readings that were taken. Only a slot adds
   to Delivered. Only removing a sensor adds to By hand, and by just what it held.
-- **A kept layout.** It has its survey's land, sharing and interval, reads back from its text as it was
-  written, and starts a survey that has the same three. No text reads as one that's outside the limits.
-- **Asking first.** The page only opens a scene from the menu once it has found that neither its own land
-  nor another tab's kept land is marked as touched, or has had a yes. Marking the land, and reading what
-  another tab has kept, are only tested.
+- **Changing one thing leaves the rest alone.** The land, the sharing and the interval don't change each
+  other, and adding or removing a sensor keeps the hills and the range. No such change moves the round on
+  or touches a reading, except to deliver those of a sensor that's removed. Time doesn't change the plan.
+- **The tools.** No tool changes the range, the sharing or the interval, or goes past the limits on
+  sensors and hills. Only Remove takes any away, and it takes one at most as it's first pressed.
+- **Put back** gives exactly the base, sensors, numbers and hills from before the last click or drag of
+  Remove that took anything. It never changes the range, the interval or the sharing. A sensor that stayed
+  keeps its pile, its misses and its turn. One that comes back has its misses and an empty pile, and
+  counts as having had its turn only if it spoke in the round that's still going on.
+- **There's nothing to put back** in a new survey, once it's been used, or once a tool has changed the land
+  in another way. Time, settings, the sharing and a click that changes nothing don't take it away.
+- **A layout** that's written as text reads back with the same land, range, sharing and interval, and
+  starts a survey that has them. No text reads as a layout that's outside the limits.
+- **Asking first.** The menu only opens a scene after a yes, or after checking both this tab and what's
+  kept and finding no changed land. That those checks give the right answers is only tested, and so is
+  what the question says.
 
 ### Where the proofs stop
 
-Each call that makes or changes a survey is proved to end, and the code in rules/ to keep its indexes
-and sums in range, apart from counters that would have to overflow. That's for a call that names a
-station that exists, and never the base as a sensor, and that rearranges the land without changing the
-number of stations. Those are checked at run time, where the tools and the page make the call. So are
-the products in a strain, which 160 sensors come nowhere near overflowing. The claims about tools, time
-and Turns as needed say nothing of a call that panics or never ends, and the claim that a survey's plan
-has no history assumes that making it again would return. All of the proofs take Stet's own library on
-trust.
+**The proofs cover what's worked out, and not the page that asks for it and shows it.** Apart from asking
+first, nothing is proved about the controls, or about what appears on the screen. These are only tested:
 
-These are only tested:
-
-- That a reading with a route does arrive in the end, that piles stop growing, and that the scenes'
-  rounds are short. The packing is greedy, and needn't find the shortest round.
-- That the world plays slots and asks for readings at the right times, shows the calls that were
-  made, and works out the delay.
-- That each control and tool makes the edit that it should, by pointer or by keyboard, and that the rest
-  of a click removes nothing more. Apart from asking first, nothing is proved about page/ or draw/.
-- That the button and its keys put back, that they do nothing during a click or drag, when the button is
-  disabled, and that a sensor that comes back takes no first reading.
-- That the page keeps each change and opens on what was kept, that the same layout gives the same tree
-  and slots, what two tabs do, and that the whole scene is in sight.
-- That Turns as needed finds a short round for each scene, and that The pass then misses few readings.
+- That each control, key and tool makes the change that it should, to the thing that's pointed at, and
+  that the rest of a click removes nothing more.
+- That the page knows where a click or drag begins and ends, which decides how much Put back brings back.
+  Also when its button is disabled, that it does nothing during a click or drag, and that a sensor that
+  comes back takes no first reading.
+- That the page keeps each change and opens on what was kept, with the same tree and slots. Also what two
+  tabs do, and that the whole scene is in sight.
+- That slots are played and readings are asked for at the right times, and that Delay is right.
+- That piles stop growing, that the scenes' rounds are short, and that The pass misses few readings under
+  Turns as needed. No sharing is sure to find the shortest round.
 - The weather, the beads, the page's text and the picture. Tests open the page on a GPU that's drawn
   in software, and look for each kind of thing. It hasn't been run on a real one.
+
+Making a plan, playing a slot and each change to a survey are proved to finish. They can only crash if a
+number overflows, which 160 sensors come nowhere near, or if they're asked for something senseless, such
+as removing the base or a sensor that isn't there. Both are checked on every call. The code that runs the
+tools and the time, in world/, isn't proved to finish or to be free of crashes. The proofs say nothing
+about a call that crashes or never finishes, and they take Stet's own library on trust.
 
 ## Where the brief was silent
 
