@@ -53,3 +53,67 @@ All in Chromium on Linux, with a GPU in software, and most of it with the drawin
 
 An older tab can also overwrite another's land without asking: one press of Turns by load in a tab on
 Homestead lost three planted sensors. The ticket says that this stands.
+
+## 2027-01-09, a second review, of 7cfafe0
+
+Three small bugs were found, all in the page and none in the rules. The code is the same as in the review
+above, so that one's bug and questions still stand.
+
+### What was tried
+
+The built page, in Chromium on Linux, with a GPU in software and an emulated touch screen.
+
+- The picture: a slot's spotlight on Lookout, changes while paused, and a storm after 24 hours of the
+  survey's time, over which the script's memory stayed at 4 MB. Windows up to 11,520 px wide drew with no
+  error.
+- Losing the GPU, Back and Forward, storage that's really full, and a tab that's frozen before its first
+  frame while another changes the land.
+- Phones held sideways, narrow windows, and the menus, the guide and the cards in them.
+- Double clicks and taps, slow pinches, two mouse buttons at once, a held Enter, and shortcuts in the
+  menu of scenes and in its question.
+- Outside the page, with the rules alone: the sentence's advice under Turns as needed, on every scene at
+  six ranges and every interval. Also misses on twelve lands with a cluster behind a line, at the shortest
+  interval whose strain is 100% or less. The worst that was seen missed 10%, much as in the review above.
+
+### Bugs
+
+1. **While the GPU is lost, clicks change the land unseen, and that's kept.**
+   - Input: have sensors at (100, 200), (200, 200) and (300, 200) m, and choose Remove. Lose the GPU, so
+     that the page says "This page needs a browser that has WebGPU." Click the first mast, and then the
+     second. Let the GPU return, and press Put back. (The loss was made by destroying the device, and
+     having `requestAdapter` give none.)
+   - Right answer: all three sensors are there. The page had said that it couldn't run, and had taken
+     away its tools and figures, so a click shouldn't change the layout with nothing to show for it.
+   - What it did: the frozen picture stayed on the screen, and the clicks seemed to do nothing. But each
+     removed a sensor from the kept layout. Put back restored the second, and the first was lost.
+2. **On a phone held sideways, the dock covers the card, and can leave no scene at all.**
+   - Input: on a touch screen of 800 by 360, open Homestead and tap Strain. Then open it at 800 by 280,
+     which allows for a browser's bars, and tap Show the whole scene.
+   - Right answer: the card can be read, and the base and every sensor are shown "clear of the figures,
+     the sentence and the controls", as README.md says.
+   - What it did: at 800 by 360, the card's neighbors, strain and misses were under the dock, where they
+     couldn't be read. The same went for 812 by 375, and for the strain and misses at 740 by 360. At 800 by
+     280, all of Homestead was 2 px wide, at the foot of the sentence.
+   - The dock had three rows, and was 170 px high, at widths of 690 to 720 and 780 to 830 px. Those may
+     vary with the font. With a mouse it had two.
+3. **In a window that's 768 px wide or less, How it works lists no keys.**
+   - Input: with a mouse and keyboard, at 720 by 800, which is half of a laptop's screen, press `?`.
+   - Right answer: the keys are listed. The ticket says that "How it works lists the key" for Put back,
+     and README.md that "`?` lists the keys". They work there: Ctrl+Z put a hill back.
+   - What it did: the guide had no Keys part, and no word of Put back or the crosshair. At 769 px it did.
+
+### For the owner to decide
+
+1. **Under Turns as needed, following the sentence may not end the overload.** On Lookout at 320 m and
+   6 s, Strain is 117%, and "These turns need an interval of 7 s or more." At 7 s the turns are others,
+   Strain is 108%, and it asks for 8 s. README.md only promises it for the same turns. It happened for 2
+   of the 128 sentences that named an interval. Should it name one that's sure to do?
+2. **A slow pinch uses the tool.** With Base chosen, put down two fingers 160 ms apart, and spread them.
+   The base jumps to the first finger, that's kept, and nothing takes it back. Sensors, Hills and Remove
+   act too. At 60 ms apart, none did.
+3. **A second tap on a scene can be the yes.** At 390 by 800, Replace appears where The pass was in the
+   menu. A second tap there about 0.35 s after the first was ignored, but one at 0.45 s replaced the land.
+4. **Dragging the barn by its tower drags what's behind it.** On Lookout at 1,280 by 800, with Move, press
+   the tower 35 px above the barn's middle, and drag 100 px. The barn stays, and its hill moves 145 m.
+5. **While paused, a removed sensor leaves its beads, rings and lit link on the grass.** Press Next slot,
+   and remove every sensor. Five beads were still drawn where the masts had been, with Waiting at 0.
