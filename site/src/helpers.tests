@@ -3,6 +3,7 @@
 import json
 import test_tabs { BrowserTab, TestColor, css, open_blank_tab, wait }
 import ./page/camera { Camera }
+import ./rules/helpers as lands { chain }
 import ./rules/land { Land, base }
 import ./rules/plan { Interval, usual_interval }
 import ./world/layout { Layout }
@@ -35,6 +36,15 @@ pub fn open_on(land: Land, interval: Interval = usual_interval) -> BrowserTab {
   tab
 }
 
+// Five sensors, 100 to 500 meters east of the base, of which the last has just been removed.
+pub fn open_after_removal() -> BrowserTab {
+  tab = open_on(chain(5))
+  tab.click("Remove")
+  press_at(tab, 500, -14)
+  expect stored(tab).land == chain(4)
+  tab
+}
+
 // Loads the page, or loads it again.
 pub fn load(tab: BrowserTab) {
   tab.visit("/")
@@ -61,6 +71,34 @@ pub fn press_at(tab: BrowserTab, x: Int, y: Int, lasting: Duration = 0s) {
   tab.pointer_down()
   wait(lasting)
   tab.pointer_up()
+}
+
+pub type Device = mouse | finger
+
+// Presses at the first place and goes through the rest, with this pause at each. It doesn't let go.
+pub fn go_along(tab: BrowserTab, device: Device, places: [(Int, Int)], pause: Duration = 0s) {
+  for k, (x, y) in places {
+    (across, down) = pixel_of(x, y)
+    match device {
+      :finger if k == 0 => tab.finger_down(canvas, across, down)
+      :finger => tab.finger_move(canvas, across, down)
+      :mouse => {
+        tab.point_at(canvas, across, down)
+        if k == 0 { tab.pointer_down() }
+      }
+    }
+
+    wait(pause)
+  }
+}
+
+pub fn lift(tab: BrowserTab, device: Device) {
+  if device == :finger { tab.finger_up() } else { tab.pointer_up() }
+}
+
+pub fn stroke(tab: BrowserTab, device: Device, places: [(Int, Int)], pause: Duration = 0s) {
+  go_along(tab, device, places, pause)
+  lift(tab, device)
 }
 
 pub fn color_at(tab: BrowserTab, x: Int, y: Int) -> TestColor {
