@@ -75,21 +75,24 @@ pub fn press_at(tab: BrowserTab, x: Int, y: Int, lasting: Duration = 0s) {
 
 pub type Device = mouse | finger
 
-// Presses at the first place and goes through the rest, with this pause at each. It doesn't let go.
-pub fn go_along(tab: BrowserTab, device: Device, places: [(Int, Int)], pause: Duration = 0s) {
-  for k, (x, y) in places {
-    (across, down) = pixel_of(x, y)
+// Presses at the first pixel and goes through the rest, with this pause at each. It doesn't let go.
+pub fn go_along_pixels(tab: BrowserTab, device: Device, pixels: [(F64, F64)], pause: Duration) {
+  for k, (x, y) in pixels {
     match device {
-      :finger if k == 0 => tab.finger_down(canvas, across, down)
-      :finger => tab.finger_move(canvas, across, down)
+      :finger if k == 0 => tab.finger_down(canvas, x, y)
+      :finger => tab.finger_move(canvas, x, y)
       :mouse => {
-        tab.point_at(canvas, across, down)
+        tab.point_at(canvas, x, y)
         if k == 0 { tab.pointer_down() }
       }
     }
 
     wait(pause)
   }
+}
+
+pub fn go_along(tab: BrowserTab, device: Device, places: [(Int, Int)], pause: Duration = 0s) {
+  go_along_pixels(tab, device, places.map(((x, y)) => pixel_of(x, y)), pause)
 }
 
 pub fn lift(tab: BrowserTab, device: Device) {

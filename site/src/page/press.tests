@@ -1,8 +1,10 @@
-import test_tabs { css }
+import test_tabs { css, wait }
 import ../helpers {
-  Device, figure, open_after_removal, open_on, open_prairie, open_scene, stored, stroke,
+  Device, figure, go_along_pixels, lift, whole_scene, open_after_removal, open_on, open_prairie,
+  open_scene, stored, stroke,
 }
-import ../rules/helpers as lands { chain }
+import ../rules/helpers as lands { at, chain }
+import ../rules/land { Hill, Land, Spot }
 import ../world/scenes { Scene }
 
 with test_tabs
@@ -39,4 +41,50 @@ test "taps that slip on a sensor, a hill and the barn don't touch a scene" {
 
   open_scene(tab, "Spiral")
   expect tab.count(css("dialog")) == 0 and figure(tab, "sensors") == "50"
+}
+
+fn places_in(land: Land) -> List<Spot> { land.stations + land.hills.map(hill => hill.center) }
+
+// Each press slips by so many pixels across and down, and then comes up 2 pixels east of its start.
+// The limits are README.md's, and a pixel is 4 meters in one window and about 1 in the other.
+test "Move leaves the barn, a sensor or a hill just when its press stays within the limit" {
+  set_time_limit(8m)
+  (device, limit) = each((Device.finger, 8), (Device.mouse, 3))
+  ground = Land {
+    stations: [at(0, 0), at(400, 0)],
+    hills: [Hill { center: at(-400, 0), radius: 90 }],
+  }
+
+  tab = open_on(ground)
+  for (width, height, pause) in [(390, 800, 0s), (1440, 1000, 200ms)] {
+    tab.resize(width, height)
+    wait(200ms)
+    ((west, north), scale) = whole_scene(tab, ground, false)
+    for k, (across, down) in [
+      (limit, 0),
+      (0, -limit),
+      (-2, limit - 1),
+      (limit, 1),
+      (0, -limit - 1),
+      (1 - limit, limit),
+    ] {
+      for thing in [k % 3, (k + 1) % 3] {
+        before = places_in(stored(tab).land)
+        x = ((F64(before[thing].x) - west) * scale).round()
+        y = ((F64(before[thing].y) - north) * scale).round()
+        go_along_pixels(
+          tab,
+          device,
+          [(x, y), (x + F64(across), y + F64(down)), (x + 2.0, y)],
+          pause,
+        )
+        lift(tab, device)
+
+        has_strayed = across * across + down * down > limit * limit
+        meters = if has_strayed { (2.0 / scale).round().to_int_clamped(1, 9) } else { 0 }
+        expect places_in(stored(tab).land)
+          == List.filled_by(3, it => at(before[it].x + if it == thing { meters } else { 0 }, 0))
+      }
+    }
+  }
 }
