@@ -19,6 +19,12 @@ Storms drift through and set off a rush of blue readings, and day turns to night
 - Without a mouse, Tab to the crosshair. The arrows move the prairie under it, + and - zoom, and Enter
   is its button.
 
+## Slips
+
+- **Tapping something with Move never changes the land or disables Put back.** A press moves no sensor,
+  hill or barn until it has strayed more than 8 px from where it began for a finger or a pen, or 3 px for
+  a mouse. From then on the thing follows exactly, even back inside that distance.
+
 ## Keeping up
 
 - **A sensor's strain is what it must send in a round, divided by what its turns in that round can carry.**

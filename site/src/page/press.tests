@@ -1,7 +1,7 @@
 import test_tabs { css, wait }
 import ../helpers {
-  Device, figure, go_along_pixels, lift, whole_scene, open_after_removal, open_on, open_prairie,
-  open_scene, stored, stroke,
+  Device, figure, go_along, point_at, go_along_pixels, lift, whole_scene, open_after_removal,
+  open_on, open_prairie, open_scene, stored, stroke,
 }
 import ../rules/helpers as lands { at, chain }
 import ../rules/land { Hill, Land, Spot }
@@ -87,4 +87,22 @@ test "Move leaves the barn, a sensor or a hill just when its press stays within 
       }
     }
   }
+}
+
+test "a tap that slips toward a close neighbor shows the card of the one that it came down on" {
+  set_time_limit(4m)
+  tab = open_on(Land { stations: [at(0, 0), at(200, 0), at(220, 0)] })
+  stroke(tab, :finger, [(202, -14), (216, -14)])
+  expect tab.texts(css("aside h2")) == ["Sensor 1"]
+}
+
+test "neither the wheel nor another pointer turns a tap of Move into a drag" {
+  set_time_limit(4m)
+  tab = open_on(chain(3))
+  go_along(tab, :finger, [(200, -14), (210, -14)], pause: 200ms)
+  point_at(tab, 400, 200)
+  tab.scroll_by(css("canvas"), 0.0, -300.0)
+  wait(200ms)
+  lift(tab, :finger)
+  expect stored(tab).land == chain(3)
 }

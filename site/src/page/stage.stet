@@ -10,6 +10,7 @@ import ../world/hand { station_at }
 import ../world/places { spot_near }
 import ../world/scenes { Scene }
 import ./camera { Camera }
+import ./press { Press }
 import ./state
 
 pub var screen: HTMLCanvasElement? = none
@@ -24,6 +25,9 @@ var pointer: (F64, F64)? = none
 
 // Whether the keyboard was used more lately, in which case it's the crosshair that points.
 var is_aiming = false
+
+// The press of the mouse or a finger that's using the tool, or is about to.
+var tool_press: Press? = none
 
 // Where a finger has come down, while it may still be the start of a pinch.
 var undecided: Vec2? = none
@@ -174,7 +178,7 @@ fn press(event: PointerEvent) {
   @pointer = (event.x, event.y)
   if @pointers.count() > 1 or event.button != 0 { return let_go() }
 
-  @undecided = pointed_at()
+  (@tool_press, @undecided) = (Press(event), pointed_at())
   if event.touch { wait_for_second_finger() } else { use_tool() }
 }
 
@@ -187,14 +191,26 @@ action wait_for_second_finger() {
 
 fn use_tool() {
   if @undecided.take() is some(point) { state.press(point, @camera.reach()) }
+  pass_on_drag()
+}
+
+fn pass_on_drag() {
+  if @undecided is none and @tool_press?.has_strayed == true { state.drag() }
 }
 
 fn let_go() {
-  @undecided = none
+  (@tool_press, @undecided) = (none, none)
   state.release()
 }
 
 fn move(event: PointerEvent) {
+  if edit @tool_press is some(own) {
+    // A mouse that's nudged has no part in a finger's press.
+    if event.id != own.id { return }
+    own.move_to(event.x, event.y)
+  }
+
+  pass_on_drag()
   @pointer = (event.x, event.y)
   if not state.hand.is_busy() { stop_aiming() }
   motion = @pointers.move(event) else return
@@ -204,6 +220,9 @@ fn move(event: PointerEvent) {
 fn lift(event: PointerEvent) {
   @pointers.lift(event)
   use_tool()
+
+  // The card is for what was tapped, even if the tap has slipped off it.
+  if state.hand.is_tapping and @tool_press is some(own) { @pointer = own.start }
   finish_stroke()
 }
 
@@ -228,6 +247,7 @@ fn steer(event: KeyEvent) {
   if event.key != "0" and gestures.key(event, frame, frame) is some(motion) {
     aim()
     @camera.follow(Motion { ..motion, x: @camera.width / 2.0, y: @camera.height / 2.0 })
+    state.drag()
   } else if is_button(event) and not event.repeat {
     aim()
     if pointed_at() is some(point) { state.press(point, @camera.reach()) }

@@ -79,6 +79,8 @@ pub fn press(point: Vec2, reach: F32) {
   note_touch(before)
 }
 
+pub fn drag() { @hand.drag() }
+
 pub fn hold(point: Vec2, reach: F32, seconds: F64) {
   before = copy @world.survey.plan.land
   @hand.hold(edit @world.survey, point, reach, F32(seconds))

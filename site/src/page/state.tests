@@ -1,7 +1,7 @@
 import test_tabs { BrowserTab, becomes_true, css, open_blank_tab, wait }
 import ../helpers {
   change_setting, expect_in_sight, figure, load, open_on, open_prairie, open_scene, point_at,
-  press_at, slots, stored, whole_scene,
+  press_at, slots, stored, stroke, whole_scene,
 }
 import ../rules/helpers as lands { at, chain }
 import ../world/scenes { stand_upright }
@@ -29,16 +29,6 @@ fn titles(tab: BrowserTab, easts: [Int]) -> List<Text> {
     point_at(tab, east, -10)
     tab.texts(css("aside h2")).join("")
   })
-}
-
-fn drag(tab: BrowserTab, places: [(Int, Int)]) {
-  for k, (x, y) in places {
-    point_at(tab, x, y)
-    if k == 0 { tab.pointer_down() }
-    wait(200ms)
-  }
-
-  tab.pointer_up()
 }
 
 const five: [Int] = [100, 200, 300, 400, 500]
@@ -71,7 +61,7 @@ test "Ctrl+Z or Cmd+Z puts back a whole drag, with any tool chosen, and only onc
   before = slots(tab)
   for key in ["ctrl+z", "meta+z"] {
     tab.click("Remove")
-    drag(tab, [(200, -10), (300, -10), (400, -10)])
+    stroke(tab, :mouse, [(200, -10), (300, -10), (400, -10)], pause: 200ms)
     tab.click("Move")
     tab.press("z")
     expect figure(tab, "sensors") == "2"
@@ -105,7 +95,7 @@ test "a sensor that's put back has its count of misses" {
   change_setting(tab, "Interval", 3)
   expect becomes_true(2m, () => figure(tab, "missed") == "2")
   tab.click("Move")
-  drag(tab, [(600, -10), (100, -10)])
+  stroke(tab, :mouse, [(600, -10), (100, -10)], pause: 200ms)
   settle(tab)
   point_at(tab, 100, -10)
   (card, missed) = (tab.texts(css("aside p")), figure(tab, "missed"))
@@ -139,7 +129,7 @@ test "a ridge is put back while the survey plays, and is kept as changed land" {
   open_scene(tab, "The pass")
   before = slots(tab)
   tab.click("Remove")
-  drag(tab, [(-5, -150), (20, -310), (-40, -470)])
+  stroke(tab, :mouse, [(-5, -150), (20, -310), (-40, -470)], pause: 200ms)
   expect stored(tab).land.hills.size == 3
   round = figure(tab, "round")
   expect becomes_true(1m, () => figure(tab, "round") != round)
@@ -177,7 +167,7 @@ test "Put back outlasts settings and storms, but not another change, a scene or 
   expect not tab.is_disabled("Put back")
   tab.click("Move")
   foot = homestead.stations[1]
-  drag(tab, [(foot.x, foot.y - 10), (foot.x + 30, foot.y)])
+  stroke(tab, :mouse, [(foot.x, foot.y - 10), (foot.x + 30, foot.y)], pause: 200ms)
   expect tab.is_disabled("Put back")
 
   tab.click("Remove")
@@ -221,7 +211,7 @@ test "Put back does nothing during a click or drag, whatever that has hold of" {
   }
 
   // A drag that ends over the dock is over too.
-  drag(tab, [(-400, 0), (-400, 560)])
+  stroke(tab, :mouse, [(-400, 0), (-400, 560)], pause: 200ms)
   tab.press("ctrl+z")
   expect figure(tab, "sensors") == "3"
 }

@@ -32,8 +32,13 @@ type Grip =
   | sweeping(Swept)
 
 // `has_taken` says whether the latest press has removed anything yet. All that it removes is put
-// back together.
-pub type Hand { pub tool: Tool = :move, grip: Grip? = none, has_taken: Bool = false }
+// back together. `is_tapping` is true from a press of Move until it's dragged.
+pub type Hand {
+  pub tool: Tool = :move,
+  pub readonly is_tapping: Bool = false,
+  grip: Grip? = none,
+  has_taken: Bool = false,
+}
 
 pub fn Hand.new() -> Hand { Hand {} }
 
@@ -43,7 +48,7 @@ pub fn Hand.held_station(self) -> Station? {
   if @grip is some(:station(station, _)) { station } else { none }
 }
 
-pub fn Hand.release(edit self) { @grip = none }
+pub fn Hand.release(edit self) { (@grip, @is_tapping) = (none, false) }
 
 // The station whose mast is nearest to this point, if there's one within `reach` meters.
 pub fn station_at(land: Land, point: Vec2, reach: F32) -> Station? {
@@ -102,6 +107,10 @@ spec fn tracks_removal(before: Survey, after: Survey, is_removing: Bool, had_tak
 pub fn Hand.press(edit self, edit survey: Survey, point: Vec2, reach: F32) {
   claim is_fair_work(old survey, survey)
 
+  // A tap of Move changes nothing at all, here or however long it's held.
+  claim @is_tapping == (old @tool == :move)
+  claim if @is_tapping { identical(survey, old survey) }
+
   // Only Remove takes anything away, and its press takes one thing at most.
   claim count_lost(old survey.plan.land, survey.plan.land) <= Int(old @tool == :remove)
   claim if @is_removing() { old @tool == :remove }
@@ -110,7 +119,7 @@ pub fn Hand.press(edit self, edit survey: Survey, point: Vec2, reach: F32) {
 
   station = station_at(survey.plan.land, point, reach)
   hill = hill_at(survey.plan.land, point)
-  @has_taken = false
+  (@has_taken, @is_tapping) = (false, @tool == :move)
   @grip = match @tool {
     :move => grab(survey.plan.land, station, hill, point)
     :sensors => {
@@ -126,9 +135,13 @@ pub fn Hand.press(edit self, edit survey: Survey, point: Vec2, reach: F32) {
   if @tool != :remove { @hold(edit survey, point, reach, 0) }
 }
 
+// Call this once the pointer has moved by more than a slip.
+pub fn Hand.drag(edit self) { @is_tapping = false }
+
 // Call this on each frame of a press, whether or not the pointer has moved.
 pub fn Hand.hold(edit self, edit survey: Survey, point: Vec2, reach: F32, seconds: F32) {
   claim is_fair_work(old survey, survey)
+  claim if old @is_tapping { identical(self, old self) and identical(survey, old survey) }
   claim if not (old self).is_removing() {
     count_lost(old survey.plan.land, survey.plan.land) == 0 and not @is_removing()
   }
@@ -138,6 +151,7 @@ pub fn Hand.hold(edit self, edit survey: Survey, point: Vec2, reach: F32, second
   claim @has_taken
     == (old @has_taken or (@is_removing() and survey.plan.land != old survey.plan.land))
 
+  if @is_tapping { return }
   if @grip is some(:picked(swept, start)) and (point - start).length() > reach / 2 {
     @grip = :sweeping(swept)
   }

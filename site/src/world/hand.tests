@@ -5,6 +5,7 @@ fn stroke(edit survey: Survey, tool: Tool, from: Vec2, to: Vec2, tenths: Int = 1
   var hand = Hand { tool }
   hand.press(edit survey, from, 30)
   for k in 1..=tenths {
+    hand.drag()
     hand.hold(edit survey, from.mix(to, F32(k) / F32(tenths)), 30, 0.1)
   }
 }
@@ -206,6 +207,7 @@ test "after any strokes, put back gives the land from before the last, if that w
       if k == 0 {
         hand.press(edit survey, point, 30)
       } else {
+        hand.drag()
         hand.hold(edit survey, point, 30, 0.1)
       }
 
