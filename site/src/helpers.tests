@@ -146,6 +146,13 @@ pub fn has_barn_at(tab: BrowserTab, x: Int, y: Int) -> Bool {
   wall.r > 2 * wall.g
 }
 
+// Whether a storm has been called here, on open grass, going by its gray rain and cloud.
+pub fn has_storm_at(tab: BrowserTab, x: Int, y: Int) -> Bool {
+  wait(2s)
+  draw(tab)
+  colors_from(tab, x - 100, y + 40, 120).any(color => color.b > color.g - 12)
+}
+
 pub fn change_setting(tab: BrowserTab, name: Str, value: Int) {
   tab.click("Settings")
   tab.type(css("[aria-label={name}]"), "{value}")

@@ -1,5 +1,11 @@
 import test_tabs { BrowserTab, css, wait }
-import ../helpers { change_setting, figure, load, open_prairie, open_scene, point_at, press_at }
+import ../helpers {
+  Device, has_storm_at, open_after_removal, stored, stroke, change_setting, figure, load,
+  open_prairie, open_scene, point_at, press_at,
+}
+import ../rules/helpers as lands { chain }
+import ../world/hand { Tool }
+import ./toolbar { label_of }
 
 with test_tabs
 
@@ -179,4 +185,24 @@ test "land that was given up isn't asked about again, though its place couldn't 
   tab.click("Replace")
   open_scene(tab, "Honeycomb")
   expect not is_asking(tab) and figure(tab, "sensors") == "78"
+}
+
+test "the click or tap that closes Settings doesn't use the tool" {
+  set_time_limit(8m)
+  (tab, device) = (open_after_removal(), each(Device.mouse, Device.finger))
+  for tool in Tool.all {
+    tab.click(label_of(tool))
+    for place in [(200, -14), (300, -200)] {
+      tab.click("Settings")
+      expect tab.count(css(".settings")) == 1
+      stroke(tab, device, [place], pause: 200ms)
+      expect tab.count(css(".settings")) == 0
+      expect stored(tab).land == chain(4) and tab.is_enabled("Put back")
+    }
+  }
+
+  expect not has_storm_at(tab, 300, -200)
+  tab.click("Sensors")
+  stroke(tab, device, [(300, -200)])
+  expect figure(tab, "sensors") == "5"
 }
