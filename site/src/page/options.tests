@@ -1,7 +1,7 @@
 import test_tabs { BrowserTab, css, wait }
 import ../helpers {
-  Device, has_storm_at, open_after_removal, stored, stroke, change_setting, figure, load,
-  open_prairie, open_scene, point_at, press_at,
+  expect_in_sight, Device, has_storm_at, open_after_removal, stored, stroke, change_setting, figure,
+  load, open_prairie, open_scene, point_at, press_at,
 }
 import ../rules/helpers as lands { chain }
 import ../world/hand { Tool }
@@ -205,4 +205,55 @@ test "the click or tap that closes Settings doesn't use the tool" {
   tab.click("Sensors")
   stroke(tab, device, [(300, -200)])
   expect figure(tab, "sensors") == "5"
+}
+
+// A press that begins on a mast, and slips or is dragged, or one that turns into a pinch.
+type Gesture = click | mouse_drag | tap | finger_drag | pinch
+
+fn make(tab: BrowserTab, gesture: Gesture) {
+  // A menu or a dialog may have put its own backdrop over the canvas.
+  window = css("html")
+  end = if gesture is :click | :tap { 493.0 } else { 600.0 }
+  if gesture is :click | :mouse_drag {
+    tab.point_at(window, 490.0, 293.0)
+    tab.pointer_down()
+    tab.point_at(window, end, 293.0)
+    tab.pointer_up()
+    return
+  }
+
+  tab.finger_down(window, 490.0, 293.0)
+  if gesture == :pinch { tab.finger_down(window, 300.0, 293.0, finger: 2) }
+  wait(200ms)
+  tab.finger_move(window, end, 293.0)
+  if gesture == :pinch { tab.finger_up(finger: 2) }
+  tab.finger_up()
+}
+
+test "a press outside any of the dock's popups leaves the page just as it was" {
+  set_time_limit(8m)
+  tab = open_after_removal()
+  tab.click("Pause")
+  popups = tab.count(css(".top > [aria-expanded]"))
+  expect popups >= 2
+  for tool in ["Base", "Remove"] {
+    tab.click(tool)
+    tab.hover(css(".round p"))
+    before = (tab.screen(), stored(tab))
+    for k in 1..=popups {
+      for gesture in Gesture.all {
+        tab.click(css(".top > :nth-child({k} of [aria-expanded])"))
+        expect tab.screen() != before.0
+        make(tab, gesture)
+
+        // The menu of scenes stays open through a finger's drag, which makes no click.
+        if gesture is :finger_drag | :pinch { tab.press("escape") }
+        tab.hover(css(".round p"))
+        expect (tab.screen(), stored(tab)) == before
+      }
+    }
+  }
+
+  // The view hasn't moved either.
+  expect_in_sight(tab, chain(4))
 }
