@@ -24,6 +24,8 @@ Storms drift through and set off a rush of blue readings, and day turns to night
 - **Tapping something with Move never changes the land or disables Put back.** A press moves no sensor,
   hill or barn until it has strayed more than 8 px from where it began for a finger or a pen, or 3 px for
   a mouse. From then on the thing follows exactly, even back inside that distance.
+- **A click or tap on the prairie that closes Settings does nothing else,** whatever the tool. Nor does a
+  drag or a pinch that begins that way.
 
 ## Keeping up
 

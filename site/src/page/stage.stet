@@ -29,6 +29,12 @@ var is_aiming = false
 // The press of the mouse or a finger that's using the tool, or is about to.
 var tool_press: Press? = none
 
+// While this is true, pointers do nothing at all. It lasts until they've all been lifted.
+var is_ignoring = false
+
+// Whether Settings was open as the latest press came down, anywhere in the window.
+var was_settings_open = false
+
 // Where a finger has come down, while it may still be the start of a pinch.
 var undecided: Vec2? = none
 
@@ -44,13 +50,17 @@ pub view Stage() {
     role="img"
     aria-label="A prairie with hills, on which sensors take turns to relay their readings to a base."
     class={if state.hand.tool == :move { "movable" } else { "placing" }}
-    on.mount={@screen = element}
+    on.mount={
+      @screen = element
+      watch_settings()
+    }
     on.pointerdown={press(event)}
     on.pointermove={move(event)}
     on.pointerup={lift(event)}
     on.pointerleave={if not event.touch { @pointer = none }}
     on.pointercancel={
       @pointers.cancel(event)
+      if @pointers.count() == 0 { @is_ignoring = false }
       let_go()
     }
     on.contextmenu={event.prevent_default()}
@@ -170,9 +180,17 @@ pub fn put_back() {
 
 // ## The mouse and fingers
 
+// Settings lets through the press that closes it, and is gone by the time the canvas hears of that.
+fn watch_settings() {
+  window.on_pointerdown(_ => @was_settings_open = page.exists(".settings"), capture: true)
+}
+
 // A second finger, or any button but the main one, moves the view in place of using the tool.
 fn press(event: PointerEvent) {
   @pointers.press(event)
+  if @was_settings_open { @is_ignoring = true }
+  if @is_ignoring { return let_go() }
+
   stop_aiming()
   @chosen = none
   @pointer = (event.x, event.y)
@@ -204,6 +222,7 @@ fn let_go() {
 }
 
 fn move(event: PointerEvent) {
+  if @is_ignoring { return }
   if edit @tool_press is some(own) {
     // A mouse that's nudged has no part in a finger's press.
     if event.id != own.id { return }
@@ -219,6 +238,7 @@ fn move(event: PointerEvent) {
 
 fn lift(event: PointerEvent) {
   @pointers.lift(event)
+  if @pointers.count() == 0 { @is_ignoring = false }
   use_tool()
 
   // The card is for what was tapped, even if the tap has slipped off it.
