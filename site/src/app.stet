@@ -10,6 +10,9 @@ import ./page/keys
 import ./page/stage { Crosshair, Stage }
 import ./page/state
 import ./page/toolbar { ToolHint }
+import ./rules/survey { Survey }
+import ./world/hand { Hand }
+import ./world/weather { Weather }
 
 // Land that a tool has changed, here or in another tab, is never replaced without its user's yes.
 claim before state.open(_, _) {
@@ -18,6 +21,19 @@ claim before state.open(_, _) {
 }
 
 claim never uses state.begin except [state.open, state.start]
+
+// The layout is only changed, and a storm is only called, by way of the functions of `state` that
+// are named here. Each claims to check first that the page is being drawn.
+claim never uses Hand.press except [state.press]
+claim never uses Hand.hold except [state.hold, Hand.press]
+claim never uses Survey.rearrange except [Hand.press, Hand.hold, state.set_range]
+claim never uses Survey.add_sensor except [Hand.press, Hand.hold]
+claim never uses Survey.remove_sensor except [Hand.press, Hand.hold]
+claim never uses Survey.remove_hills except [Hand.press, Hand.hold]
+claim never uses Survey.put_back except [state.put_back]
+claim never uses Survey.share_turns except [state.share_turns]
+claim never uses Survey.set_interval except [state.set_interval]
+claim never uses Weather.brew except [state.press, Weather.step]
 
 var has_gpu: Bool? = none
 
@@ -28,6 +44,7 @@ task find_gpu {
     if @has_gpu == true {
       await gpu.lost()
       @has_gpu = none
+      state.note_picture(false)
     }
 
     await sleep(2s)

@@ -114,6 +114,7 @@ fn fit_view() {
 }
 
 pub fn show_frame(canvas: HTMLCanvasElement, seconds: F64) {
+  state.note_picture(true)
   (width, height) = (F64(max(canvas.client_width, 1)), F64(max(canvas.client_height, 1)))
   if (width, height) != (@camera.width, @camera.height) {
     (@camera, @is_fit_due) = (Camera(width, height), true)

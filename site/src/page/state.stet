@@ -2,9 +2,11 @@
 import shading { Vec2 }
 import ../rules/land { Land, Range }
 import ../rules/plan { Interval, Sharing }
+import ../rules/survey { Survey }
 import ../world/hand { Hand, Tool }
 import ../world/layout { Layout, Origin }
 import ../world/scenes { Scene }
+import ../world/weather { Weather }
 import ../world/world { World, slot_seconds }
 import ./keeping
 
@@ -22,6 +24,13 @@ var coasting = 0.0
 // Whether a tool is being pressed, even one that has taken hold of nothing.
 var is_pressed = false
 
+// This is false until the first frame, and from the loss of the GPU until the next one.
+var has_picture = false
+
+pub fn is_drawn() -> Bool { @has_picture }
+
+pub fn note_picture(is_there: Bool) { @has_picture = is_there }
+
 pub fn has_started() -> Bool { @origin is not none }
 
 pub fn is_touched() -> Bool { @origin?.is_touched == true }
@@ -37,6 +46,8 @@ pub fn start(is_upright: Bool) {
 
 // Starts a new survey. Opening the same scene again scatters its sensors afresh.
 pub fn open(chosen: Scene, is_upright: Bool) {
+  claim before begin() { is_drawn returned true }
+
   seed: u32 = if @origin is some(last) and last.scene == chosen { last.seed +% 1 } else { 1 }
   begin(Layout.of_scene(chosen, seed, is_upright, @world.survey.plan.sharing))
   if chosen == :empty { @hand.tool = :sensors }
@@ -53,16 +64,22 @@ fn keep_layout() {
 }
 
 pub fn set_range(range: Range) {
+  claim before Survey.rearrange() { is_drawn returned true }
+
   @world.survey.rearrange(Land { ..@world.survey.plan.land, range })
   keep_layout()
 }
 
 pub fn set_interval(seconds: Interval) {
+  claim before Survey.set_interval() { is_drawn returned true }
+
   @world.survey.set_interval(seconds)
   keep_layout()
 }
 
 pub fn share_turns(sharing: Sharing) {
+  claim before Survey.share_turns() { is_drawn returned true }
+
   @world.survey.share_turns(sharing)
   keep_layout()
 }
@@ -72,6 +89,9 @@ pub fn share_turns(sharing: Sharing) {
 pub fn choose(tool: Tool) { @hand.tool = tool }
 
 pub fn press(point: Vec2, reach: F32) {
+  claim before Weather.brew() { is_drawn returned true }
+  claim before Hand.press() { is_drawn returned true }
+
   @is_pressed = true
   if @hand.tool == :storm { @world.weather.brew(point) }
   before = copy @world.survey.plan.land
@@ -82,6 +102,8 @@ pub fn press(point: Vec2, reach: F32) {
 pub fn drag() { @hand.drag() }
 
 pub fn hold(point: Vec2, reach: F32, seconds: F64) {
+  claim before Hand.hold() { is_drawn returned true }
+
   before = copy @world.survey.plan.land
   @hand.hold(edit @world.survey, point, reach, F32(seconds))
   note_touch(before)
@@ -101,6 +123,8 @@ pub fn release() {
 }
 
 pub fn put_back() {
+  claim before Survey.put_back() { is_drawn returned true }
+
   if @is_pressed { return }
   @world.put_back()
   keep_layout()
