@@ -26,6 +26,9 @@ Storms drift through and set off a rush of blue readings, and day turns to night
   a mouse. From then on the thing follows exactly, even back inside that distance.
 - **A click or tap on the prairie that closes Settings does nothing else,** whatever the tool. Nor does a
   drag or a pinch that begins that way.
+- **The layout never changes while the page can't draw it.** From the loss of the GPU until the picture is
+  back, no click, drag or key changes it or calls a storm, and nor does a yes to a scene. A drag that's
+  under way ends at the loss, and what it had done is kept.
 
 ## Keeping up
 

@@ -44,7 +44,7 @@ task find_gpu {
     if @has_gpu == true {
       await gpu.lost()
       @has_gpu = none
-      state.note_picture(false)
+      stage.lose_picture()
     }
 
     await sleep(2s)

@@ -218,3 +218,24 @@ test "a yes to a scene does nothing while the GPU is lost" {
   wait_for_picture(tab)
   expect figure(tab, "sensors") == "4" and stored(tab).land == chain(4)
 }
+
+test "a held Enter, or a finger that has only just come down, does nothing after the GPU is lost" {
+  set_time_limit(4m)
+  tab = open_on(chain(0))
+  tab.click("Sensors")
+  go_along(tab, :finger, [(300, 0)])
+  tab.lose_gpu(missing_for: 1s)
+  wait_for_picture(tab)
+  lift(tab, :finger)
+  expect figure(tab, "sensors") == "0"
+
+  tab.focus(css(".crosshair"))
+  tab.key_down("enter")
+  tab.lose_gpu(missing_for: 1s)
+  wait_for_picture(tab)
+  point_at(tab, 300, 0)
+  tab.press_in(css(".crosshair"), "shift+down")
+  wait(200ms)
+  tab.key_up("enter")
+  expect figure(tab, "sensors") == "1"
+}

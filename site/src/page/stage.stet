@@ -134,6 +134,13 @@ pub fn show_frame(canvas: HTMLCanvasElement, seconds: F64) {
   picture.draw(canvas, state.world, @camera.shown(), @focus)
 }
 
+// A drag that's under way ends here, even if it's still held when the picture is back.
+pub fn lose_picture() {
+  state.note_picture(false)
+  @is_ignoring = @pointers.count() > 0
+  let_go()
+}
+
 fn pointed_at() -> Vec2? {
   if @is_aiming {
     return @camera.point_under(@camera.width / 2.0, @camera.height / 2.0)
@@ -189,7 +196,7 @@ fn watch_settings() {
 // A second finger, or any button but the main one, moves the view in place of using the tool.
 fn press(event: PointerEvent) {
   @pointers.press(event)
-  if @was_settings_open { @is_ignoring = true }
+  if @was_settings_open or not state.is_drawn() { @is_ignoring = true }
   if @is_ignoring { return let_go() }
 
   stop_aiming()

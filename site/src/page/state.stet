@@ -48,6 +48,7 @@ pub fn start(is_upright: Bool) {
 pub fn open(chosen: Scene, is_upright: Bool) {
   claim before begin() { is_drawn returned true }
 
+  if not is_drawn() { return }
   seed: u32 = if @origin is some(last) and last.scene == chosen { last.seed +% 1 } else { 1 }
   begin(Layout.of_scene(chosen, seed, is_upright, @world.survey.plan.sharing))
   if chosen == :empty { @hand.tool = :sensors }
@@ -66,6 +67,7 @@ fn keep_layout() {
 pub fn set_range(range: Range) {
   claim before Survey.rearrange() { is_drawn returned true }
 
+  if not is_drawn() { return }
   @world.survey.rearrange(Land { ..@world.survey.plan.land, range })
   keep_layout()
 }
@@ -73,6 +75,7 @@ pub fn set_range(range: Range) {
 pub fn set_interval(seconds: Interval) {
   claim before Survey.set_interval() { is_drawn returned true }
 
+  if not is_drawn() { return }
   @world.survey.set_interval(seconds)
   keep_layout()
 }
@@ -80,6 +83,7 @@ pub fn set_interval(seconds: Interval) {
 pub fn share_turns(sharing: Sharing) {
   claim before Survey.share_turns() { is_drawn returned true }
 
+  if not is_drawn() { return }
   @world.survey.share_turns(sharing)
   keep_layout()
 }
@@ -92,6 +96,7 @@ pub fn press(point: Vec2, reach: F32) {
   claim before Weather.brew() { is_drawn returned true }
   claim before Hand.press() { is_drawn returned true }
 
+  if not is_drawn() { return }
   @is_pressed = true
   if @hand.tool == :storm { @world.weather.brew(point) }
   before = copy @world.survey.plan.land
@@ -104,6 +109,7 @@ pub fn drag() { @hand.drag() }
 pub fn hold(point: Vec2, reach: F32, seconds: F64) {
   claim before Hand.hold() { is_drawn returned true }
 
+  if not is_drawn() { return }
   before = copy @world.survey.plan.land
   @hand.hold(edit @world.survey, point, reach, F32(seconds))
   note_touch(before)
@@ -125,7 +131,7 @@ pub fn release() {
 pub fn put_back() {
   claim before Survey.put_back() { is_drawn returned true }
 
-  if @is_pressed { return }
+  if @is_pressed or not is_drawn() { return }
   @world.put_back()
   keep_layout()
 }
