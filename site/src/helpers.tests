@@ -186,3 +186,18 @@ pub fn expect_in_sight(tab: BrowserTab, land: Land, is_upright: Bool = false) {
     expect tab.texts(css("aside h2")) == [title]
   }
 }
+
+// Every control is in the window, and none covers another.
+pub fn expect_controls_apart(tab: BrowserTab, width: Int, height: Int) {
+  buttons: List<Text> = ["Put back", "Show the whole scene", "Scenes", "Settings", "How it works"]
+    + ["Move", "Sensors", "Base", "Hills", "Storm", "Remove", "Pause", "Next slot", "Speed 1×"]
+  parts = buttons.map(label => css("button[aria-label='{label}']"))
+    + [".sharings", ".round p", ".round ol"].filter(it => tab.count(css(it)) > 0).map(it => css(it))
+  boxes = parts.map(part => tab.bounding_box(part))
+  dock = tab.bounding_box(css("main > footer"))
+  for box in boxes {
+    expect box.x >= 0.0 and box.x + box.width <= F64(width) and box.width >= 20.0
+    expect box.y >= dock.y and box.y + box.height <= F64(height)
+    expect boxes.count(other => other.overlaps(box)) == 1
+  }
+}

@@ -1,6 +1,6 @@
 import test_tabs { BrowserTab, becomes_true, css, open_blank_tab, wait }
 import ../helpers {
-  change_setting, expect_in_sight, figure, load, open_on, open_prairie, open_scene, point_at,
+  change_setting, expect_controls_apart, expect_in_sight, figure, load, open_on, open_prairie, open_scene, point_at,
   press_at, slots, stored, stroke, whole_scene,
 }
 import ../rules/helpers as lands { at, chain }
@@ -227,21 +227,6 @@ test "Put back is the later change of two tabs, unless there's nothing to put ba
   second.click("Turns by load")
   first.press("ctrl+z")
   expect stored(first).land == chain(3) and stored(first).sharing == :one_each
-}
-
-// Every control is in the window, and none covers another.
-fn expect_controls_apart(tab: BrowserTab, width: Int, height: Int) {
-  buttons: List<Text> = ["Put back", "Show the whole scene", "Scenes", "Settings", "How it works"]
-    + ["Move", "Sensors", "Base", "Hills", "Storm", "Remove", "Pause", "Next slot", "Speed 1×"]
-  parts = buttons.map(label => css("button[aria-label='{label}']"))
-    + [".sharings", ".round p", ".round ol"].filter(it => tab.count(css(it)) > 0).map(it => css(it))
-  boxes = parts.map(part => tab.bounding_box(part))
-  dock = tab.bounding_box(css("main > footer"))
-  for box in boxes {
-    expect box.x >= 0.0 and box.x + box.width <= F64(width) and box.width >= 20.0
-    expect box.y >= dock.y and box.y + box.height <= F64(height)
-    expect boxes.count(other => other.overlaps(box)) == 1
-  }
 }
 
 test "on a phone, a hill is put back with a tap, and the controls fit" {
