@@ -1,6 +1,12 @@
 // The page on a touch screen that's held sideways. Most of what these test is in style.css.
+import json
 import test_tabs { BoundingBox, BrowserTab, css, wait }
-import ../helpers { blank_tab, expect_controls_apart, expect_in_sight, load, whole_scene }
+import ../helpers {
+  blank_tab, expect_controls_apart, expect_in_sight, figure, load, stored, whole_scene,
+}
+import ../rules/helpers as lands { at, chain, ring }
+import ../rules/land { Land }
+import ../world/layout { Layout }
 import ../world/scenes { Scene }
 
 with test_tabs
@@ -40,4 +46,77 @@ test "on a sideways phone, the card is clear of the dock, and Homestead has a th
     expect_in_sight(tab, land)
     expect_controls_apart(tab, width, height)
   }
+}
+
+// The window's sizes are README.md's least, and each side of the widths and heights that change
+// the layout.
+fn expect_to_fit_every_window(tab: BrowserTab) {
+  for width in [640, 681, 771, 1041, 1151, 1460] {
+    for height in [280, 421, 481, 639, 680, 681].filter(it => it < width) {
+      tab.resize(width, height)
+      expect_readable_card(tab)
+      words = tab.bounding_boxes(css(".figures > div, #overload, #keeping:not(:empty)"))
+      parts = words + tab.bounding_boxes(css("main > footer :is(button, .round p, .round ol)"))
+      for box in parts {
+        expect is_in_window(tab, box) and parts.count(other => other.overlaps(box)) == 1
+      }
+
+      expect not tab.overflows_horizontally(css("aside, .figures, #overload, main > footer button"))
+      header = tab.bounding_box(css("main > header"))
+      expect words.all(box => box.y + box.height <= header.y + header.height)
+      expect whole_scene(tab, chain(0), false).1 * 840.0 >= F64(height) / 3.0
+    }
+  }
+}
+
+fn open_paused_on(layout: Layout) -> BrowserTab {
+  tab = touch_tab(800, 360)
+  tab.store(:local, "layout", json.encode(layout))
+  load(tab)
+  tab.tap("Pause")
+  tab
+}
+
+const open_grass = Layout.of_scene(:empty, 1, false, :one_each)
+
+test "every sideways window has room for all the figures, both notices and a full sensor's card" {
+  set_time_limit(8m)
+  land = Land { stations: ring().stations + [at(-700, 0), at(700, 0)] }
+  tab = open_paused_on(Layout { ..open_grass, land, interval: 3 })
+  tab.set_storage_full(true)
+  ((west, north), scale) = whole_scene(tab, land, false)
+  tab.tap("Remove")
+  tab.finger_down(css("canvas"), (700.0 - west) * scale, (-14.0 - north) * scale)
+  tab.finger_up()
+  tab.tap(css(".strain"))
+  expect tab.count(css(".figures dt")) == 8
+  expect figure(tab, "overload") != "" and figure(tab, "keeping") != ""
+  expect_to_fit_every_window(tab)
+}
+
+test "every sideways window has room for the card of a relay that has over a hundred turns" {
+  set_time_limit(8m)
+  cluster = List.filled_by(159, k => at(240 + k % 13 * 5, k / 13 * 5 - 30))
+  land = Land { stations: [at(0, 0), at(160, 0)] + cluster }
+  tab = open_paused_on(Layout { ..open_grass, land, sharing: :as_needed, interval: 32 })
+  tab.tap(css(".strain"))
+  expect tab.has_text(css("aside"), "104, 105, 106.")
+  expect_to_fit_every_window(tab)
+}
+
+test "the settings, the scenes and the guide can all be used in the least sideways window" {
+  set_time_limit(4m)
+  tab = touch_tab(640, 280)
+  load(tab)
+  tab.tap("Settings")
+  expect is_in_window(tab, tab.bounding_box(css(".settings")))
+  for slider in ["Range", "Interval"] { tab.tap(css("[aria-label={slider}]")) }
+  tab.press("escape")
+  expect (stored(tab).land.range, stored(tab).interval) == (210, 22)
+
+  for label in ["How it works", "Back to the prairie", "Base"] { tab.tap(label) }
+  tab.tap(css("canvas"))
+  for label in ["Scenes", "Open grass", "Replace"] { tab.tap(label) }
+  expect figure(tab, "sensors") == "0"
+  expect_controls_apart(tab, 640, 280)
 }
