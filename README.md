@@ -30,6 +30,15 @@ Storms drift through and set off a rush of blue readings, and day turns to night
   back, no click, drag or key changes it or calls a storm, and nor does a yes to a scene. A drag that's
   under way ends at the loss, and what it had done is kept.
 
+## A phone held sideways
+
+- **On a sideways touch screen of 640 by 280 or more, a card is in the window and clear of the dock.** The
+  whole scene gets at least a third of the window's height, clear of the figures, the sentence and the
+  controls, and every figure and control is within reach. Smaller screens have no such promise.
+- Up to 680 px high, the dock keeps to two rows, and the card stands on it. The hint is cut off after two
+  lines, and at 420 px or less the title and the notes in Settings give way. A card that lists dozens of
+  slots grows wider, and can lie over the figures.
+
 ## Keeping up
 
 - **A sensor's strain is what it must send in a round, divided by what its turns in that round can carry.**

@@ -194,3 +194,45 @@ main > footer {
 @media (max-width: 480px) {
   .top > button { width: 9vw; min-width: 0; padding-inline: 0; }
 }
+
+/* A touch screen that's held sideways */
+
+/* A busy relay's card lists many slots. It grows wider with what it says, so that it stays short. */
+@media (pointer: coarse) and (orientation: landscape) and (min-width: 640px) {
+  aside { box-sizing: border-box; max-width: clamp(260px, var(--letters) * 1.3px, 100% - 32px); }
+}
+
+/* The header and the dock keep to two rows each, and the card stands on the dock. */
+@media (pointer: coarse) and (orientation: landscape) and (min-width: 640px) and (max-height: 680px) {
+  main > header { inset: 2px 4px auto 10px; grid: none / minmax(0, 1fr) auto; gap: 0 8px; }
+  main > header hgroup { display: contents; }
+  h1 { overflow: hidden; font-size: 20px; white-space: nowrap; text-overflow: ellipsis; }
+  hgroup p, #overload { padding: 0; font-size: 12px; line-height: 14px; }
+  #hint { grid-area: 2 / 1; align-self: center; max-height: 2lh; overflow: hidden; }
+  #keeping, #overload { grid-column: 1 / -1; }
+  #overload { min-height: 1lh; }
+  .figures { display: flex; grid-area: 1 / 2 / 3; gap: 10px; margin: 0; padding: 0 8px 0 12px; border-radius: 9px; }
+  .figures dt { line-height: 14px; }
+  .figures dd { font-size: 14px; line-height: 16px; }
+
+  aside { inset: auto auto 104px 4px; width: auto; padding: 4px 10px; font-size: 12px; line-height: 15px; }
+  aside p { display: inline; margin-right: 0.3em; font: inherit; }
+  aside h2 { margin: 0 0 2px; font-size: 14px; }
+  #crosshair-keys { inset: auto 0 104px; font-size: 12px; }
+
+  main > footer { bottom: 4px; width: min(1000px, 100% - 8px); padding: 1px 4px 3px; }
+  .controls { flex-wrap: nowrap; gap: 4px; margin-top: 2px; }
+  .tools, .playback { flex: none; }
+  .tools span { display: none; }
+  .tools button { flex: none; width: 40px; padding: 0; }
+  .sharings { flex: 0 1 auto; min-width: 0; }
+  .sharings button { flex: auto; padding: 0 6px; font-size: 13px; line-height: 1.1; white-space: normal; }
+}
+
+/* The title gives way, except to a screen reader. Settings and the scenes fit above the dock. */
+@media (pointer: coarse) and (orientation: landscape) and (min-width: 640px) and (max-height: 420px) {
+  h1 { position: absolute; clip-path: inset(50%); }
+  #hint { grid-row: 1 / 3; }
+  .settings small { display: none; }
+  .scene-list [role="menu"] { display: grid; grid: repeat(3, auto) / auto-flow 9em; }
+}

@@ -16,7 +16,7 @@ pub view Card() {
   }
 
   if @notes is some(notes) {
-    <aside class="panel">
+    <aside class="panel" style.--letters={notes.lines.sum(line => line.size)}>
       <h2>{notes.title}</h2>
       for k, line in notes.lines key k { <p>{line}</p> }
     </aside>

@@ -34,7 +34,12 @@ action pick(scene: Scene) {
 }
 
 pub view SceneMenu() {
-  <menus.Menu class="ghost scenes" aria-label="Scenes" popup_label="Scenes">
+  <menus.Menu
+    class="ghost scenes"
+    aria-label="Scenes"
+    popup_label="Scenes"
+    popup_class="scene-list"
+  >
     view label() {
       <Icon name={icons.map}/>
       <span>"Scenes"</span>

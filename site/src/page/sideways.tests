@@ -1,11 +1,9 @@
 // The page on a touch screen that's held sideways. Most of what these test is in style.css.
 import json
 import test_tabs { BoundingBox, BrowserTab, css, wait }
-import ../helpers {
-  blank_tab, expect_controls_apart, expect_in_sight, figure, load, stored, whole_scene,
-}
+import ../helpers { blank_tab, expect_controls_apart, figure, load, stored, whole_scene }
 import ../rules/helpers as lands { at, chain, ring }
-import ../rules/land { Land }
+import ../rules/land { Land, base }
 import ../world/layout { Layout }
 import ../world/scenes { Scene }
 
@@ -17,20 +15,43 @@ fn touch_tab(width: Int, height: Int) -> BrowserTab {
   tab
 }
 
-fn is_in_window(tab: BrowserTab, box: BoundingBox) -> Bool {
-  window = tab.bounding_box(css("canvas"))
-  0.0 <= box.x <= window.width - box.width and 0.0 <= box.y <= window.height - box.height
+fn is_in_window(box: BoundingBox, width: Int, height: Int) -> Bool {
+  0.0 <= box.x <= F64(width) - box.width and 0.0 <= box.y <= F64(height) - box.height
 }
 
-fn expect_readable_card(tab: BrowserTab) {
+fn expect_readable_card(tab: BrowserTab, width: Int, height: Int) {
   dock = tab.bounding_box(css("main > footer"))
   for box in tab.bounding_boxes(css("aside, aside *")) {
-    expect is_in_window(tab, box) and not box.overlaps(dock)
+    expect is_in_window(box, width, height) and not box.overlaps(dock)
+  }
+}
+
+// Pointing at a station is slow, so only the outermost are pointed at, to see that the page has
+// them where they're expected.
+fn expect_clear_third(tab: BrowserTab, land: Land, width: Int, height: Int) {
+  ((west, north), scale) = whole_scene(tab, land, false)
+  expect scale * 780.0 >= F64(height) / 3.0
+
+  panels = tab.bounding_boxes(css("main > header, main > footer"))
+  for station, spot in land.stations {
+    (x, y) = ((F64(spot.x) - west) * scale, (F64(spot.y) - north) * scale)
+    tall = scale * if station == base { 78.0 } else { 33.0 }
+    mast = BoundingBox { x: x - 1.0, y: y - tall, width: 2.0, height: tall }
+    expect is_in_window(mast, width, height) and not panels.any(panel => panel.overlaps(mast))
+
+    if [(1, 0), (-1, 0), (0, 1), (0, -1)].any(
+      ((east, south)) => land.stations.all(
+        other => (other.x - spot.x) * east + (other.y - spot.y) * south <= 0
+      )
+    ) {
+      tab.point_at(css("canvas"), x, y)
+      expect tab.texts(css("aside h2")) == ["Sensor {station}"]
+    }
   }
 }
 
 test "on a sideways phone, the card is clear of the dock, and Homestead has a third of the height" {
-  set_time_limit(12m)
+  set_time_limit(8m)
   (tab, land) = (touch_tab(640, 280), Scene.homestead.land(1))
   load(tab)
   for (width, height) in [(800, 360), (640, 280), (800, 280), (740, 360), (667, 375), (812, 375)] {
@@ -38,12 +59,12 @@ test "on a sideways phone, the card is clear of the dock, and Homestead has a th
     wait(200ms)
     tab.tap(css(".strain"))
     expect tab.texts(css("aside h2")) == ["Sensor 2"]
-    expect_readable_card(tab)
+    expect_readable_card(tab, width, height)
+    expect not tab.bounding_box(css("aside")).overlaps(tab.bounding_box(css("main > header")))
 
     tab.tap("Show the whole scene")
     wait(200ms)
-    expect whole_scene(tab, land, false).1 * 780.0 >= F64(height) / 3.0
-    expect_in_sight(tab, land)
+    expect_clear_third(tab, land, width, height)
     expect_controls_apart(tab, width, height)
   }
 }
@@ -54,11 +75,11 @@ fn expect_to_fit_every_window(tab: BrowserTab) {
   for width in [640, 681, 771, 1041, 1151, 1460] {
     for height in [280, 421, 481, 639, 680, 681].filter(it => it < width) {
       tab.resize(width, height)
-      expect_readable_card(tab)
+      expect_readable_card(tab, width, height)
       words = tab.bounding_boxes(css(".figures > div, #overload, #keeping:not(:empty)"))
       parts = words + tab.bounding_boxes(css("main > footer :is(button, .round p, .round ol)"))
       for box in parts {
-        expect is_in_window(tab, box) and parts.count(other => other.overlaps(box)) == 1
+        expect is_in_window(box, width, height) and parts.count(other => other.overlaps(box)) == 1
       }
 
       expect not tab.overflows_horizontally(css("aside, .figures, #overload, main > footer button"))
@@ -104,19 +125,29 @@ test "every sideways window has room for the card of a relay that has over a hun
   expect_to_fit_every_window(tab)
 }
 
+fn expect_unscrolled(tab: BrowserTab, popup: Str, control: Str) {
+  frame = tab.bounding_box(css(popup))
+  expect is_in_window(frame, 640, 280) and not tab.overflows_horizontally(css(popup))
+  for box in tab.bounding_boxes(css("{popup} {control}")) {
+    expect box.y + box.height <= frame.y + frame.height
+  }
+}
+
 test "the settings, the scenes and the guide can all be used in the least sideways window" {
   set_time_limit(4m)
   tab = touch_tab(640, 280)
   load(tab)
   tab.tap("Settings")
-  expect is_in_window(tab, tab.bounding_box(css(".settings")))
+  expect_unscrolled(tab, ".settings", "input")
   for slider in ["Range", "Interval"] { tab.tap(css("[aria-label={slider}]")) }
   tab.press("escape")
   expect (stored(tab).land.range, stored(tab).interval) == (210, 22)
 
   for label in ["How it works", "Back to the prairie", "Base"] { tab.tap(label) }
   tab.tap(css("canvas"))
-  for label in ["Scenes", "Open grass", "Replace"] { tab.tap(label) }
+  tab.tap("Scenes")
+  expect_unscrolled(tab, ".scene-list", "button")
+  for label in ["Open grass", "Replace"] { tab.tap(label) }
   expect figure(tab, "sensors") == "0"
   expect_controls_apart(tab, 640, 280)
 }

@@ -1,7 +1,7 @@
 import test_tabs { BrowserTab, becomes_true, css, open_blank_tab, wait }
 import ../helpers {
-  change_setting, expect_controls_apart, expect_in_sight, figure, load, open_on, open_prairie, open_scene, point_at,
-  press_at, slots, stored, stroke, whole_scene,
+  change_setting, expect_controls_apart, expect_in_sight, figure, load, open_on, open_prairie,
+  open_scene, point_at, press_at, slots, stored, stroke, whole_scene,
 }
 import ../rules/helpers as lands { at, chain }
 import ../world/scenes { stand_upright }
