@@ -106,3 +106,64 @@ test "neither the wheel nor another pointer turns a tap of Move into a drag" {
   lift(tab, :finger)
   expect stored(tab).land == chain(3)
 }
+
+test "a drag of Remove takes the row that it crosses in one move, and not what it goes around" {
+  set_time_limit(4m)
+  tab = open_on(chain(5))
+  tab.click("Remove")
+  for device in Device.all {
+    stroke(tab, device, [(100, -14), (500, -14)])
+    expect figure(tab, "sensors") == "0"
+    tab.click("Put back")
+    expect stored(tab).land == chain(5)
+
+    stroke(tab, device, [(100, -14), (100, 96), (500, 96), (500, -14)])
+    expect stored(tab).land.stations.map(spot => spot.x) == [0, 400, 200, 300]
+    tab.click("Put back")
+  }
+}
+
+test "a drag of Remove levels the hills that it crosses in one move" {
+  set_time_limit(4m)
+  land = Land {
+    ..chain(0),
+    hills: [200, 400, 600].map(x => Hill { center: at(x, 200), radius: 50 }),
+  }
+
+  tab = open_on(land)
+  tab.click("Remove")
+  stroke(tab, :mouse, [(200, 200), (600, 200)])
+  expect stored(tab).land.hills.is_empty()
+  tab.click("Put back")
+  expect stored(tab).land == land
+}
+
+// The crosshair starts 40 meters south of the base, and Shift and an arrow move it by 100.
+test "the crosshair's long steps take the sensors that are between them" {
+  set_time_limit(4m)
+  tab = open_on(Land {
+    stations: [0, 50, 150, 250].map(x => at(x, if x == 0 { -200 } else { 54 })),
+  })
+
+  tab.click("Remove")
+  tab.focus(css(".crosshair"))
+  tab.key_down("enter")
+  for _ in 0..2 { tab.press("shift+right") }
+  tab.key_up("enter")
+  expect stored(tab).land.stations.map(spot => spot.x) == [0, 250]
+}
+
+test "a view that jumps during a drag of Remove takes nothing that passes under the pointer" {
+  set_time_limit(4m)
+  tab = open_on(chain(5))
+  stroke(tab, :mouse, [(-300, 200), (300, 200)])
+  tab.click("Remove")
+
+  // The pointer is 50 meters west of the base, and then 550 meters east of it.
+  go_along(tab, :mouse, [(550, 100), (550, -14)], pause: 200ms)
+  tab.press("0")
+  wait(200ms)
+  point_at(tab, 560, -14)
+  lift(tab, :mouse)
+  expect stored(tab).land == chain(5)
+}
