@@ -29,6 +29,9 @@ Storms drift through and set off a rush of blue readings, and day turns to night
 - **The layout never changes while the page can't draw it.** From the loss of the GPU until the picture is
   back, no click, drag or key changes it or calls a storm, and nor does a yes to a scene. A drag that's
   under way ends at the loss, and what it had done is kept.
+- **What a drag of Remove takes depends on its path, and not on its speed.** It takes what it passes over,
+  in the order that it meets them, and nothing that it goes around. The crosshair goes straight from one
+  step to the next. A view that jumps under the pointer, as when 0 is pressed, is no part of the path.
 
 ## A phone held sideways
 

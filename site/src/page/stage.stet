@@ -7,10 +7,11 @@ import extra/gestures { Motion, Pointers }
 import ../draw/picture
 import ../draw/spotlight { Focus }
 import ../world/hand { station_at }
+import ../world/leg { Leg }
 import ../world/places { spot_near }
 import ../world/scenes { Scene }
 import ./camera { Camera }
-import ./press { Press }
+import ./press { Pixel, Press }
 import ./state
 
 pub var screen: HTMLCanvasElement? = none
@@ -141,11 +142,12 @@ pub fn lose_picture() {
   let_go()
 }
 
-fn pointed_at() -> Vec2? {
-  if @is_aiming {
-    return @camera.point_under(@camera.width / 2.0, @camera.height / 2.0)
-  }
+fn under_crosshair() -> Vec2 {
+  @camera.point_under(@camera.width / 2.0, @camera.height / 2.0)
+}
 
+fn pointed_at() -> Vec2? {
+  if @is_aiming { return under_crosshair() }
   @pointer.map(((x, y)) => @camera.point_under(x, y))
 }
 
@@ -171,9 +173,7 @@ fn find_focus() -> Focus? {
 }
 
 fn keep_working(seconds: F64) {
-  if state.hand.is_busy() and pointed_at() is some(point) {
-    state.hold(point, @camera.reach(), seconds)
-  }
+  if state.hand.is_busy() and pointed_at() is some(point) { state.hold(point, seconds) }
 }
 
 fn finish_stroke() {
@@ -220,8 +220,21 @@ fn use_tool() {
   pass_on_drag()
 }
 
+// Both ends of a move are found in the present view, so a view that jumps doesn't make a leg.
 fn pass_on_drag() {
-  if @undecided is none and @tool_press?.has_strayed == true { state.drag() }
+  if @undecided is not none { return }
+  moves = if edit @tool_press is some(own) { own.take_moves() } else { return }
+  for ((x, y), (next_x, next_y)) in moves {
+    leg = Leg { from: @camera.point_under(x, y), to: @camera.point_under(next_x, next_y) }
+    state.drag(leg, @camera.reach())
+  }
+}
+
+// A browser joins a frame's moves into one event, and keeps the path that they took inside it.
+fn path_of(event: PointerEvent) -> List<Pixel> {
+  joined =
+    browser.event_of(event.handle)?.as<browser.PointerEvent>()?.get_coalesced_events() else []
+  joined.map(it => (it.client_x, it.client_y)) + [(event.x, event.y)]
 }
 
 fn let_go() {
@@ -234,7 +247,7 @@ fn move(event: PointerEvent) {
   if edit @tool_press is some(own) {
     // A mouse that's nudged has no part in a finger's press.
     if event.id != own.id { return }
-    own.move_to(event.x, event.y)
+    for pixel in path_of(event) { own.move_to(pixel) }
   }
 
   pass_on_drag()
@@ -274,8 +287,9 @@ fn steer(event: KeyEvent) {
   frame = if event.shift { 500.0 } else { 100.0 }
   if event.key != "0" and gestures.key(event, frame, frame) is some(motion) {
     aim()
+    from = under_crosshair()
     @camera.follow(Motion { ..motion, x: @camera.width / 2.0, y: @camera.height / 2.0 })
-    state.drag()
+    state.drag(Leg { from, to: under_crosshair() }, @camera.reach())
   } else if is_button(event) and not event.repeat {
     aim()
     if pointed_at() is some(point) { state.press(point, @camera.reach()) }

@@ -5,6 +5,7 @@ import ../rules/plan { Interval, Sharing }
 import ../rules/survey { Survey }
 import ../world/hand { Hand, Tool }
 import ../world/layout { Layout, Origin }
+import ../world/leg { Leg }
 import ../world/scenes { Scene }
 import ../world/weather { Weather }
 import ../world/world { World, slot_seconds }
@@ -104,14 +105,21 @@ pub fn press(point: Vec2, reach: F32) {
   note_touch(before)
 }
 
-pub fn drag() { @hand.drag() }
+pub fn drag(leg: Leg, reach: F32) {
+  claim before Hand.drag() { is_drawn returned true }
 
-pub fn hold(point: Vec2, reach: F32, seconds: F64) {
+  if not is_drawn() { return }
+  before = copy @world.survey.plan.land
+  @hand.drag(edit @world.survey, leg, reach)
+  note_touch(before)
+}
+
+pub fn hold(point: Vec2, seconds: F64) {
   claim before Hand.hold() { is_drawn returned true }
 
   if not is_drawn() { return }
   before = copy @world.survey.plan.land
-  @hand.hold(edit @world.survey, point, reach, F32(seconds))
+  @hand.hold(edit @world.survey, point, F32(seconds))
   note_touch(before)
 }
 

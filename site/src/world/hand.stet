@@ -3,6 +3,7 @@
 import shading { Vec2, vec2 }
 import ../rules/land { Hill, Land, Spot, Station, base }
 import ../rules/survey { Survey }
+import ./leg { Leg, Part, whole }
 import ./places { mast_height, point_of, spot_near }
 
 // The whole plan is made again on each frame of a drag, and these keep that quick.
@@ -50,10 +51,11 @@ pub fn Hand.held_station(self) -> Station? {
 
 pub fn Hand.release(edit self) { (@grip, @is_tapping) = (none, false) }
 
+fn mast_middle(spot: Spot) -> Vec2 { point_of(spot) - vec2(0, mast_height / 2) }
+
 // The station whose mast is nearest to this point, if there's one within `reach` meters.
 pub fn station_at(land: Land, point: Vec2, reach: F32) -> Station? {
-  distances =
-    land.stations.map(spot => (point_of(spot) - vec2(0, mast_height / 2) - point).length())
+  distances = land.stations.map(spot => (mast_middle(spot) - point).length())
   nearest = try distances.min()
   if nearest <= reach { distances.find(nearest) } else { none }
 }
@@ -132,44 +134,75 @@ pub fn Hand.press(edit self, edit survey: Survey, point: Vec2, reach: F32) {
     :remove => :picked(@pick_up(edit survey, station, hill), point)
   }
 
-  if @tool != :remove { @hold(edit survey, point, reach, 0) }
+  @hold(edit survey, point, 0)
 }
 
-// Call this once the pointer has moved by more than a slip.
-pub fn Hand.drag(edit self) { @is_tapping = false }
-
-// Call this on each frame of a press, whether or not the pointer has moved.
-pub fn Hand.hold(edit self, edit survey: Survey, point: Vec2, reach: F32, seconds: F32) {
+// Call this for each move of a press that has gone further than a slip. Remove works here, and not
+// on each frame, so that what it takes depends on its path and not on its speed.
+pub fn Hand.drag(edit self, edit survey: Survey, leg: Leg, reach: F32) {
   claim is_fair_work(old survey, survey)
-  claim if old @is_tapping { identical(self, old self) and identical(survey, old survey) }
-  claim if not (old self).is_removing() {
-    count_lost(old survey.plan.land, survey.plan.land) == 0 and not @is_removing()
-  }
-
-  claim tracks_removal(old survey, survey, (old self).is_removing(), old @has_taken)
+  claim (old self).is_removing() or identical(survey, old survey)
+  claim tracks_removal(old survey, survey, true, old @has_taken)
   claim @is_removing() == (old self).is_removing()
-  claim @has_taken
-    == (old @has_taken or (@is_removing() and survey.plan.land != old survey.plan.land))
+  claim @has_taken == (old @has_taken or survey.plan.land != old survey.plan.land)
 
-  if @is_tapping { return }
-  if @grip is some(:picked(swept, start)) and (point - start).length() > reach / 2 {
+  @is_tapping = false
+  var part = whole
+  if @grip is some(:picked(swept, start)) and (leg.to - start).length() > reach / 2 {
+    if leg.part_within(start, reach / 2) is some(click) { part.start = click.end }
     @grip = :sweeping(swept)
   }
 
+  if @grip is some(:sweeping(:hills)) {
+    hills = survey.plan.land.hills
+    @take_hills(edit survey, hills.filter(hill => not is_crossed(hill, leg, part)))
+  } else if @grip is some(:sweeping(:sensors)) {
+    while first_met(survey.plan.land, leg, part, reach) is some(sensor) {
+      @take_sensor(edit survey, sensor)
+    }
+  }
+}
+
+// Call this on each frame of a press, whether or not the pointer has moved.
+pub fn Hand.hold(edit self, edit survey: Survey, point: Vec2, seconds: F32) {
+  claim is_fair_work(old survey, survey)
+  claim if old @is_tapping or (old self).is_removing() {
+    identical(self, old self) and identical(survey, old survey)
+  }
+
+  claim count_lost(old survey.plan.land, survey.plan.land) == 0
+  claim tracks_removal(old survey, survey, false, false)
+  claim @is_removing() == (old self).is_removing() and @has_taken == old @has_taken
+
+  if @is_tapping { return }
   var land = survey.plan.land
   match @grip else return {
     :station(station, offset) => land.stations[station] = spot_near(point + offset)
     :hill(hill, offset) => land.hills[hill].center = spot_near(point + offset)
     :raising(hill, radius) =>
       @grip = raise(edit land.hills, hill, radius + seconds * hill_growth_per_second, point)
-    :picked(_, _) => return
-    :sweeping(:hills) =>
-      return @take_hills(edit survey, land.hills.filter(hill => not covers(hill, point)))
     :scattering => return add_sensor(edit survey, point, scatter_gap)
-    :sweeping(:sensors) => return @take_sensor(edit survey, station_at(land, point, reach))
+    :picked(_, _) | :sweeping(_) => return
   }
 
   if land != survey.plan.land { survey.rearrange(land) }
+}
+
+fn is_crossed(hill: Hill, leg: Leg, part: Part) -> Bool {
+  leg.part_within(point_of(hill.center), F32(hill.radius))?.overlap(part) is not none
+}
+
+// Sensors go in the order that they're met, since that decides which of the others are renumbered.
+// Wherever the base is nearer than a sensor, it's the base that's pointed at.
+fn first_met(land: Land, leg: Leg, part: Part, reach: F32) -> Station? {
+  masts = land.stations.map(mast_middle)
+  meetings = masts.map(mast => {
+    in_reach = try leg.part_within(mast, reach)
+    in_front = try leg.part_nearer(mast, masts[base])
+    in_reach.overlap(in_front)?.overlap(part)?.start
+  })
+
+  meetings.find(try meetings.filter_map(it => it).min())
 }
 
 fn grab(land: Land, station: Station?, hill: Size?, point: Vec2) -> Grip? {

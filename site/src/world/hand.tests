@@ -10,8 +10,13 @@ fn stroke(edit survey: Survey, tool: Tool, from: Vec2, to: Vec2, tenths: Int = 1
 // Drags in a straight line, over this many frames of a tenth of a second.
 fn glide(edit hand: Hand, edit survey: Survey, from: Vec2, to: Vec2, frames: Int) {
   for k in 1..=frames {
-    hand.drag()
-    hand.hold(edit survey, from.mix(to, F32(k) / F32(frames)), 30, 0.1)
+    leg = Leg {
+      from: from.mix(to, F32(k - 1) / F32(frames)),
+      to: from.mix(to, F32(k) / F32(frames)),
+    }
+
+    hand.drag(edit survey, leg, 30)
+    hand.hold(edit survey, leg.to, 0.1)
   }
 }
 
@@ -212,8 +217,7 @@ test "after any strokes, put back gives the land from before the last, if that w
       if k == 0 {
         hand.press(edit survey, point, 30)
       } else {
-        hand.drag()
-        hand.hold(edit survey, point, 30, 0.1)
+        glide(edit hand, edit survey, start.mix(end, F32(k - 1) / 4), point, 1)
       }
 
       if survey.plan.land != before {
@@ -235,7 +239,10 @@ test "one drag can take every sensor or every hill of the largest land, and all 
   plan = copy survey.plan
   for (places, left) in [(copy stations, (1, 60)), (hills.map(hill => hill.center), (161, 0))] {
     hand.press(edit survey, point_of(places[0]), 30)
-    for spot in places { hand.hold(edit survey, point_of(spot), 30, 0.1) }
+    for k in 1..places.size {
+      glide(edit hand, edit survey, point_of(places[k - 1]), point_of(places[k]), 1)
+    }
+
     hand.release()
     expect (survey.plan.land.stations.size, survey.plan.land.hills.size) == left
     survey.put_back()

@@ -1,6 +1,7 @@
 import shading { vec2 }
 import ../rules/helpers { random_land }
 import ./hand { Hand, Tool }
+import ./leg { Leg }
 
 test "after any strokes, a layout comes back with the same tree and the same slots" (
   seed: u32,
@@ -12,8 +13,10 @@ test "after any strokes, a layout comes back with the same tree and the same slo
   var left = World(random_land(seed)), hand = Hand()
   for (tool, a, b, c, d) in strokes {
     hand.tool = tool
-    hand.press(edit left.survey, vec2(F32(a), F32(b)) * 4, 30)
-    hand.hold(edit left.survey, vec2(F32(c), F32(d)) * 14, 30, 0.5)
+    leg = Leg { from: vec2(F32(a), F32(b)) * 4, to: vec2(F32(c), F32(d)) * 14 }
+    hand.press(edit left.survey, leg.from, 30)
+    hand.drag(edit left.survey, leg, 30)
+    hand.hold(edit left.survey, leg.to, 0.5)
     hand.release()
   }
 

@@ -2,6 +2,7 @@ import shading { vec2 }
 import ../rules/land { Range }
 import ../rules/helpers { random_land }
 import ./hand { Hand, Tool }
+import ./leg { Leg }
 import ./scenes { Scene }
 
 fn run(edit world: World, seconds: Int) {
@@ -199,8 +200,10 @@ fn perform(edit world: World, deed: Deed) {
     :stroke(tool, a, b, c, d) => {
       var hand = Hand()
       hand.tool = tool
-      hand.press(edit world.survey, vec2(F32(a), F32(b)) * 3, 60)
-      hand.hold(edit world.survey, vec2(F32(c), F32(d)) * 3, 60, 0.5)
+      leg = Leg { from: vec2(F32(a), F32(b)) * 3, to: vec2(F32(c), F32(d)) * 3 }
+      hand.press(edit world.survey, leg.from, 60)
+      hand.drag(edit world.survey, leg, 60)
+      hand.hold(edit world.survey, leg.to, 0.5)
     }
     :range(range) => world.survey.rearrange(Land { ..world.survey.plan.land, range })
     :share(sharing) => world.survey.share_turns(sharing)
