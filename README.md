@@ -160,7 +160,10 @@ These are proved too, with the numbers in "Keeping up" and "Where the brief was 
   other, and adding or removing a sensor keeps the hills and the range. No such change moves the round on
   or touches a reading, except to deliver those of a sensor that's removed. Time doesn't change the plan.
 - **The tools.** No tool changes the range, the sharing or the interval, or goes past the limits on
-  sensors and hills. Only Remove takes any away, and it takes one at most as it's first pressed.
+  sensors and hills. Only Remove takes any away, and it takes one at most as it's first pressed. A press
+  of Move changes nothing until the page has said that it's a drag. When it says so is only tested.
+- **Without a picture.** Each tool, setting, sharing, scene and Put back first checks that the page is being
+  drawn, and changes no layout and calls no storm if it isn't. That the check is right is only tested.
 - **Put back** gives exactly the base, sensors, numbers and hills from before the last click or drag of
   Remove that took anything. It never changes the range, the interval or the sharing. A sensor that stayed
   keeps its pile, its misses and its turn. One that comes back has its misses and an empty pile, and
@@ -176,10 +179,14 @@ These are proved too, with the numbers in "Keeping up" and "Where the brief was 
 ### Where the proofs stop
 
 **The proofs cover what's worked out, and not the page that asks for it and shows it.** Apart from asking
-first, nothing is proved about the controls, or about what appears on the screen. These are only tested:
+first and checking for a picture, nothing is proved about the controls, or about what appears on the
+screen. These are only tested:
 
 - That each control, key and tool makes the change that it should, to the thing that's pointed at, and
   that the rest of a click removes nothing more.
+- The limits on a slip, that closing Settings does nothing else, and that a drag ends when the GPU is lost.
+- What a drag of Remove takes. Random paths are dragged at three speeds, and compared with a model that creeps.
+- That a sideways touch screen has room for everything, which is measured in Chromium with an emulated one.
 - That the page knows where a click or drag begins and ends, which decides how much Put back brings back.
   Also when its button is disabled, that it does nothing during a click or drag, and that a sensor that
   comes back takes no first reading.
@@ -228,6 +235,8 @@ about a call that crashes or never finishes, and they take Stet's own library on
   Homestead is kept at once, so a reload in a window of another shape doesn't turn it.
 - A drag that moves something and brings it back has still changed the land, so it disables Put back.
   The button stays enabled during a click or drag, though it does nothing then.
+- The plan is made again for each sensor that Remove takes. Timed by hand, one move that took all 160 held
+  up the page for half a second.
 - A layout that can't be read is left where it is, and the page says so, until the next change.
 - Only a scene asks about another tab's land. A tool, a setting or the sharing is the later change, and
   is kept in place of that land without asking, until the other tab's next change.
@@ -249,5 +258,5 @@ on the land, and widgets/toasts, since a toast about the kept layout would cover
 dock, and couldn't be taken back once keeping works again. It leaves extra/undo, which brings back a whole
 earlier value, since Put back has to leave the time, the readings and the settings as they are now.
 
-    stet prove    # proves the claims
-    stet test     # runs the tests, which need Chromium
+    stet prove             # proves the claims
+    stet test --scripts    # runs the tests, which need Chromium, and the script in test/, which needs Python
