@@ -341,3 +341,9 @@ test "a drag of Remove across the barn leaves a sensor that's behind it" {
   path = [vec2(-100, -16), vec2(100, -16)]
   expect swept(land, path, each(1, 256)).stations == [at(0, 0), at(0, 20)]
 }
+
+test "a drag of Remove that ends exactly on a hill's edge leaves it, at any speed" {
+  land = random_land(4196663424)
+  edge = Hill { center: at(-73, 220), radius: 88 }
+  expect swept(land, path_on(land, 3, [(5, 110)]), each(1, 8, 256)).hills.has(edge)
+}

@@ -14,6 +14,12 @@ pub fn Part.overlap(self, other: Part) -> Part? {
   if start < end { Part { start, end } } else { none }
 }
 
+// The ends are rounded to a billionth of the leg, so that an exact tie, such as a leg that stops on
+// a hill's edge, isn't decided by the floats' last digits.
+fn between(start: F64, end: F64) -> Part? {
+  whole.overlap(Part { start: (start * 1e9).round() / 1e9, end: (end * 1e9).round() / 1e9 })
+}
+
 pub fn Leg.part_within(self, center: Vec2, radius: F32) -> Part? {
   (step, ahead) = (@to.to_f64() - @from.to_f64(), center.to_f64() - @from.to_f64())
   (length_squared, aside) = (step.length_squared(), step.cross(ahead))
@@ -21,7 +27,7 @@ pub fn Leg.part_within(self, center: Vec2, radius: F32) -> Part? {
   if room <= 0.0 { return none }
 
   (closest, half) = (step.dot(ahead) / length_squared, room.sqrt() / length_squared)
-  whole.overlap(Part { start: closest - half, end: closest + half })
+  between(closest - half, closest + half)
 }
 
 pub fn Leg.part_nearer(self, point: Vec2, than: Vec2) -> Part? {
@@ -31,9 +37,7 @@ pub fn Leg.part_nearer(self, point: Vec2, than: Vec2) -> Part? {
   }
 
   even = first / (first - last)
-  whole.overlap(
-    if first < last { Part { start: even, end: 1.0 } } else { Part { start: 0.0, end: even } }
-  )
+  if first < last { between(even, 1.0) } else { between(0.0, even) }
 }
 
 // This is above 0 where `point` is the nearer, and changes at a steady rate along a straight line.
