@@ -1,6 +1,6 @@
 import test_tabs { css, wait }
-import ../helpers { brightest_near, brightness, color_at, draw, open_prairie, point_at }
-import ../rules/helpers as lands { at, chain }
+import ../helpers { brightest_near, brightness, color_at, draw, open_on, open_prairie, point_at }
+import ../rules/helpers as lands { at, chain, row }
 import ../rules/land { Land }
 import ../world/scenes { Scene }
 
@@ -95,4 +95,35 @@ test "however a slot goes from under the pointer or the focus, it comes back unl
       expect tab.count(slot) == 1 and tab.count(css("aside")) == 0
     }
   }
+}
+
+test "the base's card and a slot's leave out a sensor that's cut off" with test_tabs {
+  set_time_limit(4m)
+  tab = open_on(Land { stations: row(5).stations + [at(-100, 0), at(-600, 0)] })
+  point_at(tab, 0, 0)
+  expect tab.texts(css("aside h2")) == ["The base"]
+  expect tab.texts(css("aside p"))[0] == "It hears from 6 sensors, 2 of them directly."
+
+  expect tab.count(css(".round li")) == 4
+  tab.hover(css(".round li:first-child"))
+  expect tab.texts(css("aside h2")) == ["Slot 1"]
+  expect tab.texts(css("aside p"))[0].starts_with("2 sensors speak in it.")
+}
+
+test "the card is beside the dock, under the header or on the dock, by the width" with test_tabs {
+  set_time_limit(4m)
+  tab = open_prairie()
+  tab.focus(css(".strain"))
+  [beside, under, lower, on_dock] = [1460, 1459, 681, 680].map(width => {
+    tab.resize(width, 900)
+    (tab.bounding_box(css("aside")), tab.bounding_box(css("main > footer")))
+  }) else panic("there are four")
+
+  (card, dock) = beside
+  expect (card.x, card.y + card.height) == (12.0, 888.0) and card.x + card.width < dock.x
+  expect (under.0.x, under.0.y, lower.0.y) == (16.0, 98.0, 126.0)
+
+  (wide_card, low_dock) = on_dock
+  expect (wide_card.x, wide_card.width) == (8.0, 664.0)
+  expect 0.0 <= low_dock.y - (wide_card.y + wide_card.height) <= 12.0
 }

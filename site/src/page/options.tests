@@ -1,9 +1,10 @@
 import test_tabs { BrowserTab, css, wait }
 import ../helpers {
   expect_in_sight, Device, has_storm_at, open_after_removal, stored, stroke, change_setting, figure,
-  load, open_prairie, open_scene, point_at, press_at,
+  load, open_on, open_prairie, open_scene, point_at, press_at,
 }
-import ../rules/helpers as lands { chain }
+import ../rules/helpers as lands { at, chain, row }
+import ../rules/land { Hill, Land }
 import ../world/hand { Tool }
 import ./toolbar { label_of }
 
@@ -256,4 +257,46 @@ test "a press outside any of the dock's popups leaves the page just as it was" {
 
   // The view hasn't moved either.
   expect_in_sight(tab, chain(4))
+}
+
+test "once Escape or another control has closed Settings, the very next click uses the tool" {
+  set_time_limit(4m)
+  tab = open_on(row(5))
+  for label in ["Sensors", "Settings"] { tab.click(label) }
+  tab.press("escape")
+  press_at(tab, -200, 0)
+  expect stored(tab).land.stations == row(5).stations + [at(-200, 0)]
+
+  for label in ["Settings", "Pause"] { tab.click(label) }
+  expect tab.count(css(".settings")) == 0
+  press_at(tab, -300, 0)
+  expect stored(tab).land.stations == row(5).stations + [at(-200, 0), at(-300, 0)]
+}
+
+test "with every hill out, a click on grass touches nothing, but a hill can still be raised" {
+  set_time_limit(4m)
+  others = List.filled_by(59, k => Hill { center: at(k * 20 - 600, -250), radius: 20 })
+  land = Land { ..row(0), hills: others + [Hill { center: at(300, 200), radius: 50 }] }
+  tab = open_on(land)
+  tab.click("Hills")
+  expect figure(tab, "hint") == "There's only earth for 60 hills. Level one to raise another."
+  press_at(tab, -300, 200, lasting: 200ms)
+  expect stored(tab).land == land and not stored(tab).origin.is_touched
+
+  press_at(tab, 300, 200, lasting: 3s)
+  expect stored(tab).land.hills == others + [Hill { center: at(300, 200), radius: 160 }]
+  expect stored(tab).origin.is_touched
+}
+
+test "a scene brings its own range and interval, and keeps the sharing, the speed and a pause" {
+  set_time_limit(4m)
+  tab = open_prairie()
+  for label in ["Turns by load", "Speed 1×", "Pause"] { tab.click(label) }
+  change_setting(tab, "Range", 250)
+  change_setting(tab, "Interval", 30)
+  open_scene(tab, "Honeycomb")
+  expect not is_asking(tab) and figure(tab, "sensors") == "78"
+  kept = stored(tab)
+  expect (kept.land.range, kept.interval, kept.sharing) == (125, 14, :by_load)
+  expect tab.is_visible("Speed 2×") and tab.is_visible("Play")
 }

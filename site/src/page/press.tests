@@ -3,7 +3,7 @@ import ../helpers {
   Device, figure, go_along, point_at, go_along_pixels, lift, whole_scene, open_after_removal,
   open_on, open_prairie, open_scene, stored, stroke,
 }
-import ../rules/helpers as lands { at, chain }
+import ../rules/helpers as lands { at, chain, row }
 import ../rules/land { Hill, Land, Spot }
 import ../world/scenes { Scene }
 
@@ -166,4 +166,38 @@ test "a view that jumps during a drag of Remove takes nothing that passes under 
   point_at(tab, 560, -14)
   lift(tab, :mouse)
   expect stored(tab).land == chain(5)
+}
+
+test "a drag of Remove takes only sensors if it begins on grass, and only hills if on a hill" {
+  set_time_limit(4m)
+  hills: List<Hill> = [
+    Hill { center: at(250, 0), radius: 30 },
+    Hill { center: at(400, 200), radius: 50 },
+  ]
+  tab = open_on(Land { ..row(5), hills })
+  tab.click("Remove")
+  stroke(tab, :mouse, [(50, -14), (350, -14)])
+  expect stored(tab).land == Land { stations: [at(0, 0), at(500, 0), at(400, 0)], hills }
+  tab.click("Put back")
+  stroke(tab, :mouse, [(400, 200), (400, -14), (100, -14)])
+  expect stored(tab).land == row(5)
+}
+
+test "a second finger ends a drag where it is, and the first doesn't take it up again" {
+  set_time_limit(4m)
+  (tab, canvas) = (open_on(row(5)), css("canvas"))
+  var moved = row(5)
+  moved.stations[2] = at(200, 100)
+  go_along(tab, :finger, [(200, -14), (200, 86)], pause: 200ms)
+  tab.finger_down(canvas, 200.0, 400.0, finger: 2)
+  expect stored(tab).land == moved
+
+  tab.finger_move(canvas, 520.0, 380.0)
+  wait(200ms)
+  tab.finger_up(finger: 2)
+  expect stored(tab).land == moved
+  tab.finger_move(canvas, 560.0, 420.0)
+  wait(200ms)
+  lift(tab, :finger)
+  expect stored(tab).land == moved
 }

@@ -3,7 +3,7 @@ import ../helpers {
   change_setting, expect_controls_apart, expect_in_sight, figure, load, open_on, open_prairie,
   open_scene, point_at, press_at, slots, stored, stroke, whole_scene,
 }
-import ../rules/helpers as lands { at, chain }
+import ../rules/helpers as lands { at, chain, row }
 import ../world/scenes { stand_upright }
 
 with test_tabs
@@ -259,4 +259,17 @@ test "on a phone, a hill is put back with a tap, and the controls fit" {
       expect_controls_apart(tab, width, height)
     }
   }
+}
+
+test "a click that's too close to plant a sensor leaves Put back, and one that plants ends it" {
+  set_time_limit(4m)
+  tab = open_on(row(5))
+  tab.click("Remove")
+  press_at(tab, 500, -14)
+  tab.click("Sensors")
+  press_at(tab, 200, 18)
+  expect stored(tab).land == row(4) and tab.is_enabled("Put back")
+  press_at(tab, 200, 20)
+  expect stored(tab).land.stations == row(4).stations + [at(200, 20)]
+  expect tab.is_disabled("Put back")
 }

@@ -8,6 +8,9 @@ pub fn chain(sensors: Size) -> Land {
   Land { stations: List.filled_by(sensors + 1, k => at(k * 100, 0)), range: 100 }
 }
 
+// The same row at the usual range, where each one's noise carries past its neighbors.
+pub fn row(sensors: Size) -> Land { Land { ..chain(sensors), range: 170 } }
+
 // Thirty sensors around the base, 140 meters from it.
 pub fn ring() -> Land {
   sensors = List.filled_by(30, k => {

@@ -1,4 +1,4 @@
-import ./helpers { at, chain, random_land, ring }
+import ./helpers { at, chain, random_land, ring, row }
 
 test "by load, a relay gets another turn for every six sensors behind it" {
   plan = Plan(chain(13), :by_load)
@@ -70,6 +70,6 @@ test "where extra turns can't help, none are given" {
 }
 
 // One turn each gives this row 110%, and turns by load 120%.
-expect Plan(Land { ..chain(11), range: 170 }, :as_needed, 3).percent() == 100
+expect Plan(row(11), :as_needed, 3).percent() == 100
 
 expect Plan(chain(0), :as_needed).slots.is_empty()

@@ -1,4 +1,4 @@
-import ./helpers { at, chain, random_land, ring }
+import ./helpers { at, random_land, ring, row }
 import ./land { Land }
 import ./plan { Plan, Sharing }
 
@@ -13,8 +13,6 @@ fn summary(plan: Plan) -> (Int, Int, Int) {
 fn warning(plan: Plan) -> Interval?? {
   plan.overloaded().map(worst => worst.strain.interval_needed(plan.interval))
 }
-
-fn row(sensors: Size) -> Land { Land { ..chain(sensors), range: 170 } }
 
 test "a row of ten is at exactly 100%, which isn't too high" {
   plan = Plan(row(10), :one_each, 3)
