@@ -7,6 +7,7 @@ import ./round_strip { RoundStrip }
 import ./stage
 import ./state
 import ./toolbar { Toolbar }
+import ./viewport
 
 pub view Dock() {
   <footer class="panel">
@@ -26,7 +27,7 @@ pub view Dock() {
         class="ghost icon"
         aria-label="Show the whole scene"
         data-tip="Show the whole scene"
-        on.click={stage.show_whole_scene()}
+        on.click={viewport.show_whole_scene()}
       >
         <Icon name={icons.scan}/>
       </button>

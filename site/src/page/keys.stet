@@ -6,6 +6,7 @@ import ./guide
 import ./stage
 import ./state
 import ./toolbar { label_of }
+import ./viewport
 
 pub type Shortcut = tool(Tool) | put_back | pause | next_slot | switch_sharing | whole_scene | guide
 
@@ -33,7 +34,7 @@ pub fn press(event: KeyEvent) {
     :pause => state.toggle_pause()
     :next_slot => state.step_one_slot()
     :switch_sharing => state.share_turns(after(state.world.survey.plan.sharing))
-    :whole_scene => stage.show_whole_scene()
+    :whole_scene => viewport.show_whole_scene()
     :guide => guide.open()
   }
 }

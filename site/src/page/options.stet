@@ -6,8 +6,8 @@ import ../rules/land { Range }
 import ../rules/plan { Interval }
 import ../world/scenes { Scene }
 import ./keeping
-import ./stage
 import ./state
+import ./viewport
 
 table work_at_stake(is_in_this_tab: Bool, is_in_another: Bool) -> Str? {
   false | false => none
@@ -30,7 +30,9 @@ action pick(scene: Scene) {
     if not is_agreed { return }
   }
 
-  stage.open(scene)
+  // In a tall window, a scene is laid out from top to bottom.
+  state.open(scene, viewport.is_upright())
+  viewport.show_whole_scene()
 }
 
 pub view SceneMenu() {

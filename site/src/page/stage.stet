@@ -3,23 +3,18 @@ import browser
 import graphics
 import page
 import shading { Vec2 }
-import extra/gestures { Motion, Pointers }
+import extra/gestures { Pointers }
 import ../draw/picture
 import ../draw/spotlight { Focus }
 import ../world/hand { station_at }
 import ../world/leg { Leg }
 import ../world/places { spot_near }
-import ../world/scenes { Scene }
-import ./camera { Camera }
 import ./press { Pixel, Press }
 import ./state
+import ./viewport
 
 pub var screen: HTMLCanvasElement? = none
-var camera = Camera(1.0, 1.0)
 var pointers = Pointers.new()
-
-// Whether the whole scene has been asked for, and isn't shown yet.
-var is_fit_due = false
 
 // Where the pointer is, in the page's pixels.
 var pointer: (F64, F64)? = none
@@ -67,7 +62,7 @@ pub view Stage() {
     on.contextmenu={event.prevent_default()}
     on.wheel={
       event.prevent_default()
-      @camera.follow(gestures.wheel(event, always_zooms: true))
+      viewport.follow(gestures.wheel(event, always_zooms: true))
     }
   ></canvas>
 }
@@ -90,49 +85,21 @@ pub view Crosshair() {
   </p>
 }
 
-// In a tall window, a scene is laid out from top to bottom.
-pub fn open(scene: Scene) {
-  state.open(scene, @camera.height > @camera.width)
-  show_whole_scene()
-}
-
-// The figures and the controls change size with what they say, so they're measured once it's drawn.
-pub action show_whole_scene() {
-  restart if running
-
-  @is_fit_due = true
-  await next_draw()
-  fit_view()
-}
-
-// While the GPU is lost there are no controls to measure, so the fit is left to the next frame.
-fn fit_view() {
-  header = page.rect("main > header") else return
-  dock = page.rect("main > footer") else return
-  (top, bottom) = ((header.y + header.height).ceil() + 3.0, dock.y - 16.0)
-  @camera.fit(state.world.survey.plan.land, state.origin?.is_upright == true, top, bottom)
-  @is_fit_due = false
-}
-
 pub fn show_frame(canvas: HTMLCanvasElement, seconds: F64) {
   state.note_picture(true)
-  (width, height) = (F64(max(canvas.client_width, 1)), F64(max(canvas.client_height, 1)))
-  if (width, height) != (@camera.width, @camera.height) {
-    (@camera, @is_fit_due) = (Camera(width, height), true)
-  }
+  viewport.resize(F64(max(canvas.client_width, 1)), F64(max(canvas.client_height, 1)))
 
   // The first survey waits until now, when the window's shape is known.
   if not state.has_started() {
-    state.start(is_upright: height > width)
-    show_whole_scene()
+    state.start(viewport.is_upright())
+    viewport.show_whole_scene()
   }
 
-  if @is_fit_due { fit_view() }
-
+  viewport.fit_if_due()
   keep_working(seconds)
   state.run_for(seconds)
   graphics.resize_to_display(canvas)
-  picture.draw(canvas, state.world, @camera.shown(), @focus)
+  picture.draw(canvas, state.world, viewport.camera.shown(), @focus)
 }
 
 // A drag that's under way ends here, even if it's still held when the picture is back.
@@ -142,13 +109,9 @@ pub fn lose_picture() {
   let_go()
 }
 
-fn under_crosshair() -> Vec2 {
-  @camera.point_under(@camera.width / 2.0, @camera.height / 2.0)
-}
-
 fn pointed_at() -> Vec2? {
-  if @is_aiming { return under_crosshair() }
-  @pointer.map(((x, y)) => @camera.point_under(x, y))
+  if @is_aiming { return viewport.middle() }
+  @pointer.map(((x, y)) => viewport.camera.point_under(x, y))
 }
 
 pub fn choose(choice: Choice) { @chosen = choice }
@@ -167,7 +130,7 @@ fn find_focus() -> Focus? {
   }
 
   point = try pointed_at()
-  pointed = state.hand.held_station() else station_at(plan.land, point, @camera.reach())
+  pointed = state.hand.held_station() else station_at(plan.land, point, viewport.camera.reach())
   if pointed is some(station) { return :station(station) }
   if state.hand.tool is :sensors | :base { :spot(spot_near(point)) } else { none }
 }
@@ -216,7 +179,7 @@ action wait_for_second_finger() {
 }
 
 fn use_tool() {
-  if @undecided.take() is some(point) { state.press(point, @camera.reach()) }
+  if @undecided.take() is some(point) { state.press(point, viewport.camera.reach()) }
   pass_on_drag()
 }
 
@@ -225,8 +188,12 @@ fn pass_on_drag() {
   if @undecided is not none { return }
   moves = if edit @tool_press is some(own) { own.take_moves() } else { return }
   for ((x, y), (next_x, next_y)) in moves {
-    leg = Leg { from: @camera.point_under(x, y), to: @camera.point_under(next_x, next_y) }
-    state.drag(leg, @camera.reach())
+    leg = Leg {
+      from: viewport.camera.point_under(x, y),
+      to: viewport.camera.point_under(next_x, next_y),
+    }
+
+    state.drag(leg, viewport.camera.reach())
   }
 }
 
@@ -254,7 +221,7 @@ fn move(event: PointerEvent) {
   @pointer = (event.x, event.y)
   if not state.hand.is_busy() { stop_aiming() }
   motion = @pointers.move(event) else return
-  if @undecided is none and not state.hand.is_busy() { @camera.follow(motion) }
+  if @undecided is none and not state.hand.is_busy() { viewport.follow(motion) }
 }
 
 fn lift(event: PointerEvent) {
@@ -287,11 +254,11 @@ fn steer(event: KeyEvent) {
   frame = if event.shift { 500.0 } else { 100.0 }
   if event.key != "0" and gestures.key(event, frame, frame) is some(motion) {
     aim()
-    from = under_crosshair()
-    @camera.follow(Motion { ..motion, x: @camera.width / 2.0, y: @camera.height / 2.0 })
-    state.drag(Leg { from, to: under_crosshair() }, @camera.reach())
+    from = viewport.middle()
+    viewport.follow_about_middle(motion)
+    state.drag(Leg { from, to: viewport.middle() }, viewport.camera.reach())
   } else if is_button(event) and not event.repeat {
     aim()
-    if pointed_at() is some(point) { state.press(point, @camera.reach()) }
+    if pointed_at() is some(point) { state.press(point, viewport.camera.reach()) }
   }
 }

@@ -5,7 +5,7 @@ import ../helpers {
 }
 import ../rules/helpers as lands { at, ring }
 import ../rules/land { Land }
-import ../world/scenes { stand_upright }
+import ../world/scenes { Scene, stand_upright }
 
 with test_tabs
 
