@@ -2,13 +2,13 @@
 import ../rules/land { Station, base }
 import ../rules/plan { Plan }
 import ../rules/survey { Survey }
-import ./stage
+import ./focus
 import ./state
 
 data Notes { title: Text, lines: List<Text> }
 
 pub view Card() {
-  live notes: Notes? = match stage.focus {
+  live notes: Notes? = match focus.current {
     some(:station(station)) if station == base => about_base(state.world.survey.plan)
     some(:station(sensor)) => about_sensor(state.world.survey, sensor)
     some(:slot(slot)) => about_slot(state.world.survey.plan, slot)

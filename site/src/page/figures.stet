@@ -1,6 +1,7 @@
 // The numbers at the top of the page, which say how the survey is going.
+import browser
 import ../rules/plan { Plan }
-import ./stage
+import ./focus
 import ./state
 
 pub view Figures() {
@@ -48,11 +49,7 @@ view StrainFigure() {
     class="strain"
     class.too-high={@strain?.is_too_high() == true}
     tabindex="0"
-    on.mount={stage.forget(:bottleneck)}
-    on.pointerenter={stage.choose(:bottleneck)}
-    on.pointerleave={if not event.touch { stage.forget(:bottleneck) }}
-    on.focus={stage.choose(:bottleneck)}
-    on.blur={stage.forget(:bottleneck)}
+    on.mount={focus.offer(element, :bottleneck)}
   >
     <dt>"Strain"</dt>
     <dd id="strain">{@strain.map(it => "{it.percent()}%") else "–"}</dd>

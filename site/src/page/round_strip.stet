@@ -1,6 +1,7 @@
 // The round, as a row of slots. Each is as tall as the number of sensors that speak in it.
+import browser
 import ../draw/colors { slot_hue }
-import ./stage
+import ./focus
 import ./state
 
 pub view RoundStrip() {
@@ -21,11 +22,7 @@ pub view RoundStrip() {
           <li
             aria-label="Slot {slot + 1}: {size.with_noun("speaker", "speakers")}"
             tabindex="0"
-            on.mount={stage.forget(:slot(slot))}
-            on.pointerenter={stage.choose(:slot(slot))}
-            on.pointerleave={if not event.touch { stage.forget(:slot(slot)) }}
-            on.focus={stage.choose(:slot(slot))}
-            on.blur={stage.forget(:slot(slot))}
+            on.mount={focus.offer(element, :slot(slot))}
             aria-current={slot + 1 == @playing}
             style.color="hsl({slot_hue(slot, @sizes.size)} 100% 72%)"
           >

@@ -5,10 +5,8 @@ import page
 import shading { Vec2 }
 import extra/gestures { Pointers }
 import ../draw/picture
-import ../draw/spotlight { Focus }
-import ../world/hand { station_at }
 import ../world/leg { Leg }
-import ../world/places { spot_near }
+import ./focus
 import ./press { Pixel, Press }
 import ./state
 import ./viewport
@@ -33,13 +31,6 @@ var was_settings_open = false
 
 // Where a finger has come down, while it may still be the start of a pinch.
 var undecided: Vec2? = none
-
-// What's pointed at outside the canvas: a slot in the round's strip, or the figure for strain.
-pub type Choice = slot(Size) | bottleneck
-
-var chosen: Choice? = none
-
-pub live focus = find_focus()
 
 pub view Stage() {
   <canvas
@@ -99,7 +90,7 @@ pub fn show_frame(canvas: HTMLCanvasElement, seconds: F64) {
   keep_working(seconds)
   state.run_for(seconds)
   graphics.resize_to_display(canvas)
-  picture.draw(canvas, state.world, viewport.camera.shown(), @focus)
+  picture.draw(canvas, state.world, viewport.camera.shown(), focus.current)
 }
 
 // A drag that's under way ends here, even if it's still held when the picture is back.
@@ -109,30 +100,9 @@ pub fn lose_picture() {
   let_go()
 }
 
-fn pointed_at() -> Vec2? {
+pub fn pointed_at() -> Vec2? {
   if @is_aiming { return viewport.middle() }
   @pointer.map(((x, y)) => viewport.camera.point_under(x, y))
-}
-
-pub fn choose(choice: Choice) { @chosen = choice }
-
-// An element that leaves the page is never told that the pointer or the focus has left it, so each
-// also calls this when it appears.
-pub fn forget(choice: Choice) {
-  if @chosen == choice { @chosen = none }
-}
-
-fn find_focus() -> Focus? {
-  plan = state.world.survey.plan
-  if @chosen is some(:slot(slot)) and slot < plan.slots.size { return :slot(slot) }
-  if @chosen is some(:bottleneck) and plan.bottleneck is some(worst) {
-    return :station(worst.sensor)
-  }
-
-  point = try pointed_at()
-  pointed = state.hand.held_station() else station_at(plan.land, point, viewport.camera.reach())
-  if pointed is some(station) { return :station(station) }
-  if state.hand.tool is :sensors | :base { :spot(spot_near(point)) } else { none }
 }
 
 fn keep_working(seconds: F64) {
@@ -163,7 +133,7 @@ fn press(event: PointerEvent) {
   if @is_ignoring { return let_go() }
 
   stop_aiming()
-  @chosen = none
+  focus.forget_any_choice()
   @pointer = (event.x, event.y)
   if @pointers.count() > 1 or event.button != 0 { return let_go() }
 
