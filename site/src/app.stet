@@ -3,11 +3,13 @@ import gpu
 import widgets/dialog
 import widgets/tooltips
 import ./page/card { Card }
+import ./page/crosshair { Crosshair }
 import ./page/dock { Dock }
 import ./page/figures { Figures, StrainNotice }
 import ./page/keeping { KeepingNotice }
 import ./page/keys
-import ./page/stage { Crosshair, Stage }
+import ./page/press
+import ./page/stage { Stage }
 import ./page/state
 import ./page/toolbar { ToolHint }
 import ./rules/survey { Survey }
@@ -35,6 +37,9 @@ claim never uses Survey.put_back except [state.put_back]
 claim never uses Survey.share_turns except [state.share_turns]
 claim never uses Survey.set_interval except [state.set_interval]
 claim never uses Weather.brew except [state.press, Weather.step]
+
+// Nothing goes around the check that no press is under way.
+claim never uses state.put_back except [press.put_back]
 
 var has_gpu: Bool? = none
 
@@ -66,7 +71,7 @@ task play {
 }
 
 view Page() {
-  <main class="dark" on.keydown={keys.press(event)}>
+  <main class="dark" on.keydown={keys.run_shortcut(event)}>
     <Stage/>
     if @has_gpu == true { <Crosshair/> }
     <header>

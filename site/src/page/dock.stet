@@ -3,8 +3,8 @@ import icons { Icon }
 import ../rules/plan { Sharing }
 import ./guide { Guide }
 import ./options { SceneMenu, Settings }
+import ./press
 import ./round_strip { RoundStrip }
-import ./stage
 import ./state
 import ./toolbar { Toolbar }
 import ./viewport
@@ -18,7 +18,7 @@ pub view Dock() {
         aria-label="Put back"
         data-tip="Put back what Remove has just taken"
         disabled={state.world.survey.removal is none}
-        on.click={stage.put_back()}
+        on.click={press.put_back()}
       >
         <Icon name={icons.undo_2}/>
         <span>"Put back"</span>

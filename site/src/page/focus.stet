@@ -3,7 +3,7 @@ import browser
 import ../draw/spotlight { Focus }
 import ../world/hand { station_at }
 import ../world/places { spot_near }
-import ./stage
+import ./press
 import ./state
 import ./viewport
 
@@ -21,7 +21,7 @@ fn find_focus() -> Focus? {
     return :station(worst.sensor)
   }
 
-  point = try stage.pointed_at()
+  point = try press.pointed_at()
   pointed = state.hand.held_station() else station_at(plan.land, point, viewport.camera.reach())
   if pointed is some(station) { return :station(station) }
   if state.hand.tool is :sensors | :base { :spot(spot_near(point)) } else { none }

@@ -3,7 +3,7 @@ import widgets/shortcuts { Command, Listener }
 import ../rules/plan { Sharing }
 import ../world/hand { Tool }
 import ./guide
-import ./stage
+import ./press
 import ./state
 import ./toolbar { label_of }
 import ./viewport
@@ -26,11 +26,11 @@ pub live commands = Tool.all.map(tool => Command {
 
 var listener = Listener()
 
-pub fn press(event: KeyEvent) {
+pub fn run_shortcut(event: KeyEvent) {
   if event.repeat { return }
   match @listener.press(event, @commands) else return {
     :tool(tool) => state.choose(tool)
-    :put_back => stage.put_back()
+    :put_back => press.put_back()
     :pause => state.toggle_pause()
     :next_slot => state.step_one_slot()
     :switch_sharing => state.share_turns(after(state.world.survey.plan.sharing))

@@ -22,9 +22,6 @@ pub var origin: Origin? = none
 // While the world is paused, it still has this many seconds to run, to finish a single step.
 var coasting = 0.0
 
-// Whether a tool is being pressed, even one that has taken hold of nothing.
-var is_pressed = false
-
 // This is false until the first frame, and from the loss of the GPU until the next one.
 var has_picture = false
 
@@ -98,7 +95,6 @@ pub fn press(point: Vec2, reach: F32) {
   claim before Hand.press() { is_drawn returned true }
 
   if not is_drawn() { return }
-  @is_pressed = true
   if @hand.tool == :storm { @world.weather.brew(point) }
   before = copy @world.survey.plan.land
   @hand.press(edit @world.survey, point, reach)
@@ -131,7 +127,6 @@ fn note_touch(before: Land) {
 
 // Every click and drag ends here, even one that's interrupted.
 pub fn release() {
-  @is_pressed = false
   @hand.release()
   keep_layout()
 }
@@ -139,7 +134,7 @@ pub fn release() {
 pub fn put_back() {
   claim before Survey.put_back() { is_drawn returned true }
 
-  if @is_pressed or not is_drawn() { return }
+  if not is_drawn() { return }
   @world.put_back()
   keep_layout()
 }
