@@ -27,12 +27,12 @@ claim never uses state.begin except [state.open, state.start]
 // The layout is only changed, and a storm is only called, by way of the functions of `state` that
 // are named here. Each claims to check first that the page is being drawn.
 claim never uses Hand.press except [state.press]
-claim never uses Hand.drag except [state.drag]
-claim never uses Hand.hold except [state.hold, Hand.press]
-claim never uses Survey.rearrange except [Hand.press, Hand.hold, state.set_range]
-claim never uses Survey.add_sensor except [Hand.press, Hand.hold]
-claim never uses Survey.remove_sensor except [Hand.press, Hand.drag]
-claim never uses Survey.remove_hills except [Hand.press, Hand.drag]
+claim never uses Hand.sweep except [state.go_along]
+claim never uses Hand.follow except [state.follow, Hand.press]
+claim never uses Survey.rearrange except [Hand.press, Hand.follow, state.set_range]
+claim never uses Survey.add_sensor except [Hand.press, Hand.follow]
+claim never uses Survey.remove_sensor except [Hand.press, Hand.sweep]
+claim never uses Survey.remove_hills except [Hand.press, Hand.sweep]
 claim never uses Survey.put_back except [state.put_back]
 claim never uses Survey.share_turns except [state.share_turns]
 claim never uses Survey.set_interval except [state.set_interval]

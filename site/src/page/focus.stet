@@ -1,8 +1,8 @@
 // Picks what the spotlight and the card are about.
 import browser
 import ../draw/spotlight { Focus }
-import ../world/hand { station_at }
 import ../world/places { spot_near }
+import ../world/targets { station_at }
 import ./press
 import ./state
 import ./viewport

@@ -45,7 +45,7 @@ pub fn put_back() {
 
 // Call this on each frame.
 pub fn keep_working(seconds: F64) {
-  if state.hand.is_busy() and pointed_at() is some(point) { state.hold(point, seconds) }
+  if state.hand.is_busy() and pointed_at() is some(point) { state.follow(point, seconds) }
 }
 
 // ## How a press ends
@@ -104,7 +104,7 @@ fn pass_on_moves() {
   camera = viewport.camera
   for ((x, y), (next_x, next_y)) in moves {
     leg = Leg { from: camera.point_under(x, y), to: camera.point_under(next_x, next_y) }
-    state.drag(leg, camera.reach())
+    state.go_along(leg, camera.reach())
   }
 }
 
@@ -174,7 +174,7 @@ pub fn crosshair_move(motion: Motion) {
   aim()
   from = viewport.middle()
   viewport.follow_about_middle(motion)
-  state.drag(Leg { from, to: viewport.middle() }, viewport.camera.reach())
+  state.go_along(Leg { from, to: viewport.middle() }, viewport.camera.reach())
 }
 
 pub fn crosshair_up() {

@@ -94,32 +94,33 @@ pub fn press(point: Vec2, reach: F32) {
   claim before Weather.brew() { is_drawn returned true }
   claim before Hand.press() { is_drawn returned true }
 
-  if not is_drawn() { return }
-  if @hand.tool == :storm { @world.weather.brew(point) }
-  before = copy @world.survey.plan.land
-  @hand.press(edit @world.survey, point, reach)
-  note_touch(before)
+  use_tool(() => {
+    if @hand.tool == :storm { @world.weather.brew(point) }
+    @hand.press(edit @world.survey, point, reach)
+  })
 }
 
-pub fn drag(leg: Leg, reach: F32) {
-  claim before Hand.drag() { is_drawn returned true }
+// Call this for each move of a press that has gone further than a slip.
+pub fn go_along(leg: Leg, reach: F32) {
+  claim before Hand.sweep() { is_drawn returned true }
 
-  if not is_drawn() { return }
-  before = copy @world.survey.plan.land
-  @hand.drag(edit @world.survey, leg, reach)
-  note_touch(before)
+  use_tool(() => {
+    @hand.end_tap()
+    @hand.sweep(edit @world.survey, leg, reach)
+  })
 }
 
-pub fn hold(point: Vec2, seconds: F64) {
-  claim before Hand.hold() { is_drawn returned true }
+pub fn follow(point: Vec2, seconds: F64) {
+  claim before Hand.follow() { is_drawn returned true }
 
-  if not is_drawn() { return }
-  before = copy @world.survey.plan.land
-  @hand.hold(edit @world.survey, point, F32(seconds))
-  note_touch(before)
+  use_tool(() => @hand.follow(edit @world.survey, point, F32(seconds)))
 }
 
-fn note_touch(before: Land) {
+// Does a tool's work if the page is being drawn, and notes whether that has touched the land.
+fn use_tool(work: fn()) {
+  if not is_drawn() { return }
+  before = copy @world.survey.plan.land
+  work()
   if @world.survey.plan.land != before {
     @origin = @origin.map(it => Origin { ..it, is_touched: true })
   }

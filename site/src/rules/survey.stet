@@ -298,14 +298,15 @@ pub fn Survey.remove_sensor(edit self, sensor: Station, joins_last: Bool = false
   _ = @missed_by.swap_remove(sensor)
 }
 
-pub fn Survey.remove_hills(edit self, take leaving: List<Hill>, joins_last: Bool = false) {
+// Removes every hill but those that are `staying`.
+pub fn Survey.remove_hills(edit self, take staying: List<Hill>, joins_last: Bool = false) {
   claim terminates
-  claim @plan.land == Land { ..old @plan.land, hills: leaving }
+  claim @plan.land == Land { ..old @plan.land, hills: staying }
   claim @removal == (old self).removal_so_far(joins_last)
   claim identical(@ledger, old @ledger) and identical(@round, old @round)
 
   @removal = @removal_so_far(joins_last)
-  @plan = Plan(Land { ..@plan.land, hills: leaving }, @plan.sharing, @plan.interval)
+  @plan = Plan(Land { ..@plan.land, hills: staying }, @plan.sharing, @plan.interval)
 }
 
 // A sensor that stayed keeps its pile, its misses and its turn. One that comes back holds nothing,

@@ -122,8 +122,8 @@ test "put back outlasts the settings and leaves them alone, but not another chan
   hills = [100, 200, 300].map(y => Hill { center: at(0, y), radius: 60 })
   ground = Land { ..chain(3), hills }
   var survey = Survey(ground, :one_each)
-  survey.remove_hills(leaving: hills[1..])
-  survey.remove_hills(leaving: hills[2..], joins_last: true)
+  survey.remove_hills(staying: hills[1..])
+  survey.remove_hills(staying: hills[2..], joins_last: true)
   survey.rearrange(Land { ..survey.plan.land, range: 200 })
   survey.set_interval(20)
   survey.share_turns(:by_load)

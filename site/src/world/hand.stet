@@ -1,10 +1,12 @@
 // What the person does to the land: the tool that they hold, and what a press or a drag does with
 // it.
-import shading { Vec2, vec2 }
+import shading { Vec2 }
 import ../rules/land { Hill, Land, Spot, Station, base }
 import ../rules/survey { Survey }
-import ./leg { Leg, Part, whole }
-import ./places { mast_height, point_of, spot_near }
+import ./leg { Leg }
+import ./places { point_of, spot_near }
+import ./sweep { Sweep }
+import ./targets { hill_at, station_at }
 
 // The whole plan is made again on each frame of a drag, and these keep that quick.
 pub const most_sensors = 160
@@ -19,27 +21,16 @@ const hill_growth_per_second: F32 = 60
 
 pub type Tool = move | sensors | base | hills | storm | remove
 
-type Swept = sensors | hills
-
 // What a press has taken hold of. An `offset` goes from the pointer to the thing that it's moving.
-// A press of Remove has `picked` one thing, and only starts `sweeping` once it has left its
-// `start`.
 type Grip =
   | station(station: Station, offset: Vec2)
   | hill(hill: Size, offset: Vec2)
   | scattering
   | raising(hill: Size, radius: F32)
-  | picked(Swept, start: Vec2)
-  | sweeping(Swept)
+  | removing(Sweep)
 
-// `has_taken` says whether the latest press has removed anything yet. All that it removes is put
-// back together. `is_tapping` is true from a press of Move until it's dragged.
-pub type Hand {
-  pub tool: Tool = :move,
-  pub readonly is_tapping: Bool = false,
-  grip: Grip? = none,
-  has_taken: Bool = false,
-}
+// `is_tapping` is true from a press of Move until `end_tap` is called.
+pub type Hand { pub tool: Tool = :move, pub readonly is_tapping: Bool = false, grip: Grip? = none }
 
 pub fn Hand.new() -> Hand { Hand {} }
 
@@ -49,24 +40,7 @@ pub fn Hand.held_station(self) -> Station? {
   if @grip is some(:station(station, _)) { station } else { none }
 }
 
-pub fn Hand.release(edit self) { (@grip, @is_tapping) = (none, false) }
-
-fn mast_middle(spot: Spot) -> Vec2 { point_of(spot) - vec2(0, mast_height / 2) }
-
-// The station whose mast is nearest to this point, if there's one within `reach` meters.
-pub fn station_at(land: Land, point: Vec2, reach: F32) -> Station? {
-  distances = land.stations.map(spot => (mast_middle(spot) - point).length())
-  nearest = try distances.min()
-  if nearest <= reach { distances.find(nearest) } else { none }
-}
-
-fn covers(hill: Hill, point: Vec2) -> Bool {
-  (point_of(hill.center) - point).length() < F32(hill.radius)
-}
-
-fn hill_at(land: Land, point: Vec2) -> Size? {
-  land.hills.find_last_where(hill => covers(hill, point))
-}
+// ## What every tool keeps to
 
 // A tool leaves the settings and the time alone, loses no reading, adds none to Delivered, and
 // keeps to the limits. Those are README.md's, and are written out so that a slip in the constants
@@ -90,7 +64,9 @@ spec fn count_lost(before: Land, after: Land) -> Int {
   max(before.stations.size - after.stations.size, 0) + max(before.hills.size - after.hills.size, 0)
 }
 
-spec fn Hand.is_removing(self) -> Bool { @grip is some(:picked(_, _) | :sweeping(_)) }
+spec fn Hand.is_removing(self) -> Bool { @grip is some(:removing(_)) }
+
+spec fn Hand.has_taken(self) -> Bool { @grip is some(:removing(sweep)) and sweep.has_taken }
 
 // If Remove has changed the land, that's what there is to put back, along with whatever the same
 // stroke took before. Any other change leaves nothing to put back.
@@ -106,6 +82,8 @@ spec fn tracks_removal(before: Survey, after: Survey, is_removing: Bool, had_tak
   }
 }
 
+// ## A stroke, from its press to its release
+
 pub fn Hand.press(edit self, edit survey: Survey, point: Vec2, reach: F32) {
   claim is_fair_work(old survey, survey)
 
@@ -117,13 +95,11 @@ pub fn Hand.press(edit self, edit survey: Survey, point: Vec2, reach: F32) {
   claim count_lost(old survey.plan.land, survey.plan.land) <= Int(old @tool == :remove)
   claim if @is_removing() { old @tool == :remove }
   claim tracks_removal(old survey, survey, old @tool == :remove, false)
-  claim @has_taken == (old @tool == :remove and survey.plan.land != old survey.plan.land)
+  claim @has_taken() == (old @tool == :remove and survey.plan.land != old survey.plan.land)
 
-  station = station_at(survey.plan.land, point, reach)
-  hill = hill_at(survey.plan.land, point)
-  (@has_taken, @is_tapping) = (false, @tool == :move)
+  @is_tapping = @tool == :move
   @grip = match @tool {
-    :move => grab(survey.plan.land, station, hill, point)
+    :move => grab(survey.plan.land, point, reach)
     :sensors => {
       add_sensor(edit survey, point, least_gap)
       :scattering
@@ -131,40 +107,34 @@ pub fn Hand.press(edit self, edit survey: Survey, point: Vec2, reach: F32) {
     :base => :station(base, Vec2.zero())
     :hills => start_hill(edit survey, spot_near(point))
     :storm => none  // A storm isn't part of the land, so there's nothing to hold.
-    :remove => :picked(@pick_up(edit survey, station, hill), point)
+    :remove => :removing(Sweep.start(edit survey, point, reach))
   }
 
-  @hold(edit survey, point, 0)
+  @follow(edit survey, point, 0)
 }
 
-// Call this for each move of a press that has gone further than a slip. Remove works here, and not
-// on each frame, so that what it takes depends on its path and not on its speed.
-pub fn Hand.drag(edit self, edit survey: Survey, leg: Leg, reach: F32) {
-  claim is_fair_work(old survey, survey)
-  claim (old self).is_removing() or identical(survey, old survey)
-  claim tracks_removal(old survey, survey, true, old @has_taken)
-  claim @is_removing() == (old self).is_removing()
-  claim @has_taken == (old @has_taken or survey.plan.land != old survey.plan.land)
+// Call this once a press has gone further than a slip. From then on, Move drags what it holds.
+pub fn Hand.end_tap(edit self) {
+  claim identical(self, Hand { ..old self, is_tapping: false })
 
   @is_tapping = false
-  var part = whole
-  if @grip is some(:picked(swept, start)) and (leg.to - start).length() > reach / 2 {
-    if leg.part_within(start, reach / 2) is some(click) { part.start = click.end }
-    @grip = :sweeping(swept)
-  }
-
-  if @grip is some(:sweeping(:hills)) {
-    hills = survey.plan.land.hills
-    @take_hills(edit survey, hills.filter(hill => not is_crossed(hill, leg, part)))
-  } else if @grip is some(:sweeping(:sensors)) {
-    while first_met(survey.plan.land, leg, part, reach) is some(sensor) {
-      @take_sensor(edit survey, sensor)
-    }
-  }
 }
 
-// Call this on each frame of a press, whether or not the pointer has moved.
-pub fn Hand.hold(edit self, edit survey: Survey, point: Vec2, seconds: F32) {
+// Call this for each move of a press. Remove works here, and not on each frame, so that what it
+// takes depends on its path and not on its speed.
+pub fn Hand.sweep(edit self, edit survey: Survey, leg: Leg, reach: F32) {
+  claim is_fair_work(old survey, survey)
+  claim (old self).is_removing() or identical(survey, old survey)
+  claim tracks_removal(old survey, survey, true, (old self).has_taken())
+  claim @is_removing() == (old self).is_removing() and @is_tapping == old @is_tapping
+  claim @has_taken() == ((old self).has_taken() or survey.plan.land != old survey.plan.land)
+
+  if edit @grip is some(:removing(sweep)) { sweep.go_along(edit survey, leg, reach) }
+}
+
+// Call this on each frame of a press, whether or not the pointer has moved. The other tools work
+// here: what's held is dragged to the point, a hill grows, and sensors are scattered.
+pub fn Hand.follow(edit self, edit survey: Survey, point: Vec2, seconds: F32) {
   claim is_fair_work(old survey, survey)
   claim if old @is_tapping or (old self).is_removing() {
     identical(self, old self) and identical(survey, old survey)
@@ -172,7 +142,7 @@ pub fn Hand.hold(edit self, edit survey: Survey, point: Vec2, seconds: F32) {
 
   claim count_lost(old survey.plan.land, survey.plan.land) == 0
   claim tracks_removal(old survey, survey, false, false)
-  claim @is_removing() == (old self).is_removing() and @has_taken == old @has_taken
+  claim @is_removing() == (old self).is_removing() and @has_taken() == (old self).has_taken()
 
   if @is_tapping { return }
   var land = survey.plan.land
@@ -182,59 +152,22 @@ pub fn Hand.hold(edit self, edit survey: Survey, point: Vec2, seconds: F32) {
     :raising(hill, radius) =>
       @grip = raise(edit land.hills, hill, radius + seconds * hill_growth_per_second, point)
     :scattering => return add_sensor(edit survey, point, scatter_gap)
-    :picked(_, _) | :sweeping(_) => return
+    :removing(_) => return
   }
 
   if land != survey.plan.land { survey.rearrange(land) }
 }
 
-fn is_crossed(hill: Hill, leg: Leg, part: Part) -> Bool {
-  leg.part_within(point_of(hill.center), F32(hill.radius))?.overlap(part) is not none
-}
+pub fn Hand.release(edit self) { (@grip, @is_tapping) = (none, false) }
 
-// Sensors go in the order that they're met, since that decides which of the others are renumbered.
-// Wherever the base is nearer than a sensor, it's the base that's pointed at.
-fn first_met(land: Land, leg: Leg, part: Part, reach: F32) -> Station? {
-  masts = land.stations.map(mast_middle)
-  meetings = masts.map(mast => {
-    in_reach = try leg.part_within(mast, reach)
-    in_front = try leg.part_nearer(mast, masts[base])
-    in_reach.overlap(in_front)?.overlap(part)?.start
-  })
+// ## Move, Sensors and Hills
 
-  meetings.find(try meetings.filter_map(it => it).min())
-}
-
-fn grab(land: Land, station: Station?, hill: Size?, point: Vec2) -> Grip? {
-  if station is some(at) { return :station(at, point_of(land.stations[at]) - point) }
-  hill.map(at => Grip.hill(at, point_of(land.hills[at].center) - point))
-}
-
-// Removes the one thing that's pointed at, and returns what a drag would go on to sweep up.
-fn Hand.pick_up(edit self, edit survey: Survey, station: Station?, hill: Size?) -> Swept {
-  if station is none and hill is some(at) {
-    var hills = survey.plan.land.hills
-    _ = hills.remove(at)
-    @take_hills(edit survey, hills)
-    return :hills
+fn grab(land: Land, point: Vec2, reach: F32) -> Grip? {
+  if station_at(land, point, reach) is some(at) {
+    return :station(at, point_of(land.stations[at]) - point)
   }
 
-  @take_sensor(edit survey, station)
-  :sensors
-}
-
-fn Hand.take_sensor(edit self, edit survey: Survey, station: Station?) {
-  if station is some(sensor) and sensor != base {
-    survey.remove_sensor(sensor, joins_last: @has_taken)
-    @has_taken = true
-  }
-}
-
-fn Hand.take_hills(edit self, edit survey: Survey, take leaving: List<Hill>) {
-  if leaving.size < survey.plan.land.hills.size {
-    survey.remove_hills(leaving, joins_last: @has_taken)
-    @has_taken = true
-  }
+  hill_at(land, point).map(at => Grip.hill(at, point_of(land.hills[at].center) - point))
 }
 
 fn add_sensor(edit survey: Survey, point: Vec2, gap: Int) {

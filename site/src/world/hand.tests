@@ -1,3 +1,4 @@
+import shading { vec2 }
 import ../rules/helpers { at, chain, random_land }
 
 // Presses at one point, and drags to another over this many tenths of a second.
@@ -15,8 +16,9 @@ fn glide(edit hand: Hand, edit survey: Survey, from: Vec2, to: Vec2, frames: Int
       to: from.mix(to, F32(k) / F32(frames)),
     }
 
-    hand.drag(edit survey, leg, 30)
-    hand.hold(edit survey, leg.to, 0.1)
+    hand.end_tap()
+    hand.sweep(edit survey, leg, 30)
+    hand.follow(edit survey, leg.to, 0.1)
   }
 }
 

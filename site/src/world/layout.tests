@@ -15,8 +15,9 @@ test "after any strokes, a layout comes back with the same tree and the same slo
     hand.tool = tool
     leg = Leg { from: vec2(F32(a), F32(b)) * 4, to: vec2(F32(c), F32(d)) * 14 }
     hand.press(edit left.survey, leg.from, 30)
-    hand.drag(edit left.survey, leg, 30)
-    hand.hold(edit left.survey, leg.to, 0.5)
+    hand.end_tap()
+    hand.sweep(edit left.survey, leg, 30)
+    hand.follow(edit left.survey, leg.to, 0.5)
     hand.release()
   }
 

@@ -202,8 +202,9 @@ fn perform(edit world: World, deed: Deed) {
       hand.tool = tool
       leg = Leg { from: vec2(F32(a), F32(b)) * 3, to: vec2(F32(c), F32(d)) * 3 }
       hand.press(edit world.survey, leg.from, 60)
-      hand.drag(edit world.survey, leg, 60)
-      hand.hold(edit world.survey, leg.to, 0.5)
+      hand.end_tap()
+      hand.sweep(edit world.survey, leg, 60)
+      hand.follow(edit world.survey, leg.to, 0.5)
     }
     :range(range) => world.survey.rearrange(Land { ..world.survey.plan.land, range })
     :share(sharing) => world.survey.share_turns(sharing)
