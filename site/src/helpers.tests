@@ -5,7 +5,7 @@ import test_tabs { BrowserTab, TestColor, css, open_blank_tab, wait }
 import ./page/camera { Camera }
 import ./rules/helpers as lands { chain }
 import ./rules/land { Land, base }
-import ./rules/plan { Interval, usual_interval }
+import ./rules/pace { Interval, usual_interval }
 import ./world/layout { Layout }
 
 const canvas = css("canvas")

@@ -3,7 +3,7 @@ import icons { Icon }
 import widgets/dialog
 import widgets/menus
 import ../rules/land { Range }
-import ../rules/plan { Interval }
+import ../rules/pace { Interval }
 import ../world/scenes { Scene }
 import ./keeping
 import ./state

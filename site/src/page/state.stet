@@ -1,7 +1,8 @@
 // The world that the page shows, and all the ways in which the page can change it.
 import shading { Vec2 }
 import ../rules/land { Land, Range }
-import ../rules/plan { Interval, Sharing }
+import ../rules/pace { Interval }
+import ../rules/plan { Sharing }
 import ../rules/survey { Survey }
 import ../world/hand { Hand, Tool }
 import ../world/layout { Layout, Origin }

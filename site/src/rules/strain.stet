@@ -1,11 +1,9 @@
 // Whether a sensor's turns can keep up with its readings, on average and in fair weather.
 import ./land { Station }
 import ./ledger { backlog_per_sensor }
-import ./plan { Interval, readings_per_turn }
+import ./pace { Interval, readings_per_turn, tenths_of_a_second_per_slot }
 
 must only panic explicitly
-
-pub const tenths_of_a_second_per_slot = 9
 
 // What a sensor must send in a round, over what its turns can carry. It's kept as a fraction of
 // whole numbers, so that ties and limits are exact.

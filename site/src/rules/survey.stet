@@ -2,7 +2,8 @@
 // the land, and it's the only way in to them for the rest of the program.
 import ./land { Hill, Land, Spot, Station, base }
 import ./ledger { Ledger, Reading, Sky, backlog_per_sensor }
-import ./plan { Interval, Plan, Sharing, readings_per_turn, usual_interval }
+import ./pace { Interval, readings_per_turn, usual_interval }
+import ./plan { Plan, Sharing }
 import ./removal { Removal, notes_sensor, renumbered }
 import ./round { Round, moves_on, nears_its_end, notes_speakers }
 import ./slots { Link, is_clear }

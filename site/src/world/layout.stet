@@ -1,7 +1,8 @@
 // All that's kept of a survey from one visit to the next.
 import json { Json }
 import ../rules/land { Land, Spot }
-import ../rules/plan { Interval, Sharing, usual_interval }
+import ../rules/pace { Interval, usual_interval }
+import ../rules/plan { Sharing }
 import ./hand { most_hills, most_sensors }
 import ./scenes { Scene }
 import ./world { World }

@@ -1,4 +1,5 @@
-import ../rules/plan { Interval, Plan, Sharing }
+import ../rules/pace { Interval }
+import ../rules/plan { Plan, Sharing }
 
 test "every scene fits its rectangle, and starts with nobody cut off" (scene: Scene, seed: u8) {
   ground = scene.land(seed)

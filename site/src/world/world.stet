@@ -3,8 +3,8 @@ import random { Rng }
 import shading { smoothstep }
 import ../rules/land { Land, Spot, base }
 import ../rules/ledger { Reading, Sky }
-import ../rules/plan { Interval, Sharing, usual_interval }
-import ../rules/strain { tenths_of_a_second_per_slot }
+import ../rules/pace { Interval, tenths_of_a_second_per_slot, usual_interval }
+import ../rules/plan { Sharing }
 import ../rules/survey { Survey, is_put_back }
 import ./beads { Beads }
 import ./places { point_of }
