@@ -44,7 +44,7 @@ fn mast_of(world: World, station: Station) -> Mast {
     is_base: station == base,
   }
 
-  slot = plan.turns_of(station).first() else return mast
+  slot = plan.slots_of(station).first() else return mast
 
   if world.calls.last_where(call => call.from == spot and world.loudness(call) > 0) is some(call) {
     return Mast {

@@ -42,10 +42,10 @@ fn about_sensor(survey: Survey, sensor: Station) -> Notes {
   if survey.is_full(sensor) { lines.push("Its pile is full, so new readings are on hold.") }
 
   if plan.tree.hops[sensor] is some(hops) {
-    turns = plan.turns_of(sensor).map(slot => "{slot + 1}")
+    slots = plan.slots_of(sensor).map(slot => "{slot + 1}")
     lines.extend([
       "It's {hops.with_noun("hop", "hops")} from the base, and relays for {plan.dependents[sensor].with_noun("other", "others")}.",
-      "It speaks in {if turns.size == 1 { "slot" } else { "slots" }} {turns.join(", ")}.",
+      "It speaks in {if slots.size == 1 { "slot" } else { "slots" }} {slots.join(", ")}.",
       "It takes turns with {plan.rivals_of(sensor).size.with_noun("neighbor", "neighbors")}, ringed in red.",
     ])
   } else {

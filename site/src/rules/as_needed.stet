@@ -59,12 +59,12 @@ fn improved(start: Plan, shortest: Size) -> Plan {
     // However the search goes, a plan only gives way to one that does as well.
     invariant does_as_well(best, start)
 
-    turns = start.turns_for_round(length)
-    cost = turns.sum(count => i128(count))
+    turn_counts = start.turn_counts_for_round(length)
+    cost = turn_counts.sum(count => i128(count))
     if not 0 < cost <= budget { break }
     budget -= Int(cost)
 
-    tried = start.with_turns(turns)
+    tried = start.with_turn_counts(turn_counts)
     if tried.is_better_than(best) and tried.is_worth_its_length(best) { best = copy tried }
 
     if tried.meets_aim() { break }
@@ -76,12 +76,12 @@ fn improved(start: Plan, shortest: Size) -> Plan {
   best
 }
 
-spec fn Plan.leaves_nobody_silent(self, turns: [Size]) -> Bool {
-  turns.size == @tree.relays.size
-    and every station, count in turns { (count == 0) == (@tree.relays[station] is none) }
+spec fn Plan.leaves_nobody_silent(self, turn_counts: [Size]) -> Bool {
+  turn_counts.size == @tree.relays.size
+    and every station, count in turn_counts { (count == 0) == (@tree.relays[station] is none) }
 }
 
-fn Plan.turns_for_round(self, slots: Size) -> List<Size> {
+fn Plan.turn_counts_for_round(self, slots: Size) -> List<Size> {
   claim @leaves_nobody_silent(result)
 
   List.filled_by(@dependents.size, station => {
@@ -93,13 +93,13 @@ fn Plan.turns_for_round(self, slots: Size) -> List<Size> {
   })
 }
 
-fn Plan.with_turns(self, turns: [Size]) -> Plan {
-  proved require @leaves_nobody_silent(turns)
+fn Plan.with_turn_counts(self, turn_counts: [Size]) -> Plan {
+  proved require @leaves_nobody_silent(turn_counts)
   claim result.land == @land and result.interval == @interval
 
-  slots = pack_turns(@land, @tree, @dependents, turns)
-  bottleneck = find_bottleneck(@dependents, turns, slots.size, @interval)
-  Plan { ..self, sharing: :as_needed, turns, slots, bottleneck }
+  slots = pack_turns(@land, @tree, @dependents, turn_counts)
+  bottleneck = find_bottleneck(@dependents, turn_counts, slots.size, @interval)
+  Plan { ..self, sharing: :as_needed, turn_counts, slots, bottleneck }
 }
 
 // A longer round means longer delays, so it has to meet the aim, end an overload, or take a tenth

@@ -5,7 +5,7 @@ fn highest_strain(plan: Plan) -> F64 {
   strains = plan.slots.flat_map(slot => slot).map(link => {
     served = 1 + plan.dependents[link.from]
     must_send = F64(served * plan.slots.size) * 0.9 / F64(plan.interval)
-    must_send / F64(plan.turns_of(link.from).size * (if served == 1 { 8 } else { 12 }))
+    must_send / F64(plan.slots_of(link.from).size * (if served == 1 { 8 } else { 12 }))
   })
 
   strains.max() else 0.0

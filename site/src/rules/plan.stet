@@ -20,20 +20,21 @@ pub type Sharing = one_each | by_load | as_needed
 Sharing is Json
 
 // Other modules can't write these fields, so a plan always matches its land. `dependents` says how
-// many other sensors' readings pass through each station, and `turns` how many slots it speaks in.
+// many other sensors' readings pass through each station, and `turn_counts` how many slots it
+// speaks in.
 pub type Plan {
   pub readonly land: Land,
   pub readonly sharing: Sharing,
   pub readonly interval: Interval,
   pub readonly tree: Tree,
   pub readonly dependents: List<Size>,
-  pub readonly turns: List<Size>,
+  pub readonly turn_counts: List<Size>,
   pub readonly slots: List<Slot>,
   pub readonly bottleneck: Bottleneck?,
 }
   claim @tree.spans(@land)
   claim @tree.picks_nearest(@land)
-  claim @dependents.size == @turns.size == @tree.relays.size
+  claim @dependents.size == @turn_counts.size == @tree.relays.size
   claim every station, count in @dependents { count == @tree.load(station) }
   // The slots hold the tree's links, all of them and no others.
   claim every slot in @slots {
@@ -50,20 +51,20 @@ pub type Plan {
   // Each link has just the share of the slots that's due to it.
   claim every from, relay in @tree.relays {
     if relay is some(to) {
-      @slots.count(slot => slot.has(Link { from, to })) == @turns[from]
-        and is_due(@turns[from], @sharing, @dependents[from])
+      @slots.count(slot => slot.has(Link { from, to })) == @turn_counts[from]
+        and is_due(@turn_counts[from], @sharing, @dependents[from])
     } else {
-      @turns[from] == 0
+      @turn_counts[from] == 0
     }
   }
-  claim is_bottleneck(@bottleneck, @dependents, @turns, @slots.size, @interval)
+  claim is_bottleneck(@bottleneck, @dependents, @turn_counts, @slots.size, @interval)
 
 // The 6 is README.md's, and is written out so that a slip in `dependents_per_extra_turn` is caught.
-spec fn is_due(turns: Int, sharing: Sharing, dependents: Int) -> Bool {
+spec fn is_due(turn_count: Int, sharing: Sharing, dependents: Int) -> Bool {
   match sharing {
-    :one_each => turns == 1
-    :by_load => turns == 1 + dependents / 6
-    :as_needed => turns >= 1
+    :one_each => turn_count == 1
+    :by_load => turn_count == 1 + dependents / 6
+    :as_needed => turn_count >= 1
   }
 }
 
@@ -88,19 +89,19 @@ fn by_rule(land: Land, tree: Tree, sharing: Sharing, interval: Interval) -> Plan
   claim result.land == land and result.sharing == sharing and result.interval == interval
 
   dependents = tree.dependents()
-  turns: List<Size> = List.filled_by(dependents.size, station => match sharing {
+  turn_counts: List<Size> = List.filled_by(dependents.size, station => match sharing {
     _ if tree.relays[station] is none => 0
     :by_load => 1 + dependents[station] / dependents_per_extra_turn
     else => 1
   })
 
-  slots = pack_turns(land, tree, dependents, turns)
-  bottleneck = find_bottleneck(dependents, turns, slots.size, interval)
-  Plan { land, sharing, interval, tree, dependents, turns, slots, bottleneck }
+  slots = pack_turns(land, tree, dependents, turn_counts)
+  bottleneck = find_bottleneck(dependents, turn_counts, slots.size, interval)
+  Plan { land, sharing, interval, tree, dependents, turn_counts, slots, bottleneck }
 }
 
-fn pack_turns(land: Land, tree: Tree, dependents: [Size], turns: [Size]) -> List<Slot> {
-  proved require dependents.size == turns.size == tree.relays.size == land.stations.size
+fn pack_turns(land: Land, tree: Tree, dependents: [Size], turn_counts: [Size]) -> List<Slot> {
+  proved require dependents.size == turn_counts.size == tree.relays.size == land.stations.size
   claim every slot in result { is_clear(land, slot) and not slot.is_empty() }
   claim is_thrifty(land, result)
   claim every slot in result {
@@ -109,20 +110,20 @@ fn pack_turns(land: Land, tree: Tree, dependents: [Size], turns: [Size]) -> List
 
   claim every from, relay in tree.relays {
     if relay is some(to) {
-      result.count(slot => slot.has(Link { from, to })) == turns[from]
+      result.count(slot => slot.has(Link { from, to })) == turn_counts[from]
     }
   }
 
-  pack(land, links_wanted(tree, dependents, turns))
+  pack(land, links_wanted(tree, dependents, turn_counts))
 }
 
 // The busiest relays come first, since the air is most crowded around them.
-fn links_wanted(tree: Tree, dependents: [Size], turns: [Size]) -> List<Link> {
-  require dependents.size == turns.size == tree.relays.size
+fn links_wanted(tree: Tree, dependents: [Size], turn_counts: [Size]) -> List<Link> {
+  require dependents.size == turn_counts.size == tree.relays.size
   claim every link in result { is_in_tree(tree, link) }
   claim every from, relay in tree.relays {
     if relay is some(to) {
-      result.count(link => link == Link { from, to }) == turns[from]
+      result.count(link => link == Link { from, to }) == turn_counts[from]
     }
   }
 
@@ -130,11 +131,11 @@ fn links_wanted(tree: Tree, dependents: [Size], turns: [Size]) -> List<Link> {
   for from, relay in tree.relays {
     invariant every link: Link {
       links.count(it => it == link)
-        == (if link.from < from and is_in_tree(tree, link) { turns[link.from] } else { 0 })
+        == (if link.from < from and is_in_tree(tree, link) { turn_counts[link.from] } else { 0 })
     }
 
     to = relay else continue
-    links.extend(List.filled(turns[from], Link { from, to }))
+    links.extend(List.filled(turn_counts[from], Link { from, to }))
   }
 
   links.sorted_by(link => -dependents[link.from])

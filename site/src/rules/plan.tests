@@ -2,13 +2,13 @@ import ./helpers { at, chain, random_land }
 
 test "by load, a relay gets another turn for every six sensors behind it" {
   plan = Plan(chain(13), :by_load)
-  expect [1, 2, 7, 8, 13].map(sensor => plan.turns_of(sensor).size) == [3, 2, 2, 1, 1]
+  expect [1, 2, 7, 8, 13].map(sensor => plan.slots_of(sensor).size) == [3, 2, 2, 1, 1]
 }
 
 test "otherwise every sensor gets one turn, unless it's cut off" (seed: u32) {
   plan = Plan(random_land(seed), :one_each)
   for station, relay in plan.tree.relays {
-    expect plan.turns_of(station).size == (if relay is none { 0 } else { 1 })
+    expect plan.slots_of(station).size == (if relay is none { 0 } else { 1 })
   }
 }
 

@@ -5,11 +5,11 @@ pub fn Plan.strain_of(self, sensor: Station) -> Strain? {
   require sensor < @land.stations.size
   claim (result is none) == (@tree.relays[sensor] is none)
   claim if result is some(strain) {
-    is_strain(strain, @tree.load(sensor), @turns[sensor], @slots.size, @interval)
+    is_strain(strain, @tree.load(sensor), @turn_counts[sensor], @slots.size, @interval)
   }
 
-  if @turns[sensor] == 0 { return none }
-  Strain(@dependents[sensor], @turns[sensor], @slots.size, @interval)
+  if @turn_counts[sensor] == 0 { return none }
+  Strain(@dependents[sensor], @turn_counts[sensor], @slots.size, @interval)
 }
 
 // The bottleneck, if it can't keep up.
@@ -25,18 +25,18 @@ pub fn Plan.overloaded(self) -> Bottleneck? {
 }
 
 // The positions in the round of the slots in which this sensor speaks.
-pub fn Plan.turns_of(self, sensor: Station) -> List<Size> {
+pub fn Plan.slots_of(self, sensor: Station) -> List<Size> {
   claim every at: Size {
-    result.count(turn => turn == at)
+    result.count(position => position == at)
       == Int(at < @slots.size and any link in @slots[at] { link.from == sensor })
   }
 
-  var turns = List<Size>()
+  var positions = List<Size>()
   for at, slot in @slots {
-    if slot.any(link => link.from == sensor) { turns.push(at) }
+    if slot.any(link => link.from == sensor) { positions.push(at) }
   }
 
-  turns
+  positions
 }
 
 // Both have a route, and a slot that held just their two links wouldn't be clear.

@@ -55,28 +55,20 @@ pub spec fn is_thrifty(land: Land, slots: [Slot]) -> Bool {
 
 // A link that's asked for twice gets two slots. The round is shortest if the links that are hardest
 // to fit come first.
-pub fn pack(land: Land, turns: [Link]) -> List<Slot> {
-  proved require every turn in turns { turn.is_on(land) }
+pub fn pack(land: Land, wanted: [Link]) -> List<Slot> {
+  proved require every link in wanted { link.is_on(land) }
   claim every slot in result { is_clear(land, slot) and not slot.is_empty() }
   claim is_thrifty(land, result)
   claim every link: Link {
-    result.count(slot => slot.has(link)) == turns.count(turn => turn == link)
-  }
-
-  claim every turn in turns {
-    any slot in result { slot.has(turn) }
-  }
-
-  claim every slot in result {
-    every link in slot { turns.has(link) }
+    result.count(slot => slot.has(link)) == wanted.count(it => it == link)
   }
 
   var slots = List<Slot>()
-  for turn in turns {
-    if emptiest_fit(land, slots, turn) is some(at) {
-      slots[at].push(turn)
+  for link in wanted {
+    if emptiest_fit(land, slots, link) is some(at) {
+      slots[at].push(link)
     } else {
-      slots.push([turn])
+      slots.push([link])
     }
   }
 
@@ -84,22 +76,22 @@ pub fn pack(land: Land, turns: [Link]) -> List<Slot> {
 }
 
 // Choosing the emptiest slot spreads the talk evenly over the round.
-fn emptiest_fit(land: Land, slots: [Slot], turn: Link) -> Size? {
-  proved require turn.is_on(land) and every slot in slots {
+fn emptiest_fit(land: Land, slots: [Slot], newcomer: Link) -> Size? {
+  proved require newcomer.is_on(land) and every slot in slots {
     every link in slot { link.is_on(land) }
   }
 
   claim if result is some(at) {
-    at < slots.size and not slots[at].any(link => link.clashes(turn, land))
+    at < slots.size and not slots[at].any(link => link.clashes(newcomer, land))
   } else {
     // The round only grows when every slot has a link that's in the way.
-    every slot in slots { slot.any(link => link.clashes(turn, land)) }
+    every slot in slots { slot.any(link => link.clashes(newcomer, land)) }
   }
 
   var emptiest: Size? = none
   for at, slot in slots {
     if emptiest is some(best) and slots[best].size <= slot.size { continue }
-    if not slot.any(link => link.clashes(turn, land)) { emptiest = at }
+    if not slot.any(link => link.clashes(newcomer, land)) { emptiest = at }
   }
 
   emptiest

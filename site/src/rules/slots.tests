@@ -4,8 +4,8 @@ import ./land { Hill, Spot }
 fn link(from: Station, to: Station) -> Link { Link { from, to } }
 
 test "along a row of sensors, every third one speaks together" {
-  turns = List.filled_by(6, k => link(k + 1, k))
-  expect pack(chain(6), turns).map(slot => slot.map(it => it.from)) == [[1, 4], [2, 5], [3, 6]]
+  wanted = List.filled_by(6, k => link(k + 1, k))
+  expect pack(chain(6), wanted).map(slot => slot.map(it => it.from)) == [[1, 4], [2, 5], [3, 6]]
 }
 
 test "noise at either receiver keeps two links apart" {
@@ -22,9 +22,9 @@ test "at an odd range, the very edge of the noise still keeps two links apart" {
 
 test "a hill between two links lets them share a slot" {
   stations: List<Spot> = [at(0, 0), at(0, 40), at(140, 0), at(140, 40)]
-  turns = [link(1, 0), link(3, 2)]
-  expect pack(Land { stations }, turns).size == 2
-  expect pack(Land { stations, hills: [Hill { center: at(70, 20), radius: 50 }] }, turns).size == 1
+  wanted = [link(1, 0), link(3, 2)]
+  expect pack(Land { stations }, wanted).size == 2
+  expect pack(Land { stations, hills: [Hill { center: at(70, 20), radius: 50 }] }, wanted).size == 1
 }
 
 test "a link that's asked for twice gets two slots" {

@@ -16,19 +16,19 @@ pub data Bottleneck { sensor: Station, strain: Strain }
 // a slip in the constants is caught.
 spec fn must_send(dependents: Int, slots: Int) -> Int { (1 + dependents) * slots * 9 }
 
-spec fn can_carry(dependents: Int, turns: Int, interval: Int) -> Int {
-  turns * (if dependents == 0 { 8 } else { 12 }) * interval * 10
+spec fn can_carry(dependents: Int, turn_count: Int, interval: Int) -> Int {
+  turn_count * (if dependents == 0 { 8 } else { 12 }) * interval * 10
 }
 
 pub spec fn is_strain(
   strain: Strain,
   dependents: Int,
-  turns: Int,
+  turn_count: Int,
   slots: Int,
   interval: Int,
 ) -> Bool {
   strain.load == must_send(dependents, slots)
-    and strain.capacity == can_carry(dependents, turns, interval)
+    and strain.capacity == can_carry(dependents, turn_count, interval)
 }
 
 pub spec fn is_higher(one: Strain, other: Strain) -> Bool {
@@ -39,15 +39,15 @@ pub spec fn is_within(strain: Strain, percent: Int) -> Bool {
   100 * strain.load <= percent * strain.capacity
 }
 
-pub fn Strain.new(dependents: Size, turns: Size, slots: Size, interval: Interval) -> Strain {
-  require turns > 0
-  claim is_strain(result, dependents, turns, slots, interval)
+pub fn Strain.new(dependents: Size, turn_count: Size, slots: Size, interval: Interval) -> Strain {
+  require turn_count > 0
+  claim is_strain(result, dependents, turn_count, slots, interval)
 
   // A sensor that relays for nobody never holds enough to fill a turn.
   per_turn = if dependents == 0 { backlog_per_sensor } else { readings_per_turn }
   Strain {
     load: times(1 + dependents, slots * tenths_of_a_second_per_slot),
-    capacity: times(turns * per_turn, interval * 10),
+    capacity: times(turn_count * per_turn, interval * 10),
   }
 }
 
@@ -90,15 +90,21 @@ pub fn Strain.interval_needed(self, interval: Interval) -> Interval? {
 pub spec fn is_bottleneck(
   found: Bottleneck?,
   dependents: [Size],
-  turns: [Size],
+  turn_counts: [Size],
   slots: Size,
   interval: Interval,
 ) -> Bool {
-  worst = found else return every count in turns { count == 0 }
-  worst.sensor < turns.size
-    and turns[worst.sensor] > 0
-    and is_strain(worst.strain, dependents[worst.sensor], turns[worst.sensor], slots, interval)
-    and every sensor, count in turns {
+  worst = found else return every count in turn_counts { count == 0 }
+  worst.sensor < turn_counts.size
+    and turn_counts[worst.sensor] > 0
+    and is_strain(
+      worst.strain,
+      dependents[worst.sensor],
+      turn_counts[worst.sensor],
+      slots,
+      interval,
+    )
+    and every sensor, count in turn_counts {
       if count > 0 {
         outranks(
           worst,
@@ -118,16 +124,16 @@ spec fn outranks(worst: Bottleneck, sensor: Int, load: Int, capacity: Int) -> Bo
 
 pub fn find_bottleneck(
   dependents: [Size],
-  turns: [Size],
+  turn_counts: [Size],
   slots: Size,
   interval: Interval,
 ) -> Bottleneck? {
-  require dependents.size == turns.size
-  claim is_bottleneck(result, dependents, turns, slots, interval)
+  require dependents.size == turn_counts.size
+  claim is_bottleneck(result, dependents, turn_counts, slots, interval)
 
   var worst: Bottleneck? = none
-  for sensor, count in turns {
-    invariant is_bottleneck(worst, dependents, turns[..sensor], slots, interval)
+  for sensor, count in turn_counts {
+    invariant is_bottleneck(worst, dependents, turn_counts[..sensor], slots, interval)
 
     if count == 0 { continue }
     strain = Strain(dependents[sensor], count, slots, interval)

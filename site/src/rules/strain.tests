@@ -57,7 +57,7 @@ fn plain_strain(plan: Plan, sensor: Station, interval: Int) -> F64 {
   stations = List.filled_by(plan.land.stations.size, station => station)
   served = stations.count(other => plan.tree.route(other).has(sensor))
   must_send = F64(served) * F64(plan.slots.size) * 0.9 / F64(interval)
-  must_send / F64(plan.turns_of(sensor).size * (if served == 1 { 8 } else { 12 }))
+  must_send / F64(plan.slots_of(sensor).size * (if served == 1 { 8 } else { 12 }))
 }
 
 test "strains, the bottleneck and the interval that it needs are as a plain sum finds them" (
