@@ -1,5 +1,6 @@
 // The numbers at the top of the page, which say how the survey is going.
 import browser
+import ../rules/pace { most_interval }
 import ../rules/plan { Plan }
 import ./focus
 import ./state
@@ -68,7 +69,7 @@ fn about_overload(plan: Plan) -> Text? {
   worst = try plan.overloaded()
   remedy = match worst.strain.interval_needed(plan.interval) {
     some(seconds) => "These turns need an interval of {seconds} s or more."
-    none => "With these turns, even 40 s won't do."
+    none => "With these turns, even {most_interval} s won't do."
   }
 
   "Sensor {worst.sensor} can't keep up. {remedy}"

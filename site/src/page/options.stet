@@ -2,8 +2,8 @@
 import icons { Icon }
 import widgets/dialog
 import widgets/menus
-import ../rules/land { Range }
-import ../rules/pace { Interval }
+import ../rules/land { Range, least_range, most_range }
+import ../rules/pace { Interval, least_interval, most_interval }
 import ../world/scenes { Scene }
 import ./keeping
 import ./state
@@ -70,8 +70,8 @@ pub view Settings() {
       <input
         type="range"
         aria-label="Range"
-        min="100"
-        max="320"
+        min={least_range}
+        max={most_range}
         step="5"
         value={@range}
         on.input={if Range.of(value) is some(meters) { state.set_range(meters) }}
@@ -83,8 +83,8 @@ pub view Settings() {
       <input
         type="range"
         aria-label="Interval"
-        min="3"
-        max="40"
+        min={least_interval}
+        max={most_interval}
         value={@interval}
         on.input={if Interval.of(value) is some(seconds) { state.set_interval(seconds) }}
       />

@@ -300,3 +300,15 @@ test "a scene brings its own range and interval, and keeps the sharing, the spee
   expect (kept.land.range, kept.interval, kept.sharing) == (125, 14, :by_load)
   expect tab.is_visible("Speed 2×") and tab.is_visible("Play")
 }
+
+test "the sliders go from end to end of the range's and the interval's limits" {
+  set_time_limit(4m)
+  tab = open_prairie()
+  tab.click("Settings")
+  for (name, least, most) in [("Range", "100", "320"), ("Interval", "3", "40")] {
+    slider = css("[aria-label={name}]")
+    expect tab.attribute(slider, "min") == least and tab.attribute(slider, "max") == most
+  }
+
+  expect ["Range", "Interval"].map(name => tab.value(css("[aria-label={name}]"))) == ["170", "14"]
+}

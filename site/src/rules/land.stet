@@ -8,9 +8,14 @@ must only panic explicitly
 // The prairie reaches this far from its middle in each direction.
 pub const half_width = 1500
 
+pub const least_radius = 20
+pub const most_radius = 160
+pub const least_range = 100
+pub const most_range = 320
+
 pub type Meters = Int where -half_width <= it <= half_width
-pub type Radius = Int where 20 <= it <= 160
-pub type Range = Int where 100 <= it <= 320
+pub type Radius = Int where least_radius <= it <= most_radius
+pub type Range = Int where least_range <= it <= most_range
 type HalfMeters = Int where 0 <= it <= 4 * half_width
 
 pub data Spot is Json { x: Meters, y: Meters }

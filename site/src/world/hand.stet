@@ -1,7 +1,7 @@
 // What the person does to the land: the tool that they hold, and what a press or a drag does with
 // it.
 import shading { Vec2 }
-import ../rules/land { Hill, Land, Spot, Station, base }
+import ../rules/land { Hill, Land, Spot, Station, base, least_radius, most_radius }
 import ../rules/survey { Survey }
 import ./leg { Leg }
 import ./places { point_of, spot_near }
@@ -194,7 +194,7 @@ fn start_hill(edit survey: Survey, spot: Spot) -> Grip? {
 
 // Grows a hill. If the pointer has left it, a ridge of new ones follows, with no gaps between them.
 fn raise(edit hills: List<Hill>, hill: Size, radius: F32, point: Vec2) -> Grip {
-  hills[hill].radius = radius.to_int_clamped(20, 160)
+  hills[hill].radius = radius.to_int_clamped(least_radius, most_radius)
   var last = hill
   while hills.size < most_hills {
     center = point_of(hills[last].center)
