@@ -7,6 +7,7 @@ import ../rules/pace { Interval, tenths_of_a_second_per_slot, usual_interval }
 import ../rules/plan { Sharing }
 import ../rules/survey { Survey, is_put_back }
 import ./beads { Beads }
+import ./newcomers { Newcomers }
 import ./places { point_of }
 import ./weather { Weather }
 
@@ -42,7 +43,7 @@ pub type World {
   pub readonly beads: Beads = Beads(),
   arrivals: List<Arrival> = [],
   next_slot_time: F64 = 0.0,
-  stations_seen: Size,
+  newcomers: Newcomers,
   rng: Rng,
 }
 
@@ -59,7 +60,7 @@ pub fn World.new(
   var world = World {
     survey: Survey(land, sharing, interval),
     weather,
-    stations_seen: land.stations.size,
+    newcomers: Newcomers.after(land),
     rng: random.new(1),
   }
 
@@ -137,19 +138,18 @@ fn World.note_delays(edit self, delivered: [Reading]) {
 fn World.take_readings(edit self, seconds: F64) {
   claim has_only_aged(old @survey, @survey)
 
-  count = @survey.plan.land.stations.size
-  for sensor in 1..count {
+  for sensor in 1..@survey.plan.land.stations.size {
     is_raining = @weather.is_raining_at(point_of(@survey.plan.land.stations[sensor]))
     (sky, hurry) = if is_raining { (Sky.rain, hurry_in_rain) } else { (Sky.fair, 1.0) }
-    if sensor >= @stations_seen or @rng.chance(seconds * hurry / F64(@survey.plan.interval)) {
+    if @newcomers.has(sensor) or @rng.chance(seconds * hurry / F64(@survey.plan.interval)) {
       @survey.take_reading(sensor, sky)
     }
   }
 
-  @stations_seen = count
+  @newcomers = Newcomers.after(@survey.plan.land)
 }
 
-// A sensor that's put back isn't newly planted, so it takes no first reading.
+// The land that's put back is settled, so none of its sensors takes a first reading.
 pub fn World.put_back(edit self) {
   claim if old @survey.removal is some(last) {
     is_put_back(last, old @survey, @survey) and @survey.removal is none
@@ -163,7 +163,7 @@ pub fn World.put_back(edit self) {
 
   if @survey.removal is none { return }
   @survey.put_back()
-  @stations_seen = @survey.plan.land.stations.size
+  @newcomers = Newcomers.after(@survey.plan.land)
 }
 
 // This is 1 while a call is being made, and falls to 0 as its slot ends.

@@ -119,11 +119,11 @@ test "the newest calls are those of the slot that was just played" {
 
 test "a storm brings a rush of rain readings, from the sensors that are under it" {
   // These are all cut off, so each keeps its own readings.
-  spots = [0, -1000, -700, 1000].map(y => Spot { x: 0, y })
+  land = Land { stations: [0, -1000, -700, 1000].map(y => Spot { x: 0, y }) }
   var world = World {
-    survey: Survey(Land { stations: spots }, :one_each),
+    survey: Survey(land, :one_each),
     weather: Weather(999),
-    stations_seen: 4,
+    newcomers: Newcomers.after(land),
     rng: random.new(1),
   }
 
