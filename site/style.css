@@ -2,7 +2,19 @@
 
 @palette { color: #e9b949; gray: warm }
 
-:root { --radius: 9px; --font-size: 14px; color-scheme: dark; }
+:root {
+  --radius: 9px;
+  --font-size: 14px;
+  color-scheme: dark;
+
+  /* The room that the header and the dock take from the window's top and bottom, with a gap. What
+     floats over the prairie keeps clear by these, so a rule that changes either's height sets its
+     room too. */
+  --header-room: 98px;
+  --dock-room: 130px;
+  --dock-width: 1000px;
+}
+
 html, body { margin: 0; height: 100%; overflow: hidden; background: #1d2a1a; }
 canvas { position: fixed; inset: 0; width: 100%; height: 100%; touch-action: none; }
 canvas.placing { cursor: crosshair; }
@@ -38,7 +50,7 @@ canvas.movable:active { cursor: grabbing; }
 
 #crosshair-keys {
   position: fixed;
-  inset: auto 0 130px;
+  inset: auto 0 var(--dock-room);
   width: fit-content;
   margin: auto;
   padding: 4px 12px;
@@ -79,11 +91,22 @@ hgroup, hgroup p, #overload { margin: 0; color: #fff6df; text-shadow: 0 1px 2px 
 .figures .too-high * { color: #1c1503; font-weight: 600; }
 #waiting { color: #ffd25e; }
 
-/* The card about what's pointed at */
+/* The card about what's pointed at. It hangs under the header unless there's room beside the dock,
+   except that it stands on the dock in a phone's layouts, which are further down. */
 
-aside { position: fixed; top: 98px; left: 16px; max-width: 250px; padding: 10px 14px; pointer-events: none; }
+aside { position: fixed; inset: var(--header-room) auto auto 16px; max-width: 250px; padding: 10px 14px; pointer-events: none; }
 aside h2 { margin: 0 0 4px; font-size: 15px; }
 aside p { margin: 3px 0 0; font-size: 13px; line-height: 1.35; color: #dfe2d0; }
+
+@media (min-width: 1460px) {
+  aside { inset: auto auto 12px 12px; box-sizing: border-box; width: calc((100vw - var(--dock-width)) / 2 - 24px); }
+}
+
+/* In a short window, and wherever it stands on the dock, it's wider and its sentences run on. */
+@media (max-height: 480px), (max-width: 680px), (pointer: coarse) and (orientation: landscape) and (max-height: 680px) {
+  aside { max-width: 310px; }
+  aside p { display: inline; margin-right: 0.3em; }
+}
 
 /* The dock */
 
@@ -91,7 +114,7 @@ main > footer {
   position: fixed;
   inset: auto 0 12px;
   box-sizing: border-box;
-  width: min(1000px, 100% - 16px);
+  width: min(var(--dock-width), 100% - 16px);
   margin: auto;
   padding: 10px 12px;
 }
@@ -126,12 +149,7 @@ main > footer {
 .guide p { color: inherit; }
 .guide .shortcuts { display: block; columns: 2; column-gap: 28px; }
 
-/* Windows of other sizes */
-
-/* There's room for the card beside the dock. */
-@media (min-width: 1460px) {
-  aside { top: auto; bottom: 12px; left: 12px; box-sizing: border-box; width: calc(50vw - 524px); }
-}
+/* Narrower windows. Each of these adds to those before it. */
 
 /* The figures take two rows, however many there are, so a new one doesn't make the header taller. */
 @media (max-width: 1150px) {
@@ -149,26 +167,22 @@ main > footer {
   .tools span, .put-back span, .scenes span { display: none; }
 }
 
+/* The figures go under the title. */
 @media (max-width: 770px) {
+  :root { --header-room: 126px; }
   main > header { inset: 8px 8px auto; grid: none / 100%; }
   h1 { font-size: 20px; }
   hgroup, #overload { padding: 0 6px; }
   .figures { display: flex; grid-row: auto; justify-content: space-between; gap: 4px; margin-top: 6px; }
   .figures dd { font-size: 14px; }
-  aside { top: 126px; }
   .sharings button { padding: 0 6px; font-size: 12px; }
 }
 
-/* A tall card would go under the dock. */
-@media (max-height: 480px) {
-  aside { max-width: 310px; }
-  aside p { display: inline; margin-right: 0.3em; }
-}
-
+/* The dock tightens, and the card stands on it, right across the window. */
 @media (max-width: 680px) {
-  aside { top: auto; bottom: 112px; left: 8px; right: 8px; max-width: none; }
-  #crosshair-keys { inset: 184px 0 auto; font-size: 12px; }
-  aside p { display: inline; margin-right: 0.3em; }
+  :root { --dock-room: 112px; }
+  aside { inset: auto 8px var(--dock-room); max-width: none; }
+  #crosshair-keys { inset: 184px 0 auto; font-size: 12px; } /* It makes way for the card. */
   main > footer { bottom: 8px; padding: 8px; }
   .controls { gap: 8px 4px; }
   .tools { flex: 1; min-width: 0; }
@@ -177,62 +191,64 @@ main > footer {
   .round p:only-child { font-size: min(12px, 3.4vw); line-height: 1.1; }
 }
 
+/* The sharings take a third row of the dock. */
 @media (max-width: 560px) {
-  aside { bottom: 168px; }
+  :root { --dock-room: 168px; }
   .sharings { order: 1; width: 100%; }
   .sharings button { flex: auto; padding: 0 2px; font-size: min(13px, 3.75vw); }
 }
 
-/* Some hints take two lines here. A change of tool mustn't push the figures down over the masts. */
 @media (max-width: 480px) {
+  /* Some hints take two lines here. A change of tool mustn't push the figures down over the masts. */
   #hint { min-height: 2lh; }
   .figures { display: grid; justify-content: stretch; gap: 0 6px; }
   #overload { min-height: 32px; margin-top: 2px; line-height: 16px; }
-}
 
-/* Five buttons of a finger's full width would leave no room for the round's slots. */
-@media (max-width: 480px) {
+  /* Five buttons of a finger's full width would leave no room for the round's slots. */
   .top > button { width: 9vw; min-width: 0; padding-inline: 0; }
 }
 
 /* A touch screen that's held sideways */
 
-/* A busy relay's card lists many slots. It grows wider with what it says, so that it stays short. */
 @media (pointer: coarse) and (orientation: landscape) and (min-width: 640px) {
+  /* A busy relay's card lists many slots. It grows wider with what it says, so that it stays short.
+     card.stet sets --letters to the length of its text. */
   aside { box-sizing: border-box; max-width: clamp(260px, var(--letters) * 1.3px, 100% - 32px); }
-}
 
-/* The header and the dock keep to two rows each, and the card stands on the dock. */
-@media (pointer: coarse) and (orientation: landscape) and (min-width: 640px) and (max-height: 680px) {
-  main > header { inset: 2px 4px auto 10px; grid: none / minmax(0, 1fr) auto; gap: 0 8px; }
-  main > header hgroup { display: contents; }
-  h1 { overflow: hidden; font-size: 20px; white-space: nowrap; text-overflow: ellipsis; }
-  hgroup p, #overload { padding: 0; font-size: 12px; line-height: 14px; }
-  #hint { grid-area: 2 / 1; align-self: center; max-height: 2lh; overflow: hidden; }
-  #keeping, #overload { grid-column: 1 / -1; }
-  #overload { min-height: 1lh; }
-  .figures { display: flex; grid-area: 1 / 2 / 3; gap: 10px; margin: 0; padding: 0 8px 0 12px; border-radius: 9px; }
-  .figures dt { line-height: 14px; }
-  .figures dd { font-size: 14px; line-height: 16px; }
+  /* The header and the dock keep to two rows each, and the card stands on the dock. */
+  @media (max-height: 680px) {
+    :root { --dock-room: 104px; }
 
-  aside { inset: auto auto 104px 4px; width: auto; padding: 4px 10px; font-size: 12px; line-height: 15px; }
-  aside p { display: inline; margin-right: 0.3em; font: inherit; }
-  aside h2 { margin: 0 0 2px; font-size: 14px; }
-  #crosshair-keys { inset: auto 0 104px; font-size: 12px; }
+    main > header { inset: 2px 4px auto 10px; grid: none / minmax(0, 1fr) auto; gap: 0 8px; }
+    main > header hgroup { display: contents; }
+    h1 { overflow: hidden; font-size: 20px; white-space: nowrap; text-overflow: ellipsis; }
+    hgroup p, #overload { padding: 0; font-size: 12px; line-height: 14px; }
+    #hint { grid-area: 2 / 1; align-self: center; max-height: 2lh; overflow: hidden; }
+    #keeping, #overload { grid-column: 1 / -1; }
+    #overload { min-height: 1lh; }
+    .figures { display: flex; grid-area: 1 / 2 / 3; gap: 10px; margin: 0; padding: 0 8px 0 12px; border-radius: 9px; }
+    .figures dt { line-height: 14px; }
+    .figures dd { font-size: 14px; line-height: 16px; }
 
-  main > footer { bottom: 4px; width: min(1000px, 100% - 8px); padding: 1px 4px 3px; }
-  .controls { flex-wrap: nowrap; gap: 4px; margin-top: 2px; }
-  .tools, .playback { flex: none; }
-  .tools span { display: none; }
-  .tools button { flex: none; width: 40px; padding: 0; }
-  .sharings { flex: 0 1 auto; min-width: 0; }
-  .sharings button { flex: auto; padding: 0 6px; font-size: 13px; line-height: 1.1; white-space: normal; }
-}
+    aside { inset: auto auto var(--dock-room) 4px; width: auto; padding: 4px 10px; font-size: 12px; line-height: 15px; }
+    aside p { font: inherit; }
+    aside h2 { margin: 0 0 2px; font-size: 14px; }
+    #crosshair-keys { inset: auto 0 var(--dock-room); font-size: 12px; }
 
-/* The title gives way, except to a screen reader. Settings and the scenes fit above the dock. */
-@media (pointer: coarse) and (orientation: landscape) and (min-width: 640px) and (max-height: 420px) {
-  h1 { position: absolute; clip-path: inset(50%); }
-  #hint { grid-row: 1 / 3; }
-  .settings small { display: none; }
-  .scene-list [role="menu"] { display: grid; grid: repeat(3, auto) / auto-flow 9em; }
+    main > footer { bottom: 4px; width: min(var(--dock-width), 100% - 8px); padding: 1px 4px 3px; }
+    .controls { flex-wrap: nowrap; gap: 4px; margin-top: 2px; }
+    .tools, .playback { flex: none; }
+    .tools span { display: none; }
+    .tools button { flex: none; width: 40px; padding: 0; }
+    .sharings { flex: 0 1 auto; min-width: 0; }
+    .sharings button { flex: auto; padding: 0 6px; font-size: 13px; line-height: 1.1; white-space: normal; }
+  }
+
+  /* The title gives way, except to a screen reader. Settings and the scenes fit above the dock. */
+  @media (max-height: 420px) {
+    h1 { position: absolute; clip-path: inset(50%); }
+    #hint { grid-row: 1 / 3; }
+    .settings small { display: none; }
+    .scene-list [role="menu"] { display: grid; grid: repeat(3, auto) / auto-flow 9em; }
+  }
 }

@@ -16,7 +16,9 @@ pub view Card() {
   }
 
   if @notes is some(notes) {
-    <aside class="panel" style.--letters={notes.lines.sum(line => line.size)}>
+    // On a sideways touch screen, style.css widens a card by this, so that it stays short.
+    letters = notes.lines.sum(line => line.size)
+    <aside class="panel" style.--letters={letters}>
       <h2>{notes.title}</h2>
       for k, line in notes.lines key k { <p>{line}</p> }
     </aside>
