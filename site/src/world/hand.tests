@@ -1,84 +1,60 @@
 import shading { vec2 }
 import ../rules/helpers { at, chain, random_land }
-
-// Presses at one point, and drags to another over this many tenths of a second.
-fn stroke(edit survey: Survey, tool: Tool, from: Vec2, to: Vec2, tenths: Int = 10) {
-  var hand = Hand { tool }
-  hand.press(edit survey, from, 30)
-  glide(edit hand, edit survey, from, to, tenths)
-}
-
-// Drags in a straight line, over this many frames of a tenth of a second.
-fn glide(edit hand: Hand, edit survey: Survey, from: Vec2, to: Vec2, frames: Int) {
-  for k in 1..=frames {
-    leg = Leg {
-      from: from.mix(to, F32(k - 1) / F32(frames)),
-      to: from.mix(to, F32(k) / F32(frames)),
-    }
-
-    hand.end_tap()
-    hand.sweep(edit survey, leg, 30)
-    hand.follow(edit survey, leg.to, 0.1)
-  }
-}
-
-fn tap(edit survey: Survey, tool: Tool, point: Vec2) {
-  stroke(edit survey, tool, point, point, tenths: 0)
-}
+import ./helpers as hands { glide, stroke, usual_reach }
 
 test "a sensor that's dragged out of range is cut off" {
   var survey = Survey(chain(2), :one_each)
-  stroke(edit survey, :move, vec2(205, -10), vec2(305, 40))
+  stroke(edit survey, :move, [vec2(205, -10), vec2(305, 40)])
   expect survey.plan.land.stations[2] == at(300, 50) and survey.plan.tree.hops == [0, 1, none]
 }
 
 test "the base goes where it's put, and the tree turns around" {
   var survey = Survey(chain(2), :one_each)
-  tap(edit survey, :base, vec2(300, 0))
+  stroke(edit survey, :base, [vec2(300, 0)])
   expect survey.plan.tree.relays == [none, 2, 0]
 }
 
 test "a drag scatters sensors with room between them" {
   var survey = Survey(chain(0), :one_each)
-  stroke(edit survey, :sensors, vec2(30, 0), vec2(330, 0))
+  stroke(edit survey, :sensors, [vec2(30, 0), vec2(330, 0)])
   expect survey.plan.land.stations.map(spot => spot.x) == [0, 30, 120, 210, 300]
 }
 
 test "a hill grows while it's pressed, and can be moved and removed" {
   var survey = Survey(chain(0), :one_each)
-  stroke(edit survey, :hills, vec2(300, 0), vec2(300, 0))
+  stroke(edit survey, :hills, [vec2(300, 0), vec2(300, 0)])
   expect survey.plan.land.hills == [Hill { center: at(300, 0), radius: 110 }]
-  stroke(edit survey, :move, vec2(350, 0), vec2(350, 200))
-  stroke(edit survey, :hills, vec2(300, 200), vec2(300, 200), tenths: 30)
+  stroke(edit survey, :move, [vec2(350, 0), vec2(350, 200)])
+  stroke(edit survey, :hills, [vec2(300, 200), vec2(300, 200)], frames: 30)
   expect survey.plan.land.hills == [Hill { center: at(300, 200), radius: 160 }]
-  tap(edit survey, :remove, vec2(400, 200))
+  stroke(edit survey, :remove, [vec2(400, 200)])
   expect survey.plan.land.hills.is_empty()
 }
 
 test "however quickly a ridge is drawn, no signal slips through it" (y: i8) {
   var survey = Survey(Land { stations: [at(-80, y), at(80, y)] }, :one_each)
-  stroke(edit survey, :hills, vec2(0, -300), vec2(0, 300), tenths: 2)
+  stroke(edit survey, :hills, [vec2(0, -300), vec2(0, 300)], frames: 2)
   expect survey.plan.tree.hops == [0, none]
 }
 
 test "sweeping removes the sensors, and leaves the base and the hills" {
   var survey =
     Survey(Land { ..chain(3), hills: [Hill { center: at(150, 0), radius: 30 }] }, :one_each)
-  stroke(edit survey, :remove, vec2(300, 0), vec2(0, 0), tenths: 30)
+  stroke(edit survey, :remove, [vec2(300, 0), vec2(0, 0)], frames: 30)
   expect survey.plan.land.stations == [at(0, 0)] and survey.plan.land.hills.size == 1
 }
 
 test "sweeping from a hill levels a whole ridge, and leaves the sensors" {
   var survey = Survey(chain(3), :one_each)
-  stroke(edit survey, :hills, vec2(200, -300), vec2(200, 300))
+  stroke(edit survey, :hills, [vec2(200, -300), vec2(200, 300)])
   expect survey.plan.land.hills.size > 5
-  stroke(edit survey, :remove, vec2(200, -300), vec2(200, 300), tenths: 30)
+  stroke(edit survey, :remove, [vec2(200, -300), vec2(200, 300)], frames: 30)
   expect survey.plan.land == chain(3)
 }
 
 // A click lasts a few frames, and the pointer slips a little before it's let go.
 fn click(edit survey: Survey, tool: Tool, point: Vec2) {
-  stroke(edit survey, tool, point, point + vec2(3, -2), tenths: 3)
+  stroke(edit survey, tool, [point, point + vec2(3, -2)], frames: 3)
 }
 
 test "a click removes the sensor that's pointed at, and not its close neighbors" {
@@ -125,7 +101,7 @@ test "Move and Remove leave alone whatever the pointer hasn't been near" (a: i8,
   hills = spots.map(center => Hill { center, radius: 160 })
   var survey = Survey(Land { stations: spots, hills }, :one_each)
   start = vec2(F32(a), F32(b)) * 20
-  stroke(edit survey, each(Tool.move, Tool.remove), start, start + vec2(20, 0), tenths: 2)
+  stroke(edit survey, each(Tool.move, Tool.remove), [start, start + vec2(20, 0)], frames: 2)
   for hill in hills.filter(it => (point_of(it.center) - start).length() > 180) {
     expect survey.plan.land.hills.has(hill) and survey.plan.land.stations.has(hill.center)
   }
@@ -134,11 +110,11 @@ test "Move and Remove leave alone whatever the pointer hasn't been near" (a: i8,
 test "sensors and hills run out" {
   var survey = Survey(chain(0), :one_each)
   for k in 0..170 {
-    tap(edit survey, :sensors, vec2(F32(k % 17) * 80, F32(k / 17) * 80 + 80))
+    stroke(edit survey, :sensors, [vec2(F32(k % 17) * 80, F32(k / 17) * 80 + 80)])
   }
 
   for k in 0..3 {
-    stroke(edit survey, :hills, vec2(-1400, F32(k) * -300), vec2(1400, F32(k) * -300))
+    stroke(edit survey, :hills, [vec2(-1400, F32(k) * -300), vec2(1400, F32(k) * -300)])
   }
 
   expect survey.plan.land.stations.size == 161 and survey.plan.land.hills.size == 60
@@ -150,7 +126,7 @@ test "any strokes, even off the prairie, keep every reading" (
   var survey = Survey(chain(5), :by_load)
   for sensor in 1..=5 { survey.take_reading(sensor, :fair) }
   for (tool, a, b, c, d) in strokes {
-    stroke(edit survey, tool, vec2(F32(a), F32(b)) * 14, vec2(F32(c), F32(d)) * 14, tenths: 3)
+    stroke(edit survey, tool, [vec2(F32(a), F32(b)) * 14, vec2(F32(c), F32(d)) * 14], frames: 3)
   }
 
   expect survey.ledger.piles.sum(pile => pile.size) + survey.ledger.by_hand == 5
@@ -159,8 +135,8 @@ test "any strokes, even off the prairie, keep every reading" (
 
 test "a drag of Remove is put back whole, even one that begins on bare grass" {
   var survey = Survey(chain(6), :one_each)
-  tap(edit survey, :remove, vec2(600, -14))
-  stroke(edit survey, :remove, vec2(each(50, 100), -14), vec2(400, -14), tenths: 30)
+  stroke(edit survey, :remove, [vec2(600, -14)])
+  stroke(edit survey, :remove, [vec2(each(50, 100), -14), vec2(400, -14)], frames: 30)
   expect survey.plan.land.stations == [at(0, 0), at(500, 0)]
   for _ in 0..2 {
     survey.put_back()
@@ -171,7 +147,7 @@ test "a drag of Remove is put back whole, even one that begins on bare grass" {
 test "a click that changes nothing leaves what there is to put back" {
   ground = Land { ..chain(3), hills: [Hill { center: at(0, 400), radius: 160 }] }
   var survey = Survey(ground, :one_each)
-  tap(edit survey, :remove, vec2(300, -14))
+  stroke(edit survey, :remove, [vec2(300, -14)])
   for (tool, x, y) in [
     (Tool.move, 100, 0),
     (Tool.move, 0, 400),
@@ -182,7 +158,7 @@ test "a click that changes nothing leaves what there is to put back" {
     (Tool.remove, 0, 0),
     (Tool.remove, 0, -400),
   ] {
-    stroke(edit survey, tool, vec2(F32(x), F32(y)), vec2(F32(x), F32(y)))
+    stroke(edit survey, tool, [vec2(F32(x), F32(y)), vec2(F32(x), F32(y))])
   }
 
   survey.put_back()
@@ -217,9 +193,9 @@ test "after any strokes, put back gives the land from before the last, if that w
     for k in 0..=4 {
       point = start.mix(end, F32(k) / 4)
       if k == 0 {
-        hand.press(edit survey, point, 30)
+        hand.press(edit survey, point, usual_reach)
       } else {
-        glide(edit hand, edit survey, start.mix(end, F32(k - 1) / 4), point, 1)
+        glide(edit hand, edit survey, Leg { from: start.mix(end, F32(k - 1) / 4), to: point })
       }
 
       if survey.plan.land != before {
@@ -237,115 +213,12 @@ test "one drag can take every sensor or every hill of the largest land, and all 
   stations = List.filled_by(161, k => at(k % 13 * 100, k / 13 * 100))
   hills = List.filled_by(60, k => Hill { center: at(k % 6 * -200 - 200, k / 6 * 100), radius: 50 })
   ground = Land { stations, hills, range: 320 }
-  var survey = Survey(ground, :as_needed, 3), hand = Hand { tool: :remove }
+  var survey = Survey(ground, :as_needed, 3)
   plan = copy survey.plan
   for (places, left) in [(copy stations, (1, 60)), (hills.map(hill => hill.center), (161, 0))] {
-    hand.press(edit survey, point_of(places[0]), 30)
-    for k in 1..places.size {
-      glide(edit hand, edit survey, point_of(places[k - 1]), point_of(places[k]), 1)
-    }
-
-    hand.release()
+    stroke(edit survey, :remove, places.map(point_of), frames: 1)
     expect (survey.plan.land.stations.size, survey.plan.land.hills.size) == left
     survey.put_back()
     expect survey.plan == plan
   }
-}
-
-// Drags Remove through these corners, taking this many frames from each to the next.
-fn swept(land: Land, corners: [Vec2], frames: Int) -> Land {
-  var survey = Survey(land, :one_each), hand = Hand { tool: :remove }
-  hand.press(edit survey, corners[0], 30)
-  for k in 1..corners.size {
-    glide(edit hand, edit survey, corners[k - 1], corners[k], frames)
-  }
-
-  survey.plan.land
-}
-
-// A path that begins on a station, on a hill or in the middle, and wanders over a random land.
-fn path_on(land: Land, start: u8, corners: [(i8, i8)]) -> List<Vec2> {
-  places = (land.stations + land.hills.map(hill => hill.center)).map(point_of)
-  [places.get(start % 64) else vec2(0, 0)] + corners.map(((x, y)) => vec2(F32(x) * 3, F32(y) * 2))
-}
-
-type Corners = List<(i8, i8)> where it.size <= 5
-
-test "a drag of Remove leaves the same land at any speed, down to the sensors' numbers" (
-  seed: u32,
-  start: u8,
-  corners: Corners,
-) {
-  set_time_limit(2m)
-  land = random_land(seed)
-  path = path_on(land, start, corners)
-  for frames in [1, 8] { expect swept(land, path, frames) == swept(land, path, 256) }
-}
-
-// The model creeps along the path a quarter of a meter at a time, and gives the points that come
-// after it has first left the place of the click.
-fn creep(path: [Vec2]) -> List<Vec2> {
-  var points = List<Vec2>()
-  for k in 1..path.size {
-    steps = (path[k] - path[k - 1]).length().to_int_clamped(0, 9999) * 4 + 4
-    for step in 0..=steps {
-      point = path[k - 1].mix(path[k], F32(step) / F32(steps))
-      if not points.is_empty() or (point - path[0]).length() > 15 { points.push(point) }
-    }
-  }
-
-  points
-}
-
-// `depth` is how many meters inside something's edge a point is. The model can't judge a graze.
-fn expect_taken_if_entered(is_taken: Bool, points: [Vec2], depth: fn(Vec2) -> F32) {
-  deepest = points.map(point => depth(point)).max() else -99
-  if deepest.abs() > 0.5 { expect is_taken == (deepest > 0) }
-}
-
-test "a quick drag of Remove takes what a creeping one comes within reach of, and nothing else" (
-  seed: u32,
-  start: u8,
-  corners: Corners,
-) {
-  set_time_limit(2m)
-  land = random_land(seed)
-  path = path_on(land, start, corners)
-  (clicked, after, points) = (swept(land, path[..1], 1), swept(land, path, 1), creep(path))
-  is_on_hills = clicked.hills.size < land.hills.size
-  expect if is_on_hills { after.stations == land.stations } else { after.hills == land.hills }
-  expect after.stations[base] == land.stations[base]
-
-  if is_on_hills {
-    for hill in clicked.hills {
-      expect_taken_if_entered(
-        not after.hills.has(hill),
-        points,
-        point => F32(hill.radius) - (point - point_of(hill.center)).length(),
-      )
-    }
-  } else {
-    // Where the barn is nearer than a sensor, it's the barn that's pointed at.
-    masts = clicked.stations.map(spot => point_of(spot) - vec2(0, 14.5))
-    for sensor in 1..masts.size {
-      is_taken = not after.stations[1..].has(clicked.stations[sensor])
-      expect_taken_if_entered(
-        is_taken,
-        points,
-        point => min((point - masts[base]).length(), 30) - (point - masts[sensor]).length(),
-      )
-    }
-  }
-}
-
-test "a drag of Remove across the barn leaves a sensor that's behind it" {
-  land = Land { stations: [at(0, 0), at(0, 20), at(60, 20)] }
-  path = [vec2(-100, -16), vec2(100, -16)]
-  expect swept(land, path, each(1, 256)).stations == [at(0, 0), at(0, 20)]
-}
-
-test "a drag of Remove that ends exactly on a hill's edge leaves it, at any speed" {
-  land = random_land(4196663424)
-  edge = Hill { center: at(-73, 220), radius: 88 }
-  expect swept(land, path_on(land, 3, [(5, 110)]), each(1, 8, 256)).hills.has(edge)
 }

@@ -1,7 +1,7 @@
 import shading { vec2 }
 import ../rules/helpers { random_land }
-import ./hand { Hand, Tool }
-import ./leg { Leg }
+import ./hand { Tool }
+import ./helpers as hands { stroke }
 
 test "after any strokes, a layout comes back with the same tree and the same slots" (
   seed: u32,
@@ -10,15 +10,10 @@ test "after any strokes, a layout comes back with the same tree and the same slo
   interval: Interval,
   origin: Origin,
 ) {
-  var left = World(random_land(seed)), hand = Hand()
+  var left = World(random_land(seed))
   for (tool, a, b, c, d) in strokes {
-    hand.tool = tool
-    leg = Leg { from: vec2(F32(a), F32(b)) * 4, to: vec2(F32(c), F32(d)) * 14 }
-    hand.press(edit left.survey, leg.from, 30)
-    hand.end_tap()
-    hand.sweep(edit left.survey, leg, 30)
-    hand.follow(edit left.survey, leg.to, 0.5)
-    hand.release()
+    path = [vec2(F32(a), F32(b)) * 4, vec2(F32(c), F32(d)) * 14]
+    stroke(edit left.survey, tool, path, frames: 1, frame: 0.5)
   }
 
   left.survey.share_turns(sharing)

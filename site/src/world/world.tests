@@ -1,8 +1,8 @@
 import shading { vec2 }
 import ../rules/land { Range }
 import ../rules/helpers { random_land }
-import ./hand { Hand, Tool }
-import ./leg { Leg }
+import ./hand { Tool }
+import ./helpers as hands { stroke }
 import ./scenes { Scene }
 
 fn run(edit world: World, seconds: Int) {
@@ -198,13 +198,8 @@ type Deeds = List<Deed> where it.size <= 12
 fn perform(edit world: World, deed: Deed) {
   match deed {
     :stroke(tool, a, b, c, d) => {
-      var hand = Hand()
-      hand.tool = tool
-      leg = Leg { from: vec2(F32(a), F32(b)) * 3, to: vec2(F32(c), F32(d)) * 3 }
-      hand.press(edit world.survey, leg.from, 60)
-      hand.end_tap()
-      hand.sweep(edit world.survey, leg, 60)
-      hand.follow(edit world.survey, leg.to, 0.5)
+      path = [vec2(F32(a), F32(b)) * 3, vec2(F32(c), F32(d)) * 3]
+      stroke(edit world.survey, tool, path, frames: 1, frame: 0.5, reach: 60)
     }
     :range(range) => world.survey.rearrange(Land { ..world.survey.plan.land, range })
     :share(sharing) => world.survey.share_turns(sharing)
