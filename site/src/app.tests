@@ -1,8 +1,8 @@
 import test_tabs { BrowserTab, becomes_true, css, open_tab, wait }
 import ./helpers {
-  Device, expect_in_sight, figure, go_along, has_storm_at, lift, open_after_removal, open_on,
-  point_at, stored, brightest_near, brightness, color_at, colors_from, draw, has_barn_at, is_gold,
-  open_prairie, open_scene, press_at,
+  Device, brightest_near, brightness, color_at, colors_from, draw, expect_in_sight, figure,
+  go_along, has_barn_at, has_storm_at, is_gold, lift, narrow_window, open_after_removal, open_grass,
+  open_on, open_prairie, open_scene, point_at, press_at, speed_up_to_four, stored,
 }
 import ./rules/helpers as lands { at, chain }
 import ./rules/land { Land }
@@ -97,9 +97,8 @@ test "the readings in the largest pile are gold beads around its mast" {
 
 test "at night the grass is dark and blue, except by the barn's door" {
   set_time_limit(4m)
-  tab = open_prairie()
-  open_scene(tab, "Open grass")
-  for speed in ["Speed 1×", "Speed 2×"] { tab.click(speed) }
+  tab = open_grass()
+  speed_up_to_four(tab)
   tab.set_frame_rate(4)
   wait(24s)
   tab.set_frame_rate(10)
@@ -111,7 +110,7 @@ test "at night the grass is dark and blue, except by the barn's door" {
 
 test "on a phone, the scene stands upright and the controls fit" {
   set_time_limit(4m)
-  tab = open_prairie(width: 390, height: 800)
+  tab = open_prairie(narrow_window)
   for panel in [css("main > header"), css("main > footer")] {
     expect not tab.overflows_horizontally(panel)
   }
@@ -124,8 +123,7 @@ test "on a phone, the scene stands upright and the controls fit" {
 
 test "rings stop at a hill" {
   set_time_limit(4m)
-  tab = open_prairie()
-  open_scene(tab, "Open grass")
+  tab = open_grass()
   press_at(tab, 0, 120)
   tab.click("Hills")
   press_at(tab, 80, 120)

@@ -3,36 +3,65 @@
 import json
 import test_tabs { BrowserTab, TestColor, css, open_blank_tab, wait }
 import ./page/camera { Camera }
-import ./rules/helpers as lands { chain }
-import ./rules/land { Land, base }
+import ./rules/helpers as lands { at, chain }
+import ./rules/land { Land, Spot, Station, base }
 import ./rules/pace { Interval, usual_interval }
+import ./rules/plan { Sharing }
 import ./world/layout { Layout }
 
 const canvas = css("canvas")
 
-pub fn open_prairie(width: Int = 780, height: Int = 640) -> BrowserTab {
-  tab = blank_tab(width, height)
-  load(tab)
-  tab
-}
+// No scene has anything here.
+pub const bare_grass = at(-760, 672)
 
-pub fn blank_tab(width: Int = 780, height: Int = 640) -> BrowserTab {
+// ## Opening the page
+
+pub data Screen { width: Int = 780, height: Int = 640, has_touch: Bool = false }
+
+pub const narrow_window = Screen { width: 390, height: 800 }
+
+pub fn blank_tab(screen: Screen = Screen {}) -> BrowserTab {
   tab = open_blank_tab()
   tab.add_gpu()
-  tab.resize(width, height)
+  if screen.has_touch { tab.add_touch_screen() }
+  tab.resize(screen.width, screen.height)
   tab.set_frame_rate(10)
   tab
 }
 
-// What a browser would have kept of this land.
-pub fn text_of(land: Land, interval: Interval = usual_interval) -> Text {
-  json.encode(Layout { ..Layout.of_scene(:empty, 1, false, :one_each), land, interval })
+// This is a first visit, unless another tab has kept something.
+pub fn open_prairie(screen: Screen = Screen {}) -> BrowserTab {
+  tab = blank_tab(screen)
+  load(tab)
+  tab
 }
 
-pub fn open_on(land: Land, interval: Interval = usual_interval) -> BrowserTab {
-  tab = blank_tab()
-  tab.store(:local, "layout", text_of(land, interval))
+// What a browser would have kept of this land.
+pub fn text_of(
+  land: Land,
+  interval: Interval = usual_interval,
+  sharing: Sharing = :one_each,
+) -> Text {
+  json.encode(Layout { ..Layout.of_scene(:empty, 1, false, sharing), land, interval })
+}
+
+pub fn open_on(
+  land: Land,
+  interval: Interval = usual_interval,
+  sharing: Sharing = :one_each,
+  screen: Screen = Screen {},
+) -> BrowserTab {
+  tab = blank_tab(screen)
+  tab.store(:local, "layout", text_of(land, interval, sharing))
   load(tab)
+  tab
+}
+
+// Plants sensors by hand, this far east of the base, so they have no head start.
+pub fn open_grass(planting: [Int] = []) -> BrowserTab {
+  tab = open_prairie()
+  open_scene(tab, "Open grass")
+  for east in planting { press_at(tab, east, 0) }
   tab
 }
 
@@ -58,6 +87,8 @@ pub fn draw(tab: BrowserTab) {
   wait(200ms)
   tab.set_gpu_drawing(false)
 }
+
+// ## The mouse and fingers
 
 fn pixel_of(x: Int, y: Int) -> (F64, F64) { (390.0 + F64(x) / 2.0, 300.0 + F64(y) / 2.0) }
 
@@ -103,6 +134,8 @@ pub fn stroke(tab: BrowserTab, device: Device, places: [(Int, Int)], pause: Dura
   go_along(tab, device, places, pause)
   lift(tab, device)
 }
+
+// ## Reading the page back
 
 pub fn color_at(tab: BrowserTab, x: Int, y: Int) -> TestColor {
   (across, down) = pixel_of(x, y)
@@ -153,10 +186,16 @@ pub fn has_storm_at(tab: BrowserTab, x: Int, y: Int) -> Bool {
   colors_from(tab, x - 100, y + 40, 120).any(color => color.b > color.g - 12)
 }
 
+// ## The dock
+
 pub fn change_setting(tab: BrowserTab, name: Str, value: Int) {
   tab.click("Settings")
   tab.type(css("[aria-label={name}]"), "{value}")
   tab.press("escape")
+}
+
+pub fn speed_up_to_four(tab: BrowserTab) {
+  for speed in ["Speed 1×", "Speed 2×"] { tab.click(speed) }
 }
 
 pub fn open_scene(tab: BrowserTab, title: Str) {
@@ -164,24 +203,37 @@ pub fn open_scene(tab: BrowserTab, title: Str) {
   tab.click(title)
 }
 
-// The place at the window's top left, and the pixels in a meter, while the whole scene is shown.
-pub fn whole_scene(tab: BrowserTab, land: Land, is_upright: Bool) -> ((F64, F64), F64) {
+// ## The whole scene
+
+// The place that's at the window's top left while it's shown, and the pixels in a meter.
+pub data WholeScene { west: F64, north: F64, scale: F64 }
+
+pub fn whole_scene(tab: BrowserTab, land: Land, is_upright: Bool = false) -> WholeScene {
   window = tab.bounding_box(canvas)
   (header, dock) = (tab.bounding_box(css("main > header")), tab.bounding_box(css("main > footer")))
   var camera = Camera(window.width, window.height)
   camera.fit(land, is_upright, (header.y + header.height).ceil() + 3.0, dock.y - 16.0)
   corner = camera.shown().top_left.to_f64()
-  ((corner.x, corner.y), window.width / F64(camera.shown().size.x))
+  WholeScene { west: corner.x, north: corner.y, scale: window.width / F64(camera.shown().size.x) }
+}
+
+pub fn pixel_in(scene: WholeScene, spot: Spot) -> (F64, F64) {
+  ((F64(spot.x) - scene.west) * scene.scale, (F64(spot.y) - scene.north) * scene.scale)
+}
+
+// How many pixels a station's lamp is above its foot.
+pub fn lamp_height(scene: WholeScene, station: Station) -> F64 {
+  scene.scale * if station == base { 78.0 } else { 33.0 }
 }
 
 // Points at the lamp of each station in the whole scene, which fails if anything covers it or it's
 // out of the window, and then at its foot, where its card has to appear.
 pub fn expect_in_sight(tab: BrowserTab, land: Land, is_upright: Bool = false) {
-  ((west, north), scale) = whole_scene(tab, land, is_upright)
+  scene = whole_scene(tab, land, is_upright)
   for station, spot in land.stations {
-    (x, y) = ((F64(spot.x) - west) * scale, (F64(spot.y) - north) * scale)
-    (height, title) = if station == base { (78.0, "The base") } else { (33.0, "Sensor {station}") }
-    tab.point_at(canvas, x, y - height * scale)
+    (x, y) = pixel_in(scene, spot)
+    title = if station == base { "The base" } else { "Sensor {station}" }
+    tab.point_at(canvas, x, y - lamp_height(scene, station))
     tab.point_at(canvas, x, y)
     expect tab.texts(css("aside h2")) == [title]
   }

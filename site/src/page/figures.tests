@@ -1,6 +1,7 @@
 import test_tabs { BrowserTab, becomes_true, css, wait }
 import ../helpers {
-  change_setting, color_at, draw, figure, open_on, open_prairie, open_scene, point_at, press_at,
+  bare_grass, change_setting, color_at, draw, figure, open_grass, open_on, open_prairie, open_scene,
+  point_at, press_at, speed_up_to_four,
 }
 import ../rules/helpers as lands { at, ring }
 import ../rules/land { Land, Spot }
@@ -23,10 +24,8 @@ fn number(tab: BrowserTab, id: Str) -> Int { figure(tab, id).to_int() else panic
 
 test "the readings of a sensor that never had a route count as By hand" with test_tabs {
   set_time_limit(4m)
-  tab = open_prairie()
-  open_scene(tab, "Open grass")
-  for east in [100, 600] { press_at(tab, east, 0) }
-  for speed in ["Speed 1×", "Speed 2×"] { tab.click(speed) }
+  tab = open_grass([100, 600])
+  speed_up_to_four(tab)
   tab.set_frame_rate(4)
   point_at(tab, 600, -10)
   expect becomes_true(2m, () => tab.has_text(css("aside"), "It holds 8 readings."))
@@ -49,11 +48,9 @@ test "the readings of a sensor that never had a route count as By hand" with tes
 
 test "a cut-off sensor misses readings once it's full, and they stay missed" with test_tabs {
   set_time_limit(4m)
-  tab = open_prairie()
-  open_scene(tab, "Open grass")
-  press_at(tab, 600, 0)
+  tab = open_grass([600])
   expect figure(tab, "strain") == "–"
-  for speed in ["Speed 1×", "Speed 2×"] { tab.click(speed) }
+  speed_up_to_four(tab)
   tab.set_frame_rate(4)
   while number(tab, "waiting") < 8 {
     expect not tab.is_visible("Missed")
@@ -96,7 +93,7 @@ test "a relay's readings count as By hand too, and seven figures fit a phone" wi
     == [waiting - held, delivered, held]
 
   tab.click("Sensors")
-  press_at(tab, -760, 672)
+  press_at(tab, bare_grass.x, bare_grass.y)
   tab.resize(320, 568)
   expect tab.count(css(".figures div")) == 7 and not tab.overflows_horizontally(css(".figures"))
 }
@@ -177,7 +174,7 @@ test "the figure spotlights the bottleneck, by pointer, focus or finger" with te
   (tab, strain, title) = (open_prairie(), css(".strain"), css("aside h2"))
   tab.hover(strain)
   expect tab.texts(title) == ["Sensor 2"] and tab.has_text(css("aside"), "Its strain is 129%.")
-  point_at(tab, -760, 672)
+  point_at(tab, bare_grass.x, bare_grass.y)
   expect tab.count(title) == 0
 
   // The spotlight goes with the bottleneck, even one that keeps up.
@@ -198,7 +195,7 @@ test "the figure spotlights the bottleneck, by pointer, focus or finger" with te
 
   tab.hover(strain)
   tab.lose_gpu(missing_for: 1s)
-  point_at(tab, -760, 672)
+  point_at(tab, bare_grass.x, bare_grass.y)
   wait(3s)
   expect tab.count(strain) == 1 and tab.count(title) == 0
 

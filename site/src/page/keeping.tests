@@ -1,7 +1,7 @@
 import test_tabs { css, wait }
 import ../helpers {
-  blank_tab, change_setting, draw, expect_in_sight, figure, load, open_on, open_prairie, open_scene,
-  point_at, press_at, stored, text_of,
+  Screen, bare_grass, blank_tab, change_setting, draw, expect_in_sight, figure, load, narrow_window,
+  open_grass, open_on, open_prairie, open_scene, point_at, press_at, stored, text_of,
 }
 import ../rules/helpers as lands { at, chain }
 import ../rules/land { Hill, Land }
@@ -11,9 +11,7 @@ with test_tabs
 
 test "a reload brings back the sensors, the hill and the settings" {
   set_time_limit(4m)
-  tab = open_prairie()
-  open_scene(tab, "Open grass")
-  for east in [100, 200, 600] { press_at(tab, east, 0) }
+  tab = open_grass([100, 200, 600])
   tab.click("Hills")
   press_at(tab, 0, 250)
   change_setting(tab, "Range", 125)
@@ -78,8 +76,7 @@ test "a stroke is kept however it ends, even while the survey is paused" {
 test "far sensors are still east and south on a phone, and in sight" {
   set_time_limit(4m)
 
-  tab = open_prairie()
-  open_scene(tab, "Open grass")
+  tab = open_grass()
 
   // The crosshair starts 40 meters south. An arrow moves it by 20, or by 100 with Shift.
   tab.focus(css(".crosshair"))
@@ -99,7 +96,7 @@ test "far sensors are still east and south on a phone, and in sight" {
 
 test "a first visit's Homestead isn't turned by a reload in a window of another shape" {
   set_time_limit(4m)
-  tab = open_prairie(width: 390, height: 800)
+  tab = open_prairie(narrow_window)
   tab.resize(1000, 800)
   load(tab)
   expect_in_sight(tab, stand_upright(Scene.homestead.land(1)), is_upright: true)
@@ -119,7 +116,7 @@ test "what can't be read opens Homestead, and is left alone until there's a chan
     tab.store(:local, "layout", bad)
     load(tab)
     expect figure(tab, "sensors") == "71"
-    press_at(tab, -760, 672)
+    press_at(tab, bare_grass.x, bare_grass.y)
     expect figure(tab, "keeping") == "The kept layout couldn't be read, so this is Homestead."
     expect tab.stored(:local, "layout") == bad
   }
@@ -185,9 +182,7 @@ test "the largest layout opens, even in a window that the controls fill" {
   stations = List.filled_by(161, k => at(k % 13 * 250 - 1500, k / 13 * 250 - 1500))
   hills = stations[..60].map(center => Hill { center, radius: 160 })
   land = Land { stations, hills, range: 320 }
-  tab = blank_tab(width: 320, height: 240)
-  tab.store(:local, "layout", text_of(land))
-  load(tab)
+  tab = open_on(land, screen: Screen { width: 320, height: 240 })
   draw(tab)
   expect figure(tab, "sensors") == "160"
 

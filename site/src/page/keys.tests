@@ -1,5 +1,7 @@
 import test_tabs { BrowserTab, TestColor, css, wait }
-import ../helpers { color_at, draw, figure, has_barn_at, open_prairie, open_scene, point_at }
+import ../helpers {
+  color_at, draw, figure, has_barn_at, open_grass, open_prairie, open_scene, point_at,
+}
 
 with test_tabs
 
@@ -122,8 +124,7 @@ test "every tool does the same from the keyboard as it does from the mouse" {
 
 test "the crosshair lets go when the mouse takes over, or the focus leaves" {
   set_time_limit(4m)
-  tab = open_prairie()
-  open_scene(tab, "Open grass")
+  tab = open_grass()
   tab.focus(crosshair)
   tab.key_down("enter")
 

@@ -1,7 +1,8 @@
 import test_tabs { BrowserTab, css, wait }
 import ../helpers {
-  expect_in_sight, Device, has_storm_at, open_after_removal, stored, stroke, change_setting, figure,
-  load, open_on, open_prairie, open_scene, point_at, press_at,
+  Device, bare_grass, change_setting, expect_in_sight, figure, has_storm_at, load,
+  open_after_removal, open_grass, open_on, open_prairie, open_scene, point_at, press_at, stored,
+  stroke,
 }
 import ../rules/helpers as lands { at, chain, row }
 import ../rules/land { Hill, Land }
@@ -37,8 +38,7 @@ test "quiet radios are cut off, and loud ones need a longer round" {
 
 test "the range and the sharing outlast each other's changes, and a sensor's coming and going" {
   set_time_limit(4m)
-  tab = open_prairie()
-  open_scene(tab, "Open grass")
+  tab = open_grass()
   tab.click("Settings")
   tab.type(css("[aria-label=Range]"), "105")
   tab.press("escape")
@@ -74,9 +74,7 @@ fn is_asking(tab: BrowserTab) -> Bool { tab.is_visible("Replace your layout?") }
 
 test "a scene replaces changed land only after a yes, even once the page has been reloaded" {
   set_time_limit(4m)
-  tab = open_prairie()
-  open_scene(tab, "Open grass")
-  for east in [100, 200, 600] { press_at(tab, east, 0) }
+  tab = open_grass([100, 200, 600])
   load(tab)
   kept = tab.stored(:local, "layout")
   expect figure(tab, "round") == "Round 112"
@@ -112,7 +110,7 @@ test "storms, settings, the sharing and idle clicks don't touch a scene, but a d
   tab = open_prairie()
   for tool in ["Storm", "Remove", "Move"] {
     tab.click(tool)
-    press_at(tab, -760, 672)
+    press_at(tab, bare_grass.x, bare_grass.y)
   }
 
   // This takes hold of the barn, and puts it down where it was.
@@ -147,8 +145,7 @@ test "each tool that changes the land touches it" {
 
 test "a scene asks before it overwrites the land that another tab has kept" {
   set_time_limit(4m)
-  first = open_prairie()
-  open_scene(first, "Open grass")
+  first = open_grass()
   second = open_prairie()
   for east in [100, 200, 600] { press_at(first, east, 0) }
 
@@ -178,9 +175,7 @@ test "a scene asks before it overwrites the land that another tab has kept" {
 
 test "land that was given up isn't asked about again, though its place couldn't be taken" {
   set_time_limit(4m)
-  tab = open_prairie()
-  open_scene(tab, "Open grass")
-  press_at(tab, 100, 0)
+  tab = open_grass([100])
   tab.set_storage_full(true)
   open_scene(tab, "Spiral")
   tab.click("Replace")

@@ -1,7 +1,7 @@
 import test_tabs { css, wait }
 import ../helpers {
-  Device, figure, go_along, point_at, go_along_pixels, lift, whole_scene, open_after_removal,
-  open_on, open_prairie, open_scene, stored, stroke,
+  Device, figure, go_along, go_along_pixels, lift, open_after_removal, open_on, open_prairie,
+  open_scene, pixel_in, point_at, stored, stroke, whole_scene,
 }
 import ../rules/helpers as lands { at, chain, row }
 import ../rules/land { Hill, Land, Spot }
@@ -59,7 +59,7 @@ test "Move leaves the barn, a sensor or a hill just when its press stays within 
   for (width, height, pause) in [(390, 800, 0s), (1440, 1000, 200ms)] {
     tab.resize(width, height)
     wait(200ms)
-    ((west, north), scale) = whole_scene(tab, ground, false)
+    scene = whole_scene(tab, ground)
     for k, (across, down) in [
       (limit, 0),
       (0, -limit),
@@ -70,8 +70,8 @@ test "Move leaves the barn, a sensor or a hill just when its press stays within 
     ] {
       for thing in [k % 3, (k + 1) % 3] {
         before = places_in(stored(tab).land)
-        x = ((F64(before[thing].x) - west) * scale).round()
-        y = ((F64(before[thing].y) - north) * scale).round()
+        exact = pixel_in(scene, before[thing])
+        (x, y) = (exact.0.round(), exact.1.round())
         go_along_pixels(
           tab,
           device,
@@ -81,7 +81,7 @@ test "Move leaves the barn, a sensor or a hill just when its press stays within 
         lift(tab, device)
 
         has_strayed = across * across + down * down > limit * limit
-        meters = if has_strayed { (2.0 / scale).round().to_int_clamped(1, 9) } else { 0 }
+        meters = if has_strayed { (2.0 / scene.scale).round().to_int_clamped(1, 9) } else { 0 }
         expect places_in(stored(tab).land)
           == List.filled_by(3, it => at(before[it].x + if it == thing { meters } else { 0 }, 0))
       }

@@ -1,19 +1,17 @@
 // The page on a touch screen that's held sideways. Most of what these test is in style.css.
-import json
 import test_tabs { BoundingBox, BrowserTab, css, wait }
-import ../helpers { blank_tab, expect_controls_apart, figure, load, stored, whole_scene }
+import ../helpers {
+  Screen, expect_controls_apart, figure, go_along_pixels, lamp_height, lift, open_on, open_prairie,
+  pixel_in, stored, whole_scene,
+}
 import ../rules/helpers as lands { at, chain, ring }
-import ../rules/land { Land, base }
-import ../world/layout { Layout }
+import ../rules/land { Land }
 import ../world/scenes { Scene }
 
 with test_tabs
 
-fn touch_tab(width: Int, height: Int) -> BrowserTab {
-  tab = blank_tab(width, height)
-  tab.add_touch_screen()
-  tab
-}
+const least_screen = Screen { width: 640, height: 280, has_touch: true }
+const usual_screen = Screen { width: 800, height: 360, has_touch: true }
 
 fn is_in_window(box: BoundingBox, width: Int, height: Int) -> Bool {
   0.0 <= box.x <= F64(width) - box.width and 0.0 <= box.y <= F64(height) - box.height
@@ -29,13 +27,13 @@ fn expect_readable_card(tab: BrowserTab, width: Int, height: Int) {
 // Pointing at a station is slow, so only the outermost are pointed at, to see that the page has
 // them where they're expected.
 fn expect_clear_third(tab: BrowserTab, land: Land, width: Int, height: Int) {
-  ((west, north), scale) = whole_scene(tab, land, false)
-  expect scale * 780.0 >= F64(height) / 3.0
+  scene = whole_scene(tab, land)
+  expect scene.scale * 780.0 >= F64(height) / 3.0
 
   panels = tab.bounding_boxes(css("main > header, main > footer"))
   for station, spot in land.stations {
-    (x, y) = ((F64(spot.x) - west) * scale, (F64(spot.y) - north) * scale)
-    tall = scale * if station == base { 78.0 } else { 33.0 }
+    (x, y) = pixel_in(scene, spot)
+    tall = lamp_height(scene, station)
     mast = BoundingBox { x: x - 1.0, y: y - tall, width: 2.0, height: tall }
     expect is_in_window(mast, width, height) and not panels.any(panel => panel.overlaps(mast))
 
@@ -52,8 +50,7 @@ fn expect_clear_third(tab: BrowserTab, land: Land, width: Int, height: Int) {
 
 test "on a sideways phone, the card is clear of the dock, and Homestead has a third of the height" {
   set_time_limit(8m)
-  (tab, land) = (touch_tab(640, 280), Scene.homestead.land(1))
-  load(tab)
+  (tab, land) = (open_prairie(least_screen), Scene.homestead.land(1))
   for (width, height) in [(800, 360), (640, 280), (800, 280), (740, 360), (667, 375), (812, 375)] {
     tab.resize(width, height)
     wait(200ms)
@@ -85,30 +82,21 @@ fn expect_to_fit_every_window(tab: BrowserTab) {
       expect not tab.overflows_horizontally(css("aside, .figures, #overload, main > footer button"))
       header = tab.bounding_box(css("main > header"))
       expect words.all(box => box.y + box.height <= header.y + header.height)
-      expect whole_scene(tab, chain(0), false).1 * 840.0 >= F64(height) / 3.0
+      expect whole_scene(tab, chain(0)).scale * 840.0 >= F64(height) / 3.0
     }
   }
 }
 
-fn open_paused_on(layout: Layout) -> BrowserTab {
-  tab = touch_tab(800, 360)
-  tab.store(:local, "layout", json.encode(layout))
-  load(tab)
-  tab.tap("Pause")
-  tab
-}
-
-const open_grass = Layout.of_scene(:empty, 1, false, :one_each)
-
 test "every sideways window has room for all the figures, both notices and a full sensor's card" {
   set_time_limit(8m)
   land = Land { stations: ring().stations + [at(-700, 0), at(700, 0)] }
-  tab = open_paused_on(Layout { ..open_grass, land, interval: 3 })
+  tab = open_on(land, 3, screen: usual_screen)
+  tab.tap("Pause")
   tab.set_storage_full(true)
-  ((west, north), scale) = whole_scene(tab, land, false)
+  mast = pixel_in(whole_scene(tab, land), at(700, -14))
   tab.tap("Remove")
-  tab.finger_down(css("canvas"), (700.0 - west) * scale, (-14.0 - north) * scale)
-  tab.finger_up()
+  go_along_pixels(tab, :finger, [mast], 0s)
+  lift(tab, :finger)
   tab.tap(css(".strain"))
   expect tab.count(css(".figures dt")) == 8
   expect figure(tab, "overload") != "" and figure(tab, "keeping") != ""
@@ -119,7 +107,8 @@ test "every sideways window has room for the card of a relay that has over a hun
   set_time_limit(8m)
   cluster = List.filled_by(159, k => at(240 + k % 13 * 5, k / 13 * 5 - 30))
   land = Land { stations: [at(0, 0), at(160, 0)] + cluster }
-  tab = open_paused_on(Layout { ..open_grass, land, sharing: :as_needed, interval: 32 })
+  tab = open_on(land, 32, :as_needed, usual_screen)
+  tab.tap("Pause")
   tab.tap(css(".strain"))
   expect tab.has_text(css("aside"), "104, 105, 106.")
   expect_to_fit_every_window(tab)
@@ -135,8 +124,7 @@ fn expect_unscrolled(tab: BrowserTab, popup: Str, control: Str) {
 
 test "the settings, the scenes and the guide can all be used in the least sideways window" {
   set_time_limit(4m)
-  tab = touch_tab(640, 280)
-  load(tab)
+  tab = open_prairie(least_screen)
   tab.tap("Settings")
   expect_unscrolled(tab, ".settings", "input")
   for slider in ["Range", "Interval"] { tab.tap(css("[aria-label={slider}]")) }

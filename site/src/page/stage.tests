@@ -1,7 +1,7 @@
 import test_tabs { BrowserTab, css, wait }
 import ../helpers {
-  brightness, color_at, colors_from, draw, expect_in_sight, figure, has_barn_at, open_on,
-  open_prairie, open_scene, point_at, press_at,
+  bare_grass, brightness, color_at, colors_from, draw, expect_in_sight, figure, has_barn_at,
+  narrow_window, open_grass, open_on, open_prairie, open_scene, point_at, press_at,
 }
 import ../rules/helpers as lands { at, ring }
 import ../rules/land { Land }
@@ -14,11 +14,11 @@ test "a sensor can be planted out of everyone's reach, and removed again" {
   tab = open_prairie()
   tab.click("Sensors")
   expect figure(tab, "hint") == "Press to plant a sensor, or drag to scatter them."
-  press_at(tab, -760, 672)
+  press_at(tab, bare_grass.x, bare_grass.y)
   expect (figure(tab, "sensors"), figure(tab, "cut-off")) == ("72", "1")
 
   tab.click("Remove")
-  press_at(tab, -760, 662)
+  press_at(tab, bare_grass.x, bare_grass.y - 10)
   expect (figure(tab, "sensors"), figure(tab, "cut-off")) == ("71", "")
 }
 
@@ -66,7 +66,7 @@ test "a storm darkens the grass, and leaves blue readings in the piles" {
 
   tab.click("Storm")
   press_at(tab, 200, -60)
-  point_at(tab, -760, 672)
+  point_at(tab, bare_grass.x, bare_grass.y)
   tab.set_frame_rate(4)
   wait(15s)
   tab.set_frame_rate(10)
@@ -76,8 +76,7 @@ test "a storm darkens the grass, and leaves blue readings in the piles" {
 
 test "rain and cloud are gray over the grass" {
   set_time_limit(4m)
-  tab = open_prairie()
-  open_scene(tab, "Open grass")
+  tab = open_grass()
   tab.click("Storm")
   press_at(tab, 300, 0)
   wait(2s)
@@ -122,8 +121,7 @@ test "the survey goes on through a drag with every sensor out, and the loudest r
 
 test "a tap plants a sensor, and a pinch doesn't" {
   set_time_limit(4m)
-  tab = open_prairie()
-  open_scene(tab, "Open grass")
+  tab = open_grass()
   tab.finger_down(css("canvas"), 450.0, 300.0)
   tab.finger_up()
   expect figure(tab, "sensors") == "1"
@@ -138,7 +136,7 @@ test "a tap plants a sensor, and a pinch doesn't" {
 
 test "on a phone, all of Homestead is clear of the figures and the controls" {
   set_time_limit(4m)
-  tab = open_prairie(width: 390, height: 800)
+  tab = open_prairie(narrow_window)
   expect figure(tab, "sensors") == "71"
   expect_in_sight(tab, stand_upright(Scene.homestead.land(1)), is_upright: true)
 
@@ -150,12 +148,11 @@ test "on a phone, all of Homestead is clear of the figures and the controls" {
 
 test "the whole scene takes in stations that stand outside it, in a window of any shape" {
   set_time_limit(4m)
-  tab = open_prairie()
-  open_scene(tab, "Open grass")
-  press_at(tab, -760, 672)
+  tab = open_grass()
+  press_at(tab, bare_grass.x, bare_grass.y)
   tab.click("Base")
   press_at(tab, 700, -590)
-  land = Land { stations: [at(700, -590), at(-760, 672)] }
+  land = Land { stations: [at(700, -590), bare_grass] }
   tab.press("0")
   expect_in_sight(tab, land)
   for (width, height) in [(320, 568), (568, 320), (700, 620), (844, 390), (1440, 900)] {

@@ -1,23 +1,17 @@
-import test_tabs { BrowserTab, becomes_true, css, open_blank_tab, wait }
+import test_tabs { BrowserTab, becomes_true, css, wait }
 import ../helpers {
-  change_setting, expect_controls_apart, expect_in_sight, figure, load, open_on, open_prairie,
-  open_scene, point_at, press_at, slots, stored, stroke, whole_scene,
+  Screen, change_setting, expect_controls_apart, expect_in_sight, figure, go_along_pixels, lift,
+  load, narrow_window, open_grass, open_on, open_prairie, open_scene, pixel_in, point_at, press_at,
+  slots, speed_up_to_four, stored, stroke, whole_scene,
 }
 import ../rules/helpers as lands { at, chain, row }
 import ../world/scenes { stand_upright }
 
 with test_tabs
 
-fn open_row(easts: [Int]) -> BrowserTab {
-  tab = open_prairie()
-  open_scene(tab, "Open grass")
-  for east in easts { press_at(tab, east, 0) }
-  wait(200ms)
-  for speed in ["Speed 1×", "Speed 2×"] { tab.click(speed) }
-  tab
-}
-
+// Pauses once the readings that have been taken are all in.
 fn settle(tab: BrowserTab) {
+  wait(200ms)
   change_setting(tab, "Interval", 40)
   expect becomes_true(2m, () => figure(tab, "waiting") == "0")
   tab.click("Pause")
@@ -35,7 +29,8 @@ const five: [Int] = [100, 200, 300, 400, 500]
 
 test "Put back gives a row its numbers and its slots again, and takes no reading" {
   set_time_limit(4m)
-  tab = open_row(five[..3])
+  tab = open_grass(five[..3])
+  speed_up_to_four(tab)
   settle(tab)
   before = slots(tab)
   expect before.size == 3 and figure(tab, "strain") == "2%" and tab.is_disabled("Put back")
@@ -56,7 +51,8 @@ test "Put back gives a row its numbers and its slots again, and takes no reading
 
 test "Ctrl+Z or Cmd+Z puts back a whole drag, with any tool chosen, and only once" {
   set_time_limit(4m)
-  tab = open_row(five)
+  tab = open_grass(five)
+  speed_up_to_four(tab)
   settle(tab)
   before = slots(tab)
   for key in ["ctrl+z", "meta+z"] {
@@ -80,7 +76,8 @@ test "Ctrl+Z or Cmd+Z puts back a whole drag, with any tool chosen, and only onc
 
 test "Put back reverses only the last click that took anything" {
   set_time_limit(4m)
-  tab = open_row(five)
+  tab = open_grass(five)
+  speed_up_to_four(tab)
   settle(tab)
   tab.click("Remove")
   for east in [500, 400, -400] { press_at(tab, east, -10, lasting: 200ms) }
@@ -91,7 +88,8 @@ test "Put back reverses only the last click that took anything" {
 
 test "a sensor that's put back has its count of misses" {
   set_time_limit(4m)
-  tab = open_row([600])
+  tab = open_grass([600])
+  speed_up_to_four(tab)
   change_setting(tab, "Interval", 3)
   expect becomes_true(2m, () => figure(tab, "missed") == "2")
   tab.click("Move")
@@ -231,17 +229,12 @@ test "Put back is the later change of two tabs, unless there's nothing to put ba
 
 test "on a phone, a hill is put back with a tap, and the controls fit" {
   set_time_limit(4m)
-  tab = open_blank_tab()
-  tab.add_gpu()
-  if each(false, true) { tab.add_touch_screen() }
-  tab.resize(390, 800)
-  tab.set_frame_rate(10)
-  load(tab)
+  tab = open_prairie(Screen { ..narrow_window, has_touch: each(false, true) })
   homestead = stand_upright(Scene.homestead.land(1))
-  ((west, north), scale) = whole_scene(tab, homestead, true)
+  hill = pixel_in(whole_scene(tab, homestead, is_upright: true), at(130, 230))
   tab.tap("Remove")
-  tab.finger_down(css("canvas"), (130.0 - west) * scale, (230.0 - north) * scale)
-  tab.finger_up()
+  go_along_pixels(tab, :finger, [hill], 0s)
+  lift(tab, :finger)
   expect stored(tab).land.hills.size == 6
   tab.tap("Put back")
   expect stored(tab).land == homestead
