@@ -1,8 +1,8 @@
 import test_tabs { BrowserTab, becomes_true, css, open_tab, wait }
 import ./helpers {
   Device, brightest_near, brightness, color_at, colors_from, draw, expect_in_sight, figure,
-  go_along, has_barn_at, has_storm_at, is_gold, lift, narrow_window, open_after_removal, open_grass,
-  open_on, open_prairie, open_scene, point_at, press_at, speed_up_to_four, stored,
+  go_along, has_barn_at, has_storm_at, is_gold, lift, move_to, narrow_window, open_after_removal,
+  open_grass, open_on, open_prairie, open_scene, point_at, press_at, speed_up_to_four, stored,
 }
 import ./rules/helpers as lands { at, chain }
 import ./rules/land { Land }
@@ -195,12 +195,7 @@ test "a drag ends where it was when the GPU was lost, though it's held until the
   expect stored(tab).land == moved
 
   wait_for_picture(tab)
-  if device == :mouse {
-    point_at(tab, 400, 0)
-  } else {
-    tab.finger_move(css("canvas"), 590.0, 300.0)
-  }
-
+  move_to(tab, device, 400, 0)
   wait(200ms)
   lift(tab, device)
   expect stored(tab).land == moved

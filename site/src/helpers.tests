@@ -98,24 +98,31 @@ pub fn point_at(tab: BrowserTab, x: Int, y: Int) {
 }
 
 pub fn press_at(tab: BrowserTab, x: Int, y: Int, lasting: Duration = 0s) {
-  point_at(tab, x, y)
-  tab.pointer_down()
-  wait(lasting)
-  tab.pointer_up()
+  stroke(tab, :mouse, [(x, y)], pause: lasting)
 }
 
 pub type Device = mouse | finger
 
+fn move_to_pixel(tab: BrowserTab, device: Device, x: F64, y: F64) {
+  if device == :finger { tab.finger_move(canvas, x, y) } else { tab.point_at(canvas, x, y) }
+}
+
+// Moves a device that's already down.
+pub fn move_to(tab: BrowserTab, device: Device, x: Int, y: Int) {
+  (across, down) = pixel_of(x, y)
+  move_to_pixel(tab, device, across, down)
+}
+
 // Presses at the first pixel and goes through the rest, with this pause at each. It doesn't let go.
-pub fn go_along_pixels(tab: BrowserTab, device: Device, pixels: [(F64, F64)], pause: Duration) {
+fn go_along_pixels(tab: BrowserTab, device: Device, pixels: [(F64, F64)], pause: Duration) {
   for k, (x, y) in pixels {
-    match device {
-      :finger if k == 0 => tab.finger_down(canvas, x, y)
-      :finger => tab.finger_move(canvas, x, y)
-      :mouse => {
-        tab.point_at(canvas, x, y)
-        if k == 0 { tab.pointer_down() }
-      }
+    if k > 0 {
+      move_to_pixel(tab, device, x, y)
+    } else if device == :finger {
+      tab.finger_down(canvas, x, y)
+    } else {
+      tab.point_at(canvas, x, y)
+      tab.pointer_down()
     }
 
     wait(pause)
@@ -131,7 +138,11 @@ pub fn lift(tab: BrowserTab, device: Device) {
 }
 
 pub fn stroke(tab: BrowserTab, device: Device, places: [(Int, Int)], pause: Duration = 0s) {
-  go_along(tab, device, places, pause)
+  stroke_pixels(tab, device, places.map(((x, y)) => pixel_of(x, y)), pause)
+}
+
+pub fn stroke_pixels(tab: BrowserTab, device: Device, pixels: [(F64, F64)], pause: Duration = 0s) {
+  go_along_pixels(tab, device, pixels, pause)
   lift(tab, device)
 }
 
@@ -188,9 +199,12 @@ pub fn has_storm_at(tab: BrowserTab, x: Int, y: Int) -> Bool {
 
 // ## The dock
 
+// This is only there while Settings is open.
+pub fn slider(name: Str) -> Text { css("[aria-label={name}]") }
+
 pub fn change_setting(tab: BrowserTab, name: Str, value: Int) {
   tab.click("Settings")
-  tab.type(css("[aria-label={name}]"), "{value}")
+  tab.type(slider(name), "{value}")
   tab.press("escape")
 }
 

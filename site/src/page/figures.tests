@@ -1,7 +1,7 @@
 import test_tabs { BrowserTab, becomes_true, css, wait }
 import ../helpers {
   bare_grass, change_setting, color_at, draw, figure, open_grass, open_on, open_prairie, open_scene,
-  point_at, press_at, speed_up_to_four,
+  point_at, press_at, speed_up_to_four, stroke,
 }
 import ../rules/helpers as lands { at, ring }
 import ../rules/land { Land, Spot }
@@ -189,8 +189,7 @@ test "the figure spotlights the bottleneck, by pointer, focus or finger" with te
   tab.tap(strain)
   wait(1s)
   expect tab.texts(title) == ["Sensor {sensor}"]
-  tab.finger_down(css("canvas"), 10.0, 636.0)
-  tab.finger_up()
+  stroke(tab, :finger, [(bare_grass.x, bare_grass.y)])
   expect tab.count(title) == 0
 
   tab.hover(strain)

@@ -1,7 +1,8 @@
 import test_tabs { css, wait }
 import ../helpers {
-  Screen, bare_grass, blank_tab, change_setting, draw, expect_in_sight, figure, load, narrow_window,
-  open_grass, open_on, open_prairie, open_scene, point_at, press_at, stored, text_of,
+  Screen, bare_grass, blank_tab, change_setting, draw, expect_in_sight, figure, go_along, lift,
+  load, narrow_window, open_grass, open_on, open_prairie, open_scene, point_at, press_at, slider,
+  stored, stroke, text_of,
 }
 import ../rules/helpers as lands { at, chain }
 import ../rules/land { Hill, Land }
@@ -27,7 +28,7 @@ test "a reload brings back the sensors, the hill and the settings" {
   expect tab.texts(css("aside h2")) == ["Sensor 3"]
   expect tab.attribute("Turns by load", "aria-pressed") == "true"
   tab.click("Settings")
-  expect ["Range", "Interval"].map(name => tab.value(css("[aria-label={name}]"))) == ["125", "20"]
+  expect ["Range", "Interval"].map(name => tab.value(slider(name))) == ["125", "20"]
   tab.press("escape")
 
   // This has the new page write out its own land.
@@ -53,14 +54,10 @@ test "a stroke is kept however it ends, even while the survey is paused" {
   tab = open_on(chain(0))
   tab.click("Pause")
   tab.click("Base")
-  point_at(tab, 100, 0)
-  tab.pointer_down()
-  point_at(tab, 200, 40)
-  tab.pointer_up()
+  stroke(tab, :mouse, [(100, 0), (200, 40)])
   expect stored(tab).land.stations == [at(200, 40)]
 
-  tab.finger_down(css("canvas"), 450.0, 300.0)
-  wait(200ms)
+  go_along(tab, :finger, [(120, 0)], pause: 200ms)
   tab.cancel_touch()
   expect stored(tab).land.stations == [at(120, 0)]
 
@@ -164,12 +161,11 @@ test "of two tabs' changes the later is kept whole, even if their strokes overla
   (first, second) = (open_on(chain(3)), open_prairie())
   first.click("Sensors")
   second.click("Hills")
-  point_at(first, 0, 100)
-  first.pointer_down()
+  go_along(first, :mouse, [(0, 100)])
   press_at(second, 0, 250)
   hilly = Land { ..chain(3), hills: [Hill { center: at(0, 250), radius: 50 }] }
   expect stored(first).land == hilly
-  first.pointer_up()
+  lift(first, :mouse)
   expect stored(first).land == Land { ..chain(3), stations: chain(3).stations + [at(0, 100)] }
 
   second.click("Turns by load")

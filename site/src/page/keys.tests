@@ -1,6 +1,6 @@
 import test_tabs { BrowserTab, TestColor, css, wait }
 import ../helpers {
-  color_at, draw, figure, has_barn_at, open_grass, open_prairie, open_scene, point_at,
+  color_at, draw, figure, has_barn_at, open_grass, open_prairie, open_scene, point_at, stroke,
 }
 
 with test_tabs
@@ -70,20 +70,14 @@ const crosshair = css(".crosshair")
 
 // Each of these goes 200 meters south, from beside a sensor of the honeycomb.
 fn drag_by_mouse(tab: BrowserTab) {
-  point_at(tab, 80, 100)
-  tab.pointer_down()
-  for k in 1..=10 {
-    point_at(tab, 80, 100 + 20 * k)
-    wait(100ms)
-  }
-
-  tab.pointer_up()
+  stroke(tab, :mouse, List.filled_by(11, k => (80, 100 + 20 * k)), pause: 100ms)
 }
 
 fn drag_by_keys(tab: BrowserTab) {
   tab.focus(crosshair)
   for key in ["right", "right", "right", "right", "down", "down", "down"] { tab.press(key) }
   tab.key_down("enter")
+  wait(100ms)
   for _ in 1..=10 {
     tab.key_repeat("enter")
     tab.press("down")
@@ -133,9 +127,7 @@ test "the crosshair lets go when the mouse takes over, or the focus leaves" {
   wait(200ms)
   expect figure(tab, "sensors") == "1"
 
-  tab.pointer_down()
-  point_at(tab, 400, 0)
-  tab.pointer_up()
+  stroke(tab, :mouse, [(300, 0), (400, 0)])
   tab.key_up("enter")
   expect figure(tab, "sensors") == "3"
 

@@ -1,7 +1,7 @@
 import test_tabs { BrowserTab, css, wait }
 import ../helpers {
   Device, bare_grass, change_setting, expect_in_sight, figure, has_storm_at, load,
-  open_after_removal, open_grass, open_on, open_prairie, open_scene, point_at, press_at, stored,
+  open_after_removal, open_grass, open_on, open_prairie, open_scene, press_at, slider, stored,
   stroke,
 }
 import ../rules/helpers as lands { at, chain, row }
@@ -30,25 +30,23 @@ test "quiet radios are cut off, and loud ones need a longer round" {
   tab = open_prairie()
   open_scene(tab, "Honeycomb")
   tab.click("Settings")
-  tab.type(css("[aria-label=Range]"), "100")
+  tab.type(slider("Range"), "100")
   expect figure(tab, "cut-off") == "78"
-  tab.type(css("[aria-label=Range]"), "320")
+  tab.type(slider("Range"), "320")
   expect figure(tab, "cut-off") == "" and tab.count(css(".round li")) > 30
 }
 
 test "the range and the sharing outlast each other's changes, and a sensor's coming and going" {
   set_time_limit(4m)
   tab = open_grass()
-  tab.click("Settings")
-  tab.type(css("[aria-label=Range]"), "105")
-  tab.press("escape")
+  change_setting(tab, "Range", 105)
   tab.click("Turns by load")
   press_at(tab, 120, 0)
   expect (figure(tab, "sensors"), figure(tab, "cut-off")) == ("1", "1")
 
   tab.click("Settings")
   expect tab.has_text(css(".settings"), "Radios reach 105 m")
-  tab.type(css("[aria-label=Range]"), "125")
+  tab.type(slider("Range"), "125")
   tab.press("escape")
   expect figure(tab, "cut-off") == ""
 
@@ -64,7 +62,7 @@ test "frequent readings make the piles grow" {
   tab = open_prairie()
   before = figure(tab, "waiting").to_int() else panic("it's a number")
   tab.click("Settings")
-  tab.type(css("[aria-label=Interval]"), "5")
+  tab.type(slider("Interval"), "5")
   wait(5s)
   expect tab.has_text(css(".settings"), "A reading about every 5 s")
   expect (figure(tab, "waiting").to_int() else 0) > before + 40
@@ -122,10 +120,7 @@ test "storms, settings, the sharing and idle clicks don't touch a scene, but a d
   expect not is_asking(tab)
 
   foot = Scene.lookout.land(1).stations[1]
-  point_at(tab, foot.x, foot.y - 10)
-  tab.pointer_down()
-  point_at(tab, foot.x + 30, foot.y)
-  tab.pointer_up()
+  stroke(tab, :mouse, [(foot.x, foot.y - 10), (foot.x + 30, foot.y)])
   open_scene(tab, "Lookout")
   expect is_asking(tab)
 }
@@ -301,9 +296,8 @@ test "the sliders go from end to end of the range's and the interval's limits" {
   tab = open_prairie()
   tab.click("Settings")
   for (name, least, most) in [("Range", "100", "320"), ("Interval", "3", "40")] {
-    slider = css("[aria-label={name}]")
-    expect tab.attribute(slider, "min") == least and tab.attribute(slider, "max") == most
+    expect ["min", "max"].map(end => tab.attribute(slider(name), end)) == [least, most]
   }
 
-  expect ["Range", "Interval"].map(name => tab.value(css("[aria-label={name}]"))) == ["170", "14"]
+  expect ["Range", "Interval"].map(name => tab.value(slider(name))) == ["170", "14"]
 }

@@ -1,7 +1,7 @@
 import test_tabs { css, wait }
 import ../helpers {
-  Device, figure, go_along, go_along_pixels, lift, open_after_removal, open_on, open_prairie,
-  open_scene, pixel_in, point_at, stored, stroke, whole_scene,
+  Device, figure, go_along, lift, move_to, open_after_removal, open_on, open_prairie, open_scene,
+  pixel_in, point_at, stored, stroke, stroke_pixels, whole_scene,
 }
 import ../rules/helpers as lands { at, chain, row }
 import ../rules/land { Hill, Land, Spot }
@@ -72,13 +72,7 @@ test "Move leaves the barn, a sensor or a hill just when its press stays within 
         before = places_in(stored(tab).land)
         exact = pixel_in(scene, before[thing])
         (x, y) = (exact.0.round(), exact.1.round())
-        go_along_pixels(
-          tab,
-          device,
-          [(x, y), (x + F64(across), y + F64(down)), (x + 2.0, y)],
-          pause,
-        )
-        lift(tab, device)
+        stroke_pixels(tab, device, [(x, y), (x + F64(across), y + F64(down)), (x + 2.0, y)], pause)
 
         has_strayed = across * across + down * down > limit * limit
         meters = if has_strayed { (2.0 / scene.scale).round().to_int_clamped(1, 9) } else { 0 }
@@ -185,18 +179,18 @@ test "a drag of Remove takes only sensors if it begins on grass, and only hills 
 
 test "a second finger ends a drag where it is, and the first doesn't take it up again" {
   set_time_limit(4m)
-  (tab, canvas) = (open_on(row(5)), css("canvas"))
+  tab = open_on(row(5))
   var moved = row(5)
   moved.stations[2] = at(200, 100)
   go_along(tab, :finger, [(200, -14), (200, 86)], pause: 200ms)
-  tab.finger_down(canvas, 200.0, 400.0, finger: 2)
+  tab.finger_down(css("canvas"), 200.0, 400.0, finger: 2)
   expect stored(tab).land == moved
 
-  tab.finger_move(canvas, 520.0, 380.0)
+  move_to(tab, :finger, 260, 160)
   wait(200ms)
   tab.finger_up(finger: 2)
   expect stored(tab).land == moved
-  tab.finger_move(canvas, 560.0, 420.0)
+  move_to(tab, :finger, 340, 240)
   wait(200ms)
   lift(tab, :finger)
   expect stored(tab).land == moved

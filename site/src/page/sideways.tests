@@ -1,8 +1,8 @@
 // The page on a touch screen that's held sideways. Most of what these test is in style.css.
 import test_tabs { BoundingBox, BrowserTab, css, wait }
 import ../helpers {
-  Screen, expect_controls_apart, figure, go_along_pixels, lamp_height, lift, open_on, open_prairie,
-  pixel_in, stored, whole_scene,
+  Screen, expect_controls_apart, figure, lamp_height, open_on, open_prairie, pixel_in, slider,
+  stored, stroke_pixels, whole_scene,
 }
 import ../rules/helpers as lands { at, chain, ring }
 import ../rules/land { Land }
@@ -95,8 +95,7 @@ test "every sideways window has room for all the figures, both notices and a ful
   tab.set_storage_full(true)
   mast = pixel_in(whole_scene(tab, land), at(700, -14))
   tab.tap("Remove")
-  go_along_pixels(tab, :finger, [mast], 0s)
-  lift(tab, :finger)
+  stroke_pixels(tab, :finger, [mast])
   tab.tap(css(".strain"))
   expect tab.count(css(".figures dt")) == 8
   expect figure(tab, "overload") != "" and figure(tab, "keeping") != ""
@@ -127,7 +126,7 @@ test "the settings, the scenes and the guide can all be used in the least sidewa
   tab = open_prairie(least_screen)
   tab.tap("Settings")
   expect_unscrolled(tab, ".settings", "input")
-  for slider in ["Range", "Interval"] { tab.tap(css("[aria-label={slider}]")) }
+  for name in ["Range", "Interval"] { tab.tap(slider(name)) }
   tab.press("escape")
   expect (stored(tab).land.range, stored(tab).interval) == (210, 22)
 

@@ -1,7 +1,8 @@
 import test_tabs { BrowserTab, css, wait }
 import ../helpers {
-  bare_grass, brightness, color_at, colors_from, draw, expect_in_sight, figure, has_barn_at,
-  narrow_window, open_grass, open_on, open_prairie, open_scene, point_at, press_at,
+  bare_grass, brightness, change_setting, color_at, colors_from, draw, expect_in_sight, figure,
+  go_along, has_barn_at, narrow_window, open_grass, open_on, open_prairie, open_scene, point_at,
+  press_at, stroke, stroke_pixels,
 }
 import ../rules/helpers as lands { at, ring }
 import ../rules/land { Land }
@@ -25,13 +26,8 @@ test "a sensor can be planted out of everyone's reach, and removed again" {
 test "the barn can be dragged, and dragging the grass moves the view" {
   set_time_limit(4m)
   tab = open_prairie()
-  for (from, to) in [((-70, 0), (30, -60)), ((200, 390), (0, 350))] {
-    point_at(tab, from.0, from.1)
-    tab.pointer_down()
-    point_at(tab, to.0, to.1)
-    tab.pointer_up()
-  }
-
+  stroke(tab, :mouse, [(-70, 0), (30, -60)])
+  stroke(tab, :mouse, [(200, 390), (0, 350)])
   draw(tab)
   expect has_barn_at(tab, -170, -90) and not has_barn_at(tab, -70, 10)
 }
@@ -103,14 +99,10 @@ test "the survey goes on through a drag with every sensor out, and the loudest r
   for k in 0..110 { press_at(tab, k % 22 * 66 - 700, k / 22 * 130 - 260) }
   expect figure(tab, "hint") == "All 160 sensors are out. Remove one to plant another."
 
-  tab.click("Settings")
-  tab.type(css("[aria-label=Range]"), "320")
-  tab.press("escape")
+  change_setting(tab, "Range", 320)
   tab.click("Turns by load")
   tab.click("Hills")
-  point_at(tab, -600, 350)
-  tab.pointer_down()
-  wait(1500ms)
+  go_along(tab, :mouse, [(-600, 350)], pause: 1500ms)
   expect figure(tab, "sensors") == "160" and tab.count(css(".round li")) > 60
 
   tab.press("t")
@@ -122,8 +114,7 @@ test "the survey goes on through a drag with every sensor out, and the loudest r
 test "a tap plants a sensor, and a pinch doesn't" {
   set_time_limit(4m)
   tab = open_grass()
-  tab.finger_down(css("canvas"), 450.0, 300.0)
-  tab.finger_up()
+  stroke(tab, :finger, [(120, 0)])
   expect figure(tab, "sensors") == "1"
 
   tab.finger_down(css("canvas"), 200.0, 300.0)
@@ -197,10 +188,7 @@ test "a phone shows every figure and sharing, and has a button for the whole sce
     expect card.y + card.height <= tab.bounding_box(css("main > footer")).y
 
     // This is open grass in both windows, so the drag moves the view.
-    tab.finger_down(css("canvas"), 160.0, 195.0)
-    wait(200ms)
-    tab.finger_move(css("canvas"), 300.0, 390.0)
-    tab.finger_up()
+    stroke_pixels(tab, :finger, [(160.0, 195.0), (300.0, 390.0)], pause: 200ms)
     tab.tap("Show the whole scene")
     wait(200ms)
     expect_in_sight(tab, land)

@@ -1,11 +1,13 @@
+// Put back, from its button and its keys.
 import test_tabs { BrowserTab, becomes_true, css, wait }
 import ../helpers {
-  Screen, change_setting, expect_controls_apart, expect_in_sight, figure, go_along_pixels, lift,
+  Device, Screen, change_setting, expect_controls_apart, expect_in_sight, figure, go_along, lift,
   load, narrow_window, open_grass, open_on, open_prairie, open_scene, pixel_in, point_at, press_at,
-  slots, speed_up_to_four, stored, stroke, whole_scene,
+  slots, speed_up_to_four, stored, stroke, stroke_pixels, whole_scene,
 }
 import ../rules/helpers as lands { at, chain, row }
-import ../world/scenes { stand_upright }
+import ../rules/land { Land }
+import ../world/scenes { Scene, stand_upright }
 
 with test_tabs
 
@@ -191,15 +193,13 @@ test "Put back does nothing during a click or drag, whatever that has hold of" {
   press_at(tab, 300, -10)
   for tool in ["Remove", "Storm", "Move"] {
     tab.click(tool)
-    point_at(tab, -400, 0)
-    tab.pointer_down()
-    tab.press("ctrl+z")
-    tab.pointer_up()
 
-    // It isn't known yet whether this finger begins a pinch.
-    tab.finger_down(css("canvas"), 190.0, 300.0)
-    tab.press("ctrl+z")
-    tab.finger_up()
+    // It isn't known yet whether the finger begins a pinch.
+    for device in Device.all {
+      go_along(tab, device, [(-400, 0)])
+      tab.press("ctrl+z")
+      lift(tab, device)
+    }
 
     tab.press_in(css(".crosshair"), "shift+down")
     tab.key_down("enter")
@@ -233,8 +233,7 @@ test "on a phone, a hill is put back with a tap, and the controls fit" {
   homestead = stand_upright(Scene.homestead.land(1))
   hill = pixel_in(whole_scene(tab, homestead, is_upright: true), at(130, 230))
   tab.tap("Remove")
-  go_along_pixels(tab, :finger, [hill], 0s)
-  lift(tab, :finger)
+  stroke_pixels(tab, :finger, [hill])
   expect stored(tab).land.hills.size == 6
   tab.tap("Put back")
   expect stored(tab).land == homestead
